@@ -18,11 +18,29 @@ pub spec fn is_free(used: u64, first: Int, count: Int) -> Bool {
 }
 
 // Returns the bits of a run.
-pub fn mask(first: Block, count: Count) -> u64 {
+fn mask(first: Block, count: Count) -> u64 {
   require first + count <= per_bank
   claim every block in 0..64 { has(result, block) == (first <= block < first + count) }
 
   (u64.max_value() >> (per_bank - count)) <<% first
+}
+
+pub fn with_run(used: u64, first: Block, count: Count) -> u64 {
+  require first + count <= per_bank
+  claim every block in 0..64 {
+    has(result, block) == (has(used, block) or first <= block < first + count)
+  }
+
+  used | mask(first, count)
+}
+
+pub fn without_run(used: u64, first: Block, count: Count) -> u64 {
+  require first + count <= per_bank
+  claim every block in 0..64 {
+    has(result, block) == (has(used, block) and not (first <= block < first + count))
+  }
+
+  used & ~mask(first, count)
 }
 
 // Returns where the lowest free run of this many blocks starts.
