@@ -2,14 +2,29 @@
 import ./bank { blocks_for }
 import ./battery { Battery, Write }
 import ./history { Entry }
-import ./memory { Address, BankCount, Memory }
+import ./memory { Address, BankCount, BankId, Memory }
+import ./planner { Planner }
 import ./record { Record, Seconds }
+
+pub type Allocator = first_fit | planned(Planner)
+
+fn Allocator.place(edit self, memory: Memory, record: Record) -> BankId? {
+  claim if result is some(id) { memory.banks[id].has_room(record.payload.size) }
+  claim (result is none) == every bank in memory.banks { not bank.has_room(record.payload.size) }
+
+  if edit self is :planned(planner) {
+    planner.place(memory, record)
+  } else {
+    memory.first_fit(record.payload.size)
+  }
+}
 
 data Live { record: Record, expires_at: Seconds, address: Address }
 
 fn expires_first(a: Live, b: Live) -> Bool { a.expires_at < b.expires_at }
 
 pub type Collar {
+  allocator: Allocator,
   memory: Memory,
   live: Heap<Live> = Heap(),
   pub readonly battery: Battery,
@@ -19,8 +34,8 @@ pub type Collar {
   pub readonly most_banks_on: Size = 0,
 }
 
-pub fn Collar.new(bank_count: BankCount, battery: Battery) -> Collar {
-  Collar { memory: Memory.new(bank_count), battery }
+pub fn Collar.new(take allocator: Allocator, bank_count: BankCount, battery: Battery) -> Collar {
+  Collar { allocator, memory: Memory.new(bank_count), battery }
 }
 
 // Moves on to the entry's time and writes its record, unless the battery runs out first.
@@ -41,6 +56,9 @@ fn Collar.advance_to(edit self, time: Seconds) -> Bool {
     expired = @live.pop(expires_first) else panic("the heap has the record that was just seen")
     check_contents(@memory, expired)
     @memory.release(expired.address)
+    if edit @allocator is :planned(planner) {
+      planner.learn(expired.record, expires_at - expired.record.written_at)
+    }
   }
 
   @battery.run_until(time, @memory.banks_on)
@@ -49,7 +67,7 @@ fn Collar.advance_to(edit self, time: Seconds) -> Bool {
 // Returns false if the battery can't pay for the write.
 fn Collar.write(edit self, entry: Entry) -> Bool {
   Entry { record, expires_at } = entry
-  id = @memory.first_fit(record.payload.size) else {
+  id = @allocator.place(@memory, record) else {
     @dropped += 1
     return true
   }
@@ -58,7 +76,7 @@ fn Collar.write(edit self, entry: Entry) -> Bool {
   write = Write {
     blocks: blocks_for(record.payload.size),
     woke_bank: stored.woke_bank,
-    was_predicted: false,
+    was_predicted: @allocator is :planned(_),
   }
 
   if not @battery.pay_for(write) { return false }

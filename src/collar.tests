@@ -1,9 +1,11 @@
 import ./bank { RecordSize }
 import ./battery { Prices, Usage }
-import ./record { Payload }
+import ./record { Kind, Payload }
+
+const prices = Prices { bank_microwatts: 25, wake_microjoules: 1000 }
 
 fn small_collar(bank_count: BankCount) -> Collar {
-  Collar.new(bank_count, Battery.new(1, Prices { bank_microwatts: 25, wake_microjoules: 1000 }))
+  Collar.new(:first_fit, bank_count, Battery.new(1, prices))
 }
 
 fn burst(written_at: Seconds, expires_at: Seconds, size: RecordSize) -> Entry {
@@ -37,4 +39,62 @@ test "a collar stops when its battery is empty" {
   collar.log(burst(300_000, 300_001, 32))
   expect not collar.is_running and collar.stored == 1
   expect collar.battery.usage.seconds == (12_960_000 - 1001) / 375
+}
+
+test "the planner learns a lifetime only once the record has expired" {
+  var brief = Collar.new(:planned(Planner.new(prices)), 4, Battery.new(1, prices))
+  var lingering = copy brief
+  brief.log(burst(0, 5, 32))
+  lingering.log(burst(0, 5000, 32))
+  expect brief.allocator == lingering.allocator
+
+  expect brief.advance_to(10) and lingering.advance_to(10)
+  expect brief.allocator != lingering.allocator
+}
+
+// A step's lifetime has nothing to do with its kind, so most predictions are badly wrong.
+data Step { wait: Wait, lifetime: Lifetime, kind: Kind, size: RecordSize }
+type Wait = Int where 0 <= it <= 40
+type Lifetime = Int where 1 <= it <= 300
+type Steps = List<Step> where it.size <= 40
+
+fn is_bank_needed(kept: [Live], bank: Int, time: Int) -> Bool {
+  kept.any(live => live.address.bank == bank and live.record.written_at <= time < live.expires_at)
+}
+
+test "either allocator keeps every live record, and pays what a plain count says" (steps: Steps) {
+  is_planned = each(false, true)
+  allocator: Allocator = if is_planned { :planned(Planner.new(prices)) } else { :first_fit }
+  var collar = Collar.new(allocator, 3, Battery.new(1, prices))
+  var kept = List<Live>(), now = 0, wakes = 0
+  for serial, step in steps {
+    now += step.wait
+    payload = Payload { start: u16(serial), size: step.size }
+    record = Record { written_at: now, kind: step.kind, activity: :roaming, payload }
+    collar.log(Entry { record, expires_at: now + step.lifetime })
+    if collar.live.unordered().first_where(live => live.record == record) is some(live) {
+      if not is_bank_needed(kept, live.address.bank, now) { wakes += 1 }
+      kept.push(Live { record, expires_at: now + step.lifetime, address: live.address })
+    } else {
+      expect not collar.memory.banks.any(bank => bank.has_room(step.size))
+    }
+
+    for live in kept.filter(live => live.expires_at > now) {
+      expect collar.memory.get(live.address) == live.record.payload.bytes()
+    }
+
+    for id, bank in collar.memory.banks { expect bank.is_on == is_bank_needed(kept, id, now) }
+  }
+
+  var spent = wakes * 1000
+  for live in kept {
+    spent += (live.record.payload.size + 31) / 32 + if is_planned { 5 } else { 0 }
+  }
+
+  for second in 0..now {
+    spent += 350 + 25 * [0, 1, 2].count(id => is_bank_needed(kept, id, second))
+  }
+
+  expect collar.battery.left == 12_960_000 - spent
+  expect collar.stored == kept.size and collar.dropped == steps.size - kept.size
 }
