@@ -4,9 +4,9 @@ import ./blocks
 import ./memory { max_banks }
 import ./record { Seconds }
 
-pub const base_microwatts = 350       // GPS, radio and processor, averaged over time
-pub const block_microjoules = 1       // to write one block, and read it back
-pub const prediction_microjoules = 5  // to predict a lifetime, place by it and learn from it
+const base_microwatts = 350       // GPS, radio and processor, averaged over time
+const block_microjoules = 1       // to write one block, and read it back
+const prediction_microjoules = 5  // to predict a lifetime, place by it and learn from it
 
 const microjoules_per_mah = 12_960_000  // at 3.6 V
 
@@ -47,6 +47,22 @@ spec fn bill(prices: Prices, usage: Usage) -> Int {
 pub fn Battery.new(size: MilliampHours, prices: Prices) -> Battery {
   capacity = size * microjoules_per_mah
   Battery { prices, capacity, left: capacity, usage: Usage {} }
+}
+
+// Where the energy went, in microjoules.
+pub data Spending { base: Size, banks: Size, waking: Size, writing: Size, predicting: Size }
+
+pub fn Battery.spending(self) -> Spending {
+  claim result.base + result.banks + result.waking + result.writing + result.predicting
+    == @capacity - @left
+
+  Spending {
+    base: @usage.seconds * base_microwatts,
+    banks: @usage.bank_seconds * @prices.bank_microwatts,
+    waking: @usage.wakes * @prices.wake_microjoules,
+    writing: @usage.blocks_written * block_microjoules,
+    predicting: @usage.predictions * prediction_microjoules,
+  }
 }
 
 // Keeps the collar running up to a time. Returns false if the battery runs out first, and then

@@ -7,6 +7,7 @@ test "each bank that's on adds to the drain" {
   expect battery.run_until(10, 0) and battery.left == 12_960_000 - 10 * 350
   expect battery.run_until(30, 2) and battery.left == 12_960_000 - 10 * 350 - 20 * 400
   expect battery.usage == Usage { seconds: 30, bank_seconds: 40 }
+  expect battery.spending().base == 10_500 and battery.spending().banks == 1000
 }
 
 test "a write pays for its blocks, its wake and its prediction" {
@@ -15,6 +16,8 @@ test "a write pays for its blocks, its wake and its prediction" {
   expect battery.left == 12_960_000 - 3
   expect battery.pay_for(Write { blocks: 2, woke_bank: true, was_predicted: true })
   expect battery.left == 12_960_000 - 3 - 1007
+  expect battery.spending()
+    == Spending { base: 0, banks: 0, waking: 1000, writing: 5, predicting: 5 }
 }
 
 test "a battery runs out partway through a quiet spell" {

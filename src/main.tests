@@ -1,0 +1,67 @@
+import server/scenarios { CommandResult, run_command }
+
+fn with_tool(scene: fn()) { scenarios.run(main, autostart: false, scene) }
+
+const wolf_report = """
+  A wolf's collar (seed 1), with 64 banks of 2 KiB and a 10 mAh battery.
+  A bank draws 25 µW while it's on, and takes 500 µJ to wake.
+
+                           first fit  planner
+  Battery life (days)           3.05     3.46
+  Records stored              12,035   13,870
+  Records dropped                  0        0
+  Banks on, average             5.65     3.27
+  Banks on, peak                  29       30
+  Bank wakes                     474      549
+  Energy (joules)
+    GPS, radio, processor       92.1    104.7
+    keeping banks on            37.2     24.4
+    waking banks                 0.2      0.3
+    writing records              0.1      0.1
+    predicting                   0.0      0.1
+
+  Gain: the planner's battery lasts 0.42 days more than first fit's (+13.7%).
+
+  """
+
+test "it reports both batteries, and the gain" with scenarios {
+  with_tool(() => {
+    expect run_command("--battery 10") == CommandResult { stdout: wolf_report }
+  })
+}
+
+test "a loss is a result, and not an error" with scenarios {
+  with_tool(() => {
+    run = run_command("--battery 5 --animal caribou")
+    expect run.exit_code == 0 and run.stderr == ""
+    expect run.stdout.contains("\nLoss: the planner's battery lasts ")
+  })
+}
+
+test "each option reaches the simulation" with scenarios {
+  with_tool(() => {
+    run = run_command("--animal bear --seed 7 --banks 1 --battery 2 --bank-power 30 --wake-cost 9")
+    expect run.stdout.starts_with(
+      "A bear's collar (seed 7), with 1 bank of 2 KiB and a 2 mAh battery."
+    )
+    expect run.stdout.contains("A bank draws 30 µW while it's on, and takes 9 µJ to wake.")
+    expect run.stdout.contains("\nWarning: memory ran out.")
+  })
+}
+
+test "a battery that can't wake one bank lasts no time" with scenarios {
+  with_tool(() => {
+    run = run_command("--battery 1 --wake-cost 1000000000")
+    expect run.exit_code == 0 and run.stdout.ends_with("Tie: both batteries last equally long.\n")
+  })
+}
+
+test "an option that's out of range is refused" with scenarios {
+  with_tool(() => {
+    expect run_command("--banks 0")
+      == CommandResult { exit_code: 2, stderr: "collar: --banks must be 1 to 256 (see --help)\n" }
+    for arguments in ["--banks 257", "--battery 0", "--wake-cost -1", "--animal yeti"] {
+      expect run_command(arguments).exit_code == 2
+    }
+  })
+}

@@ -1,0 +1,86 @@
+// Words the outcome of a simulation.
+import unicode
+import ./bank { bank_bytes }
+import ./collar { Collar }
+import ./record { Seconds, day }
+import ./simulation { Outcome, Setup }
+
+pub fn text(setup: Setup, outcome: Outcome) -> Text {
+  Outcome { first_fit, planned } = outcome
+  heading(setup)
+    + "\n"
+    + comparison(outcome)
+    + "\n"
+    + verdict(first_fit.battery.usage.seconds, planned.battery.usage.seconds)
+    + drop_warning(first_fit.dropped, planned.dropped)
+}
+
+fn heading(setup: Setup) -> Text {
+  banks = setup.bank_count.with_noun("bank", "banks")
+  """
+    A {setup.animal}'s collar (seed {setup.seed}), with {banks} of {bank_bytes / 1024} KiB and a {setup.battery_size} mAh battery.
+    A bank draws {setup.prices.bank_microwatts} µW while it's on, and takes {setup.prices.wake_microjoules} µJ to wake.
+
+    """
+}
+
+fn comparison(outcome: Outcome) -> Text {
+  rows: List<List<Text>> = [
+    ["", "first fit", "planner"],
+    row(outcome, "Battery life (days)", collar => days(collar.battery.usage.seconds)),
+    row(outcome, "Records stored", collar => collar.stored.with_commas()),
+    row(outcome, "Records dropped", collar => collar.dropped.with_commas()),
+    row(outcome, "Banks on, average", average_banks_on),
+    row(outcome, "Banks on, peak", collar => collar.most_banks_on.with_commas()),
+    row(outcome, "Bank wakes", collar => collar.battery.usage.wakes.with_commas()),
+    ["Energy (joules)"],
+    row(outcome, "  GPS, radio, processor", collar => joules(collar.battery.spending().base)),
+    row(outcome, "  keeping banks on", collar => joules(collar.battery.spending().banks)),
+    row(outcome, "  waking banks", collar => joules(collar.battery.spending().waking)),
+    row(outcome, "  writing records", collar => joules(collar.battery.spending().writing)),
+    row(outcome, "  predicting", collar => joules(collar.battery.spending().predicting)),
+  ]
+
+  unicode.format_table(rows, [:left, :right, :right])
+}
+
+fn row(outcome: Outcome, label: Str, cell: fn(Collar) -> Text) -> List<Text> {
+  [label, cell(outcome.first_fit), cell(outcome.planned)]
+}
+
+fn average_banks_on(collar: Collar) -> Text {
+  usage = collar.battery.usage
+  if usage.seconds == 0 { "-" } else { (F64(usage.bank_seconds) / F64(usage.seconds)).to_fixed(2) }
+}
+
+fn days(time: Seconds) -> Text { (F64(time) / F64(day)).to_fixed(2) }
+
+fn joules(microjoules: Size) -> Text { (F64(microjoules) / 1_000_000.0).to_fixed(1) }
+
+// A gain and a loss share one sentence, so that neither can be played down.
+fn verdict(first_fit: Seconds, planned: Seconds) -> Text {
+  if planned == first_fit { return "Tie: both batteries last equally long.\n" }
+
+  (label, direction, sign) = if planned > first_fit {
+    ("Gain", "more", "+")
+  } else {
+    ("Loss", "less", "-")
+  }
+
+  gap = (planned - first_fit).abs()
+  amount = if gap < day / 100 { gap.with_noun("second", "seconds") } else { "{days(gap)} days" }
+  is_share_shown = first_fit > 0 and gap * 1000 >= first_fit
+  share = if is_share_shown {
+    " ({sign}{(100.0 * F64(gap) / F64(first_fit)).to_fixed(1)}%)"
+  } else {
+    ""
+  }
+
+  "{label}: the planner's battery lasts {amount} {direction} than first fit's{share}.\n"
+}
+
+fn drop_warning(first_fit: Size, planned: Size) -> Text {
+  if first_fit == 0 and planned == 0 { return "" }
+
+  "Warning: memory ran out. Dropped records cost no energy, so the comparison may be unfair.\n"
+}
