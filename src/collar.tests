@@ -1,5 +1,6 @@
 import ./bank { RecordSize }
 import ./battery { Prices, Usage }
+import ./logbook { Live }
 import ./record { Kind, Payload }
 
 const prices = Prices { bank_microwatts: 25, wake_microjoules: 1000 }
@@ -72,18 +73,20 @@ test "either allocator keeps every live record, and pays what a plain count says
     payload = Payload { start: u16(serial), size: step.size }
     record = Record { written_at: now, kind: step.kind, activity: :roaming, payload }
     collar.log(Entry { record, expires_at: now + step.lifetime })
-    if collar.live.unordered().first_where(live => live.record == record) is some(live) {
+    if collar.logbook.live.unordered().first_where(live => live.record == record) is some(live) {
       if not is_bank_needed(kept, live.address.bank, now) { wakes += 1 }
       kept.push(Live { record, expires_at: now + step.lifetime, address: live.address })
     } else {
-      expect not collar.memory.banks.any(bank => bank.has_room(step.size))
+      expect not collar.logbook.memory.banks.any(bank => bank.has_room(step.size))
     }
 
     for live in kept.filter(live => live.expires_at > now) {
-      expect collar.memory.get(live.address) == live.record.payload.bytes()
+      expect collar.logbook.memory.get(live.address) == live.record.payload.bytes()
     }
 
-    for id, bank in collar.memory.banks { expect bank.is_on == is_bank_needed(kept, id, now) }
+    for id, bank in collar.logbook.memory.banks {
+      expect bank.is_on == is_bank_needed(kept, id, now)
+    }
   }
 
   var spent = wakes * 1000
