@@ -35,6 +35,7 @@ pub type Battery {
 }
   // Whatever has left the battery is on the bill, at the listed prices.
   claim @capacity - @left == bill(@prices, @usage)
+  claim every method { @prices == old @prices and @capacity == old @capacity }
 
 spec fn bill(prices: Prices, usage: Usage) -> Int {
   usage.seconds * base_microwatts
@@ -71,8 +72,11 @@ pub fn Battery.run_until(edit self, time: Seconds, banks_on: Size) -> Bool {
   require time >= @usage.seconds, banks_on <= max_banks
   claim result == (@usage.seconds == time)
   claim old @usage.seconds <= @usage.seconds <= time
-  claim @usage.bank_seconds
-    == old @usage.bank_seconds + banks_on * (@usage.seconds - old @usage.seconds)
+  claim @usage == Usage {
+    ..old @usage,
+    seconds: @usage.seconds,
+    bank_seconds: old @usage.bank_seconds + banks_on * (@usage.seconds - old @usage.seconds),
+  }
 
   // It gives up only when it can't pay for one more second.
   claim result or @left < base_microwatts + banks_on * @prices.bank_microwatts
@@ -87,6 +91,12 @@ pub fn Battery.run_until(edit self, time: Seconds, banks_on: Size) -> Bool {
 
 // Returns false, and charges nothing, if the battery has too little left.
 pub fn Battery.pay_for(edit self, write: Write) -> Bool {
+  claim result
+    == (old @left
+      >= write.blocks * block_microjoules
+        + (if write.woke_bank { @prices.wake_microjoules } else { 0 })
+        + (if write.was_predicted { prediction_microjoules } else { 0 }))
+
   claim if result {
     @usage == Usage {
       ..old @usage,

@@ -17,6 +17,10 @@ pub data Outcome { first_fit: Collar, planned: Collar }
 
 // Carries on until both batteries are empty, so neither lifetime is an extrapolation.
 pub fn run(setup: Setup) -> Outcome {
+  claim result.first_fit.battery.prices == setup.prices
+  claim result.planned.battery.prices == setup.prices
+  claim result.first_fit.battery.capacity == result.planned.battery.capacity
+
   battery = Battery.new(setup.battery_size, setup.prices)
   var first_fit = Collar.new(:first_fit, setup.bank_count, battery)
   var planned = Collar.new(:planned(Planner.new(setup.prices)), setup.bank_count, battery)
