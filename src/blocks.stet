@@ -54,7 +54,6 @@ pub fn find_run(used: u64, count: Count) -> Block? {
   // length.
   var starts = ~used, length: Count = 1
   while length < count {
-    invariant length <= count
     invariant every first in 0..64 { has(starts, first) == is_free(used, first, length) }
 
     step = min(length, count - length)

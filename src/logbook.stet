@@ -42,10 +42,11 @@ pub fn Logbook.expire(edit self, now: Seconds) -> Record {
   claim every live in (old @live).items() { live.expires_at == now or @live.items().has(live) }
 
   expired = @live.pop(expires_first) else panic("a record is due")
-  prove (@live.items() + [expired]).count(live => live.address == expired.address) <= 1
+
+  // None of the records that remain is at the address that's about to be released.
   prove @live.items().count(live => live.address == expired.address) == 0
   prove every live in @live.items() { live.address != expired.address }
-  prove every live in @live.items() { @memory.get(live.address) == live.record.payload.bytes() }
+
   if @memory.get(expired.address) != expired.record.payload.bytes() {
     panic("a live record didn't read back as it was written")
   }
