@@ -12,6 +12,11 @@ pub type Logbook { pub readonly memory: Memory, pub readonly live: Heap<Live> }
   // Every live record reads back as it was written, from a bank that's on.
   claim every live in @live.items() { @memory.get(live.address) == live.record.payload.bytes() }
 
+  // Memory holds nothing else, so a released record can't keep a bank on.
+  claim every address: Address {
+    if @memory.get(address) is not none { @live.items().any(live => live.address == address) }
+  }
+
   // No two share an address, so releasing one can't release another.
   claim every address: Address { @live.items().count(live => live.address == address) <= 1 }
 
