@@ -1,3 +1,9 @@
+import sim
+import ./plain/battery as plain_battery
+import ./plain/collar as plain_collar
+import ./plain/history as plain_history
+import ./plain/simulation as plain
+
 const wolf = Setup {
   animal: :wolf,
   seed: 1,
@@ -36,4 +42,48 @@ test "each collar is offered the history's records, up to the second that it sto
     expect history.next().record.written_at >= collar.battery.usage.seconds
     expect collar.battery.prices == prices and collar.battery.capacity == 12_960_000
   }
+}
+
+fn run_plainly(setup: Setup) -> plain.Outcome {
+  Prices { bank_microwatts, wake_microjoules } = setup.prices
+  plain.run(plain.Setup {
+    animal: plain_history.Animal.all[Int(setup.animal)],
+    seed: setup.seed,
+    bank_count: setup.bank_count,
+    battery_size: setup.battery_size,
+    prices: plain_battery.Prices { bank_microwatts, wake_microjoules },
+  })
+}
+
+fn expect_same_collar(fast: Collar, slow: plain_collar.Collar) {
+  expect "{fast.battery.usage}" == "{slow.battery.usage}" and fast.battery.left == slow.battery.left
+  expect fast.stored == slow.stored and fast.dropped == slow.dropped
+  expect fast.most_banks_on == slow.most_banks_on
+}
+
+fn expect_plain_answers(setup: Setup) {
+  (fast, slow) = (run(setup), run_plainly(setup))
+  expect_same_collar(fast.first_fit, slow.first_fit)
+  expect_same_collar(fast.planned, slow.planned)
+}
+
+test "each animal gets the plain simulator's answers, with memory to spare or without" {
+  expect_plain_answers(Setup { ..wolf, animal: each(Animal.all), bank_count: each(5, 16, 64) })
+}
+
+test "likely setups get the plain simulator's answers" (animal: Animal, seed: Int) {
+  expect_plain_answers(Setup {
+    animal,
+    seed,
+    bank_count: sim.one_of([1, 2, 3, 7, 8, 9, 17, 65]),
+    battery_size: 1 + Sim.below(3),
+    prices: Prices {
+      bank_microwatts: sim.one_of([0, 1, 7, 15, 16, 17, 25, 400]),
+      wake_microjoules: sim.one_of([0, 1, 500, 20_000, 1_000_000]),
+    },
+  })
+}
+
+test "any setup with a small battery gets the plain simulator's answers" (setup: Setup) {
+  expect_plain_answers(Setup { ..setup, battery_size: 1 })
 }
