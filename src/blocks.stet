@@ -1,10 +1,20 @@
 // A bank is divided into 64 blocks, so one u64 says which of them are in use. A record takes a run
 // of neighboring blocks.
+import hint
 
 pub const per_bank = 64
+pub const block_bytes = 32
+pub const bank_bytes = per_bank * block_bytes
 
 pub type Block = Int where 0 <= it < per_bank
 pub type Count = Int where 1 <= it <= per_bank
+pub type RecordSize = Int where 1 <= it <= bank_bytes
+
+pub fn needed_for(size: RecordSize) -> Count {
+  claim (result - 1) * block_bytes < size <= result * block_bytes
+
+  (size + block_bytes - 1) / block_bytes
+}
 
 pub spec fn has(bits: u64, block: Int) -> Bool {
   0 <= block < per_bank and ((bits >> block) & 1) == 1
@@ -15,6 +25,12 @@ pub spec fn is_free(used: u64, first: Int, count: Int) -> Bool {
   first + count <= per_bank and every block in 0..64 {
     if first <= block < first + count { not has(used, block) }
   }
+}
+
+pub inline fn is_run_free(used: u64, first: Block, count: Count) -> Bool {
+  claim result == is_free(used, first, count)
+
+  first + count <= per_bank and (used & mask(first, count)) == 0
 }
 
 // Returns the bits of a run.
@@ -43,39 +59,82 @@ pub fn without_run(used: u64, first: Block, count: Count) -> u64 {
   used & ~mask(first, count)
 }
 
+// A search keeps a bit for each block where a free run of some length starts. Pairing each bit with
+// the one `step` places above it adds `step` to that length, so each pass can double it. Four
+// passes are enough for 16 blocks, and six for a whole bank.
+const short_passes = 4
+const all_passes = 6
+const longest_short_run = 1 << short_passes
+
+// The steps for each count and pass, repeated for each of four banks that are searched at once.
+type Step = u64 where it < per_bank
+type Steps = [[[Step; 4]; 8]; per_bank + 1]
+const steps: Steps = make_steps()
+
+fn make_steps() -> Steps {
+  var found: Steps = [[[0; 4]; 8]; per_bank + 1]
+  for count in 1..=per_bank {
+    var length = 1
+    for pass in 0..all_passes {
+      step = min(length, count - length)
+      found[count][pass] = [u64(step); 4]
+      length += step
+    }
+  }
+
+  found
+}
+
 // Returns where the lowest free run of this many blocks starts.
-pub fn find_run(used: u64, count: Count) -> Block? {
-  claim if result is some(first) { is_free(used, first, count) }
-  claim every other in 0..64 {
+pub inline fn find_run(used: u64, count: Count) -> Block? {
+  tested claim if result is some(first) { is_free(used, first, count) }
+  tested claim every other in 0..64 {
     if is_free(used, other, count) { result is some(first) and first <= other }
   }
 
-  // A bit of starts is set if a free run of `length` blocks starts there. Each pass can double the
-  // length.
-  var starts = ~used, length: Count = 1
-  while length < count {
-    invariant every first in 0..64 { has(starts, first) == is_free(used, first, length) }
-
-    step = min(length, count - length)
-    starts = paired(starts, step)
-    length += step
+  var starts = ~used
+  for pass in 0..short_passes { starts &= starts >> Int(steps[count][pass][0]) }
+  if count > longest_short_run {
+    hint.cold_path()
+    for pass in short_passes..all_passes { starts &= starts >> Int(steps[count][pass][0]) }
   }
 
-  lowest(starts)
+  if starts == 0 { none } else { starts.trailing_zeros() }
 }
 
-// Keeps each bit that has another one `step` places above it.
-fn paired(bits: u64, step: Block) -> u64 {
-  claim every at in 0..64 { has(result, at) == (has(bits, at) and has(bits, at + step)) }
+pub type Lane = Int where 0 <= it < 4
 
-  bits & (bits >> step)
-}
-
-fn lowest(bits: u64) -> Block? {
-  claim if result is some(at) { has(bits, at) }
-  claim every other in 0..64 {
-    if has(bits, other) { result is some(at) and at <= other }
+// Searches four banks at once. Returns the first that has a free run, and where its lowest starts.
+pub inline fn find_run_in_four(used: [u64; 4], count: Count) -> (Lane, Block)? {
+  tested claim if result is some((lane, first)) { find_run(used[lane], count) == first }
+  tested claim every other in 0..4 {
+    if find_run(used[other], count) is not none { result is some((lane, _)) and lane <= other }
   }
 
-  if bits == 0 { none } else { bits.trailing_zeros() }
+  var starts = [u64(0); 4]
+  for lane in 0..4 { starts[lane] = ~used[lane] }
+  for pass in 0..short_passes {
+    for lane in 0..4 {
+      starts[lane] &= starts[lane] >> Int(steps[count][pass][lane])
+    }
+  }
+
+  if count > longest_short_run {
+    hint.cold_path()
+    for pass in short_passes..all_passes {
+      for lane in 0..4 {
+        starts[lane] &= starts[lane] >> Int(steps[count][pass][lane])
+      }
+    }
+  }
+
+  var full: u32 = 0
+  for lane in 0..4 {
+    full |= if starts[lane] == 0 { u32(1) << lane } else { 0 }
+  }
+
+  if full == 0b1111 { return none }
+
+  lane = (~full).trailing_zeros()
+  (lane, starts[lane].trailing_zeros())
 }

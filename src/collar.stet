@@ -1,22 +1,24 @@
 // One collar, living through a history until its battery is empty.
-import ./bank { blocks_for }
 import ./battery { Battery, Write }
 import ./history { Entry }
 import ./logbook { Logbook }
-import ./memory { BankCount, BankId, Memory }
+import ./memory { Address, BankCount, Memory, bank_of }
 import ./planner { Planner }
 import ./record { Record, Seconds }
 
 pub type Allocator = first_fit | planned(Planner)
 
-fn Allocator.place(edit self, memory: Memory, record: Record) -> BankId? {
-  claim if result is some(id) { memory.banks[id].has_room(record.payload.size) }
-  claim (result is none) == every bank in memory.banks { not bank.has_room(record.payload.size) }
+fn Allocator.place(edit self, memory: Memory, record: Record) -> Address? {
+  tested claim if result is some(address) {
+    memory.find_room(bank_of(address), record.payload.blocks()) == address
+  }
+
+  tested claim (result is none) == memory.is_full(record.payload.blocks())
 
   if edit self is :planned(planner) {
     planner.place(memory, record)
   } else {
-    memory.first_fit(record.payload.size)
+    memory.first_fit(record.payload.blocks())
   }
 }
 
@@ -44,7 +46,7 @@ pub fn Collar.log(edit self, entry: Entry) {
 // Releases each record that expires by this time. Returns false if the battery runs out.
 fn Collar.advance_to(edit self, time: Seconds) -> Bool {
   // No record is released before its time.
-  claim every live in (old @logbook).live.items() {
+  tested claim every live in (old @logbook).live.items() {
     live.expires_at <= time or @logbook.live.items().has(live)
   }
 
@@ -61,17 +63,17 @@ fn Collar.advance_to(edit self, time: Seconds) -> Bool {
 // Returns false if the battery can't pay for the write.
 fn Collar.write(edit self, entry: Entry) -> Bool {
   // A record is dropped only when no bank has room for it.
-  claim (@dropped != old @dropped)
-    == every bank in (old @logbook).memory.banks { not bank.has_room(entry.record.payload.size) }
+  tested claim (@dropped != old @dropped)
+    == (old @logbook).memory.is_full(entry.record.payload.blocks())
 
-  id = @allocator.place(@logbook.memory, entry.record) else {
+  address = @allocator.place(@logbook.memory, entry.record) else {
     @dropped += 1
     return true
   }
 
   write = Write {
-    blocks: blocks_for(entry.record.payload.size),
-    woke_bank: @logbook.add(entry, id),
+    blocks: entry.record.payload.blocks(),
+    woke_bank: @logbook.add(entry, address),
     was_predicted: @allocator is :planned(_),
   }
 

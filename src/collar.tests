@@ -1,4 +1,4 @@
-import ./bank { RecordSize }
+import ./blocks { RecordSize }
 import ./battery { Prices, Usage }
 import ./logbook { Live }
 import ./record { Kind, Payload }
@@ -10,7 +10,7 @@ fn small_collar(bank_count: BankCount) -> Collar {
 }
 
 fn burst(written_at: Seconds, expires_at: Seconds, size: RecordSize) -> Entry {
-  payload = Payload { start: u16.wrap(written_at + size), size }
+  payload = Payload(u16.wrap(written_at + size), size)
   Entry { record: Record { written_at, kind: :burst, activity: :roaming, payload }, expires_at }
 }
 
@@ -60,7 +60,9 @@ type Lifetime = Int where 1 <= it <= 300
 type Steps = List<Step> where it.size <= 40
 
 fn is_bank_needed(kept: [Live], bank: Int, time: Int) -> Bool {
-  kept.any(live => live.address.bank == bank and live.record.written_at <= time < live.expires_at)
+  kept.any(
+    live => bank_of(live.address) == bank and live.record.written_at <= time < live.expires_at
+  )
 }
 
 test "either allocator keeps every live record, and pays what a plain count says" (steps: Steps) {
@@ -70,28 +72,28 @@ test "either allocator keeps every live record, and pays what a plain count says
   var kept = List<Live>(), now = 0, wakes = 0
   for serial, step in steps {
     now += step.wait
-    payload = Payload { start: u16(serial), size: step.size }
+    payload = Payload(u16(serial), step.size)
     record = Record { written_at: now, kind: step.kind, activity: :roaming, payload }
     collar.log(Entry { record, expires_at: now + step.lifetime })
     if collar.logbook.live.unordered().first_where(live => live.record == record) is some(live) {
-      if not is_bank_needed(kept, live.address.bank, now) { wakes += 1 }
+      if not is_bank_needed(kept, bank_of(live.address), now) { wakes += 1 }
       kept.push(Live { record, expires_at: now + step.lifetime, address: live.address })
     } else {
-      expect not collar.logbook.memory.banks.any(bank => bank.has_room(step.size))
+      expect not [0, 1, 2].any(id => collar.logbook.memory.has_room(id, payload.blocks()))
     }
 
     for live in kept.filter(live => live.expires_at > now) {
-      expect collar.logbook.memory.get(live.address) == live.record.payload.bytes()
+      expect collar.logbook.memory.holds(live.address, live.record.payload)
     }
 
-    for id, bank in collar.logbook.memory.banks {
-      expect bank.is_on == is_bank_needed(kept, id, now)
+    for id in 0..3 {
+      expect collar.logbook.memory.is_on(id) == is_bank_needed(kept, id, now)
     }
   }
 
   var spent = wakes * 1000
   for live in kept {
-    spent += (live.record.payload.size + 31) / 32 + if is_planned { 5 } else { 0 }
+    spent += (live.record.payload.size() + 31) / 32 + if is_planned { 5 } else { 0 }
   }
 
   for second in 0..now {

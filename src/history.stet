@@ -1,6 +1,6 @@
 // Makes up an animal's life, as the endless series of records that its collar writes.
 import random
-import ./bank { RecordSize }
+import ./blocks { RecordSize }
 import ./record { Activity, Kind, Payload, Record, Seconds, hour, minute }
 
 // run_chance is how often roaming ends in a run. cover_chance is how often a satellite pass is
@@ -68,7 +68,7 @@ pub fn History.next(edit self) -> Entry {
   while @next_upload <= now { @schedule_upload() }
 
   (smallest, largest) = size_range(kind)
-  payload = Payload { start: u16.wrap(@rng.next()), size: @rng.between(smallest, largest) }
+  payload = Payload(u16.wrap(@rng.next()), @rng.between(smallest, largest))
   Entry {
     record: Record { written_at: now, kind, activity: @activity, payload },
     expires_at: @draw_expiry(kind, now),

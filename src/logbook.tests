@@ -1,14 +1,14 @@
 import ./record { Payload }
 
 fn fix(start: u16, expires_at: Seconds) -> Entry {
-  payload = Payload { start, size: 24 }
+  payload = Payload(start, 24)
   Entry { record: Record { written_at: 0, kind: :fix, activity: :resting, payload }, expires_at }
 }
 
 test "records expire in order of time, and the last one powers the bank down" {
   var logbook = Logbook.new(1)
   expect logbook.add(fix(1, 30), 0)
-  expect not logbook.add(fix(2, 10), 0)
+  expect not logbook.add(fix(2, 10), 1)
 
   expect logbook.next_expiry() == 10 and logbook.expire(10) == fix(2, 10).record
   expect logbook.memory.banks_on == 1

@@ -1,7 +1,6 @@
 // The allocator that fills banks with records that are likely to expire together.
-import ./bank { Bank }
 import ./battery { Prices }
-import ./memory { BankId, Memory, max_banks }
+import ./memory { Address, BankId, Memory, bank_of, max_banks }
 import ./predictor { Predictor }
 import ./record { Record, Seconds }
 
@@ -19,26 +18,29 @@ pub type Planner {
 
 pub fn Planner.new(prices: Prices) -> Planner { Planner { prices, predictor: Predictor.new() } }
 
-// Returns the cheapest bank that has room, or the lowest of several, and expects the record to be
-// stored there.
-pub fn Planner.place(edit self, memory: Memory, record: Record) -> BankId? {
-  claim if result is some(id) { memory.banks[id].has_room(record.payload.size) }
-  claim (result is none) == every bank in memory.banks { not bank.has_room(record.payload.size) }
+// Returns a place in the cheapest bank that has room, or the lowest of several, and expects the
+// record to be stored there.
+pub fn Planner.place(edit self, memory: Memory, record: Record) -> Address? {
+  tested claim if result is some(address) {
+    memory.find_room(bank_of(address), record.payload.blocks()) == address
+  }
+
+  tested claim (result is none) == memory.is_full(record.payload.blocks())
 
   now = record.written_at
   lifetime = @predictor.lifetime(record)
   var best: BankId? = none, best_cost = 0
-  for id, bank in memory.banks {
-    cost = expected_cost(@prices, bank, @due[id] - now, lifetime)
-    if (best is none or cost < best_cost) and bank.has_room(record.payload.size) {
+  for id in 0..memory.bank_count {
+    cost = expected_cost(@prices, memory.is_on(id), @due[id] - now, lifetime)
+    if (best is none or cost < best_cost) and memory.has_room(id, record.payload.blocks()) {
       best = id
       best_cost = cost
     }
   }
 
   id = try best
-  @due[id] = if memory.banks[id].is_on { max(@due[id], now + lifetime) } else { now + lifetime }
-  id
+  @due[id] = if memory.is_on(id) { max(@due[id], now + lifetime) } else { now + lifetime }
+  memory.find_room(id, record.payload.blocks())
 }
 
 pub fn Planner.learn(edit self, expired: Record, lifetime: Seconds) {
@@ -46,8 +48,8 @@ pub fn Planner.learn(edit self, expired: Record, lifetime: Seconds) {
 }
 
 // Returns the microjoules that a record is expected to add by going in this bank.
-fn expected_cost(prices: Prices, bank: Bank, due_in: Int, lifetime: Seconds) -> Int {
-  if not bank.is_on {
+fn expected_cost(prices: Prices, is_on: Bool, due_in: Int, lifetime: Seconds) -> Int {
+  if not is_on {
     return prices.wake_microjoules + lifetime * prices.bank_microwatts
   }
 

@@ -1,4 +1,4 @@
-import ./bank { RecordSize }
+import ./blocks { RecordSize }
 import ./battery { Price }
 import ./memory { BankCount }
 import ./record { Kind, Payload, hour }
@@ -13,10 +13,10 @@ fn Bench.new(bank_count: BankCount, wake_microjoules: Price) -> Bench {
 }
 
 fn Bench.put(edit self, written_at: Seconds, kind: Kind, size: RecordSize = 32) -> BankId? {
-  payload = Payload { start: 0, size }
-  id = try @planner.place(@memory, Record { written_at, kind, activity: :roaming, payload })
-  _ = @memory.store(id, payload.bytes())
-  id
+  payload = Payload(0, size)
+  address = try @planner.place(@memory, Record { written_at, kind, activity: :roaming, payload })
+  _ = @memory.store(address, payload)
+  bank_of(address)
 }
 
 test "records that should expire together share a bank" {

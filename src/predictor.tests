@@ -1,7 +1,7 @@
 import ./record { Activity, Kind, Payload }
 
 fn sample(kind: Kind, activity: Activity) -> Record {
-  Record { written_at: 0, kind, activity, payload: Payload { start: 0, size: 1 } }
+  Record { written_at: 0, kind, activity, payload: Payload(0, 1) }
 }
 
 test "before anything has expired, the kind decides" {

@@ -1,6 +1,5 @@
 // What the collar knows about a record when it's written. That leaves out when it will expire.
-import random
-import ./bank { RecordSize, bank_bytes }
+import ./blocks { RecordSize }
 
 // Whole seconds since the collar was fitted, or between two such times.
 pub type Seconds = Size
@@ -14,14 +13,18 @@ pub type Activity = resting | roaming | running
 
 pub data Record { written_at: Seconds, kind: Kind, activity: Activity, payload: Payload }
 
-// A record's contents are a stretch of noise, so that they can be checked later without a copy.
-pub data Payload { start: u16, size: RecordSize }
+// A record's contents are `size` bytes of a fixed noise, from `start` on. Those two numbers stand
+// for the bytes exactly, so they're what a bank holds, and the noise itself is never needed.
+pub type Payload { pub readonly bits: PayloadBits }
 
-const noise: List<u8> = make_noise()
+pub type PayloadBits = u32 where 1 << 16 <= it < (blocks.bank_bytes + 1) << 16
 
-fn make_noise() -> List<u8> {
-  var rng = random.new(0)
-  rng.bytes((1 << 16) + bank_bytes)
+pub fn Payload.new(start: u16, size: RecordSize) -> Payload {
+  claim result.size() == size
+
+  Payload { bits: (u32(size) << 16) | start }
 }
 
-pub fn Payload.bytes(self) -> [u8] { noise[@start..Int(@start) + @size] }
+pub fn Payload.size(self) -> RecordSize { @bits >> 16 }
+
+pub fn Payload.blocks(self) -> blocks.Count { blocks.needed_for(@size()) }

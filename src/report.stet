@@ -1,6 +1,6 @@
 // Words the outcome of a simulation.
 import unicode
-import ./bank { bank_bytes }
+import ./blocks { bank_bytes }
 import ./collar { Collar }
 import ./record { Seconds, day }
 import ./simulation { Outcome, Setup }
