@@ -8,13 +8,7 @@ import ./record { Record, Seconds }
 
 pub type Allocator = first_fit | planned(Planner)
 
-fn Allocator.place(edit self, memory: Memory, record: Record) -> Address? {
-  tested claim if result is some(address) {
-    memory.find_room(bank_of(address), record.payload.blocks()) == address
-  }
-
-  tested claim (result is none) == memory.is_full(record.payload.blocks())
-
+inline fn Allocator.place(edit self, memory: Memory, record: Record) -> Address? {
   if edit self is :planned(planner) {
     planner.place(memory, record)
   } else {
@@ -31,13 +25,16 @@ pub type Collar {
   pub readonly dropped: Size = 0,
   pub readonly most_banks_on: Size = 0,
 }
+  tested claim if @allocator is :planned(planner) { planner.is_current(@logbook.memory) }
 
 pub fn Collar.new(take allocator: Allocator, bank_count: BankCount, battery: Battery) -> Collar {
+  require if allocator is :planned(planner) { planner.is_current(Memory.new(bank_count)) }
+
   Collar { allocator, logbook: Logbook.new(bank_count), battery }
 }
 
 // Moves on to the entry's time and writes its record, unless the battery runs out first.
-pub fn Collar.log(edit self, entry: Entry) {
+pub simd fn Collar.log(edit self, entry: Entry) {
   if @is_running {
     @is_running = @advance_to(entry.record.written_at) and @write(entry)
   }
@@ -54,14 +51,18 @@ fn Collar.advance_to(edit self, time: Seconds) -> Bool {
     if not @battery.run_until(now, @logbook.memory.banks_on) { return false }
 
     expired = @logbook.expire(now)
-    if edit @allocator is :planned(planner) { planner.learn(expired, now - expired.written_at) }
+    if edit @allocator is :planned(planner) {
+      bank = bank_of(expired.address)
+      planner.learn(bank, expired.record.class, u32(now - expired.record.written_at))
+      if not @logbook.memory.is_on(bank) { planner.forget(@logbook.memory, bank) }
+    }
   }
 
   @battery.run_until(time, @logbook.memory.banks_on)
 }
 
 // Returns false if the battery can't pay for the write.
-fn Collar.write(edit self, entry: Entry) -> Bool {
+inline fn Collar.write(edit self, entry: Entry) -> Bool {
   // A record is dropped only when no bank has room for it.
   tested claim (@dropped != old @dropped)
     == (old @logbook).memory.is_full(entry.record.payload.blocks())

@@ -1,7 +1,8 @@
 import ./blocks { RecordSize }
 import ./battery { Prices, Usage }
 import ./logbook { Live }
-import ./record { Kind, Payload }
+import ./predictor { Predictor }
+import ./record { Kind, Payload, class_of }
 
 const prices = Prices { bank_microwatts: 25, wake_microjoules: 1000 }
 
@@ -9,9 +10,9 @@ fn small_collar(bank_count: BankCount) -> Collar {
   Collar.new(:first_fit, bank_count, Battery.new(1, prices))
 }
 
-fn burst(written_at: Seconds, expires_at: Seconds, size: RecordSize) -> Entry {
+fn burst(written_at: record.Time, expires_at: Seconds, size: RecordSize) -> Entry {
   payload = Payload(u16.wrap(written_at + size), size)
-  Entry { record: Record { written_at, kind: :burst, activity: :roaming, payload }, expires_at }
+  Entry { record: Record { written_at, payload, class: class_of(:burst, :roaming) }, expires_at }
 }
 
 test "one lingering record keeps a whole bank powered" {
@@ -43,7 +44,7 @@ test "a collar stops when its battery is empty" {
 }
 
 test "the planner learns a lifetime only once the record has expired" {
-  var brief = Collar.new(:planned(Planner.new(prices)), 4, Battery.new(1, prices))
+  var brief = Collar.new(:planned(Planner.new(prices, Predictor.new())), 4, Battery.new(1, prices))
   var lingering = copy brief
   brief.log(burst(0, 5, 32))
   lingering.log(burst(0, 5000, 32))
@@ -67,13 +68,18 @@ fn is_bank_needed(kept: [Live], bank: Int, time: Int) -> Bool {
 
 test "either allocator keeps every live record, and pays what a plain count says" (steps: Steps) {
   is_planned = each(false, true)
-  allocator: Allocator = if is_planned { :planned(Planner.new(prices)) } else { :first_fit }
+  allocator: Allocator = if is_planned {
+    :planned(Planner.new(prices, Predictor.new()))
+  } else {
+    :first_fit
+  }
+
   var collar = Collar.new(allocator, 3, Battery.new(1, prices))
   var kept = List<Live>(), now = 0, wakes = 0
   for serial, step in steps {
     now += step.wait
     payload = Payload(u16(serial), step.size)
-    record = Record { written_at: now, kind: step.kind, activity: :roaming, payload }
+    record = Record { written_at: u32(now), payload, class: class_of(step.kind, :roaming) }
     collar.log(Entry { record, expires_at: now + step.lifetime })
     if collar.logbook.live.unordered().first_where(live => live.record == record) is some(live) {
       if not is_bank_needed(kept, bank_of(live.address), now) { wakes += 1 }

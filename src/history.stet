@@ -1,7 +1,7 @@
 // Makes up an animal's life, as the endless series of records that its collar writes.
 import random
 import ./blocks { RecordSize }
-import ./record { Activity, Kind, Payload, Record, Seconds, hour, minute }
+import ./record { Activity, Kind, Payload, Record, Seconds, class_of, hour, minute }
 
 // run_chance is how often roaming ends in a run. cover_chance is how often a satellite pass is
 // missed after one that worked, and stay_chance is how often it's missed after a miss.
@@ -70,7 +70,7 @@ pub fn History.next(edit self) -> Entry {
   (smallest, largest) = size_range(kind)
   payload = Payload(u16.wrap(@rng.next()), @rng.between(smallest, largest))
   Entry {
-    record: Record { written_at: now, kind, activity: @activity, payload },
+    record: Record { written_at: u32(now), payload, class: class_of(kind, @activity) },
     expires_at: @draw_expiry(kind, now),
   }
 }

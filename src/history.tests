@@ -15,13 +15,13 @@ test "the seed decides the history" {
 }
 
 test "summaries wait for a satellite pass, and a bear's can wait for days" {
-  summaries = first_entries(:bear, 1, 100_000).filter(entry => entry.record.kind == :summary)
+  summaries = first_entries(:bear, 1, 100_000).filter(entry => entry.record.kind() == :summary)
   expect summaries.all(entry => entry.expires_at % (6 * hour) == 0)
   expect summaries.any(entry => entry.expires_at - entry.record.written_at > 48 * hour)
 }
 
 test "most bursts are gone in minutes, but a few linger for hours" {
-  bursts = first_entries(:wolf, 1, 20_000).filter(entry => entry.record.kind == :burst)
+  bursts = first_entries(:wolf, 1, 20_000).filter(entry => entry.record.kind() == :burst)
   lingering = bursts.count(entry => entry.expires_at - entry.record.written_at > 17 * minute)
   expect 0 < lingering < bursts.size / 100
 }

@@ -36,7 +36,7 @@ pub fn Logbook.add(edit self, entry: Entry, address: Address) -> Bool {
 pub fn Logbook.next_expiry(self) -> Seconds? { @live.peek()?.expires_at }
 
 // Releases the record that expires first, which has to be due, and returns it.
-pub fn Logbook.expire(edit self, now: Seconds) -> Record {
+pub fn Logbook.expire(edit self, now: Seconds) -> Live {
   require @next_expiry() == now
   tested claim every live in (old @live).items() {
     live.expires_at == now or @live.items().has(live)
@@ -44,5 +44,5 @@ pub fn Logbook.expire(edit self, now: Seconds) -> Record {
 
   expired = @live.pop(expires_first) else panic("a record is due")
   _ = @memory.release(expired.address, expired.record.payload)
-  expired.record
+  expired
 }

@@ -61,6 +61,11 @@ pub fn Memory.new(bank_count: BankCount) -> Memory {
 // A bank has power just while some of its blocks are in use.
 pub fn Memory.is_on(self, bank: BankId) -> Bool { bank < @bank_count and @used[bank] != 0 }
 
+// Whether this many banks in a row are all off.
+pub inline fn Memory.are_off(self, first: BankId, count: Size) -> Bool {
+  @used[first..min(first + count, max(first, @bank_count))].all(bits => bits == 0)
+}
+
 // Whether the live record at this address reads back as this.
 pub fn Memory.holds(self, address: Address, payload: Payload) -> Bool {
   tested claim if result { @is_on(bank_of(address)) }

@@ -1,63 +1,222 @@
 // The allocator that fills banks with records that are likely to expire together.
+import hint
 import ./battery { Prices }
-import ./memory { Address, BankId, Memory, bank_of, max_banks }
+import ./blocks { Count, per_bank }
+import ./memory { Address, BankId, Memory, address_of, bank_of, max_banks }
 import ./predictor { Predictor }
-import ./record { Record, Seconds }
+import ./record { Record, Time }
 
 // A record in a bank that outlasts it costs no power, but takes room that a longer-lived one may
 // need. So this many seconds of such slack count as one second of power. Lower values keep too many
 // half-empty banks on, and higher ones mix the records as first fit does.
 const slack_discount = 16
 
+// Banks are compared a row at a time, one in each lane of a vector.
+const row_size = 8
+type Row = Int where 0 <= it < max_banks / row_size
+
+// A bank's bid has its rank above its id, so the least bid is the cheapest bank's, or the lowest's
+// of several. A rank of `unranked` is too large to fit, and says only that the bank is a poor
+// match.
+const unranked: u32 = (1 << 23) - 1
+const no_bid: u32 = u32.max_value()
+type RankedLifetime = u32 where it < (1 << 23) / slack_discount
+
+type Boundary = Int where 0 <= it <= max_banks
+
 pub type Planner {
   prices: Prices,
-  predictor: Predictor,
+  pub readonly predictor: Predictor,
   // For each bank that's on, the latest predicted expiry among the records put there since it woke.
-  due: [Seconds; max_banks] = [0; max_banks],
+  due: [Time; max_banks] = [0; max_banks],
+  // No free run in a bank that's on is longer than this. It's lowered only when a search fails.
+  room: [i32; max_banks] = [0; max_banks],
+  // The lowest bank that's off, or the bank count. No bank is on past the last row.
+  first_off: Boundary = 0,
+  last_row: Row = 0,
 }
 
-pub fn Planner.new(prices: Prices) -> Planner { Planner { prices, predictor: Predictor.new() } }
+pub fn Planner.new(prices: Prices, predictor: Predictor) -> Planner {
+  Planner { prices, predictor }
+}
+
+// Whether all that the planner remembers about the banks is true of this memory.
+pub fn Planner.is_current(self, memory: Memory) -> Bool {
+  for bank in 0..max_banks {
+    room = Int(@room[bank])
+    is_right = if memory.is_on(bank) {
+      bank != @first_off
+        and bank / row_size <= @last_row
+        and room >= 0
+        and (room >= per_bank or not memory.has_room(bank, room + 1))
+    } else {
+      bank >= @first_off and room == 0
+    }
+
+    if not is_right { return false }
+  }
+
+  true
+}
 
 // Returns a place in the cheapest bank that has room, or the lowest of several, and expects the
 // record to be stored there.
-pub fn Planner.place(edit self, memory: Memory, record: Record) -> Address? {
-  tested claim if result is some(address) {
-    memory.find_room(bank_of(address), record.payload.blocks()) == address
+pub inline fn Planner.place(edit self, memory: Memory, record: Record) -> Address? {
+  tested claim if (old self).is_current(memory) {
+    (result is none) == memory.is_full(record.payload.blocks())
   }
 
-  tested claim (result is none) == memory.is_full(record.payload.blocks())
+  tested claim if result is some(address) and (old self).is_current(memory) {
+    (old self).cheapest(memory, record) == bank_of(address)
+      and memory.find_room(bank_of(address), record.payload.blocks()) == address
+  }
 
-  now = record.written_at
-  lifetime = @predictor.lifetime(record)
+  count = record.payload.blocks()
+  lifetime = @predictor.lifetime(record.class)
+  expiry = record.written_at + lifetime
+  wake_cost = @wake_cost(lifetime)
+  loop {
+    bid = if RankedLifetime.of(lifetime) is some(ranked) {
+      @least_bid(record.written_at, ranked, count)
+    } else {
+      unranked << 8
+    }
+
+    var bank: BankId = bid & 0xff
+    if (bid >> 8) >= unranked {
+      hint.cold_path()
+      if bid == no_bid { return @wake(memory, expiry) }
+
+      bank = try @cheapest(memory, record)
+      if bank == @first_off { return @wake(memory, expiry) }
+    } else if @cost_of(bid >> 8) >= wake_cost {
+      hint.cold_path()
+      is_dearer = @cost_of(bid >> 8) > wake_cost
+      if @first_off < (if is_dearer { memory.bank_count } else { bank }) {
+        return @wake(memory, expiry)
+      }
+    }
+
+    if memory.find_room(bank, count) is some(address) {
+      @due[bank] = max(@due[bank], expiry)
+      return address
+    }
+
+    @room[bank] = i32(count - 1)
+  }
+}
+
+// Chooses the lowest bank that's off, if there is one.
+inline fn Planner.wake(edit self, memory: Memory, expiry: Time) -> Address? {
+  if @first_off >= memory.bank_count { return none }
+
+  bank = @first_off
+  @due[bank] = expiry
+  @room[bank] = per_bank
+  @last_row = max(@last_row, bank / row_size)
+  @first_off += 1
+  while @first_off < max_banks and memory.is_on(@first_off) { @first_off += 1 }
+  address_of(bank, 0)
+}
+
+// Hears that a record has been released from a bank, and how long it lasted.
+pub inline fn Planner.learn(edit self, bank: BankId, class: record.Class, lifetime: Time) {
+  @room[bank] = per_bank
+  @predictor.learn(class, lifetime)
+}
+
+// Hears that a bank has powered down.
+pub inline fn Planner.forget(edit self, memory: Memory, bank: BankId) {
+  @room[bank] = 0
+  @first_off = min(@first_off, bank)
+  while @last_row > 0 and memory.are_off(@last_row * row_size, row_size) { @last_row -= 1 }
+}
+
+// Returns the least bid among the banks that are on and may have room.
+inline fn Planner.least_bid(self, now: Time, lifetime: RankedLifetime, count: Count) -> u32 {
+  var least = @bids(0, now, lifetime, count), row = @last_row
+  while row > 0 {
+    bids = @bids(row, now, lifetime, count)
+    for lane in 0..row_size { least[lane] = min(least[lane], bids[lane]) }
+    row -= 1
+  }
+
+  var bid = no_bid
+  for lane in 0..row_size { bid = min(bid, least[lane]) }
+  bid
+}
+
+// Ranks a row's banks in the order of their `sharing_cost`, in 32 bits. A rank is that cost at a
+// price of at most 16 µW, since from there on every second of mismatch costs something.
+inline fn Planner.bids(
+  self,
+  row: Row,
+  now: Time,
+  lifetime: RankedLifetime,
+  count: Count,
+) -> [u32; row_size] {
+  var ranks = [u32(0); row_size], bids = [u32(0); row_size]
+  for lane in 0..row_size {
+    due = @due[row * row_size + lane]
+    remaining = max(due, now) - min(due, now)
+    shorter = min(remaining, lifetime)
+    ranks[lane] = max(remaining - shorter, (lifetime - shorter) * slack_discount)
+  }
+
+  if @prices.bank_microwatts < slack_discount {
+    hint.cold_path()
+    for lane in 0..row_size {
+      ranks[lane] = u32(Int(ranks[lane]) * @prices.bank_microwatts / slack_discount)
+    }
+  }
+
+  for lane in 0..row_size {
+    bank = row * row_size + lane
+    bid = (min(ranks[lane], unranked) << 8) | u32(bank)
+    bids[lane] = if @room[bank] < i32(count) { no_bid } else { bid }
+  }
+
+  bids
+}
+
+// Returns the microjoules that a rank stands for.
+inline fn Planner.cost_of(self, rank: u32) -> Int {
+  Int(rank) * max(@prices.bank_microwatts, slack_discount) / slack_discount
+}
+
+// Prices every bank in full, as is needed only when days of mismatch are the best on offer.
+fn Planner.cheapest(self, memory: Memory, record: Record) -> BankId? {
+  hint.no_inline()
+  lifetime = @predictor.lifetime(record.class)
   var best: BankId? = none, best_cost = 0
-  for id in 0..memory.bank_count {
-    cost = expected_cost(@prices, memory.is_on(id), @due[id] - now, lifetime)
-    if (best is none or cost < best_cost) and memory.has_room(id, record.payload.blocks()) {
-      best = id
+  for bank in 0..memory.bank_count {
+    cost = if memory.is_on(bank) {
+      @sharing_cost(Int(@due[bank]) - record.written_at, lifetime)
+    } else {
+      @wake_cost(lifetime)
+    }
+
+    if (best is none or cost < best_cost) and memory.has_room(bank, record.payload.blocks()) {
+      best = bank
       best_cost = cost
     }
   }
 
-  id = try best
-  @due[id] = if memory.is_on(id) { max(@due[id], now + lifetime) } else { now + lifetime }
-  memory.find_room(id, record.payload.blocks())
+  best
 }
 
-pub fn Planner.learn(edit self, expired: Record, lifetime: Seconds) {
-  @predictor.learn(expired, lifetime)
+// Returns the microjoules that a record is expected to add by going in a bank that's off.
+inline fn Planner.wake_cost(self, lifetime: Time) -> Int {
+  @prices.wake_microjoules + Int(lifetime) * @prices.bank_microwatts
 }
 
-// Returns the microjoules that a record is expected to add by going in this bank.
-fn expected_cost(prices: Prices, is_on: Bool, due_in: Int, lifetime: Seconds) -> Int {
-  if not is_on {
-    return prices.wake_microjoules + lifetime * prices.bank_microwatts
-  }
-
+// Returns the microjoules that a record is expected to add by going in a bank that's on.
+fn Planner.sharing_cost(self, due_in: Int, lifetime: Int) -> Int {
   // An overdue bank holds a record that was mispredicted. Expect it to linger for as long again.
   remaining = due_in.abs()
   if lifetime >= remaining {
-    (lifetime - remaining) * prices.bank_microwatts
+    (lifetime - remaining) * @prices.bank_microwatts
   } else {
-    (remaining - lifetime) * prices.bank_microwatts / slack_discount
+    (remaining - lifetime) * @prices.bank_microwatts / slack_discount
   }
 }

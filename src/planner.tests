@@ -1,3 +1,4 @@
+import sim
 import ./blocks { RecordSize }
 import ./battery { Price }
 import ./memory { BankCount }
@@ -8,13 +9,18 @@ import ./record { Kind, Payload, hour }
 type Bench { planner: Planner, memory: Memory }
 
 fn Bench.new(bank_count: BankCount, wake_microjoules: Price) -> Bench {
-  planner = Planner.new(Prices { bank_microwatts: 25, wake_microjoules })
+  planner = Planner.new(Prices { bank_microwatts: 25, wake_microjoules }, Predictor.new())
   Bench { planner, memory: Memory.new(bank_count) }
 }
 
-fn Bench.put(edit self, written_at: Seconds, kind: Kind, size: RecordSize = 32) -> BankId? {
+fn Bench.put(edit self, written_at: record.Time, kind: Kind, size: RecordSize = 32) -> BankId? {
   payload = Payload(0, size)
-  address = try @planner.place(@memory, Record { written_at, kind, activity: :roaming, payload })
+  address = try @planner.place(@memory, Record {
+    written_at,
+    payload,
+    class: record.class_of(kind, :roaming),
+  })
+
   _ = @memory.store(address, payload)
   bank_of(address)
 }
@@ -42,4 +48,43 @@ test "a poor match is better than dropping a record" {
   expect bench.put(0, :summary) == 0 and bench.put(0, :burst, 2048) == 1
   expect bench.put(0, :burst, 2016) == 0
   expect bench.put(0, :burst, 1) is none
+}
+
+// Waits and lifetimes run from seconds to years, so that some banks are too far off to be ranked.
+fn any_span() -> u32 { u32(Sim.below(1 << sim.one_of([1, 3, 6, 12, 19, 20, 24]))) }
+
+test "bids choose the bank that full prices would" (_: u8) {
+  prices = Prices {
+    bank_microwatts: sim.one_of([0, 1, 7, 15, 16, 17, 25, 1_000_000_000]),
+    wake_microjoules: sim.one_of([0, 1, 25, 500, 1_000_000, 1_000_000_000]),
+  }
+
+  var predictor = Predictor.new()
+  for class in 0..3 {
+    lifetime = any_span()
+    for _ in 0..250 { predictor.learn(u8(class), lifetime) }
+  }
+
+  var planner = Planner.new(prices, predictor), memory = Memory.new(sim.one_of([1, 3, 8, 9, 20]))
+  var live = List<(Address, Record)>(), now: u32 = 0
+  for _ in 0..60 {
+    if Sim.below(4) == 0 { now += any_span() }
+    payload = Payload(0, sim.one_of([1, 300, 1100, 2048]))
+    record = Record { written_at: now, payload, class: u8(Sim.below(3)) }
+    cheapest = planner.cheapest(memory, record)
+    placed = planner.place(memory, record)
+    expect placed.map(bank_of) == cheapest
+    if placed is some(address) {
+      _ = memory.store(address, payload)
+      live.push((address, record))
+    }
+
+    if Sim.below(3) == 0 and not live.is_empty() {
+      (address, expired) = live.remove(Sim.below(live.size))
+      planner.learn(bank_of(address), expired.class, any_span())
+      if memory.release(address, expired.payload) { planner.forget(memory, bank_of(address)) }
+    }
+
+    expect planner.is_current(memory)
+  }
 }

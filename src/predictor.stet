@@ -1,9 +1,8 @@
-// Predicts a record's lifetime from how long similar ones lasted. Records are similar if they have
-// the same kind and were written during the same activity.
-import ./record { Record, Seconds, hour, minute }
+// Predicts a record's lifetime from how long similar ones lasted, which are those of its class.
+import ./record { Activity, Class, Kind, Time, class_count, class_of, hour, minute }
 
 // The designer's guess, which holds until similar records have expired.
-table first_guess(kind: record.Kind) -> Seconds {
+table first_guess(kind: Kind) -> Time {
   :fix     => 30 * minute
   :burst   => minute
   :summary => 6 * hour
@@ -12,23 +11,23 @@ table first_guess(kind: record.Kind) -> Seconds {
 // Each lesson moves an estimate by at most about one part in this many.
 const inertia = 16
 
-// The estimates are indexed by kind, and then by activity.
-pub type Predictor { estimates: List<List<Seconds>> }
+pub type Predictor { estimates: [Time; class_count] }
 
 pub fn Predictor.new() -> Predictor {
-  Predictor {
-    estimates: record.Kind.all.map(kind => record.Activity.all.map(_ => first_guess(kind))),
+  var estimates = [u32(0); class_count]
+  for kind in Kind.all {
+    for activity in Activity.all { estimates[class_of(kind, activity)] = first_guess(kind) }
   }
+
+  Predictor { estimates }
 }
 
-pub fn Predictor.lifetime(self, of: Record) -> Seconds {
-  @estimates[Int(of.kind)][Int(of.activity)]
-}
+pub fn Predictor.lifetime(self, class: Class) -> Time { @estimates[class] }
 
 // Takes a small step toward the true lifetime, so the estimate settles near the median. A mean
 // would be thrown off by the rare burst that lasts a thousand times as long as the others.
-pub fn Predictor.learn(edit self, expired: Record, lifetime: Seconds) {
-  edit estimate = @estimates[Int(expired.kind)][Int(expired.activity)]
+pub inline fn Predictor.learn(edit self, class: Class, lifetime: Time) {
+  estimate = Int(@estimates[class])
   step = estimate / inertia + 1
-  estimate = lifetime.clamp(estimate - step, estimate + step)
+  @estimates[class] = u32(Int(lifetime).clamp(estimate - step, estimate + step))
 }

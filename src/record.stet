@@ -11,7 +11,18 @@ pub const day = 24 * hour
 pub type Kind = fix | burst | summary
 pub type Activity = resting | roaming | running
 
-pub data Record { written_at: Seconds, kind: Kind, activity: Activity, payload: Payload }
+// Seconds as a record keeps them. They reach 136 years, and the largest battery lasts under 118.
+pub type Time = u32
+
+// Records are in the same class if they're of one kind, and were written during the same activity.
+pub const class_count = 9
+pub type Class = u8 where it < class_count
+
+pub fn class_of(kind: Kind, activity: Activity) -> Class { u8(Int(kind) * 3 + Int(activity)) }
+
+pub data Record { written_at: Time, payload: Payload, class: Class }
+
+pub fn Record.kind(self) -> Kind { Kind.all[@class / 3] }
 
 // A record's contents are `size` bytes of a fixed noise, from `start` on. Those two numbers stand
 // for the bytes exactly, so they're what a bank holds, and the noise itself is never needed.

@@ -4,6 +4,7 @@ import ./collar { Collar }
 import ./history { Animal, History }
 import ./memory { BankCount }
 import ./planner { Planner }
+import ./predictor { Predictor }
 
 pub data Setup {
   animal: Animal,
@@ -23,7 +24,8 @@ pub fn run(setup: Setup) -> Outcome {
 
   battery = Battery.new(setup.battery_size, setup.prices)
   var first_fit = Collar.new(:first_fit, setup.bank_count, battery)
-  var planned = Collar.new(:planned(Planner.new(setup.prices)), setup.bank_count, battery)
+  var planned =
+    Collar.new(:planned(Planner.new(setup.prices, Predictor.new())), setup.bank_count, battery)
   var history = History.new(setup.animal, setup.seed)
   while first_fit.is_running or planned.is_running {
     entry = history.next()
