@@ -1,7 +1,7 @@
 // Makes up an animal's life, as the endless series of records that its collar writes.
 import random
 import ./blocks { RecordSize }
-import ./record { Activity, Kind, Payload, Record, Seconds, class_of, hour, minute }
+import ./record { Activity, Kind, Payload, Record, Seconds, Time, class_of, hour, minute }
 
 // run_chance is how often roaming ends in a run. cover_chance is how often a satellite pass is
 // missed after one that worked, and stay_chance is how often it's missed after a miss.
@@ -43,7 +43,7 @@ table size_range(kind: Kind) -> (RecordSize, RecordSize) {
   :summary => (48, 128)
 }
 
-pub data Entry { record: Record, expires_at: Seconds } where expires_at > record.written_at
+pub data Entry { record: Record, expires_at: Time } where expires_at > record.written_at
 
 pub type History {
   animal: Animal,
@@ -71,7 +71,7 @@ pub fn History.next(edit self) -> Entry {
   payload = Payload(u16.wrap(@rng.next()), @rng.between(smallest, largest))
   Entry {
     record: Record { written_at: u32(now), payload, class: class_of(kind, @activity) },
-    expires_at: @draw_expiry(kind, now),
+    expires_at: u32(@draw_expiry(kind, now)),
   }
 }
 

@@ -1,12 +1,12 @@
 // Words the outcome of a simulation.
 import unicode
 import ./blocks { bank_bytes }
-import ./collar { Collar }
+import ./collar { Collar, Collars }
 import ./record { Seconds, day }
-import ./simulation { Outcome, Setup }
+import ./simulation { Setup }
 
-pub fn text(setup: Setup, outcome: Outcome) -> Text {
-  Outcome { first_fit, planned } = outcome
+pub fn text(setup: Setup, outcome: Collars) -> Text {
+  Collars { first_fit, planned } = outcome
   heading(setup)
     + "\n"
     + comparison(outcome)
@@ -24,7 +24,7 @@ fn heading(setup: Setup) -> Text {
     """
 }
 
-fn comparison(outcome: Outcome) -> Text {
+fn comparison(outcome: Collars) -> Text {
   rows: List<List<Text>> = [
     ["", "first fit", "planner"],
     row(outcome, "Battery life (days)", collar => days(collar.battery.usage.seconds)),
@@ -44,7 +44,7 @@ fn comparison(outcome: Outcome) -> Text {
   unicode.format_table(rows, [:left, :right, :right])
 }
 
-fn row(outcome: Outcome, label: Str, cell: fn(Collar) -> Text) -> List<Text> {
+fn row(outcome: Collars, label: Str, cell: fn(Collar) -> Text) -> List<Text> {
   [label, cell(outcome.first_fit), cell(outcome.planned)]
 }
 

@@ -1,4 +1,5 @@
 import sim
+import ./collar { Collar }
 import ./plain/battery as plain_battery
 import ./plain/collar as plain_collar
 import ./plain/history as plain_history
@@ -13,14 +14,14 @@ const wolf = Setup {
 }
 
 test "the planner keeps a wolf's collar running longer" {
-  Outcome { first_fit, planned } = run(wolf)
+  Collars { first_fit, planned } = run(wolf)
   expect planned.battery.usage.seconds > first_fit.battery.usage.seconds
   expect first_fit.dropped == 0 and planned.dropped == 0
 }
 
 test "if banks cost nothing, the planner loses by what it spent on predicting" {
   free = Prices { bank_microwatts: 0, wake_microjoules: 0 }
-  Outcome { first_fit, planned } = run(Setup { ..wolf, prices: free })
+  Collars { first_fit, planned } = run(Setup { ..wolf, prices: free })
   expect planned.battery.usage.seconds < first_fit.battery.usage.seconds
   expect planned.battery.usage.predictions == planned.stored
   expect first_fit.battery.usage.predictions == 0

@@ -1,0 +1,122 @@
+// A binary heap of expiry times, each with a tag that says whose it is.
+//
+// Careful: the order in which equal times come out is the order in which the predictor learns, so
+// it shows in the report. It's that of std's Heap, which the plain simulator uses: a pop sinks the
+// hole to the bottom, going left on a tie, and an item rises only past later ones.
+import hint
+import ./record { Time }
+
+// A slot has its time above its tag.
+const tag_bits: u64 = 0xffff_ffff
+const vacant = u64.max_value()
+
+// Every pop goes through up to this many slots without a loop or a test of bounds.
+const least_slots = 64
+
+pub type Expiries {
+  // Slot 0 is earlier than any item, and slot 1 is the root. The last level is padded with vacant
+  // slots, which are later than any. So a walk needn't ask where the items end.
+  slots: Slots,
+  pub readonly size: Size = 0,
+}
+  tested claim @slots.size.is_power_of_two() and @size < @slots.size and @slots[0] == 0
+  tested claim @slots[@size + 1..].all(slot => slot == vacant)
+  tested claim every at in 1..=@size { not is_later(@slots[at / 2], @slots[at]) }
+
+type Slots = List<u64> where it.size >= least_slots
+
+fn is_later(a: u64, b: u64) -> Bool { a > (b | tag_bits) }
+
+pub fn Expiries.new() -> Expiries {
+  var slots = List.filled(least_slots, vacant)
+  slots[0] = 0
+  Expiries { slots }
+}
+
+// Returns the earliest time, or the last that there can be if the heap is empty.
+pub fn Expiries.first_time(self) -> Time { u32(@slots[1] >> 32) }
+
+pub fn Expiries.first_tag(self) -> u32 { u32(@slots[1] & tag_bits) }
+
+pub fn Expiries.items(self) -> List<(Time, u32)> {
+  @slots[1..@size + 1].map(slot => (u32(slot >> 32), u32(slot & tag_bits)))
+}
+
+pub inline fn Expiries.push(edit self, time: Time, tag: u32) {
+  var hole = @size + 1
+  if hole >= @slots.size {
+    hint.cold_path()
+    @slots.grow_by(@slots.size, vacant)
+  }
+
+  @size = hole
+  item = (u64(time) << 32) | tag
+  while hole >= 16 {
+    parent = @slots[hole >> 1]
+    if not is_later(parent, item) {
+      @slots[hole] = item
+      return
+    }
+
+    @slots[hole] = parent
+    hole >>= 1
+  }
+
+  // Most items stop in the top levels, but there's no guessing which. So those take no branches,
+  // and a slot above the item's is just written back as it was.
+  var carried = item
+  for _ in 0..3 {
+    parent = @slots[hole >> 1]
+    @slots[hole] = if is_later(parent, item) { parent } else { carried }
+    carried = if is_later(parent, item) { item } else { parent }
+    hole >>= 1
+  }
+
+  @slots[hole] = carried
+}
+
+// Removes the first item.
+pub inline fn Expiries.pop(edit self) {
+  require @size > 0
+
+  end = @size
+  last = @slots[end]
+  @slots[end] = vacant
+  @size = end - 1
+  if end == 1 { return }
+
+  // The hole may have sunk into the padding.
+  var hole = sink_root(edit @slots, end)
+  hole >>= Int(hole >= end)
+  while is_later(@slots[hole >> 1], last) {
+    @slots[hole] = @slots[hole >> 1]
+    hole >>= 1
+  }
+
+  @slots[hole] = last
+}
+
+// Sinks a hole from the root to the last level that has a slot before `end`.
+inline fn sink_root(edit slots: [u64], end: Size) -> Size {
+  var hole = sink(edit slots, 1)
+  for level in 2..6 {
+    if end <= (1 << level) { return hole }
+
+    hole = sink(edit slots, hole)
+  }
+
+  var level_start = least_slots
+  while level_start < end {
+    hole = sink(edit slots, hole)
+    level_start *= 2
+  }
+
+  hole
+}
+
+// Fills a hole with its earlier child, and returns where that was.
+inline fn sink(edit slots: [u64], hole: Size) -> Size {
+  child = 2 * hole + Int(is_later(slots[2 * hole], slots[2 * hole + 1]))
+  slots[hole] = slots[child]
+  child
+}
