@@ -60,20 +60,79 @@ pub fn History.new(animal: Animal, seed: Int) -> History {
   History { animal, rng: random.new(seed) }
 }
 
-// Returns the next record. None is written before the one that came before it.
-pub fn History.next(edit self) -> Entry {
-  if @bout_ends <= min(@next_fix, min(@next_burst, @next_summary)) { @start_bout() }
+// Replaces the entries with those of the next half hour, in the order that they're written.
+pub simd fn History.write_half_hour(edit self, edit entries: List<Entry>) {
+  entries.clear()
+  entries.push(@next_fix_or_summary())
+  loop {
+    until = @bursts_end()
+    @write_bursts(until, edit entries)
+    if until == @next_summary { return }
 
-  (kind, now) = @take_due()
-  while @next_upload <= now { @schedule_upload() }
-
-  (smallest, largest) = size_range(kind)
-  payload = Payload(u16.wrap(@rng.next()), @rng.between(smallest, largest))
-  Entry {
-    record: Record { written_at: u32(now), payload, class: class_of(kind, @activity) },
-    expires_at: u32(@draw_expiry(kind, now)),
+    entries.push(@next_fix_or_summary())
   }
 }
+
+// Returns when the next record that isn't a burst is due. It goes before a burst of that second.
+fn History.bursts_end(self) -> Seconds { min(@next_summary, min(@next_fix, @bout_ends)) }
+
+// Returns the next record, once the bursts before it are written. A bout begins with a fix, and a
+// summary goes before a fix of the same second.
+inline fn History.next_fix_or_summary(edit self) -> Entry {
+  now = @bursts_end()
+  if now == @bout_ends { @start_bout() }
+
+  kind: Kind = if now == @next_summary { :summary } else { :fix }
+  if kind == :summary {
+    @next_summary += summary_interval
+  } else {
+    @next_fix += fix_interval(@activity)
+  }
+
+  while @next_upload <= now { @schedule_upload() }
+
+  // The track of a run is uploaded in full. Other fixes are folded into the next summary.
+  is_uploaded = kind == :summary or @activity == :running
+  payload = draw_payload(edit @rng, kind)
+  Entry {
+    record: Record { written_at: u32(now), payload, class: class_of(kind, @activity) },
+    expires_at: u32(if is_uploaded { @next_upload } else { @next_summary }),
+  }
+}
+
+inline fn History.write_bursts(edit self, until: Seconds, edit entries: List<Entry>) {
+  class = class_of(:burst, @activity)
+  interval = u32(burst_interval(@activity))
+
+  // A run's bursts are classified together once it's over, and others soon after they're taken.
+  held_until = if @activity == :running { u32(@bout_ends) } else { 0 }
+  var rng = @rng, now = u32(@next_burst)
+  while now < until {
+    payload = draw_payload(edit rng, :burst)
+    expires_at = if is_odd_burst(edit rng) {
+      u32(@next_upload)
+    } else {
+      max(now, held_until) + u32(rng.between(10, 90))
+    }
+
+    entries.push(Entry { record: Record { written_at: now, payload, class }, expires_at })
+    now += interval
+  }
+
+  @rng = rng
+  @next_burst = now
+}
+
+inline fn draw_payload(edit rng: random.Rng, kind: Kind) -> Payload {
+  (smallest, largest) = size_range(kind)
+  Payload(u16.wrap(rng.next()), rng.between(smallest, largest))
+}
+
+// This is `rng.chance(odd_burst_chance)`, without making a float of the draw's top 53 bits.
+inline fn is_odd_burst(edit rng: random.Rng) -> Bool { rng.next() < odd_burst_draws }
+
+const odd_burst_draws: u64 =
+  u64((odd_burst_chance * F64(1 << 53)).ceil().to_int() else panic("a chance is at most 1")) << 11
 
 fn History.start_bout(edit self) {
   @activity = match @activity {
@@ -88,38 +147,11 @@ fn History.start_bout(edit self) {
   @bout_ends += @rng.between(shortest, longest)
 }
 
-// Returns the kind of record that's due first and its time, and schedules the next of that kind.
-fn History.take_due(edit self) -> (Kind, Seconds) {
-  now = min(@next_fix, min(@next_burst, @next_summary))
-  if now == @next_summary {
-    @next_summary += summary_interval
-    (:summary, now)
-  } else if now == @next_fix {
-    @next_fix += fix_interval(@activity)
-    (:fix, now)
-  } else {
-    @next_burst += burst_interval(@activity)
-    (:burst, now)
-  }
-}
-
 fn History.schedule_upload(edit self) {
   @next_upload += pass_interval
   var is_missed = @rng.chance(@animal.cover_chance)
   while is_missed {
     @next_upload += pass_interval
     is_missed = @rng.chance(@animal.stay_chance)
-  }
-}
-
-fn History.draw_expiry(edit self, kind: Kind, now: Seconds) -> Seconds {
-  is_running = @activity == :running
-  match kind {
-    :summary => @next_upload
-    // The track of a run is uploaded in full. Other fixes are folded into the next summary.
-    :fix => if is_running { @next_upload } else { @next_summary }
-    :burst if @rng.chance(odd_burst_chance) => @next_upload
-    // A run's bursts are classified together once it's over, and others soon after they're taken.
-    :burst => (if is_running { @bout_ends } else { now }) + @rng.between(10, 90)
   }
 }

@@ -1,6 +1,31 @@
+import ./plain/history as plain
+
 fn first_entries(animal: Animal, seed: Int, count: Size) -> List<Entry> {
-  var history = History.new(animal, seed)
-  List.filled_by(count, _ => history.next())
+  var history = History.new(animal, seed), entries = List<Entry>(), half_hour = List<Entry>()
+  while entries.size < count {
+    history.write_half_hour(edit half_hour)
+    entries.extend(half_hour)
+  }
+
+  entries.truncate(count)
+  entries
+}
+
+test "the records are those that the plain history makes one by one" (animal: Animal, seed: Int) {
+  var slow = plain.History.new(plain.Animal.all[Int(animal)], seed)
+  for entry in first_entries(animal, seed, 5000) {
+    plain.Entry { record, expires_at } = slow.next()
+    class = class_of(Kind.all[Int(record.kind)], Activity.all[Int(record.activity)])
+    payload = Payload(record.payload.start, record.payload.size)
+    expect entry.record == Record { written_at: u32(record.written_at), payload, class }
+    expect entry.expires_at == expires_at
+  }
+}
+
+test "a draw makes an odd burst just if its float is below the chance" {
+  float_of_last = F64((odd_burst_draws - 1) >> 11) / F64(1 << 53)
+  float_of_next = F64(odd_burst_draws >> 11) / F64(1 << 53)
+  expect float_of_last < odd_burst_chance <= float_of_next
 }
 
 test "records come in order of time, and expire after they're written" (animal: Animal, seed: Int) {

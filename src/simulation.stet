@@ -1,7 +1,7 @@
 // Runs one history through two collars that differ only in their allocators.
 import ./battery { Battery, MilliampHours, Prices }
 import ./collar { Collars }
-import ./history { Animal, History }
+import ./history { Animal, Entry, History }
 import ./memory { BankCount }
 import ./pair { Pair }
 import ./predictor { Predictor }
@@ -23,6 +23,11 @@ pub fn run(setup: Setup) -> Collars {
   var collars = Collars.new(Battery.new(setup.battery_size, setup.prices))
   var pair = Pair.new(setup.bank_count, setup.prices, Predictor.new())
   var history = History.new(setup.animal, setup.seed)
-  while collars.is_running() { collars.log(edit pair, history.next()) }
+  var entries = List<Entry>()
+  while collars.is_running() {
+    history.write_half_hour(edit entries)
+    for entry in entries { collars.log(edit pair, entry) }
+  }
+
   collars
 }

@@ -35,7 +35,7 @@ test "each collar is offered the history's records, up to the second that it sto
 ) {
   outcome = run(Setup { animal, seed, bank_count, battery_size: 1, prices })
   for collar in [outcome.first_fit, outcome.planned] {
-    var history = History.new(animal, seed)
+    var history = plain_history.History.new(plain_history.Animal.all[Int(animal)], seed)
     for _ in 0..collar.stored + collar.dropped {
       expect history.next().record.written_at <= collar.battery.usage.seconds
     }
