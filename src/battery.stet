@@ -119,3 +119,42 @@ pub fn Battery.pay_for(edit self, write: Write) -> Bool {
   @usage.predictions += Int(write.was_predicted)
   true
 }
+
+// Returns the price of some usage, which may be far more than any battery holds.
+pub fn Prices.of(self, usage: Usage) -> i128 {
+  claim result == bill(self, usage)
+
+  i128(usage.seconds) * base_microwatts
+    + i128(usage.bank_seconds) * @bank_microwatts
+    + i128(usage.wakes) * @wake_microjoules
+    + i128(usage.blocks_written) * block_microjoules
+    + i128(usage.predictions) * prediction_microjoules
+}
+
+// Pays for many seconds and writes at once. Returns false, and charges nothing, if the battery has
+// too little left for all of them.
+pub fn Battery.pay_for_all(edit self, more: Usage) -> Bool {
+  claim result == (old @left >= bill(@prices, more))
+  claim if result {
+    @usage == Usage {
+      seconds: old @usage.seconds + more.seconds,
+      bank_seconds: old @usage.bank_seconds + more.bank_seconds,
+      wakes: old @usage.wakes + more.wakes,
+      blocks_written: old @usage.blocks_written + more.blocks_written,
+      predictions: old @usage.predictions + more.predictions,
+    }
+  } else {
+    self == old self
+  }
+
+  cost = @prices.of(more)
+  if cost > @left { return false }
+
+  @left -= Int(cost)
+  @usage.seconds += more.seconds
+  @usage.bank_seconds += more.bank_seconds
+  @usage.wakes += more.wakes
+  @usage.blocks_written += more.blocks_written
+  @usage.predictions += more.predictions
+  true
+}

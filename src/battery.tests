@@ -36,3 +36,14 @@ test "a battery can pay with the last of its charge, and no more" {
 
   expect battery.left == 0
 }
+
+test "paying at once costs the same as paying by steps, and is all or nothing" {
+  var at_once = smallest_battery(), by_steps = smallest_battery()
+  expect by_steps.run_until(30, 2)
+  expect by_steps.pay_for(Write { blocks: 2, woke_bank: true, was_predicted: true })
+  expect at_once.pay_for_all(by_steps.usage) and at_once == by_steps
+
+  expect not at_once.pay_for_all(Usage { blocks_written: at_once.left + 1 })
+  expect not at_once.pay_for_all(Usage { wakes: 1 << 55 }) and at_once == by_steps
+  expect at_once.pay_for_all(Usage { blocks_written: at_once.left }) and at_once.left == 0
+}

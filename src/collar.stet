@@ -1,8 +1,9 @@
 // What becomes of each collar: its battery, and how many records it stores before that's empty.
 import ./battery { Battery, Write }
 import ./history { Entry }
+import ./meter { Tally }
 import ./pair { Pair }
-import ./record { Time }
+import ./record { Seconds, Time }
 
 pub type Collar {
   pub readonly battery: Battery,
@@ -32,6 +33,19 @@ inline fn Collar.pay_for(edit self, attempt: Write?, banks_on: Size) {
   }
 }
 
+// Pays for a whole leg, unless the battery would run out on the way.
+fn Collar.pay_for_leg(edit self, end: Seconds, tally: Tally, was_predicted: Bool) -> Bool {
+  if not @is_running { return true }
+
+  usage = tally.usage(end - @battery.usage.seconds, was_predicted)
+  if not @battery.pay_for_all(usage) { return false }
+
+  @stored += tally.stored
+  @dropped += tally.dropped
+  @most_banks_on = max(@most_banks_on, tally.most_banks_on)
+  true
+}
+
 pub data Collars { first_fit: Collar, planned: Collar }
 
 pub fn Collars.new(battery: Battery) -> Collars {
@@ -39,6 +53,19 @@ pub fn Collars.new(battery: Battery) -> Collars {
 }
 
 pub fn Collars.is_running(self) -> Bool { @first_fit.is_running or @planned.is_running }
+
+// Pays for a leg that ends at this time. Returns false, and charges neither collar, if one that's
+// running can't pay for all of it.
+pub fn Collars.pay_for_leg(edit self, end: Seconds, first_fit: Tally, planned: Tally) -> Bool {
+  claim result or self == old self
+
+  var paid = self
+  if not paid.first_fit.pay_for_leg(end, first_fit, was_predicted: false) { return false }
+  if not paid.planned.pay_for_leg(end, planned, was_predicted: true) { return false }
+
+  self = paid
+  true
+}
 
 // Moves on to the entry's time and writes its record. A collar pays for each second and each write
 // as it comes, and stops at the first that it can't.
@@ -50,7 +77,7 @@ pub simd fn Collars.log(edit self, edit pair: Pair, entry: Entry) {
 }
 
 // Releases each record that expires by this time.
-inline fn Collars.advance_to(edit self, edit pair: Pair, time: Time) {
+pub inline fn Collars.advance_to(edit self, edit pair: Pair, time: Time) {
   // No record is released before its time.
   tested claim every live in (old pair).live_records() {
     live.entry.expires_at <= time or pair.live_records().has(live)

@@ -60,6 +60,17 @@ pub fn History.new(animal: Animal, seed: Int) -> History {
   History { animal, rng: random.new(seed) }
 }
 
+// When the next half hour begins.
+pub fn History.time(self) -> Seconds {
+  if @bout_ends == 0 { 0 } else { @next_summary }
+}
+
+// Whether the last half hour, whose entries these are, ends with an upload that leaves no record
+// alive. Any earlier record that wasn't waiting for that upload is long gone.
+pub fn History.is_quiet(self, last_half_hour: [Entry]) -> Bool {
+  @next_upload == @next_summary and last_half_hour.all(entry => entry.expires_at <= @next_upload)
+}
+
 // Replaces the entries with those of the next half hour, in the order that they're written.
 pub simd fn History.write_half_hour(edit self, edit entries: List<Entry>) {
   entries.clear()

@@ -50,3 +50,15 @@ test "most bursts are gone in minutes, but a few linger for hours" {
   lingering = bursts.count(entry => entry.expires_at - entry.record.written_at > 17 * minute)
   expect 0 < lingering < bursts.size / 100
 }
+
+test "a half hour ends quietly just if no record so far outlives it" (animal: Animal, seed: Int) {
+  var history = History.new(animal, seed), entries = List<Entry>(), last_expiry = 0
+  for half_hour in 0..100 {
+    expect history.time() == half_hour * 30 * minute
+    history.write_half_hour(edit entries)
+    for entry in entries { last_expiry = max(last_expiry, entry.expires_at) }
+
+    // The first has no summary, so it can leave nothing behind without an upload.
+    expect history.is_quiet(entries) == (half_hour > 0 and last_expiry <= history.time())
+  }
+}

@@ -7,6 +7,7 @@ import ./battery { Prices, Write }
 import ./expiries { Expiries }
 import ./history { Entry }
 import ./memory { Address, BankCount, Memory, bank_of }
+import ./meter { Meter }
 import ./planner { Planner }
 import ./predictor { Predictor }
 import ./record { Time }
@@ -15,6 +16,8 @@ pub type Pair {
   pub readonly first_fit: Memory,
   pub readonly planned: Memory,
   pub readonly planner: Planner,
+  pub readonly first_fit_meter: Meter = Meter.new(),
+  pub readonly planned_meter: Meter = Meter.new(),
   // The planner's live records. A tag has the record's address in each memory.
   expiries: Expiries,
   // What was written at each address of the planned memory.
@@ -72,17 +75,24 @@ pub inline fn Pair.expire(edit self) {
 
 fn Pair.expire_stray(edit self) {
   stray = @strays.pop(expires_first) else panic("a stray is due")
-  _ = @first_fit.release(stray.address, stray.entry.record.payload)
+  if @first_fit.release(stray.address, stray.entry.record.payload) {
+    @first_fit_meter.note_power_down(stray.entry.expires_at)
+  }
 }
 
 inline fn Pair.expire_planned(edit self) {
   tag = @expiries.first_tag()
   address = planned_address(tag)
   Entry { record, expires_at } = @written[address]
-  if first_fit_address(tag) is some(other) { _ = @first_fit.release(other, record.payload) }
+  if first_fit_address(tag) is some(other) and @first_fit.release(other, record.payload) {
+    @first_fit_meter.note_power_down(expires_at)
+  }
 
   @planner.learn(bank_of(address), record.class, expires_at - record.written_at)
-  if @planned.release(address, record.payload) { @planner.forget(@planned, bank_of(address)) }
+  if @planned.release(address, record.payload) {
+    @planner.forget(@planned, bank_of(address))
+    @planned_meter.note_power_down(expires_at)
+  }
 
   @expiries.pop()
 }
@@ -103,11 +113,23 @@ pub inline fn Pair.write(edit self, entry: Entry) -> Writes {
   if lowest is some(address) {
     woke_bank = @first_fit.store(address, payload)
     writes.first_fit = Write { blocks: payload.blocks(), woke_bank, was_predicted: false }
+    @first_fit_meter.note_write(payload.blocks())
+    if woke_bank {
+      @first_fit_meter.note_wake(entry.record.written_at, @first_fit.banks_on)
+    }
+  } else {
+    hint.cold_path()
+    @first_fit_meter.note_drop()
   }
 
   if @planner.place(@planned, entry.record) is some(address) {
     woke_bank = @planned.store(address, payload)
     writes.planned = Write { blocks: payload.blocks(), woke_bank, was_predicted: true }
+    @planned_meter.note_write(payload.blocks())
+    if woke_bank {
+      @planned_meter.note_wake(entry.record.written_at, @planned.banks_on)
+    }
+
     if address >= @written.size {
       hint.cold_path()
       @written.grow_to(address + 1, entry)
@@ -115,12 +137,36 @@ pub inline fn Pair.write(edit self, entry: Entry) -> Writes {
 
     @written[address] = entry
     @expiries.push(entry.expires_at, tag_of(lowest, address))
-  } else if lowest is some(address) {
+  } else {
     hint.cold_path()
-    @strays.push(Stray { entry, address }, expires_first)
+    @planned_meter.note_drop()
+    if lowest is some(address) { @strays.push(Stray { entry, address }, expires_first) }
   }
 
   writes
+}
+
+// Releases each record that expires by this time.
+pub inline fn Pair.advance_to(edit self, time: Time) {
+  // No record is released before its time.
+  tested claim every live in (old self).live_records() {
+    live.entry.expires_at <= time or @live_records().has(live)
+  }
+
+  if @strays.is_empty() {
+    while @expiries.first_time() <= time { @expire_planned() }
+  } else {
+    hint.cold_path()
+    while @next_expiry() <= time { @expire() }
+  }
+}
+
+// Writes each record at its time. Nearly all of a simulation is spent here.
+pub simd fn Pair.log_all(edit self, entries: [Entry]) {
+  for entry in entries {
+    @advance_to(entry.record.written_at)
+    _ = @write(entry)
+  }
 }
 
 // A live record, and where each collar has it. Only claims and tests need these.

@@ -1,10 +1,13 @@
 // Runs one history through two collars that differ only in their allocators.
 import ./battery { Battery, MilliampHours, Prices }
 import ./collar { Collars }
-import ./history { Animal, Entry, History }
+import ./history { Animal, History }
+import ./leg { Checkpoint, Course }
 import ./memory { BankCount }
-import ./pair { Pair }
 import ./predictor { Predictor }
+import ./record { day }
+
+const leg_span = 4 * day
 
 pub data Setup {
   animal: Animal,
@@ -21,12 +24,13 @@ pub fn run(setup: Setup) -> Collars {
   tested claim result.first_fit.battery.capacity == result.planned.battery.capacity
 
   var collars = Collars.new(Battery.new(setup.battery_size, setup.prices))
-  var pair = Pair.new(setup.bank_count, setup.prices, Predictor.new())
-  var history = History.new(setup.animal, setup.seed)
-  var entries = List<Entry>()
+  course = Course { bank_count: setup.bank_count, prices: setup.prices, span: leg_span }
+  history = History.new(setup.animal, setup.seed)
+  var at = Checkpoint { history, predictor: Predictor.new() }
   while collars.is_running() {
-    history.write_half_hour(edit entries)
-    for entry in entries { collars.log(edit pair, entry) }
+    leg = course.run(at)
+    is_paid = collars.pay_for_leg(leg.end.history.time(), leg.first_fit, leg.planned)
+    at = if is_paid { leg.end } else { course.run_paying(at, edit collars) }
   }
 
   collars

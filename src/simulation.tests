@@ -72,6 +72,10 @@ test "each animal gets the plain simulator's answers, with memory to spare or wi
   expect_plain_answers(Setup { ..wolf, animal: each(Animal.all), bank_count: each(5, 16, 64) })
 }
 
+test "a battery that lasts several legs gets the plain simulator's answers" {
+  expect_plain_answers(Setup { ..wolf, animal: each(Animal.all), bank_count: 16, battery_size: 40 })
+}
+
 test "likely setups get the plain simulator's answers" (animal: Animal, seed: Int) {
   expect_plain_answers(Setup {
     animal,

@@ -1,0 +1,64 @@
+// Adds up what one collar uses, so that its battery can pay for days of records at once.
+import hint
+import ./battery { Usage }
+import ./blocks { Count }
+import ./record { Seconds, Time }
+
+pub type Meter {
+  // The times at which banks powered down, less those at which they woke.
+  bank_seconds: Int = 0,
+  wakes: Size = 0,
+  blocks_written: Int = 0,
+  dropped: Size = 0,
+  most_banks_on: Size = 0,
+}
+
+pub fn Meter.new() -> Meter { Meter {} }
+
+pub inline fn Meter.note_write(edit self, blocks: Count) { @blocks_written += blocks }
+
+pub inline fn Meter.note_drop(edit self) { @dropped += 1 }
+
+pub inline fn Meter.note_wake(edit self, now: Time, banks_on: Size) {
+  hint.cold_path()
+  @bank_seconds -= now
+  @wakes += 1
+  @most_banks_on = max(@most_banks_on, banks_on)
+}
+
+pub inline fn Meter.note_power_down(edit self, now: Time) {
+  hint.cold_path()
+  @bank_seconds += now
+}
+
+// What a collar did with a stretch of the history.
+pub data Tally {
+  bank_seconds: Size,
+  wakes: u32,
+  blocks_written: u32,
+  stored: u32,
+  dropped: u32,
+  most_banks_on: u16,
+}
+
+// Reads the meter, once this many records have been offered and every bank is off again.
+pub fn Meter.tally(self, offered: Size) -> Tally {
+  Tally {
+    bank_seconds: @bank_seconds,
+    wakes: u32(@wakes),
+    blocks_written: u32(@blocks_written),
+    stored: u32(offered - @dropped),
+    dropped: u32(@dropped),
+    most_banks_on: u16(@most_banks_on),
+  }
+}
+
+pub fn Tally.usage(self, seconds: Seconds, was_predicted: Bool) -> Usage {
+  Usage {
+    seconds,
+    bank_seconds: @bank_seconds,
+    wakes: @wakes,
+    blocks_written: @blocks_written,
+    predictions: if was_predicted { @stored } else { 0 },
+  }
+}
