@@ -1,7 +1,9 @@
 // Makes up an animal's life, as the endless series of records that its collar writes.
 import random
 import ./blocks { RecordSize }
-import ./record { Activity, Kind, Payload, Record, Seconds, Time, class_of, hour, minute }
+import ./record {
+  Activity, Classes, Kind, Payload, Record, Seconds, Time, class_of, has_class, hour, minute, only,
+}
 
 // run_chance is how often roaming ends in a run. cover_chance is how often a satellite pass is
 // missed after one that worked, and stay_chance is how often it's missed after a miss.
@@ -72,15 +74,34 @@ pub fn History.is_quiet(self, last_half_hour: [Entry]) -> Bool {
 }
 
 // Replaces the entries with those of the next half hour, in the order that they're written.
-pub simd fn History.write_half_hour(edit self, edit entries: List<Entry>) {
+// Returns a set that has all of their classes.
+pub simd fn History.write_half_hour(edit self, edit entries: List<Entry>) -> Classes {
+  tested claim entries.all(entry => has_class(result, entry.record.class))
+
   entries.clear()
-  entries.push(@next_fix_or_summary())
+  var classes: Classes = 0
   loop {
+    entry = @next_fix_or_summary()
+    entries.push(entry)
+    classes |= only(entry.record.class) | only(class_of(:burst, @activity))
     until = @bursts_end()
     @write_bursts(until, edit entries)
-    if until == @next_summary { return }
+    if until == @next_summary { return classes }
+  }
+}
 
-    entries.push(@next_fix_or_summary())
+// Moves on to the first half hour that begins at this time or later, drawing the same numbers as
+// writing would. Only the summaries on the way are passed on.
+pub inline fn History.skip_to(edit self, time: Seconds, note_summary: fn(Entry)) {
+  while @time() < time {
+    loop {
+      entry = @next_fix_or_summary()
+      if entry.record.kind() == :summary { note_summary(entry) }
+
+      until = @bursts_end()
+      @skip_bursts(until)
+      if until == @next_summary { break }
+    }
   }
 }
 
@@ -123,7 +144,7 @@ inline fn History.write_bursts(edit self, until: Seconds, edit entries: List<Ent
     expires_at = if is_odd_burst(edit rng) {
       u32(@next_upload)
     } else {
-      max(now, held_until) + u32(rng.between(10, 90))
+      max(now, held_until) + draw_delay(edit rng)
     }
 
     entries.push(Entry { record: Record { written_at: now, payload, class }, expires_at })
@@ -133,6 +154,22 @@ inline fn History.write_bursts(edit self, until: Seconds, edit entries: List<Ent
   @rng = rng
   @next_burst = now
 }
+
+inline fn History.skip_bursts(edit self, until: Seconds) {
+  interval = burst_interval(@activity)
+  var rng = @rng, now = @next_burst
+  while now < until {
+    _ = draw_payload(edit rng, :burst)
+    if not is_odd_burst(edit rng) { _ = draw_delay(edit rng) }
+    now += interval
+  }
+
+  @rng = rng
+  @next_burst = now
+}
+
+// How long a burst takes to classify.
+inline fn draw_delay(edit rng: random.Rng) -> Time { u32(rng.between(10, 90)) }
 
 inline fn draw_payload(edit rng: random.Rng, kind: Kind) -> Payload {
   (smallest, largest) = size_range(kind)

@@ -3,7 +3,7 @@ import ./plain/history as plain
 fn first_entries(animal: Animal, seed: Int, count: Size) -> List<Entry> {
   var history = History.new(animal, seed), entries = List<Entry>(), half_hour = List<Entry>()
   while entries.size < count {
-    history.write_half_hour(edit half_hour)
+    _ = history.write_half_hour(edit half_hour)
     entries.extend(half_hour)
   }
 
@@ -55,10 +55,26 @@ test "a half hour ends quietly just if no record so far outlives it" (animal: An
   var history = History.new(animal, seed), entries = List<Entry>(), last_expiry = 0
   for half_hour in 0..100 {
     expect history.time() == half_hour * 30 * minute
-    history.write_half_hour(edit entries)
+    _ = history.write_half_hour(edit entries)
     for entry in entries { last_expiry = max(last_expiry, entry.expires_at) }
 
     // The first has no summary, so it can leave nothing behind without an upload.
     expect history.is_quiet(entries) == (half_hour > 0 and last_expiry <= history.time())
   }
+}
+
+test "skipping leads to the same records as writing does" (animal: Animal, seed: Int, count: u8) {
+  var written = History.new(animal, seed), skipped = copy written, entries = List<Entry>()
+  var summaries = List<Entry>(), noted = List<Entry>()
+  for _ in 0..count {
+    _ = written.write_half_hour(edit entries)
+    summaries.append(entries.filter(entry => entry.record.kind() == :summary))
+  }
+
+  skipped.skip_to(written.time(), summary => noted.push(summary))
+  expect noted == summaries
+
+  var after_skipping = List<Entry>()
+  expect written.write_half_hour(edit entries) == skipped.write_half_hour(edit after_skipping)
+  expect after_skipping == entries
 }

@@ -8,7 +8,7 @@ import ./memory { BankCount }
 import ./meter { Tally }
 import ./pair { Pair }
 import ./predictor { Predictor }
-import ./record { Seconds }
+import ./record { Classes, Seconds, minute }
 
 pub data Checkpoint { history: History, predictor: Predictor }
 
@@ -17,22 +17,39 @@ pub data Course { bank_count: BankCount, prices: Prices, span: Seconds } where s
 
 pub fn Course.span_of(self, checkpoint: Checkpoint) -> Size { checkpoint.history.time() / @span }
 
-pub data Leg { end: Checkpoint, first_fit: Tally, planned: Tally }
+// `assumed` is the predictor that it started with, and `classes` has those of all its records.
+pub data Leg {
+  assumed: Predictor,
+  classes: Classes,
+  end: Checkpoint,
+  first_fit: Tally,
+  planned: Tally,
+}
+
+// Returns where the leg would have ended if it had started with this predictor, or none if it might
+// have gone differently. An estimate for a class that it never met is neither used nor changed.
+pub fn Leg.end_from(self, predictor: Predictor) -> Checkpoint? {
+  if predictor.taking(@classes, @assumed) != predictor { return none }
+
+  Checkpoint { ..@end, predictor: predictor.taking(@classes, @end.predictor) }
+}
 
 // Passes a leg's records on, half an hour at a time, until it ends or `log` returns false.
-inline fn Course.play(self, start: Checkpoint, log: fn([Entry]) -> Bool) -> History {
+inline fn Course.play(self, start: Checkpoint, log: fn([Entry]) -> Bool) -> (History, Classes) {
   goal = (@span_of(start) + 1) * @span
-  var history = start.history, entries = List<Entry>()
+  var history = start.history, entries = List<Entry>(), classes: Classes = 0
   loop {
-    history.write_half_hour(edit entries)
-    if not log(entries) or (history.time() >= goal and history.is_quiet(entries)) { return history }
+    classes |= history.write_half_hour(edit entries)
+    if not log(entries) or (history.time() >= goal and history.is_quiet(entries)) {
+      return (history, classes)
+    }
   }
 }
 
 // Runs a leg as though the batteries couldn't run out.
 pub fn Course.run(self, start: Checkpoint) -> Leg {
   var pair = Pair.new(@bank_count, @prices, start.predictor), offered = 0
-  history = @play(start, entries => {
+  (history, classes) = @play(start, entries => {
     pair.log_all(entries)
     offered += entries.size
     true
@@ -42,6 +59,8 @@ pub fn Course.run(self, start: Checkpoint) -> Leg {
   if pair.first_fit.banks_on + pair.planned.banks_on > 0 { panic("a record outlived its leg") }
 
   Leg {
+    assumed: start.predictor,
+    classes,
     end: Checkpoint { history, predictor: pair.planner.predictor },
     first_fit: pair.first_fit_meter.tally(offered),
     planned: pair.planned_meter.tally(offered),
@@ -52,11 +71,34 @@ pub fn Course.run(self, start: Checkpoint) -> Leg {
 // Returns where it ends, which means nothing if both collars have stopped.
 pub fn Course.run_paying(self, start: Checkpoint, edit collars: Collars) -> Checkpoint {
   var pair = Pair.new(@bank_count, @prices, start.predictor)
-  history = @play(start, entries => {
+  (history, _) = @play(start, entries => {
     for entry in entries { collars.log(edit pair, entry) }
     collars.is_running()
   })
 
   collars.advance_to(edit pair, u32(history.time()))
   Checkpoint { history, predictor: pair.planner.predictor }
+}
+
+// Jumps to the first leg that starts in a later span, or after it, in a fraction of the time that
+// running there would take. The history is exact, but the predictor is only a guess.
+//
+// Most estimates forget a bad guess within days. One for a rare kind of summary can take years, so
+// the summaries on the way are learned from, as though none were dropped or expired out of turn.
+pub simd fn Course.jump(self, start: Checkpoint, span: Size) -> Checkpoint {
+  require span > @span_of(start)
+
+  var history = start.history, predictor = start.predictor
+  history.skip_to(span * @span - 30 * minute, summary => learn_early(edit predictor, summary))
+
+  var entries = List<Entry>()
+  loop {
+    _ = history.write_half_hour(edit entries)
+    if entries[0].record.kind() == :summary { learn_early(edit predictor, entries[0]) }
+    if history.is_quiet(entries) { return Checkpoint { history, predictor } }
+  }
+}
+
+fn learn_early(edit predictor: Predictor, entry: Entry) {
+  predictor.learn(entry.record.class, entry.expires_at - entry.record.written_at)
 }

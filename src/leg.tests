@@ -1,7 +1,7 @@
 import sim
 import ./battery { Battery }
 import ./history { Animal }
-import ./record { hour }
+import ./record { class_count, class_of, has_class, hour }
 
 const prices = Prices { bank_microwatts: 25, wake_microjoules: 500 }
 
@@ -33,4 +33,33 @@ test "neither collar pays for a leg that just one can afford" {
   expect not collars.pay_for_leg(end, leg.first_fit, leg.planned)
   expect not collars.pay_for_leg(end, leg.planned, leg.first_fit)
   expect collars == Collars.new(Battery.new(size, prices))
+}
+
+test "a jump lands where running would" (animal: Animal, seed: Int) {
+  course = Course { bank_count: 16, prices, span: 6 * hour }
+  start = first_checkpoint(animal, seed)
+  span = 1 + Sim.below(8)
+  var at = start
+  while course.span_of(at) < span { at = course.run(at).end }
+
+  landed = course.jump(start, span)
+  expect landed.history.time() == at.history.time()
+  expect course.run(landed).first_fit == course.run(at).first_fit
+}
+
+test "a leg stands for another just if their predictors agree on the classes that it met" {
+  course = Course { bank_count: 64, prices, span: 6 * hour }
+  start = first_checkpoint(:caribou, 1)
+  leg = course.run(start)
+  class = u8(each(0..class_count))
+  var other = copy start
+  other.predictor.learn(class, 1)
+
+  expect has_class(leg.classes, class_of(:fix, :resting))
+  expect not has_class(leg.classes, class_of(:summary, :running))
+  expect (leg.end_from(other.predictor) is none) == has_class(leg.classes, class)
+  if leg.end_from(other.predictor) is some(end) {
+    rerun = course.run(other)
+    expect end.predictor == rerun.end.predictor and leg.planned == rerun.planned
+  }
 }

@@ -1,5 +1,7 @@
 // Predicts a record's lifetime from how long similar ones lasted, which are those of its class.
-import ./record { Activity, Class, Kind, Time, class_count, class_of, hour, minute }
+import ./record {
+  Activity, Class, Classes, Kind, Time, class_count, class_of, has_class, hour, minute,
+}
 
 // The designer's guess, which holds until similar records have expired.
 table first_guess(kind: Kind) -> Time {
@@ -30,4 +32,14 @@ pub inline fn Predictor.learn(edit self, class: Class, lifetime: Time) {
   estimate = Int(@estimates[class])
   step = estimate / inertia + 1
   @estimates[class] = u32(Int(lifetime).clamp(estimate - step, estimate + step))
+}
+
+// Returns this predictor, with another's estimates for some classes.
+pub fn Predictor.taking(self, classes: Classes, other: Predictor) -> Predictor {
+  var mixed = self
+  for class in 0..class_count {
+    if has_class(classes, u8(class)) { mixed.estimates[class] = other.estimates[class] }
+  }
+
+  mixed
 }

@@ -20,6 +20,12 @@ pub type Class = u8 where it < class_count
 
 pub fn class_of(kind: Kind, activity: Activity) -> Class { u8(Int(kind) * 3 + Int(activity)) }
 
+// A set of classes has a bit for each.
+pub type Classes = u16
+
+pub fn only(class: Class) -> Classes { u16(1) << Int(class) }
+pub fn has_class(classes: Classes, class: Class) -> Bool { (classes & only(class)) != 0 }
+
 pub data Record { written_at: Time, payload: Payload, class: Class }
 
 pub fn Record.kind(self) -> Kind { Kind.all[@class / 3] }
