@@ -50,6 +50,9 @@ pub fn Battery.new(size: MilliampHours, prices: Prices) -> Battery {
   Battery { prices, capacity, left: capacity, usage: Usage {} }
 }
 
+// How long it would last with no bank on and nothing written.
+pub fn Battery.longest_life(self) -> Seconds { @capacity / base_microwatts }
+
 // Where the energy went, in microjoules.
 pub data Spending { base: Size, banks: Size, waking: Size, writing: Size, predicting: Size }
 

@@ -1,4 +1,5 @@
 import cli
+import cores
 import io
 import ./battery { MilliampHours, Price, Prices }
 import ./history { Animal }
@@ -34,7 +35,7 @@ fn main() -> u8 {
     prices: Prices { bank_microwatts: options.bank_power, wake_microjoules: options.wake_cost },
   }
 
-  io.write_stdout(report.text(setup, simulation.run(setup))) catch e {
+  io.write_stdout(report.text(setup, simulation.run(setup, cores.count()))) catch e {
     return io.report(1, "collar: the report was lost: {e}")
   }
 

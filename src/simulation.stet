@@ -1,4 +1,5 @@
 // Runs one history through two collars that differ only in their allocators.
+import parallel
 import ./battery { Battery, MilliampHours, Prices }
 import ./collar { Collars }
 import ./history { Animal, History }
@@ -6,6 +7,7 @@ import ./leg { Checkpoint, Course }
 import ./memory { BankCount }
 import ./predictor { Predictor }
 import ./record { day }
+import ./relay { Relay }
 
 const leg_span = 4 * day
 
@@ -17,21 +19,25 @@ pub data Setup {
   prices: Prices,
 }
 
-// Carries on until both batteries are empty, so neither lifetime is an extrapolation.
-pub fn run(setup: Setup) -> Collars {
+// Carries on until both batteries are empty, so neither lifetime is an extrapolation. The number
+// of cores changes only how long it takes.
+pub fn run(setup: Setup, cores: Size = 1) -> Collars {
+  require cores > 0
   tested claim result.first_fit.battery.prices == setup.prices
   tested claim result.planned.battery.prices == setup.prices
   tested claim result.first_fit.battery.capacity == result.planned.battery.capacity
 
-  var collars = Collars.new(Battery.new(setup.battery_size, setup.prices))
   course = Course { bank_count: setup.bank_count, prices: setup.prices, span: leg_span }
   history = History.new(setup.animal, setup.seed)
-  var at = Checkpoint { history, predictor: Predictor.new() }
-  while collars.is_running() {
-    leg = course.run(at)
-    is_paid = collars.pay_for_leg(leg.end.history.time(), leg.first_fit, leg.planned)
-    at = if is_paid { leg.end } else { course.run_paying(at, edit collars) }
-  }
+  start = Checkpoint { history, predictor: Predictor.new() }
+  collars = Collars.new(Battery.new(setup.battery_size, setup.prices))
+  ended = parallel.work_through(
+    Relay.new(course, start, collars, cores),
+    at_once: cores,
+    next: (edit relay) => relay.next_job(),
+    run: job => job.perform(course),
+    finish: (edit relay, finished) => relay.finish(finished),
+  )
 
-  collars
+  ended.collars
 }

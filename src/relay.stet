@@ -1,0 +1,182 @@
+// Shares one simulation among several cores, with the same answer as one would give.
+//
+// The first runner, the leader, goes through the legs in order and pays for them. Others jump far
+// ahead with a guess at the predictor, and leave the legs that they run. A runner that comes to
+// such a leg keeps it if the guess made no difference, and otherwise runs it again. So a bad guess,
+// or a bad forecast of the batteries' lives, only costs time.
+import ./collar { Collars }
+import ./leg { Checkpoint, Course, Leg }
+
+// A jump isn't worth it until this many legs have been run, or into a gap of fewer spans than this.
+const fewest_legs = 8
+
+// A jump takes about this share of the time that running would.
+const jump_cost = 0.08
+
+pub type Relay {
+  course: Course,
+  cores: Size,
+  pub readonly collars: Collars,
+  // In order of time. Each begins at or after the span of the one before it.
+  runners: List<Runner>,
+  // The latest run of the leg that starts in each span.
+  legs: List<Leg?> = [],
+  sample: Sample = Sample {},
+}
+
+// `origin` is the span that it began in, and tells it from the others.
+data Runner { origin: Size, span: Size, at: Checkpoint, state: State }
+type State = idle | running | jumping
+
+// The legs that have been run so far, and what they cost each collar in microjoules.
+data Sample { legs: Size = 0, seconds: F64 = 0.0, first_fit: F64 = 0.0, planned: F64 = 0.0 }
+
+pub type Job { origin: Size, start: Checkpoint, work: Work }
+type Work = run | run_paying(Collars) | jump(Size)
+
+pub type Finished { origin: Size, outcome: Outcome }
+type Outcome = ran(Leg) | paid(Checkpoint, Collars) | landed(Checkpoint)
+
+pub fn Relay.new(course: Course, start: Checkpoint, collars: Collars, cores: Size) -> Relay {
+  Relay {
+    course,
+    cores,
+    collars,
+    runners: [Runner { origin: 0, span: 0, at: start, state: :idle }],
+  }
+}
+
+// Returns a job for a core that has none. While a collar is running, there's always one to be had,
+// or one under way.
+pub fn Relay.next_job(edit self) -> Job? {
+  if not @collars.is_running() { return none }
+
+  horizon = @horizon()
+  var index = 0
+  while index < @runners.size {
+    if @runners[index].state == :idle and @advance(index, horizon) is some(work) {
+      edit runner = @runners[index]
+      runner.state = :running
+      return Job { origin: runner.origin, start: runner.at, work }
+    }
+
+    index += 1
+  }
+
+  @add_runner(horizon)
+}
+
+pub fn Job.perform(self, course: Course) -> Finished {
+  outcome: Outcome = match @work {
+    :run => :ran(course.run(@start))
+    :jump(span) => :landed(course.jump(@start, span))
+    :run_paying(before) => {
+      var collars = before
+      end = course.run_paying(@start, edit collars)
+      :paid(end, collars)
+    }
+  }
+
+  Finished { origin: @origin, outcome }
+}
+
+pub fn Relay.finish(edit self, finished: Finished) {
+  index = @runners.find_where(runner => runner.origin == finished.origin)
+    else panic("a runner stays while it has a job")
+  @runners[index].state = :idle
+  match finished.outcome {
+    :ran(leg) => @keep(@runners[index].at, leg)
+    :landed(end) => @move(index, end)
+    :paid(end, collars) => {
+      @collars = collars
+      @move(index, end)
+    }
+  }
+}
+
+fn Relay.move(edit self, index: Size, to: Checkpoint) {
+  @runners[index].at = to
+  @runners[index].span = @course.span_of(to)
+}
+
+fn Relay.keep(edit self, start: Checkpoint, leg: Leg) {
+  span = @course.span_of(start)
+  if span >= @legs.size { @legs.grow_to(span + 1, none) }
+  if @legs[span] is none {
+    seconds = leg.end.history.time() - start.history.time()
+    @sample.legs += 1
+    @sample.seconds += F64(seconds)
+    @sample.first_fit += F64(@course.prices.of(leg.first_fit.usage(seconds, false)))
+    @sample.planned += F64(@course.prices.of(leg.planned.usage(seconds, true)))
+  }
+
+  @legs[span] = leg
+}
+
+// Forecasts the span in which the second battery will run out.
+fn Relay.horizon(self) -> Size {
+  battery = @collars.planned.battery
+  seconds = if @sample.legs == 0 {
+    F64(battery.longest_life())
+  } else {
+    F64(battery.capacity) * @sample.seconds / min(@sample.first_fit, @sample.planned)
+  }
+
+  (seconds.to_int() else panic("every second costs something")) / @course.span
+}
+
+// Moves an idle runner past the legs that stand, and returns what it has to do next, if anything.
+fn Relay.advance(edit self, index: Size, horizon: Size) -> Work? {
+  is_leader = index == 0
+  loop {
+    Runner { span, at, .. } = @runners[index]
+
+    // Having come from further back, it has a better guess than a runner that it catches.
+    while @runners.get(index + 1) is some(ahead) and ahead.span <= span {
+      if ahead.state != :idle { return none }
+
+      _ = @runners.remove(index + 1)
+    }
+
+    if span < @legs.size and @legs[span] is some(leg) and leg.end_from(at.predictor) is some(end) {
+      if is_leader and not @collars.pay_for_leg(end.history.time(), leg.first_fit, leg.planned) {
+        return :run_paying(@collars)
+      }
+
+      @move(index, end)
+    } else if span < horizon {
+      return :run
+    } else {
+      return if is_leader { :run_paying(@collars) } else { none }
+    }
+  }
+}
+
+// The number of spans that a runner has yet to run, before it reaches another's legs or the
+// horizon.
+fn Relay.gap(self, index: Size, horizon: Size) -> Int {
+  min(@runners.get(index + 1)?.origin else horizon, horizon) - @runners[index].span
+}
+
+// Starts a runner in the longest gap.
+fn Relay.add_runner(edit self, horizon: Size) -> Job? {
+  var behind = 0
+  for index in 1..@runners.size {
+    if @gap(index, horizon) > @gap(behind, horizon) { behind = index }
+  }
+
+  // A jump from where another is about to land is shorter, so that's worth the wait.
+  gap = @gap(behind, horizon)
+  Runner { span, at, state, .. } = @runners[behind]
+  if @sample.legs < fewest_legs or gap < fewest_legs or state == :jumping { return none }
+
+  // The gap is shared with every free core. Each will start a jump later than the one before it.
+  var shares = 1.0
+  for _ in 0..max(@cores - @runners.count(runner => runner.state != :idle), 1) {
+    shares = 1.0 + shares * (1.0 - jump_cost)
+  }
+
+  origin = span + ((F64(gap) / shares).ceil().to_int() else panic("it's part of the gap"))
+  @runners.insert(behind + 1, Runner { origin, span: origin, at, state: :jumping })
+  Job { origin, start: at, work: :jump(origin) }
+}

@@ -1,0 +1,67 @@
+import sim
+import ./battery { Battery, Prices }
+import ./history { Animal, History }
+import ./predictor { Predictor }
+import ./record { hour }
+
+const prices = Prices { bank_microwatts: 25, wake_microjoules: 500 }
+
+// Legs are as short as they can be, so that a battery of a few weeks has dozens.
+fn short_course(bank_count: Int) -> Course { Course { bank_count, prices, span: 6 * hour } }
+
+data Race { collars: Collars, jumps: Size }
+
+// Has several jobs under way at once, and finishes the one that `pick` chooses among them.
+fn race(
+  course: Course,
+  start: Checkpoint,
+  battery: Battery,
+  cores: Size,
+  pick: fn(Size) -> Int,
+) -> Race {
+  var relay = Relay.new(course, start, Collars.new(battery), cores)
+  var under_way = List<Job>(), jumps = 0
+  loop {
+    while under_way.size < cores and relay.next_job() is some(job) {
+      if job.work is :jump(_) { jumps += 1 }
+      under_way.push(job)
+    }
+
+    if under_way.is_empty() { return Race { collars: relay.collars, jumps } }
+
+    relay.finish(under_way.remove(pick(under_way.size)).perform(course))
+  }
+}
+
+// Pays for every second and every write in order, with no jumps.
+fn alone(course: Course, start: Checkpoint, battery: Battery) -> Collars {
+  var collars = Collars.new(battery), at = start
+  while collars.is_running() { at = course.run_paying(at, edit collars) }
+  collars
+}
+
+fn first_checkpoint(animal: Animal, seed: Int) -> Checkpoint {
+  Checkpoint { history: History.new(animal, seed), predictor: Predictor.new() }
+}
+
+test "four cores that take turns share the work, and get one's answer" {
+  set_time_limit(120s)
+  course = short_course(16)
+  (start, battery) = (first_checkpoint(each(Animal.all), 1), Battery.new(120, prices))
+  shared = race(course, start, battery, 4, _ => 0)
+  expect shared.jumps >= 3 and shared.collars == alone(course, start, battery)
+}
+
+test "the answer is the same in whatever order jobs finish" (animal: Animal, seed: Int) {
+  set_time_limit(120s)
+  course = short_course(sim.one_of([2, 16, 64]))
+  (start, battery) = (first_checkpoint(animal, seed), Battery.new(60, prices))
+
+  // Always finishing the newest job leaves the leader far behind.
+  is_unfair = Sim.below(3) == 0
+  shared = race(course, start, battery, sim.one_of([2, 3, 4, 16]), count => {
+    if is_unfair { count - 1 } else { Sim.below(count) }
+  })
+
+  expect shared.collars == alone(course, start, battery)
+}
