@@ -33,16 +33,14 @@ pub inline fn is_run_free(used: u64, first: Block, count: Count) -> Bool {
   first + count <= per_bank and (used & mask(first, count)) == 0
 }
 
-// Returns the bits of a run.
+// Returns the bits of a run, as far as it lies inside the bank.
 fn mask(first: Block, count: Count) -> u64 {
-  require first + count <= per_bank
   claim every block in 0..64 { has(result, block) == (first <= block < first + count) }
 
   (u64.max_value() >> (per_bank - count)) <<% first
 }
 
 pub fn with_run(used: u64, first: Block, count: Count) -> u64 {
-  require first + count <= per_bank
   claim every block in 0..64 {
     has(result, block) == (has(used, block) or first <= block < first + count)
   }
@@ -51,7 +49,6 @@ pub fn with_run(used: u64, first: Block, count: Count) -> u64 {
 }
 
 pub fn without_run(used: u64, first: Block, count: Count) -> u64 {
-  require first + count <= per_bank
   claim every block in 0..64 {
     has(result, block) == (has(used, block) and not (first <= block < first + count))
   }

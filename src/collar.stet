@@ -71,9 +71,15 @@ pub fn Collars.pay_for_leg(edit self, end: Seconds, first_fit: Tally, planned: T
 // as it comes, and stops at the first that it can't.
 pub simd fn Collars.log(edit self, edit pair: Pair, entry: Entry) {
   @advance_to(edit pair, entry.record.written_at)
-  writes = pair.write(entry)
-  @first_fit.pay_for(writes.first_fit, pair.first_fit.banks_on)
-  @planned.pay_for(writes.planned, pair.planned.banks_on)
+  (first_fit_was_on, planned_was_on) = (pair.first_fit.banks_on, pair.planned.banks_on)
+  stored = pair.write(entry)
+  (first_fit_on, planned_on) = (pair.first_fit.banks_on, pair.planned.banks_on)
+
+  blocks = entry.record.payload.blocks()
+  first_fit = Write { blocks, woke_bank: first_fit_on > first_fit_was_on, was_predicted: false }
+  planned = Write { blocks, woke_bank: planned_on > planned_was_on, was_predicted: true }
+  @first_fit.pay_for(if stored.first_fit { first_fit } else { none }, first_fit_on)
+  @planned.pay_for(if stored.planned { planned } else { none }, planned_on)
 }
 
 // Releases each record that expires by this time.

@@ -97,15 +97,20 @@ pub inline fn Expiries.pop(edit self) {
 }
 
 // Sinks a hole from the root to the last level that has a slot before `end`.
-inline fn sink_root(edit slots: [u64], end: Size) -> Size {
-  var hole = sink(edit slots, 1)
-  for level in 2..6 {
-    if end <= (1 << level) { return hole }
+inline fn sink_root(edit slots: Slots, end: Size) -> Size {
+  second = sink(edit slots, 1)
+  if end <= 4 { return second }
 
-    hole = sink(edit slots, hole)
-  }
+  third = sink(edit slots, second)
+  if end <= 8 { return third }
 
-  var level_start = least_slots
+  fourth = sink(edit slots, third)
+  if end <= 16 { return fourth }
+
+  fifth = sink(edit slots, fourth)
+  if end <= 32 { return fifth }
+
+  var hole = sink(edit slots, fifth), level_start = 64
   while level_start < end {
     hole = sink(edit slots, hole)
     level_start *= 2
@@ -115,7 +120,9 @@ inline fn sink_root(edit slots: [u64], end: Size) -> Size {
 }
 
 // Fills a hole with its earlier child, and returns where that was.
-inline fn sink(edit slots: [u64], hole: Size) -> Size {
+inline fn sink(edit slots: Slots, hole: Size) -> Size {
+  claim 2 * hole <= result <= 2 * hole + 1
+
   child = 2 * hole + Int(is_later(slots[2 * hole], slots[2 * hole + 1]))
   slots[hole] = slots[child]
   child

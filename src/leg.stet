@@ -5,7 +5,7 @@ import ./battery { Prices }
 import ./collar { Collars }
 import ./history { Entry, History }
 import ./memory { BankCount }
-import ./meter { Tally }
+import ./meter { Offered, Tally }
 import ./pair { Pair }
 import ./predictor { Predictor }
 import ./record { Classes, Seconds, minute }
@@ -48,10 +48,10 @@ inline fn Course.play(self, start: Checkpoint, log: fn([Entry]) -> Bool) -> (His
 
 // Runs a leg as though the batteries couldn't run out.
 pub fn Course.run(self, start: Checkpoint) -> Leg {
-  var pair = Pair.new(@bank_count, @prices, start.predictor), offered = 0
+  var pair = Pair.new(@bank_count, @prices, start.predictor), offered = Offered {}
   (history, classes) = @play(start, entries => {
-    pair.log_all(entries)
-    offered += entries.size
+    offered.blocks += pair.log_all(entries)
+    offered.records += entries.size
     true
   })
 
@@ -62,8 +62,8 @@ pub fn Course.run(self, start: Checkpoint) -> Leg {
     assumed: start.predictor,
     classes,
     end: Checkpoint { history, predictor: pair.planner.predictor },
-    first_fit: pair.first_fit_meter.tally(offered),
-    planned: pair.planned_meter.tally(offered),
+    first_fit: pair.first_fit.meter.tally(offered),
+    planned: pair.planned.meter.tally(offered),
   }
 }
 

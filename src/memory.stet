@@ -1,8 +1,9 @@
-// All of a collar's banks. This module alone marks blocks and switches the power, and it refuses
-// blocks that are in use, so no allocator or prediction can lose a record.
+// All of a collar's banks. This module alone picks the blocks and switches the power, and an
+// allocator only chooses a bank, so no allocator or prediction can lose a record.
 import hint
 import ./blocks { Block, Count, per_bank }
-import ./record { Payload }
+import ./meter { Meter }
+import ./record { Payload, Time }
 
 pub const max_banks = 256
 
@@ -12,7 +13,7 @@ pub type BankId = Int where 0 <= it < max_banks
 // The place of a block among those of all the banks.
 pub type Address = Int where 0 <= it < max_banks * per_bank
 
-pub fn address_of(bank: BankId, block: Block) -> Address { bank * per_bank + block }
+fn address_of(bank: BankId, block: Block) -> Address { bank * per_bank + block }
 pub fn bank_of(address: Address) -> BankId { address >> 6 }
 fn block_of(address: Address) -> Block { address & 63 }
 
@@ -22,6 +23,7 @@ const forgotten: u32 = 0
 pub type Memory {
   pub readonly bank_count: BankCount,
   pub readonly banks_on: Size = 0,
+  pub readonly meter: Meter = Meter.new(),
   // Each bank's blocks that are in use. A bank that the collar doesn't have looks full.
   used: [u64; max_banks],
   // The contents of the live record that starts at each address. It grows as banks first wake.
@@ -80,40 +82,83 @@ pub spec fn Memory.is_full(self, count: Count) -> Bool {
   every bank in 0..@bank_count { not @has_room(bank, count) }
 }
 
-// Returns the lowest place in a bank that has room for this many blocks.
-pub inline fn Memory.find_room(self, bank: BankId, count: Count) -> Address? {
-  address_of(bank, try blocks.find_run(@used[bank], count))
-}
-
 pub fn Memory.has_room(self, bank: BankId, count: Count) -> Bool {
-  @find_room(bank, count) is not none
+  blocks.find_run(@used[bank], count) is not none
 }
 
-// Stores a record in free blocks, and returns whether that woke their bank.
-pub inline fn Memory.store(edit self, address: Address, payload: Payload) -> Bool {
-  require blocks.is_run_free(@used[bank_of(address)], block_of(address), payload.blocks())
-  tested claim result == not (old self).is_on(bank_of(address))
-  tested claim @holds(address, payload)
-  tested claim every other in 0..old @cells.size {
-    old @cells[other] == forgotten or @cells[other] == old @cells[other]
+// Stores a record in the lowest blocks of a bank that it fits, waking the bank if it's off. Returns
+// none if there's no room.
+pub inline fn Memory.store(edit self, bank: BankId, payload: Payload, now: Time) -> Address? {
+  tested claim (result is not none) == (old self).has_room(bank, payload.blocks())
+  tested claim if result is some(address) { bank_of(address) == bank and @holds(address, payload) }
+  tested claim keeps_records(old @cells, @cells)
+
+  first = try blocks.find_run(@used[bank], payload.blocks())
+  @fill(bank, first, payload, now)
+}
+
+// The naive allocator: stores a record in the lowest bank that has room, whether it's on or off.
+pub inline fn Memory.store_first_fit(edit self, payload: Payload, now: Time) -> Address? {
+  tested claim (result is none) == (old self).is_full(payload.blocks())
+  tested claim if result is some(address) {
+    @holds(address, payload)
+      and every lower in 0..bank_of(address) { not (old self).has_room(lower, payload.blocks()) }
   }
 
-  bank = bank_of(address)
+  tested claim keeps_records(old @cells, @cells)
+
+  var bank: Group = 0
+  loop {
+    var used = [u64(0); 4]
+    for lane in 0..4 { used[lane] = @used[bank + lane] }
+    if blocks.find_run_in_four(used, payload.blocks()) is some((lane, first)) {
+      return @fill(bank + lane, first, payload, now)
+    }
+
+    if bank + 4 >= @bank_count { return none }
+
+    bank += 4
+  }
+}
+
+// The first of four banks that are searched together.
+type Group = Int where 0 <= it <= max_banks - 4
+
+spec fn keeps_records(before: [u32], after: [u32]) -> Bool {
+  before.size <= after.size
+    and every at in 0..before.size { before[at] == forgotten or after[at] == before[at] }
+}
+
+// Stores a record in blocks that a search has just found free.
+inline fn Memory.fill(
+  edit self,
+  bank: BankId,
+  first: Block,
+  payload: Payload,
+  now: Time,
+) -> Address {
+  proved require blocks.is_free(@used[bank], first, payload.blocks())
+
+  address = address_of(bank, first)
   used = @used[bank]
-  @used[bank] = blocks.with_run(used, block_of(address), payload.blocks())
+  @used[bank] = blocks.with_run(used, first, payload.blocks())
   if used == 0 {
     hint.cold_path()
     @banks_on += 1
+    @meter.note_wake(now, @banks_on)
     if @cells.size <= address { @cells.grow_to((bank + 1) * per_bank, forgotten) }
   }
 
   @cells[address] = payload.bits
-  used == 0
+  address
 }
+
+// Counts a record that there was no room for.
+pub fn Memory.drop(edit self, payload: Payload) { @meter.note_drop(payload.blocks()) }
 
 // Reads a record back and ends its life. If it was its bank's last, the bank powers down, and this
 // returns true.
-pub inline fn Memory.release(edit self, address: Address, written: Payload) -> Bool {
+pub inline fn Memory.release(edit self, address: Address, written: Payload, now: Time) -> Bool {
   tested claim not @holds(address, written)
   tested claim result == not @is_on(bank_of(address))
   tested claim every other in 0..@cells.size {
@@ -126,33 +171,11 @@ pub inline fn Memory.release(edit self, address: Address, written: Payload) -> B
   used = blocks.without_run(@used[bank], block_of(address), written.blocks())
   @used[bank] = used
   @cells[address] = forgotten
-  if used == 0 {
-    hint.cold_path()
-    @banks_on -= 1
-    @cells[bank * per_bank..(bank + 1) * per_bank].fill(forgotten)
-  }
+  if used != 0 { return false }
 
-  used == 0
-}
-
-// The naive allocator: the lowest place that has room, whether its bank is on or off.
-pub inline fn Memory.first_fit(self, count: Count) -> Address? {
-  tested claim (result is none) == @is_full(count)
-  tested claim if result is some(address) {
-    @find_room(bank_of(address), count) == address
-      and every lower in 0..bank_of(address) { not @has_room(lower, count) }
-  }
-
-  var group = 0
-  while group * 4 < @bank_count {
-    var used = [u64(0); 4]
-    for lane in 0..4 { used[lane] = @used[group * 4 + lane] }
-    if blocks.find_run_in_four(used, count) is some((lane, first)) {
-      return address_of(group * 4 + lane, first)
-    }
-
-    group += 1
-  }
-
-  none
+  hint.cold_path()
+  @banks_on -= 1
+  @meter.note_power_down(now)
+  @cells[bank * per_bank..(bank + 1) * per_bank].fill(forgotten)
+  true
 }

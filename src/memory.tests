@@ -1,11 +1,8 @@
 import ./blocks { RecordSize }
+import ./meter { Offered }
 
 // Stores a record by first fit.
-fn Memory.put(edit self, payload: Payload) -> Address? {
-  address = try @first_fit(payload.blocks())
-  _ = @store(address, payload)
-  address
-}
+fn Memory.put(edit self, payload: Payload) -> Address? { @store_first_fit(payload, 0) }
 
 const fix = Payload(1, 24)
 const summary = Payload(2, 48)
@@ -15,10 +12,10 @@ test "a bank stays on until its last record is released, and then forgets" {
   expect not memory.is_on(0)
   expect memory.put(fix) == 0 and memory.put(summary) == 1
 
-  expect not memory.release(0, fix)
+  expect not memory.release(0, fix, 0)
   expect memory.is_on(0) and not memory.holds(0, fix) and memory.holds(1, summary)
 
-  expect memory.release(1, summary)
+  expect memory.release(1, summary, 0)
   expect not memory.is_on(0) and memory.cells.all(cell => cell == forgotten)
 }
 
@@ -28,7 +25,7 @@ test "a record takes whole blocks, and reuses the lowest gap that it fits" {
   expect memory.put(Payload(2, 33)) == 1
   expect memory.put(Payload(3, 1)) == 3
 
-  _ = memory.release(1, Payload(2, 33))
+  _ = memory.release(1, Payload(2, 33), 0)
   expect memory.put(Payload(4, 65)) == 4
   expect memory.put(Payload(5, 64)) == 1
 }
@@ -49,11 +46,12 @@ test "first fit uses every bank, and no more" {
 
 test "only the first record in a bank wakes it" {
   var memory = Memory.new(2)
-  expect memory.store(64, fix) and not memory.store(65, summary) and memory.banks_on == 1
+  expect memory.store(1, fix, 0) == 64 and memory.store(1, summary, 0) == 65
+  expect memory.banks_on == 1 and memory.meter.tally(Offered {}).wakes == 1
 
-  expect not memory.release(64, fix) and memory.release(65, summary)
+  expect not memory.release(64, fix, 0) and memory.release(65, summary, 0)
   expect memory.banks_on == 0
-  expect memory.store(64, fix)
+  expect memory.store(1, fix, 0) == 64 and memory.meter.tally(Offered {}).wakes == 2
 }
 
 type Step = store(RecordSize) | release(u8)
@@ -86,7 +84,7 @@ test "memory with first fit agrees with a plain list of records" (steps: List<St
       }
       :release(pick) => if not live.is_empty() {
         record = live.remove(Int(pick) % live.size)
-        _ = memory.release(record.address, record.payload)
+        _ = memory.release(record.address, record.payload, 0)
       }
     }
 

@@ -1,5 +1,4 @@
 // Adds up what one collar uses, so that its battery can pay for days of records at once.
-import hint
 import ./battery { Usage }
 import ./blocks { Count }
 import ./record { Seconds, Time }
@@ -8,28 +7,25 @@ pub type Meter {
   // The times at which banks powered down, less those at which they woke.
   bank_seconds: Int = 0,
   wakes: Size = 0,
-  blocks_written: Int = 0,
   dropped: Size = 0,
+  blocks_dropped: Size = 0,
   most_banks_on: Size = 0,
 }
 
 pub fn Meter.new() -> Meter { Meter {} }
 
-pub inline fn Meter.note_write(edit self, blocks: Count) { @blocks_written += blocks }
-
-pub inline fn Meter.note_drop(edit self) { @dropped += 1 }
+pub fn Meter.note_drop(edit self, blocks: Count) {
+  @dropped += 1
+  @blocks_dropped += blocks
+}
 
 pub inline fn Meter.note_wake(edit self, now: Time, banks_on: Size) {
-  hint.cold_path()
   @bank_seconds -= now
   @wakes += 1
   @most_banks_on = max(@most_banks_on, banks_on)
 }
 
-pub inline fn Meter.note_power_down(edit self, now: Time) {
-  hint.cold_path()
-  @bank_seconds += now
-}
+pub inline fn Meter.note_power_down(edit self, now: Time) { @bank_seconds += now }
 
 // What a collar did with a stretch of the history.
 pub data Tally {
@@ -41,13 +37,15 @@ pub data Tally {
   most_banks_on: u16,
 }
 
-// Reads the meter, once this many records have been offered and every bank is off again.
-pub fn Meter.tally(self, offered: Size) -> Tally {
+pub data Offered { records: Size = 0, blocks: Size = 0 }
+
+// Reads the meter, once these records have been offered and every bank is off again.
+pub fn Meter.tally(self, offered: Offered) -> Tally {
   Tally {
     bank_seconds: @bank_seconds,
     wakes: u32(@wakes),
-    blocks_written: u32(@blocks_written),
-    stored: u32(offered - @dropped),
+    blocks_written: u32(offered.blocks - @blocks_dropped),
+    stored: u32(offered.records - @dropped),
     dropped: u32(@dropped),
     most_banks_on: u16(@most_banks_on),
   }

@@ -3,11 +3,11 @@
 //
 // A record expires at the same time in both, so one heap serves the two of them.
 import hint
-import ./battery { Prices, Write }
+import ./battery { Prices }
+import ./blocks { per_bank }
 import ./expiries { Expiries }
 import ./history { Entry }
 import ./memory { Address, BankCount, Memory, bank_of }
-import ./meter { Meter }
 import ./planner { Planner }
 import ./predictor { Predictor }
 import ./record { Time }
@@ -16,8 +16,6 @@ pub type Pair {
   pub readonly first_fit: Memory,
   pub readonly planned: Memory,
   pub readonly planner: Planner,
-  pub readonly first_fit_meter: Meter = Meter.new(),
-  pub readonly planned_meter: Meter = Meter.new(),
   // The planner's live records. A tag has the record's address in each memory.
   expiries: Expiries,
   // What was written at each address of the planned memory.
@@ -38,10 +36,6 @@ fn expires_first(a: Stray, b: Stray) -> Bool { a.entry.expires_at < b.entry.expi
 
 // In a tag, this stands for the address of a record that first fit dropped.
 const nowhere = 0xffff
-
-fn tag_of(first_fit: Address?, planned: Address) -> u32 {
-  u32(((first_fit else nowhere) << 16) | planned)
-}
 
 fn first_fit_address(tag: u32) -> Address? { Address.of(tag >> 16) }
 fn planned_address(tag: u32) -> Address { tag & 0x3fff }
@@ -74,76 +68,57 @@ pub inline fn Pair.expire(edit self) {
 }
 
 fn Pair.expire_stray(edit self) {
-  stray = @strays.pop(expires_first) else panic("a stray is due")
-  if @first_fit.release(stray.address, stray.entry.record.payload) {
-    @first_fit_meter.note_power_down(stray.entry.expires_at)
-  }
+  Stray { entry, address } = @strays.pop(expires_first) else panic("a stray is due")
+  _ = @first_fit.release(address, entry.record.payload, entry.expires_at)
 }
 
 inline fn Pair.expire_planned(edit self) {
   tag = @expiries.first_tag()
   address = planned_address(tag)
   Entry { record, expires_at } = @written[address]
-  if first_fit_address(tag) is some(other) and @first_fit.release(other, record.payload) {
-    @first_fit_meter.note_power_down(expires_at)
-  }
-
-  @planner.learn(bank_of(address), record.class, expires_at - record.written_at)
-  if @planned.release(address, record.payload) {
-    @planner.forget(@planned, bank_of(address))
-    @planned_meter.note_power_down(expires_at)
+  @planner.release(edit @planned, address, record, expires_at)
+  if first_fit_address(tag) is some(other) {
+    _ = @first_fit.release(other, record.payload, expires_at)
   }
 
   @expiries.pop()
 }
 
-// What a record took in each collar, which is none if it was dropped.
-pub data Writes { first_fit: Write?, planned: Write? }
+// Whether each collar had room for a record.
+pub data Stored { first_fit: Bool, planned: Bool }
 
 // Offers a record to both allocators, and tells neither when it will expire.
-pub inline fn Pair.write(edit self, entry: Entry) -> Writes {
+pub inline fn Pair.write(edit self, entry: Entry) -> Stored {
   // A record is dropped only when no bank has room for it.
-  tested claim (result.first_fit is none) == (old @first_fit).is_full(entry.record.payload.blocks())
-  tested claim (result.planned is none) == (old @planned).is_full(entry.record.payload.blocks())
+  tested claim result.first_fit != (old @first_fit).is_full(entry.record.payload.blocks())
+  tested claim result.planned != (old @planned).is_full(entry.record.payload.blocks())
   tested claim every live in (old self).live_records() { @live_records().has(live) }
 
-  payload = entry.record.payload
-  var writes = Writes { first_fit: none, planned: none }
-  lowest = @first_fit.first_fit(payload.blocks())
-  if lowest is some(address) {
-    woke_bank = @first_fit.store(address, payload)
-    writes.first_fit = Write { blocks: payload.blocks(), woke_bank, was_predicted: false }
-    @first_fit_meter.note_write(payload.blocks())
-    if woke_bank {
-      @first_fit_meter.note_wake(entry.record.written_at, @first_fit.banks_on)
-    }
-  } else {
+  record = entry.record
+  lowest = @first_fit.store_first_fit(record.payload, record.written_at) else {
     hint.cold_path()
-    @first_fit_meter.note_drop()
+    @first_fit.drop(record.payload)
+    nowhere
   }
 
-  if @planner.place(@planned, entry.record) is some(address) {
-    woke_bank = @planned.store(address, payload)
-    writes.planned = Write { blocks: payload.blocks(), woke_bank, was_predicted: true }
-    @planned_meter.note_write(payload.blocks())
-    if woke_bank {
-      @planned_meter.note_wake(entry.record.written_at, @planned.banks_on)
-    }
-
-    if address >= @written.size {
-      hint.cold_path()
-      @written.grow_to(address + 1, entry)
-    }
-
-    @written[address] = entry
-    @expiries.push(entry.expires_at, tag_of(lowest, address))
-  } else {
+  address = @planner.store(edit @planned, record) else {
     hint.cold_path()
-    @planned_meter.note_drop()
-    if lowest is some(address) { @strays.push(Stray { entry, address }, expires_first) }
+    @planned.drop(record.payload)
+    if lowest != nowhere {
+      @strays.push(Stray { entry, address: lowest }, expires_first)
+    }
+
+    return Stored { first_fit: lowest != nowhere, planned: false }
   }
 
-  writes
+  if address >= @written.size {
+    hint.cold_path()
+    @written.grow_to((bank_of(address) + 1) * per_bank, entry)
+  }
+
+  @written[address] = entry
+  @expiries.push(entry.expires_at, u32((lowest << 16) | address))
+  Stored { first_fit: lowest != nowhere, planned: true }
 }
 
 // Releases each record that expires by this time.
@@ -157,16 +132,26 @@ pub inline fn Pair.advance_to(edit self, time: Time) {
     while @expiries.first_time() <= time { @expire_planned() }
   } else {
     hint.cold_path()
-    while @next_expiry() <= time { @expire() }
+    @advance_with_strays(time)
   }
 }
 
-// Writes each record at its time. Nearly all of a simulation is spent here.
-pub simd fn Pair.log_all(edit self, entries: [Entry]) {
+fn Pair.advance_with_strays(edit self, time: Time) {
+  hint.no_inline()
+  while @next_expiry() <= time { @expire() }
+}
+
+// Writes each record at its time, and returns how many blocks they asked for. Nearly all of a
+// simulation is spent here.
+pub simd fn Pair.log_all(edit self, entries: [Entry]) -> Int {
+  var blocks = 0
   for entry in entries {
     @advance_to(entry.record.written_at)
     _ = @write(entry)
+    blocks += entry.record.payload.blocks()
   }
+
+  blocks
 }
 
 // A live record, and where each collar has it. Only claims and tests need these.

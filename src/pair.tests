@@ -13,8 +13,8 @@ fn entry(kind: Kind, size: RecordSize, expires_at: Time) -> Entry {
 test "records expire in order of time, and the last one powers the bank down" {
   var pair = new_pair(1)
   (later, sooner) = (entry(:fix, 24, 30), entry(:fix, 24, 10))
-  expect pair.write(later).planned?.woke_bank == true
-  expect pair.write(sooner).planned?.woke_bank == false
+  expect pair.write(later).planned and pair.planned.banks_on == 1
+  expect pair.write(sooner).planned and pair.planned.banks_on == 1
 
   expect pair.next_expiry() == 10
   pair.expire()
@@ -33,9 +33,9 @@ test "a record that just one collar had room for still expires on time" {
   _ = pair.write(entry(:summary, 1024, 50))
   _ = pair.write(entry(:burst, 1024, 40))
   whole = pair.write(entry(:burst, 2048, 30))
-  expect whole.first_fit is not none and whole.planned is none
+  expect whole.first_fit and not whole.planned
   half = pair.write(entry(:burst, 1024, 20))
-  expect half.first_fit is none and half.planned is not none
+  expect not half.first_fit and half.planned
 
   for (time, first_fit_records, planned_records) in [
     (20, 3, 2),

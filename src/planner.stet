@@ -1,8 +1,8 @@
 // The allocator that fills banks with records that are likely to expire together.
 import hint
-import ./battery { Prices }
+import ./battery { Price, Prices }
 import ./blocks { Count, per_bank }
-import ./memory { Address, BankId, Memory, address_of, bank_of, max_banks }
+import ./memory { Address, BankId, Memory, bank_of, max_banks }
 import ./predictor { Predictor }
 import ./record { Record, Time }
 
@@ -22,10 +22,14 @@ const unranked: u32 = (1 << 23) - 1
 const no_bid: u32 = u32.max_value()
 type RankedLifetime = u32 where it < (1 << 23) / slack_discount
 
+type Rate = Int where 0 <= it <= slack_discount
 type Boundary = Int where 0 <= it <= max_banks
 
 pub type Planner {
   prices: Prices,
+  // A rank below a lifetime's at this rate, plus a wake's, is surely cheaper than waking a bank.
+  rank_per_second: Rate,
+  wake_rank: Price,
   pub readonly predictor: Predictor,
   // For each bank that's on, the latest predicted expiry among the records put there since it woke.
   due: [Time; max_banks] = [0; max_banks],
@@ -37,7 +41,13 @@ pub type Planner {
 }
 
 pub fn Planner.new(prices: Prices, predictor: Predictor) -> Planner {
-  Planner { prices, predictor }
+  Prices { bank_microwatts, wake_microjoules } = prices
+  Planner {
+    prices,
+    rank_per_second: min(bank_microwatts, slack_discount),
+    wake_rank: wake_microjoules * slack_discount / max(bank_microwatts, slack_discount),
+    predictor,
+  }
 }
 
 // Whether all that the planner remembers about the banks is true of this memory.
@@ -59,46 +69,35 @@ pub fn Planner.is_current(self, memory: Memory) -> Bool {
   true
 }
 
-// Returns a place in the cheapest bank that has room, or the lowest of several, and expects the
-// record to be stored there.
-pub inline fn Planner.place(edit self, memory: Memory, record: Record) -> Address? {
-  tested claim if (old self).is_current(memory) {
-    (result is none) == memory.is_full(record.payload.blocks())
+// Stores a record in the cheapest bank that has room, or the lowest of several.
+pub inline fn Planner.store(edit self, edit memory: Memory, record: Record) -> Address? {
+  tested claim if (old self).is_current(old memory) {
+    @is_current(memory) and (result is none) == (old memory).is_full(record.payload.blocks())
   }
 
-  tested claim if result is some(address) and (old self).is_current(memory) {
-    (old self).cheapest(memory, record) == bank_of(address)
-      and memory.find_room(bank_of(address), record.payload.blocks()) == address
+  tested claim if result is some(address) and (old self).is_current(old memory) {
+    (old self).cheapest(old memory, record) == bank_of(address)
   }
 
   count = record.payload.blocks()
   lifetime = @predictor.lifetime(record.class)
-  expiry = record.written_at + lifetime
-  wake_cost = @wake_cost(lifetime)
   loop {
     bid = if RankedLifetime.of(lifetime) is some(ranked) {
       @least_bid(record.written_at, ranked, count)
     } else {
+      hint.cold_path()
       unranked << 8
     }
 
     var bank: BankId = bid & 0xff
-    if (bid >> 8) >= unranked {
+    if (bid >> 8) >= min(Int(lifetime) * @rank_per_second + @wake_rank, unranked) {
       hint.cold_path()
-      if bid == no_bid { return @wake(memory, expiry) }
-
-      bank = try @cheapest(memory, record)
-      if bank == @first_off { return @wake(memory, expiry) }
-    } else if @cost_of(bid >> 8) >= wake_cost {
-      hint.cold_path()
-      is_dearer = @cost_of(bid >> 8) > wake_cost
-      if @first_off < (if is_dearer { memory.bank_count } else { bank }) {
-        return @wake(memory, expiry)
-      }
+      bank = try @weigh_waking(memory, record, bid)
+      if bank == @first_off { @wake(memory) }
     }
 
-    if memory.find_room(bank, count) is some(address) {
-      @due[bank] = max(@due[bank], expiry)
+    if memory.store(bank, record.payload, record.written_at) is some(address) {
+      @due[bank] = max(@due[bank], record.written_at + lifetime)
       return address
     }
 
@@ -106,30 +105,48 @@ pub inline fn Planner.place(edit self, memory: Memory, record: Record) -> Addres
   }
 }
 
-// Chooses the lowest bank that's off, if there is one.
-inline fn Planner.wake(edit self, memory: Memory, expiry: Time) -> Address? {
-  if @first_off >= memory.bank_count { return none }
+// Chooses between the least bid's bank and the lowest that's off, if either exists.
+inline fn Planner.weigh_waking(self, memory: Memory, record: Record, bid: u32) -> BankId? {
+  off = if @first_off < memory.bank_count { @first_off } else { none }
+  if bid == no_bid { return off }
+  if (bid >> 8) == unranked { return @cheapest(memory, record) }
 
-  bank = @first_off
-  @due[bank] = expiry
-  @room[bank] = per_bank
-  @last_row = max(@last_row, bank / row_size)
+  bidder: BankId = bid & 0xff
+  cost = Int(bid >> 8) * max(@prices.bank_microwatts, slack_discount) / slack_discount
+  wake_cost = @wake_cost(@predictor.lifetime(record.class))
+  if off is some(bank) and (wake_cost < cost or (wake_cost == cost and bank < bidder)) {
+    bank
+  } else {
+    bidder
+  }
+}
+
+// Expects the lowest bank that's off to be woken.
+inline fn Planner.wake(edit self, memory: Memory) {
+  @due[@first_off] = 0
+  @room[@first_off] = per_bank
+  @last_row = max(@last_row, @first_off / row_size)
   @first_off += 1
   while @first_off < max_banks and memory.is_on(@first_off) { @first_off += 1 }
-  address_of(bank, 0)
 }
 
-// Hears that a record has been released from a bank, and how long it lasted.
-pub inline fn Planner.learn(edit self, bank: BankId, class: record.Class, lifetime: Time) {
+// Releases a record that has just expired, and learns from how long it lasted.
+pub inline fn Planner.release(
+  edit self,
+  edit memory: Memory,
+  address: Address,
+  expired: Record,
+  now: Time,
+) {
+  bank = bank_of(address)
+  @predictor.learn(expired.class, now - expired.written_at)
   @room[bank] = per_bank
-  @predictor.learn(class, lifetime)
-}
-
-// Hears that a bank has powered down.
-pub inline fn Planner.forget(edit self, memory: Memory, bank: BankId) {
-  @room[bank] = 0
-  @first_off = min(@first_off, bank)
-  while @last_row > 0 and memory.are_off(@last_row * row_size, row_size) { @last_row -= 1 }
+  if memory.release(address, expired.payload, now) {
+    hint.cold_path()
+    @room[bank] = 0
+    @first_off = min(@first_off, bank)
+    while @last_row > 0 and memory.are_off(@last_row * row_size, row_size) { @last_row -= 1 }
+  }
 }
 
 // Returns the least bid among the banks that are on and may have room.
@@ -163,10 +180,10 @@ inline fn Planner.bids(
     ranks[lane] = max(remaining - shorter, (lifetime - shorter) * slack_discount)
   }
 
-  if @prices.bank_microwatts < slack_discount {
+  if @rank_per_second < slack_discount {
     hint.cold_path()
     for lane in 0..row_size {
-      ranks[lane] = u32(Int(ranks[lane]) * @prices.bank_microwatts / slack_discount)
+      ranks[lane] = u32(Int(ranks[lane]) * @rank_per_second / slack_discount)
     }
   }
 
@@ -177,11 +194,6 @@ inline fn Planner.bids(
   }
 
   bids
-}
-
-// Returns the microjoules that a rank stands for.
-inline fn Planner.cost_of(self, rank: u32) -> Int {
-  Int(rank) * max(@prices.bank_microwatts, slack_discount) / slack_discount
 }
 
 // Prices every bank in full, as is needed only when days of mismatch are the best on offer.

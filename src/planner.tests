@@ -2,7 +2,7 @@ import sim
 import ./blocks { RecordSize }
 import ./battery { Price }
 import ./memory { BankCount }
-import ./record { Kind, Payload, hour }
+import ./record { Kind, Payload, class_of, hour }
 
 // Nothing here expires, so the predictor keeps its first guesses: a minute for a burst, half an
 // hour for a fix and six hours for a summary.
@@ -15,14 +15,8 @@ fn Bench.new(bank_count: BankCount, wake_microjoules: Price) -> Bench {
 
 fn Bench.put(edit self, written_at: record.Time, kind: Kind, size: RecordSize = 32) -> BankId? {
   payload = Payload(0, size)
-  address = try @planner.place(@memory, Record {
-    written_at,
-    payload,
-    class: record.class_of(kind, :roaming),
-  })
-
-  _ = @memory.store(address, payload)
-  bank_of(address)
+  record = Record { written_at, payload, class: class_of(kind, :roaming) }
+  bank_of(try @planner.store(edit @memory, record))
 }
 
 test "records that should expire together share a bank" {
@@ -72,17 +66,13 @@ test "bids choose the bank that full prices would" (_: u8) {
     payload = Payload(0, sim.one_of([1, 300, 1100, 2048]))
     record = Record { written_at: now, payload, class: u8(Sim.below(3)) }
     cheapest = planner.cheapest(memory, record)
-    placed = planner.place(memory, record)
+    placed = planner.store(edit memory, record)
     expect placed.map(bank_of) == cheapest
-    if placed is some(address) {
-      _ = memory.store(address, payload)
-      live.push((address, record))
-    }
+    if placed is some(address) { live.push((address, record)) }
 
     if Sim.below(3) == 0 and not live.is_empty() {
       (address, expired) = live.remove(Sim.below(live.size))
-      planner.learn(bank_of(address), expired.class, any_span())
-      if memory.release(address, expired.payload) { planner.forget(memory, bank_of(address)) }
+      planner.release(edit memory, address, expired, expired.written_at + any_span())
     }
 
     expect planner.is_current(memory)
