@@ -10,12 +10,6 @@ pub type Block = Int where 0 <= it < per_bank
 pub type Count = Int where 1 <= it <= per_bank
 pub type RecordSize = Int where 1 <= it <= bank_bytes
 
-pub fn needed_for(size: RecordSize) -> Count {
-  claim (result - 1) * block_bytes < size <= result * block_bytes
-
-  (size + block_bytes - 1) / block_bytes
-}
-
 pub spec fn has(bits: u64, block: Int) -> Bool {
   0 <= block < per_bank and ((bits >> block) & 1) == 1
 }
@@ -99,10 +93,11 @@ pub inline fn find_run(used: u64, count: Count) -> Block? {
   if starts == 0 { none } else { starts.trailing_zeros() }
 }
 
+pub type ShortCount = Int where 1 <= it <= longest_short_run
 pub type Lane = Int where 0 <= it < 4
 
 // Searches four banks at once. Returns the first that has a free run, and where its lowest starts.
-pub inline fn find_run_in_four(used: [u64; 4], count: Count) -> (Lane, Block)? {
+pub inline fn find_run_in_four(used: [u64; 4], count: ShortCount) -> (Lane, Block)? {
   tested claim if result is some((lane, first)) { find_run(used[lane], count) == first }
   tested claim every other in 0..4 {
     if find_run(used[other], count) is not none { result is some((lane, _)) and lane <= other }
@@ -113,15 +108,6 @@ pub inline fn find_run_in_four(used: [u64; 4], count: Count) -> (Lane, Block)? {
   for pass in 0..short_passes {
     for lane in 0..4 {
       starts[lane] &= starts[lane] >> Int(steps[count][pass][lane])
-    }
-  }
-
-  if count > longest_short_run {
-    hint.cold_path()
-    for pass in short_passes..all_passes {
-      for lane in 0..4 {
-        starts[lane] &= starts[lane] >> Int(steps[count][pass][lane])
-      }
     }
   }
 

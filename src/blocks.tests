@@ -36,7 +36,7 @@ test "find_run agrees with a search of one block at a time" (taken: List<Block>,
 test "a search of four banks finds the first that has room" (noise: [u64; 4], thinning: [u64; 4]) {
   var used = noise
   for lane in 0..4 { used[lane] &= thinning[lane] }
-  for count in 1..=64 {
+  for count in 1..=longest_short_run {
     lane = used.find_where(bits => find_run_plainly(bits, count) is not none)
     found = find_run_in_four(used, count)
     expect found.map(pair => pair.0) == lane

@@ -10,16 +10,16 @@ import ./record { Time }
 const tag_bits: u64 = 0xffff_ffff
 const vacant = u64.max_value()
 
-// Every pop goes through up to this many slots without a loop or a test of bounds.
+// The top six levels are always there, so that most pops need no loop.
 const least_slots = 64
 
 pub type Expiries {
-  // Slot 0 is earlier than any item, and slot 1 is the root. The last level is padded with vacant
-  // slots, which are later than any. So a walk needn't ask where the items end.
+  // Slot 0 is earlier than any item, and slot 1 is the root. The items are followed by as many
+  // vacant slots, which are later than any. So a walk needn't ask where the items end.
   slots: Slots,
-  pub readonly size: Size = 0,
-}
-  tested claim @slots.size.is_power_of_two() and @size < @slots.size and @slots[0] == 0
+  pub readonly size: Int = 0,
+} where 0 <= 2 * size < slots.size
+  tested claim @slots[0] == 0
   tested claim @slots[@size + 1..].all(slot => slot == vacant)
   tested claim every at in 1..=@size { not is_later(@slots[at / 2], @slots[at]) }
 
@@ -44,7 +44,7 @@ pub fn Expiries.items(self) -> List<(Time, u32)> {
 
 pub inline fn Expiries.push(edit self, time: Time, tag: u32) {
   var hole = @size + 1
-  if hole >= @slots.size {
+  if 2 * hole >= @slots.size {
     hint.cold_path()
     @slots.grow_by(@slots.size, vacant)
   }
@@ -97,7 +97,9 @@ pub inline fn Expiries.pop(edit self) {
 }
 
 // Sinks a hole from the root to the last level that has a slot before `end`.
-inline fn sink_root(edit slots: Slots, end: Size) -> Size {
+inline fn sink_root(edit slots: Slots, end: Int) -> Size {
+  require 2 * end < slots.size
+
   second = sink(edit slots, 1)
   if end <= 4 { return second }
 
@@ -112,6 +114,8 @@ inline fn sink_root(edit slots: Slots, end: Size) -> Size {
 
   var hole = sink(edit slots, fifth), level_start = 64
   while level_start < end {
+    invariant hole < level_start
+
     hole = sink(edit slots, hole)
     level_start *= 2
   }

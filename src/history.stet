@@ -1,4 +1,5 @@
 // Makes up an animal's life, as the endless series of records that its collar writes.
+import hint
 import random
 import ./blocks { RecordSize }
 import ./record {
@@ -169,11 +170,24 @@ inline fn History.skip_bursts(edit self, until: Seconds) {
 }
 
 // How long a burst takes to classify.
-inline fn draw_delay(edit rng: random.Rng) -> Time { u32(rng.between(10, 90)) }
+inline fn draw_delay(edit rng: random.Rng) -> Time { u32(draw_between(edit rng, 10, 90)) }
 
 inline fn draw_payload(edit rng: random.Rng, kind: Kind) -> Payload {
   (smallest, largest) = size_range(kind)
-  Payload(u16.wrap(rng.next()), rng.between(smallest, largest))
+  Payload(u16.wrap(rng.next()), draw_between(edit rng, smallest, largest))
+}
+
+// This is `rng.between(low, high)`, in a form that leaves little to do if the result isn't used.
+inline fn draw_between(edit rng: random.Rng, low: Size, high: Size) -> Int {
+  require low <= high
+
+  count = u64(high - low + 1)
+  loop {
+    draw = rng.next()
+    if draw *% count >= (0 -% count) % count { return low + Int(draw.mul_high(count)) }
+
+    hint.cold_path()
+  }
 }
 
 // This is `rng.chance(odd_burst_chance)`, without making a float of the draw's top 53 bits.

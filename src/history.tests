@@ -78,3 +78,12 @@ test "skipping leads to the same records as writing does" (animal: Animal, seed:
   expect written.write_half_hour(edit entries) == skipped.write_half_hour(edit after_skipping)
   expect after_skipping == entries
 }
+
+// Only in a huge range is a draw rejected often enough for a test to see it.
+test "draw_between draws what the library would" (seed: Int) {
+  (low, high) = each((24, 24), (10, 90), (96, 384), (7, (1 << 56) - (1 << 47)))
+  var ours = random.new(seed), theirs = random.new(seed)
+  for _ in 0..2000 {
+    expect draw_between(edit ours, low, high) == theirs.between(low, high)
+  }
+}

@@ -41,9 +41,8 @@ pub type Memory {
 fn blocks_taken(cells: [u32], bank: BankId) -> u64? {
   var taken: u64 = 0
   for first, cell in cells.slice(bank * per_bank, (bank + 1) * per_bank) else [] {
-    if cell == forgotten { continue }
-
-    count = blocks.needed_for(try blocks.RecordSize.of(cell >> 16))
+    payload = Payload.in_cell(cell) else continue
+    count = payload.blocks()
     if not blocks.is_run_free(taken, try Block.of(first), count) { return none }
 
     taken = blocks.with_run(taken, first, count)
@@ -107,11 +106,16 @@ pub inline fn Memory.store_first_fit(edit self, payload: Payload, now: Time) -> 
 
   tested claim keeps_records(old @cells, @cells)
 
+  count = blocks.ShortCount.of(payload.blocks()) else {
+    hint.cold_path()
+    return @store(try @lowest_with_room(payload.blocks()), payload, now)
+  }
+
   var bank: Group = 0
   loop {
     var used = [u64(0); 4]
     for lane in 0..4 { used[lane] = @used[bank + lane] }
-    if blocks.find_run_in_four(used, payload.blocks()) is some((lane, first)) {
+    if blocks.find_run_in_four(used, count) is some((lane, first)) {
       return @fill(bank + lane, first, payload, now)
     }
 
@@ -119,6 +123,14 @@ pub inline fn Memory.store_first_fit(edit self, payload: Payload, now: Time) -> 
 
     bank += 4
   }
+}
+
+fn Memory.lowest_with_room(self, count: Count) -> BankId? {
+  for bank in 0..@bank_count {
+    if @has_room(bank, count) { return bank }
+  }
+
+  none
 }
 
 // The first of four banks that are searched together.

@@ -32,16 +32,28 @@ pub fn Record.kind(self) -> Kind { Kind.all[@class / 3] }
 
 // A record's contents are `size` bytes of a fixed noise, from `start` on. Those two numbers stand
 // for the bytes exactly, so they're what a bank holds, and the noise itself is never needed.
-pub type Payload { pub readonly bits: PayloadBits }
+//
+// The top bits have the bytes that the record leaves spare in a bank, so that one shift finds its
+// blocks. A marker bit tells any payload from an empty cell.
+pub type Payload { pub readonly bits: u32 } where bits != 0
 
-pub type PayloadBits = u32 where 1 << 16 <= it < (blocks.bank_bytes + 1) << 16
+const marker: u32 = 1 << 16
 
 pub fn Payload.new(start: u16, size: RecordSize) -> Payload {
   claim result.size() == size
 
-  Payload { bits: (u32(size) << 16) | start }
+  Payload { bits: (u32(blocks.bank_bytes - size) << 21) | marker | start }
 }
 
-pub fn Payload.size(self) -> RecordSize { @bits >> 16 }
+pub fn Payload.size(self) -> RecordSize { blocks.bank_bytes - Int(@bits >> 21) }
 
-pub fn Payload.blocks(self) -> blocks.Count { blocks.needed_for(@size()) }
+pub fn Payload.blocks(self) -> blocks.Count {
+  claim (result - 1) * blocks.block_bytes < @size() <= result * blocks.block_bytes
+
+  blocks.per_bank - Int(@bits >> 26)
+}
+
+// Returns what a cell holds, if anything.
+pub fn Payload.in_cell(bits: u32) -> Payload? {
+  if bits == 0 { none } else { Payload { bits } }
+}
