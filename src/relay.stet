@@ -10,17 +10,19 @@ import ./leg { Checkpoint, Course, Leg }
 // A jump isn't worth it until this many legs have been run, or into a gap of fewer spans than this.
 const fewest_legs = 8
 
-// A jump takes about this share of the time that running would.
-const jump_cost = 0.08
+// A jump covers about this many spans in the time that it takes to run one.
+const jump_speed = 12
+
+pub type CoreCount = Int where it >= 1
 
 pub type Relay {
   course: Course,
-  cores: Size,
+  cores: CoreCount,
   pub readonly collars: Collars,
   // In order of time. Each begins at or after the span of the one before it.
   runners: List<Runner>,
-  // The latest run of the leg that starts in each span.
-  legs: List<Leg?> = [],
+  // The latest run of the leg that starts in each span, until the leader has paid for it.
+  legs: List<Box<Leg>?> = [],
   sample: Sample = Sample {},
 }
 
@@ -37,7 +39,7 @@ type Work = run | run_paying(Collars) | jump(Size)
 pub type Finished { origin: Size, outcome: Outcome }
 type Outcome = ran(Leg) | paid(Checkpoint, Collars) | landed(Checkpoint)
 
-pub fn Relay.new(course: Course, start: Checkpoint, collars: Collars, cores: Size) -> Relay {
+pub fn Relay.new(course: Course, start: Checkpoint, collars: Collars, cores: CoreCount) -> Relay {
   Relay {
     course,
     cores,
@@ -110,7 +112,7 @@ fn Relay.keep(edit self, start: Checkpoint, leg: Leg) {
     @sample.planned += F64(@course.prices.of(leg.planned.usage(seconds, true)))
   }
 
-  @legs[span] = leg
+  @legs[span] = Box.of(leg)
 }
 
 // Forecasts the span in which the second battery will run out.
@@ -143,6 +145,8 @@ fn Relay.advance(edit self, index: Size, horizon: Size) -> Work? {
         return :run_paying(@collars)
       }
 
+      if is_leader { @legs[span] = none }
+
       @move(index, end)
     } else if span < horizon {
       return :run
@@ -158,25 +162,33 @@ fn Relay.gap(self, index: Size, horizon: Size) -> Int {
   min(@runners.get(index + 1)?.origin else horizon, horizon) - @runners[index].span
 }
 
-// Starts a runner in the longest gap.
+// Starts a runner in the longest gap, leaving out those whose runners have yet to land.
 fn Relay.add_runner(edit self, horizon: Size) -> Job? {
-  var behind = 0
-  for index in 1..@runners.size {
-    if @gap(index, horizon) > @gap(behind, horizon) { behind = index }
+  gaps = List.filled_by(@runners.size, index => max(@gap(index, horizon), 0))
+  open_gaps = List.filled_by(gaps.size, index => {
+    if @runners[index].state == :jumping { 0 } else { gaps[index] }
+  })
+
+  behind = try open_gaps.find_max_by(gap => gap)
+  gap = open_gaps[behind]
+  if @sample.legs < fewest_legs or gap < fewest_legs { return none }
+
+  // The runner behind keeps a fair share, and what it will run while the new one is jumping.
+  var kept = min(gaps.sum() / @cores, gap / 2)
+  kept += kept / jump_speed + 1
+
+  // If a longer gap is about to open, it keeps only enough to be free for that one.
+  for index, runner in @runners {
+    if gaps[index] > gap {
+      wait = (runner.origin - @course.span_of(runner.at)) / jump_speed
+      if not fewest_legs <= wait <= gap / 2 { return none }
+
+      kept = min(kept, wait)
+    }
   }
 
-  // A jump from where another is about to land is shorter, so that's worth the wait.
-  gap = @gap(behind, horizon)
-  Runner { span, at, state, .. } = @runners[behind]
-  if @sample.legs < fewest_legs or gap < fewest_legs or state == :jumping { return none }
-
-  // The gap is shared with every free core. Each will start a jump later than the one before it.
-  var shares = 1.0
-  for _ in 0..max(@cores - @runners.count(runner => runner.state != :idle), 1) {
-    shares = 1.0 + shares * (1.0 - jump_cost)
-  }
-
-  origin = span + ((F64(gap) / shares).ceil().to_int() else panic("it's part of the gap"))
+  Runner { span, at, .. } = @runners[behind]
+  origin = span + kept
   @runners.insert(behind + 1, Runner { origin, span: origin, at, state: :jumping })
   Job { origin, start: at, work: :jump(origin) }
 }

@@ -16,7 +16,7 @@ fn race(
   course: Course,
   start: Checkpoint,
   battery: Battery,
-  cores: Size,
+  cores: CoreCount,
   pick: fn(Size) -> Int,
 ) -> Race {
   var relay = Relay.new(course, start, Collars.new(battery), cores)

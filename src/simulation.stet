@@ -7,7 +7,7 @@ import ./leg { Checkpoint, Course }
 import ./memory { BankCount }
 import ./predictor { Predictor }
 import ./record { day }
-import ./relay { Relay }
+import ./relay { CoreCount, Relay }
 
 const leg_span = 4 * day
 
@@ -21,8 +21,7 @@ pub data Setup {
 
 // Carries on until both batteries are empty, so neither lifetime is an extrapolation. The number
 // of cores changes only how long it takes.
-pub fn run(setup: Setup, cores: Size = 1) -> Collars {
-  require cores > 0
+pub fn run(setup: Setup, cores: CoreCount = 1) -> Collars {
   tested claim result.first_fit.battery.prices == setup.prices
   tested claim result.planned.battery.prices == setup.prices
   tested claim result.first_fit.battery.capacity == result.planned.battery.capacity
