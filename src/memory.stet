@@ -27,7 +27,7 @@ pub type Memory {
   // Each bank's blocks that are in use. A bank that the collar doesn't have looks full.
   used: [u64; max_banks],
   // The contents of the live record that starts at each address. It grows as banks first wake.
-  cells: List<u32> = [],
+  cells: List<u32>,
 }
   tested claim @banks_on == @used[..@bank_count].count(bits => bits != 0)
   tested claim @used[@bank_count..].all(bits => bits == u64.max_value())
@@ -51,12 +51,18 @@ fn blocks_taken(cells: [u32], bank: BankId) -> u64? {
   taken
 }
 
+// How many addresses to reserve space for. Few histories wake more than 64 banks at once, and space
+// that's never used takes no memory, while a list that grows leaves its old blocks behind.
+pub fn usual_addresses(bank_count: BankCount) -> Size { min(bank_count, 64) * per_bank }
+
 pub fn Memory.new(bank_count: BankCount) -> Memory {
   claim result.bank_count == bank_count and result.banks_on == 0
 
   var used = [u64.max_value(); max_banks]
   used[..bank_count].fill(0)
-  Memory { bank_count, used }
+  var cells = List<u32>()
+  cells.reserve(usual_addresses(bank_count))
+  Memory { bank_count, used, cells }
 }
 
 // A bank has power just while some of its blocks are in use.

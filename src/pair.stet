@@ -19,7 +19,7 @@ pub type Pair {
   // The planner's live records. A tag has the record's address in each memory.
   expiries: Expiries,
   // What was written at each address of the planned memory.
-  written: List<Entry> = [],
+  written: List<Entry>,
   // The live records that only first fit had room for. In the other heap, they would change the
   // order in which the planner learns.
   strays: Heap<Stray> = Heap(),
@@ -41,11 +41,14 @@ fn first_fit_address(tag: u32) -> Address? { Address.of(tag >> 16) }
 fn planned_address(tag: u32) -> Address { tag & 0x3fff }
 
 pub fn Pair.new(bank_count: BankCount, prices: Prices, predictor: Predictor) -> Pair {
+  var written = List<Entry>()
+  written.reserve(memory.usual_addresses(bank_count))
   Pair {
     first_fit: Memory.new(bank_count),
     planned: Memory.new(bank_count),
     planner: Planner.new(prices, predictor),
     expiries: Expiries.new(),
+    written,
   }
 }
 
