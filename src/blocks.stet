@@ -58,6 +58,7 @@ const all_passes = 6
 const longest_short_run = 1 << short_passes
 
 // The steps for each count and pass, repeated for each of four banks that are searched at once.
+type Pass = Int where 0 <= it < all_passes
 type Step = u64 where it < per_bank
 type Steps = [[[Step; 4]; 8]; per_bank + 1]
 const steps: Steps = make_steps()
@@ -78,19 +79,58 @@ fn make_steps() -> Steps {
 
 // Returns where the lowest free run of this many blocks starts.
 pub inline fn find_run(used: u64, count: Count) -> Block? {
-  tested claim if result is some(first) { is_free(used, first, count) }
-  tested claim every other in 0..64 {
+  claim if result is some(first) { is_free(used, first, count) }
+  claim every other in 0..64 {
     if is_free(used, other, count) { result is some(first) and first <= other }
   }
 
   var starts = ~used
-  for pass in 0..short_passes { starts &= starts >> Int(steps[count][pass][0]) }
-  if count > longest_short_run {
-    hint.cold_path()
-    for pass in short_passes..all_passes { starts &= starts >> Int(steps[count][pass][0]) }
+  for pass in 0..short_passes {
+    invariant marks_runs(starts, used, min(count, 1 << pass))
+
+    starts = paired(starts, step_for(count, pass, 0))
   }
 
-  if starts == 0 { none } else { starts.trailing_zeros() }
+  if count > longest_short_run {
+    hint.cold_path()
+    for pass in short_passes..all_passes {
+      invariant marks_runs(starts, used, min(count, 1 << pass))
+
+      starts = paired(starts, step_for(count, pass, 0))
+    }
+  }
+
+  lowest(starts)
+}
+
+spec fn marks_runs(starts: u64, used: u64, length: Int) -> Bool {
+  every first in 0..64 { has(starts, first) == is_free(used, first, length) }
+}
+
+inline fn step_for(count: Count, pass: Pass, lane: Lane) -> Block {
+  claim min(count, 1 << pass) + result == min(count, 2 << pass) by {
+    cases count
+    cases pass
+    cases lane
+  }
+
+  Int(steps[count][pass][lane])
+}
+
+// Keeps each bit that has another one `step` places above it.
+inline fn paired(bits: u64, step: Block) -> u64 {
+  claim every at in 0..64 { has(result, at) == (has(bits, at) and has(bits, at + step)) }
+
+  bits & (bits >> step)
+}
+
+inline fn lowest(bits: u64) -> Block? {
+  claim if result is some(at) { has(bits, at) }
+  claim every other in 0..64 {
+    if has(bits, other) { result is some(at) and at <= other }
+  }
+
+  if bits == 0 { none } else { bits.trailing_zeros() }
 }
 
 pub type ShortCount = Int where 1 <= it <= longest_short_run
@@ -98,26 +138,58 @@ pub type Lane = Int where 0 <= it < 4
 
 // Searches four banks at once. Returns the first that has a free run, and where its lowest starts.
 pub inline fn find_run_in_four(used: [u64; 4], count: ShortCount) -> (Lane, Block)? {
-  tested claim if result is some((lane, first)) { find_run(used[lane], count) == first }
-  tested claim every other in 0..4 {
-    if find_run(used[other], count) is not none { result is some((lane, _)) and lane <= other }
+  claim if result is some((lane, first)) { is_free(used[lane], first, count) }
+  claim every other in 0..4 {
+    every at in 0..64 {
+      if is_free(used[other], at, count) {
+        result is some((lane, first)) and (lane < other or (lane == other and first <= at))
+      }
+    }
   }
 
   var starts = [u64(0); 4]
   for lane in 0..4 { starts[lane] = ~used[lane] }
   for pass in 0..short_passes {
-    for lane in 0..4 {
-      starts[lane] &= starts[lane] >> Int(steps[count][pass][lane])
+    invariant every lane in 0..4 { marks_runs(starts[lane], used[lane], min(count, 1 << pass)) }
+
+    starts = paired_in_four(starts, count, pass)
+  }
+
+  lowest_in_four(starts)
+}
+
+inline fn paired_in_four(bits: [u64; 4], count: Count, pass: Pass) -> [u64; 4] {
+  claim every lane in 0..4 {
+    result[lane] == paired(bits[lane], step_for(count, pass, lane))
+  }
+
+  var kept = bits
+  for lane in 0..4 { kept[lane] = paired(bits[lane], step_for(count, pass, lane)) }
+  kept
+}
+
+inline fn lowest_in_four(bits: [u64; 4]) -> (Lane, Block)? {
+  claim if result is some((lane, first)) { has(bits[lane], first) }
+  claim every other in 0..4 {
+    every at in 0..64 {
+      if has(bits[other], at) {
+        result is some((lane, first)) and (lane < other or (lane == other and first <= at))
+      }
     }
   }
 
-  var full: u32 = 0
+  lane = try first_nonzero(bits)
+  (lane, bits[lane].trailing_zeros())
+}
+
+inline fn first_nonzero(bits: [u64; 4]) -> Lane? {
+  claim if result is some(lane) { bits[lane] != 0 }
+  claim every other in 0..4 { bits[other] == 0 or (result is some(lane) and lane <= other) }
+
+  var zeros: u32 = 0
   for lane in 0..4 {
-    full |= if starts[lane] == 0 { u32(1) << lane } else { 0 }
+    zeros |= if bits[lane] == 0 { u32(1) << lane } else { 0 }
   }
 
-  if full == 0b1111 { return none }
-
-  lane = (~full).trailing_zeros()
-  (lane, starts[lane].trailing_zeros())
+  if zeros == 0b1111 { none } else { (~zeros).trailing_zeros() }
 }

@@ -29,26 +29,49 @@ pub type Memory {
   // The contents of the live record that starts at each address. It grows as banks first wake.
   cells: List<u32>,
 }
-  tested claim @banks_on == @used[..@bank_count].count(bits => bits != 0)
-  tested claim @used[@bank_count..].all(bits => bits == u64.max_value())
-  tested claim @cells.size % per_bank == 0 and @cells.size <= @bank_count * per_bank
+  claim @banks_on == @used[..@bank_count].count(bits => bits != 0)
+  claim @used[@bank_count..].all(bits => bits == u64.max_value())
+  claim @cells.size % per_bank == 0 and @cells.size <= @bank_count * per_bank
 
-  // Live records never overlap, and a block is marked just if one of them lies on it. So a bank is
-  // on exactly when it holds a live record.
-  tested claim every bank in 0..@bank_count { blocks_taken(@cells, bank) == @used[bank] }
-
-// Returns the blocks that a bank's records lie on, or none if any overlap or hang over its end.
-fn blocks_taken(cells: [u32], bank: BankId) -> u64? {
-  var taken: u64 = 0
-  for first, cell in cells.slice(bank * per_bank, (bank + 1) * per_bank) else [] {
-    payload = Payload.in_cell(cell) else continue
-    count = payload.blocks()
-    if not blocks.is_run_free(taken, try Block.of(first), count) { return none }
-
-    taken = blocks.with_run(taken, first, count)
+  // A live record lies inside its bank, on blocks that are marked as used. So its bank is on.
+  claim every bank in 0..@bank_count {
+    every first in 0..64 { first + length_at(@cells, bank, first) <= per_bank }
   }
 
-  taken
+  claim every bank in 0..@bank_count {
+    every first in 0..64 {
+      every block in first..64 {
+        if block < first + length_at(@cells, bank, first) { blocks.has(@used[bank], block) }
+      }
+    }
+  }
+
+  // Live records never overlap.
+  claim every bank in 0..@bank_count {
+    every first in 0..64 {
+      every later in first + 1..64 {
+        if later < first + length_at(@cells, bank, first) { length_at(@cells, bank, later) == 0 }
+      }
+    }
+  }
+
+  // No block stays marked, and so no bank stays on, without a live record.
+  claim every bank in 0..@bank_count {
+    every block in 0..64 {
+      if blocks.has(@used[bank], block) {
+        any first in 0..64 { first <= block < first + length_at(@cells, bank, first) }
+      }
+    }
+  }
+
+// The number of blocks in the record that starts here, or 0 if none does.
+spec fn length_at(cells: [u32], bank: Int, first: Int) -> Int {
+  at = bank * per_bank + first
+  if 0 <= at < cells.size and Payload.in_cell(cells[at]) is some(payload) {
+    payload.blocks()
+  } else {
+    0
+  }
 }
 
 // How many addresses to reserve space for. Few histories wake more than 64 banks at once, and space
@@ -75,7 +98,7 @@ pub inline fn Memory.are_off(self, first: BankId, count: Size) -> Bool {
 
 // Whether the live record at this address reads back as this.
 pub fn Memory.holds(self, address: Address, payload: Payload) -> Bool {
-  tested claim if result { @is_on(bank_of(address)) }
+  claim if result { @is_on(bank_of(address)) }
 
   address < @cells.size and @cells[address] == payload.bits
 }
@@ -88,15 +111,17 @@ pub spec fn Memory.is_full(self, count: Count) -> Bool {
 }
 
 pub fn Memory.has_room(self, bank: BankId, count: Count) -> Bool {
+  claim result == any first in 0..64 { blocks.is_free(@used[bank], first, count) }
+
   blocks.find_run(@used[bank], count) is not none
 }
 
 // Stores a record in the lowest blocks of a bank that it fits, waking the bank if it's off. Returns
 // none if there's no room.
 pub inline fn Memory.store(edit self, bank: BankId, payload: Payload, now: Time) -> Address? {
-  tested claim (result is not none) == (old self).has_room(bank, payload.blocks())
-  tested claim if result is some(address) { bank_of(address) == bank and @holds(address, payload) }
-  tested claim keeps_records(old @cells, @cells)
+  claim (result is not none) == (old self).has_room(bank, payload.blocks())
+  claim if result is some(address) { bank_of(address) == bank and @holds(address, payload) }
+  claim keeps_records(old @cells, @cells)
 
   first = try blocks.find_run(@used[bank], payload.blocks())
   @fill(bank, first, payload, now)
@@ -104,13 +129,13 @@ pub inline fn Memory.store(edit self, bank: BankId, payload: Payload, now: Time)
 
 // The naive allocator: stores a record in the lowest bank that has room, whether it's on or off.
 pub inline fn Memory.store_first_fit(edit self, payload: Payload, now: Time) -> Address? {
-  tested claim (result is none) == (old self).is_full(payload.blocks())
-  tested claim if result is some(address) {
+  claim (result is none) == (old self).is_full(payload.blocks())
+  claim if result is some(address) {
     @holds(address, payload)
       and every lower in 0..bank_of(address) { not (old self).has_room(lower, payload.blocks()) }
   }
 
-  tested claim keeps_records(old @cells, @cells)
+  claim keeps_records(old @cells, @cells)
 
   count = blocks.ShortCount.of(payload.blocks()) else {
     hint.cold_path()
@@ -119,8 +144,11 @@ pub inline fn Memory.store_first_fit(edit self, payload: Payload, now: Time) -> 
 
   var bank: Group = 0
   loop {
+    invariant every lower in 0..bank { not @has_room(lower, count) }
+
     var used = [u64(0); 4]
     for lane in 0..4 { used[lane] = @used[bank + lane] }
+    prove every lane in 0..4 { used[lane] == @used[bank + lane] }
     if blocks.find_run_in_four(used, count) is some((lane, first)) {
       return @fill(bank + lane, first, payload, now)
     }
@@ -156,7 +184,14 @@ inline fn Memory.fill(
   now: Time,
 ) -> Address {
   proved require blocks.is_free(@used[bank], first, payload.blocks())
+  claim result == address_of(bank, first) and @holds(result, payload)
+  claim keeps_records(old @cells, @cells)
 
+  prove not blocks.has(@used[bank], first)
+  prove bank < @bank_count
+  prove length_at(@cells, bank, first) == 0
+
+  spec before = @cells
   address = address_of(bank, first)
   used = @used[bank]
   @used[bank] = blocks.with_run(used, first, payload.blocks())
@@ -168,6 +203,16 @@ inline fn Memory.fill(
   }
 
   @cells[address] = payload.bits
+
+  // The new record starts where none did, and every other is as long as it was.
+  prove length_at(@cells, bank, first) == payload.blocks()
+  prove every other in 0..@bank_count {
+    every start in 0..64 {
+      (other == bank and start == first)
+        or length_at(@cells, other, start) == length_at(before, other, start)
+    }
+  }
+
   address
 }
 
@@ -177,11 +222,9 @@ pub fn Memory.drop(edit self, payload: Payload) { @meter.note_drop(payload.block
 // Reads a record back and ends its life. If it was its bank's last, the bank powers down, and this
 // returns true.
 pub inline fn Memory.release(edit self, address: Address, written: Payload, now: Time) -> Bool {
-  tested claim not @holds(address, written)
-  tested claim result == not @is_on(bank_of(address))
-  tested claim every other in 0..@cells.size {
-    other == address or @cells[other] == old @cells[other]
-  }
+  claim not @holds(address, written)
+  claim result == not @is_on(bank_of(address))
+  claim every other in 0..@cells.size { other == address or @cells[other] == old @cells[other] }
 
   if not @holds(address, written) { panic("a live record didn't read back as it was written") }
 
@@ -192,6 +235,13 @@ pub inline fn Memory.release(edit self, address: Address, written: Payload, now:
   if used != 0 { return false }
 
   hint.cold_path()
+
+  // No record is left in the bank, so wiping it loses nothing.
+  prove every first in 0..64 { length_at(@cells, bank, first) == 0 }
+  prove every at in bank * per_bank..(bank + 1) * per_bank { @cells[at] == forgotten } by {
+    prove length_at(@cells, bank, at - bank * per_bank) == 0
+  }
+
   @banks_on -= 1
   @meter.note_power_down(now)
   @cells[bank * per_bank..(bank + 1) * per_bank].fill(forgotten)

@@ -93,7 +93,7 @@ pub data Stored { first_fit: Bool, planned: Bool }
 // Offers a record to both allocators, and tells neither when it will expire.
 pub inline fn Pair.write(edit self, entry: Entry) -> Stored {
   // A record is dropped only when no bank has room for it.
-  tested claim result.first_fit != (old @first_fit).is_full(entry.record.payload.blocks())
+  claim result.first_fit != (old @first_fit).is_full(entry.record.payload.blocks())
   tested claim result.planned != (old @planned).is_full(entry.record.payload.blocks())
   tested claim every live in (old self).live_records() { @live_records().has(live) }
 
