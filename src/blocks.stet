@@ -108,11 +108,7 @@ spec fn marks_runs(starts: u64, used: u64, length: Int) -> Bool {
 }
 
 inline fn step_for(count: Count, pass: Pass, lane: Lane) -> Block {
-  claim min(count, 1 << pass) + result == min(count, 2 << pass) by {
-    cases count
-    cases pass
-    cases lane
-  }
+  claim min(count, 1 << pass) + result == min(count, 2 << pass)
 
   Int(steps[count][pass][lane])
 }

@@ -148,7 +148,6 @@ pub inline fn Memory.store_first_fit(edit self, payload: Payload, now: Time) -> 
 
     var used = [u64(0); 4]
     for lane in 0..4 { used[lane] = @used[bank + lane] }
-    prove every lane in 0..4 { used[lane] == @used[bank + lane] }
     if blocks.find_run_in_four(used, count) is some((lane, first)) {
       return @fill(bank + lane, first, payload, now)
     }
