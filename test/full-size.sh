@@ -8,7 +8,7 @@ cell() {
     'index($0, label) == 1 { value = $(NF - 2 + column); gsub(",", "", value); print value }' "$1"
 }
 
-# It takes about 2 seconds, so this limit leaves room for a slow machine.
+# It takes well under a second, so this limit leaves room for a slow machine.
 timeout 60 "$PROGRAM" > wolf
 grep -q '^Gain: ' wolf
 for column in 1 2; do
