@@ -12,12 +12,15 @@
 5. Both allocators get the same history, and neither is told when a record will expire.
 6. Both allocators are charged by the same energy rules, including the cost of waking banks.
 7. A loss is reported as plainly as a gain.
+8. The same options give the same report, however many cores share the work.
 
 ## Other rules
 - A record lies in one bank, on neighboring blocks, and is never moved. So a bank with only
   scattered gaps can have no room for it.
 - A bank powers down the second that its last record expires, and a write in that same second pays
   to wake it again.
+- Records that expire in the same second teach the predictor in the order that a binary heap gives
+  them up (src/expiries.stet). Another order would change the reports slightly.
 - A collar stops at the first second or write that it can't pay for in full. Charge that's left over
   then isn't used, and that last record counts as neither stored nor dropped.
 - A dropped record costs no energy, so the report warns whenever either collar dropped one.

@@ -7,7 +7,7 @@ empty. One places records by first fit. The other groups them by predicted lifet
     stet build -o tmp/collar
     tmp/collar
 
-prints, in about two seconds:
+prints, in about a tenth of a second:
 
     A wolf's collar (seed 1), with 64 banks of 2 KiB and a 2600 mAh battery.
     A bank draws 25 µW while it's on, and takes 500 µJ to wake.
@@ -46,21 +46,44 @@ All of the numbers are invented.
 - **The hardware** has banks of 64 blocks of 32 bytes. The collar always draws 350 µW. It also pays
   for each bank that's on, for each wake, 1 µJ for each block written, and 5 µJ for each stored
   record whose lifetime was predicted, which first fit never needs (src/battery.stet).
+- **A record's contents** are a stretch of fixed noise. A bank holds that stretch's start and size,
+  which stand for its bytes exactly (src/record.stet).
 - **The predictor** starts from a guess for each kind of record, and follows the median lifetime of
   expired records of the same kind and activity (src/predictor.stet).
 - **The planner** picks the bank where a record should add the least energy, counting a wake, and
   leaning away from banks that will long outlast the record (src/planner.stet).
 
+## How it's fast
+A whole life on a 19,000 mAh battery is 20 to 26 million records. It takes about half a second on
+four cores, in under 3 MB. `STET_CORES` limits the cores, and never changes the report.
+
+- Both collars take each record side by side, and share one heap of expiries (src/pair.stet). Each
+  allocator looks at several banks at once.
+- Every few days an upload leaves both memories empty. The history is run in legs between those
+  moments, and a battery pays for a whole leg at once, unless it would run out (src/leg.stet).
+- Other cores start far ahead, on a guess at what the predictor will have learned. A leg is kept if
+  the guess was right for every class of record in it, and otherwise run again (src/relay.stet).
+
+src/plain has a plain simulator, which takes one record at a time and copies every byte. It isn't
+part of the command, but the tests hold the command to its answers.
+
 ## What's proved
+Of the command:
 - A bank is on exactly when it holds a live record, whatever was predicted.
-- Live records never overlap, and each reads back as it was written.
-- Moving a collar on to a time releases no record that expires after that time.
-- Either allocator drops a record only when no bank has a long enough run of free blocks, and first
-  fit takes the lowest bank that has one.
-- Both batteries have the same capacity and prices. Each has lost exactly the price of the usage
-  recorded for it, and refuses a charge only when it can't pay.
+- Live records never overlap. Each reads back as it was written, and storing or releasing another
+  leaves it alone. The bytes themselves are copied only in the plain simulator.
+- First fit takes the lowest bank that has a long enough run of free blocks, and drops a record only
+  when none has.
+- Each battery has lost exactly the price of the usage recorded for it, and refuses a charge only
+  when it can't pay.
+
+Of the plain simulator, all of those, and also that the planner drops a record only when no bank has
+room, that no record is released early, and that both batteries have the same capacity and prices.
 
 ## What's only tested
+- Those last three, for the command, and that its memories hold just the records that haven't expired.
+- That the command gives the plain simulator's answers, on any number of cores and in whatever order
+  they finish. test/comparison.sh has nine whole battery lives.
 - That each collar tells its battery of every wake, write and second of power, and releases records
   on time. Both are compared with a plain second-by-second count, under badly wrong predictions.
 - That both collars get the same history, and the planner learns a lifetime only when it's over.
