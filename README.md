@@ -54,7 +54,7 @@ All of the numbers are invented.
   leaning away from banks that will long outlast the record (src/planner.stet).
 
 ## How it's fast
-A whole life on a 19,000 mAh battery is 20 to 26 million records. It takes about half a second on
+A whole life on a 19,000 mAh battery is 20 to 26 million records. It takes under a second on
 four cores, in under 3 MB. `STET_CORES` limits the cores, and never changes the report.
 
 - Both collars take each record side by side, and share one heap of expiries (src/pair.stet). Each

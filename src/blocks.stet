@@ -1,6 +1,5 @@
 // A bank is divided into 64 blocks, so one u64 says which of them are in use. A record takes a run
 // of neighboring blocks.
-import hint
 
 pub const per_bank = 64
 pub const block_bytes = 32
@@ -92,7 +91,6 @@ pub inline fn find_run(used: u64, count: Count) -> Block? {
   }
 
   if count > longest_short_run {
-    hint.cold_path()
     for pass in short_passes..all_passes {
       invariant marks_runs(starts, used, min(count, 1 << pass))
 

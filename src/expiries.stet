@@ -3,7 +3,6 @@
 // Careful: the order in which equal times come out is the order in which the predictor learns, so
 // it shows in the report. It's that of std's Heap, which the plain simulator uses: a pop sinks the
 // hole to the bottom, going left on a tie, and an item rises only past later ones.
-import hint
 import ./record { Time }
 
 // A slot has its time above its tag.
@@ -44,10 +43,7 @@ pub fn Expiries.items(self) -> List<(Time, u32)> {
 
 pub inline fn Expiries.push(edit self, time: Time, tag: u32) {
   var hole = @size + 1
-  if 2 * hole >= @slots.size {
-    hint.cold_path()
-    @slots.grow_by(@slots.size, vacant)
-  }
+  if 2 * hole >= @slots.size { @slots.grow_by(@slots.size, vacant) }
 
   @size = hole
   item = (u64(time) << 32) | tag

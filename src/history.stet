@@ -1,5 +1,4 @@
 // Makes up an animal's life, as the endless series of records that its collar writes.
-import hint
 import random
 import ./blocks { RecordSize }
 import ./record {
@@ -182,12 +181,9 @@ inline fn draw_between(edit rng: random.Rng, low: Size, high: Size) -> Int {
   require low <= high
 
   count = u64(high - low + 1)
-  loop {
-    draw = rng.next()
-    if draw *% count >= (0 -% count) % count { return low + Int(draw.mul_high(count)) }
-
-    hint.cold_path()
-  }
+  var draw = rng.next()
+  while draw *% count < (0 -% count) % count { draw = rng.next() }
+  low + Int(draw.mul_high(count))
 }
 
 // This is `rng.chance(odd_burst_chance)`, without making a float of the draw's top 53 bits.

@@ -1,6 +1,5 @@
 // All of a collar's banks. This module alone picks the blocks and switches the power, and an
 // allocator only chooses a bank, so no allocator or prediction can lose a record.
-import hint
 import ./blocks { Block, Count, per_bank }
 import ./meter { Meter }
 import ./record { Payload, Time }
@@ -137,10 +136,8 @@ pub inline fn Memory.store_first_fit(edit self, payload: Payload, now: Time) -> 
 
   claim keeps_records(old @cells, @cells)
 
-  count = blocks.ShortCount.of(payload.blocks()) else {
-    hint.cold_path()
-    return @store(try @lowest_with_room(payload.blocks()), payload, now)
-  }
+  count = blocks.ShortCount.of(payload.blocks())
+    else return @store(try @lowest_with_room(payload.blocks()), payload, now)
 
   var bank: Group = 0
   loop {
@@ -195,7 +192,6 @@ inline fn Memory.fill(
   used = @used[bank]
   @used[bank] = blocks.with_run(used, first, payload.blocks())
   if used == 0 {
-    hint.cold_path()
     @banks_on += 1
     @meter.note_wake(now, @banks_on)
     if @cells.size <= address { @cells.grow_to((bank + 1) * per_bank, forgotten) }
@@ -232,8 +228,6 @@ pub inline fn Memory.release(edit self, address: Address, written: Payload, now:
   @used[bank] = used
   @cells[address] = forgotten
   if used != 0 { return false }
-
-  hint.cold_path()
 
   // No record is left in the bank, so wiping it loses nothing.
   prove every first in 0..64 { length_at(@cells, bank, first) == 0 }

@@ -2,7 +2,6 @@
 // memory, and it goes by a record's true expiry, never by a prediction.
 //
 // A record expires at the same time in both, so one heap serves the two of them.
-import hint
 import ./battery { Prices }
 import ./blocks { per_bank }
 import ./expiries { Expiries }
@@ -99,13 +98,11 @@ pub inline fn Pair.write(edit self, entry: Entry) -> Stored {
 
   record = entry.record
   lowest = @first_fit.store_first_fit(record.payload, record.written_at) else {
-    hint.cold_path()
     @first_fit.drop(record.payload)
     nowhere
   }
 
   address = @planner.store(edit @planned, record) else {
-    hint.cold_path()
     @planned.drop(record.payload)
     if lowest != nowhere {
       @strays.push(Stray { entry, address: lowest }, expires_first)
@@ -114,10 +111,7 @@ pub inline fn Pair.write(edit self, entry: Entry) -> Stored {
     return Stored { first_fit: lowest != nowhere, planned: false }
   }
 
-  if address >= @written.size {
-    hint.cold_path()
-    @written.grow_to((bank_of(address) + 1) * per_bank, entry)
-  }
+  if address >= @written.size { @written.grow_to((bank_of(address) + 1) * per_bank, entry) }
 
   @written[address] = entry
   @expiries.push(entry.expires_at, u32((lowest << 16) | address))
@@ -134,13 +128,11 @@ pub inline fn Pair.advance_to(edit self, time: Time) {
   if @strays.is_empty() {
     while @expiries.first_time() <= time { @expire_planned() }
   } else {
-    hint.cold_path()
     @advance_with_strays(time)
   }
 }
 
 fn Pair.advance_with_strays(edit self, time: Time) {
-  hint.no_inline()
   while @next_expiry() <= time { @expire() }
 }
 

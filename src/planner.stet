@@ -1,5 +1,4 @@
 // The allocator that fills banks with records that are likely to expire together.
-import hint
 import ./battery { Price, Prices }
 import ./blocks { Count, per_bank }
 import ./memory { Address, BankId, Memory, bank_of, max_banks }
@@ -85,13 +84,11 @@ pub inline fn Planner.store(edit self, edit memory: Memory, record: Record) -> A
     bid = if RankedLifetime.of(lifetime) is some(ranked) {
       @least_bid(record.written_at, ranked, count)
     } else {
-      hint.cold_path()
       unranked << 8
     }
 
     var bank: BankId = bid & 0xff
     if (bid >> 8) >= min(Int(lifetime) * @rank_per_second + @wake_rank, unranked) {
-      hint.cold_path()
       bank = try @weigh_waking(memory, record, bid)
       if bank == @first_off { @wake(memory) }
     }
@@ -142,7 +139,6 @@ pub inline fn Planner.release(
   @predictor.learn(expired.class, now - expired.written_at)
   @room[bank] = per_bank
   if memory.release(address, expired.payload, now) {
-    hint.cold_path()
     @room[bank] = 0
     @first_off = min(@first_off, bank)
     while @last_row > 0 and memory.are_off(@last_row * row_size, row_size) { @last_row -= 1 }
@@ -181,7 +177,6 @@ inline fn Planner.bids(
   }
 
   if @rank_per_second < slack_discount {
-    hint.cold_path()
     for lane in 0..row_size {
       ranks[lane] = u32(Int(ranks[lane]) * @rank_per_second / slack_discount)
     }
@@ -198,7 +193,6 @@ inline fn Planner.bids(
 
 // Prices every bank in full, as is needed only when days of mismatch are the best on offer.
 fn Planner.cheapest(self, memory: Memory, record: Record) -> BankId? {
-  hint.no_inline()
   lifetime = @predictor.lifetime(record.class)
   var best: BankId? = none, best_cost = 0
   for bank in 0..memory.bank_count {
