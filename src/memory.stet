@@ -79,6 +79,7 @@ pub fn usual_addresses(bank_count: BankCount) -> Size { min(bank_count, 64) * pe
 
 pub fn Memory.new(bank_count: BankCount) -> Memory {
   claim result.bank_count == bank_count and result.banks_on == 0
+  claim every address: Address { result.get(address) is none }
 
   var used = [u64.max_value(); max_banks]
   used[..bank_count].fill(0)
@@ -95,8 +96,14 @@ pub inline fn Memory.are_off(self, first: BankId, count: Size) -> Bool {
   @used[first..min(first + count, max(first, @bank_count))].all(bits => bits == 0)
 }
 
+// The contents of the record that starts at this address, if any does.
+pub spec fn Memory.get(self, address: Address) -> Payload? {
+  if address < @cells.size { Payload.in_cell(@cells[address]) } else { none }
+}
+
 // Whether the live record at this address reads back as this.
 pub fn Memory.holds(self, address: Address, payload: Payload) -> Bool {
+  claim result == (@get(address) == payload)
   claim if result { @is_on(bank_of(address)) }
 
   address < @cells.size and @cells[address] == payload.bits
@@ -115,12 +122,39 @@ pub fn Memory.has_room(self, bank: BankId, count: Count) -> Bool {
   blocks.find_run(@used[bank], count) is not none
 }
 
+// Whether a record was stored at this address. If there's no address, nothing may have changed.
+pub spec fn Memory.is_after_offer(self, before: Memory, found: Address?, payload: Payload) -> Bool {
+  if found is some(address) { @is_after_store(before, address, payload) } else { self == before }
+}
+
+// Whether all that has changed is that a record is stored where none was.
+pub spec fn Memory.is_after_store(
+  self,
+  before: Memory,
+  address: Address,
+  payload: Payload,
+) -> Bool {
+  before.get(address) is none and @get(address) == payload and @differs_only_at(before, address)
+}
+
+// Whether all that has changed is that a record is gone.
+pub spec fn Memory.is_after_release(self, before: Memory, address: Address) -> Bool {
+  before.get(address) is not none and @get(address) is none and @differs_only_at(before, address)
+}
+
+// Whether every other address reads as before, and every other bank has the same blocks in use.
+pub spec fn Memory.differs_only_at(self, before: Memory, address: Address) -> Bool {
+  @bank_count == before.bank_count
+    and (every other: Address { other == address or @get(other) == before.get(other) })
+    and every bank: BankId { bank == bank_of(address) or @used[bank] == before.used[bank] }
+}
+
 // Stores a record in the lowest blocks of a bank that it fits, waking the bank if it's off. Returns
 // none if there's no room.
 pub inline fn Memory.store(edit self, bank: BankId, payload: Payload, now: Time) -> Address? {
   claim (result is not none) == (old self).has_room(bank, payload.blocks())
-  claim if result is some(address) { bank_of(address) == bank and @holds(address, payload) }
-  claim keeps_records(old @cells, @cells)
+  claim if result is some(address) { bank_of(address) == bank }
+  claim @is_after_offer(old self, result, payload)
 
   first = try blocks.find_run(@used[bank], payload.blocks())
   @fill(bank, first, payload, now)
@@ -130,11 +164,10 @@ pub inline fn Memory.store(edit self, bank: BankId, payload: Payload, now: Time)
 pub inline fn Memory.store_first_fit(edit self, payload: Payload, now: Time) -> Address? {
   claim (result is none) == (old self).is_full(payload.blocks())
   claim if result is some(address) {
-    @holds(address, payload)
-      and every lower in 0..bank_of(address) { not (old self).has_room(lower, payload.blocks()) }
+    every lower in 0..bank_of(address) { not (old self).has_room(lower, payload.blocks()) }
   }
 
-  claim keeps_records(old @cells, @cells)
+  claim @is_after_offer(old self, result, payload)
 
   count = blocks.ShortCount.of(payload.blocks())
     else return @store(try @lowest_with_room(payload.blocks()), payload, now)
@@ -166,11 +199,6 @@ fn Memory.lowest_with_room(self, count: Count) -> BankId? {
 // The first of four banks that are searched together.
 type Group = Int where 0 <= it <= max_banks - 4
 
-spec fn keeps_records(before: [u32], after: [u32]) -> Bool {
-  before.size <= after.size
-    and every at in 0..before.size { before[at] == forgotten or after[at] == before[at] }
-}
-
 // Stores a record in blocks that a search has just found free.
 inline fn Memory.fill(
   edit self,
@@ -180,8 +208,8 @@ inline fn Memory.fill(
   now: Time,
 ) -> Address {
   proved require blocks.is_free(@used[bank], first, payload.blocks())
-  claim result == address_of(bank, first) and @holds(result, payload)
-  claim keeps_records(old @cells, @cells)
+  claim result == address_of(bank, first)
+  claim @is_after_store(old self, result, payload)
 
   prove not blocks.has(@used[bank], first)
   prove bank < @bank_count
@@ -217,9 +245,8 @@ pub fn Memory.drop(edit self, payload: Payload) { @meter.note_drop(payload.block
 // Reads a record back and ends its life. If it was its bank's last, the bank powers down, and this
 // returns true.
 pub inline fn Memory.release(edit self, address: Address, written: Payload, now: Time) -> Bool {
-  claim not @holds(address, written)
+  claim (old self).holds(address, written) and @is_after_release(old self, address)
   claim result == not @is_on(bank_of(address))
-  claim every other in 0..@cells.size { other == address or @cells[other] == old @cells[other] }
 
   if not @holds(address, written) { panic("a live record didn't read back as it was written") }
 
