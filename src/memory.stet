@@ -93,6 +93,10 @@ pub fn Memory.is_on(self, bank: BankId) -> Bool { bank < @bank_count and @used[b
 
 // Whether this many banks in a row are all off.
 pub inline fn Memory.are_off(self, first: BankId, count: Size) -> Bool {
+  claim if result {
+    every bank in first..min(first + count, max_banks) { not @is_on(bank) }
+  }
+
   @used[first..min(first + count, max(first, @bank_count))].all(bits => bits == 0)
 }
 
@@ -118,6 +122,7 @@ pub spec fn Memory.is_full(self, count: Count) -> Bool {
 
 pub fn Memory.has_room(self, bank: BankId, count: Count) -> Bool {
   claim result == any first in 0..64 { blocks.is_free(@used[bank], first, count) }
+  claim if bank < @bank_count and not @is_on(bank) { result }
 
   blocks.find_run(@used[bank], count) is not none
 }
@@ -153,7 +158,11 @@ pub spec fn Memory.differs_only_at(self, before: Memory, address: Address) -> Bo
 // none if there's no room.
 pub inline fn Memory.store(edit self, bank: BankId, payload: Payload, now: Time) -> Address? {
   claim (result is not none) == (old self).has_room(bank, payload.blocks())
-  claim if result is some(address) { bank_of(address) == bank }
+  claim if result is some(address) { bank_of(address) == bank and @is_on(bank) }
+  claim every count: Count {
+    if @has_room(bank, count) { (old self).has_room(bank, count) }
+  }
+
   claim @is_after_offer(old self, result, payload)
 
   first = try blocks.find_run(@used[bank], payload.blocks())

@@ -23,7 +23,7 @@ pub type Pair {
   // order in which the planner learns.
   strays: Heap<Stray> = Heap(),
 }
-  tested claim @planner.is_current(@planned)
+  claim @planner.is_current(@planned)
 
   // Every live record reads back as it was written, and memory holds nothing else.
   tested claim holds_just(@first_fit, @live_records(), live => live.first_fit)
@@ -93,7 +93,7 @@ pub data Stored { first_fit: Bool, planned: Bool }
 pub inline fn Pair.write(edit self, entry: Entry) -> Stored {
   // A record is dropped only when no bank has room for it.
   claim result.first_fit != (old @first_fit).is_full(entry.record.payload.blocks())
-  tested claim result.planned != (old @planned).is_full(entry.record.payload.blocks())
+  claim result.planned != (old @planned).is_full(entry.record.payload.blocks())
   tested claim every live in (old self).live_records() { @live_records().has(live) }
 
   record = entry.record

@@ -51,36 +51,38 @@ pub fn Planner.new(prices: Prices, predictor: Predictor) -> Planner {
 
 // Whether all that the planner remembers about the banks is true of this memory.
 pub fn Planner.is_current(self, memory: Memory) -> Bool {
-  for bank in 0..max_banks {
-    room = Int(@room[bank])
-    is_right = if memory.is_on(bank) {
-      bank != @first_off
-        and bank / row_size <= @last_row
-        and room >= 0
-        and (room >= per_bank or not memory.has_room(bank, room + 1))
+  every bank in 0..max_banks {
+    if memory.is_on(bank) {
+      bank != @first_off and bank / row_size <= @last_row and bounds_room(@room[bank], memory, bank)
     } else {
-      bank >= @first_off and room == 0
+      bank >= @first_off and @room[bank] == 0
     }
-
-    if not is_right { return false }
   }
+}
 
-  true
+// Whether no free run in a bank is longer than this.
+fn bounds_room(room: i32, memory: Memory, bank: BankId) -> Bool {
+  room >= 0 and (room >= per_bank or not memory.has_room(bank, Int(room) + 1))
 }
 
 // Stores a record in the cheapest bank that has room, or the lowest of several.
 pub inline fn Planner.store(edit self, edit memory: Memory, record: Record) -> Address? {
-  tested claim if (old self).is_current(old memory) {
-    @is_current(memory) and (result is none) == (old memory).is_full(record.payload.blocks())
-  }
+  proved require @is_current(memory)
+  claim @is_current(memory)
 
-  tested claim if result is some(address) and (old self).is_current(old memory) {
+  // It drops a record only when no bank has room, and does nothing else to memory but store it.
+  claim (result is none) == (old memory).is_full(record.payload.blocks())
+  claim memory.is_after_offer(old memory, result, record.payload)
+
+  tested claim if result is some(address) {
     (old self).cheapest(old memory, record) == bank_of(address)
   }
 
   count = record.payload.blocks()
   lifetime = @predictor.lifetime(record.class)
   loop {
+    invariant memory == old memory and @is_current(memory)
+
     bid = if RankedLifetime.of(lifetime) is some(ranked) {
       @least_bid(record.written_at, ranked, count)
     } else {
@@ -104,6 +106,13 @@ pub inline fn Planner.store(edit self, edit memory: Memory, record: Record) -> A
 
 // Chooses between the least bid's bank and the lowest that's off, if either exists.
 inline fn Planner.weigh_waking(self, memory: Memory, record: Record, bid: u32) -> BankId? {
+  proved require @is_current(memory) and @is_bid(bid, record.payload.blocks())
+  claim if result is some(bank) {
+    memory.is_on(bank) or (bank == @first_off and bank < memory.bank_count)
+  } else {
+    memory.is_full(record.payload.blocks())
+  }
+
   off = if @first_off < memory.bank_count { @first_off } else { none }
   if bid == no_bid { return off }
   if (bid >> 8) == unranked { return @cheapest(memory, record) }
@@ -120,6 +129,9 @@ inline fn Planner.weigh_waking(self, memory: Memory, record: Record, bid: u32) -
 
 // Expects the lowest bank that's off to be woken.
 inline fn Planner.wake(edit self, memory: Memory) {
+  claim @first_off > old @first_off and (@first_off == max_banks or not memory.is_on(@first_off))
+  claim every bank in old @first_off + 1..@first_off { memory.is_on(bank) }
+
   @due[@first_off] = 0
   @room[@first_off] = per_bank
   @last_row = max(@last_row, @first_off / row_size)
@@ -135,20 +147,51 @@ pub inline fn Planner.release(
   expired: Record,
   now: Time,
 ) {
+  proved require @is_current(memory)
+  claim @is_current(memory)
+
+  // It releases the record that it's told to, and does nothing else to memory.
+  claim memory.is_after_release(old memory, address)
+
   bank = bank_of(address)
   @predictor.learn(expired.class, now - expired.written_at)
   @room[bank] = per_bank
   if memory.release(address, expired.payload, now) {
     @room[bank] = 0
     @first_off = min(@first_off, bank)
-    while @last_row > 0 and memory.are_off(@last_row * row_size, row_size) { @last_row -= 1 }
+    while @last_row > 0 and memory.are_off(@last_row * row_size, row_size) {
+      invariant @is_current(memory)
+
+      @last_row -= 1
+    }
+  }
+}
+
+// Whether a bid is unranked, or is that of a bank that may have room, or there's no such bank.
+spec fn Planner.is_bid(self, bid: u32, count: Count) -> Bool {
+  if bid == no_bid {
+    every bank in 0..(@last_row + 1) * row_size { @room[bank] < count }
+  } else {
+    (bid >> 8) == unranked or @room[bid & 0xff] >= count
   }
 }
 
 // Returns the least bid among the banks that are on and may have room.
 inline fn Planner.least_bid(self, now: Time, lifetime: RankedLifetime, count: Count) -> u32 {
+  claim @is_bid(result, count)
+
   var least = @bids(0, now, lifetime, count), row = @last_row
   while row > 0 {
+    invariant row <= @last_row
+    invariant every lane in 0..row_size {
+      if least[lane] == no_bid {
+        @room[lane] < count
+          and every done in row + 1..@last_row + 1 { @room[done * row_size + lane] < count }
+      } else {
+        @room[least[lane] & 0xff] >= count
+      }
+    }
+
     bids = @bids(row, now, lifetime, count)
     for lane in 0..row_size { least[lane] = min(least[lane], bids[lane]) }
     row -= 1
@@ -168,6 +211,14 @@ inline fn Planner.bids(
   lifetime: RankedLifetime,
   count: Count,
 ) -> [u32; row_size] {
+  claim every lane in 0..row_size {
+    if result[lane] == no_bid {
+      @room[row * row_size + lane] < count
+    } else {
+      @room[result[lane] & 0xff] >= count
+    }
+  }
+
   var ranks = [u32(0); row_size], bids = [u32(0); row_size]
   for lane in 0..row_size {
     due = @due[row * row_size + lane]
@@ -193,9 +244,27 @@ inline fn Planner.bids(
 
 // Prices every bank in full, as is needed only when days of mismatch are the best on offer.
 fn Planner.cheapest(self, memory: Memory, record: Record) -> BankId? {
+  claim (result is none) == memory.is_full(record.payload.blocks())
+
+  // Banks that are off all cost the same, so it wakes only the lowest.
+  claim if result is some(bank) {
+    bank < memory.bank_count
+      and (memory.is_on(bank) or every lower in 0..bank { memory.is_on(lower) })
+  }
+
   lifetime = @predictor.lifetime(record.class)
   var best: BankId? = none, best_cost = 0
   for bank in 0..memory.bank_count {
+    invariant (best is none)
+      == every lower in 0..bank { not memory.has_room(lower, record.payload.blocks()) }
+    invariant every lower in 0..bank {
+      memory.is_on(lower) or (best is not none and best_cost <= @wake_cost(lifetime))
+    }
+
+    invariant if best is some(chosen) {
+      chosen < bank and (memory.is_on(chosen) or every lower in 0..chosen { memory.is_on(lower) })
+    }
+
     cost = if memory.is_on(bank) {
       @sharing_cost(Int(@due[bank]) - record.written_at, lifetime)
     } else {
