@@ -47,6 +47,14 @@ table size_range(kind: Kind) -> (RecordSize, RecordSize) {
 
 pub data Entry { record: Record, expires_at: Time } where expires_at > record.written_at
 
+// Whether these records are written in order of time, and within these limits.
+pub spec fn are_in_order(entries: [Entry], earliest: Int, latest: Int) -> Bool {
+  (every entry in entries { earliest <= entry.record.written_at <= latest })
+    and every at in 1..entries.size {
+      entries[at - 1].record.written_at <= entries[at].record.written_at
+    }
+}
+
 pub type History {
   animal: Animal,
   rng: random.Rng,
@@ -57,6 +65,7 @@ pub type History {
   next_summary: Seconds = summary_interval,
   next_upload: Seconds = 0,  // the next satellite pass that will get through
 }
+  claim @bout_ends > 0 or @next_summary == summary_interval
 
 pub fn History.new(animal: Animal, seed: Int) -> History {
   History { animal, rng: random.new(seed) }
@@ -76,11 +85,20 @@ pub fn History.is_quiet(self, last_half_hour: [Entry]) -> Bool {
 // Replaces the entries with those of the next half hour, in the order that they're written.
 // Returns a set that has all of their classes.
 pub simd fn History.write_half_hour(edit self, edit entries: List<Entry>) -> Classes {
-  tested claim entries.all(entry => has_class(result, entry.record.class))
+  require @time() == @bursts_end() <= @next_burst
+  claim @time() == (old self).time() + summary_interval
+  claim are_in_order(entries, (old self).time(), @time())
+  claim every entry in entries { has_class(result, entry.record.class) }
 
   entries.clear()
   var classes: Classes = 0
   loop {
+    invariant are_in_order(entries, (old self).time(), @bursts_end())
+    invariant (old self).time() <= @bursts_end() <= @next_burst
+    invariant @next_summary == (old self).time() + summary_interval
+      or (@next_summary == (old self).time() and @bout_ends > 0 and @bursts_end() == @next_summary)
+    invariant every entry in entries { has_class(classes, entry.record.class) }
+
     entry = @next_fix_or_summary()
     entries.push(entry)
     classes |= only(entry.record.class) | only(class_of(:burst, @activity))
@@ -111,6 +129,13 @@ fn History.bursts_end(self) -> Seconds { min(@next_summary, min(@next_fix, @bout
 // Returns the next record, once the bursts before it are written. A bout begins with a fix, and a
 // summary goes before a fix of the same second.
 inline fn History.next_fix_or_summary(edit self) -> Entry {
+  claim result.record.written_at == (old self).bursts_end() <= @bursts_end()
+  claim @next_burst >= min(old @next_burst, result.record.written_at)
+  claim @bout_ends > 0
+  claim @next_summary
+    == old @next_summary
+      + if result.record.written_at == old @next_summary { summary_interval } else { 0 }
+
   now = @bursts_end()
   if now == @bout_ends { @start_bout() }
 
@@ -133,6 +158,12 @@ inline fn History.next_fix_or_summary(edit self) -> Entry {
 }
 
 inline fn History.write_bursts(edit self, until: Seconds, edit entries: List<Entry>) {
+  claim @next_burst >= until and (old entries).is_prefix_of(entries)
+  claim are_in_order(entries[old entries.size..], old @next_burst, until)
+  claim every entry in entries[old entries.size..] {
+    entry.record.class == class_of(:burst, @activity)
+  }
+
   class = class_of(:burst, @activity)
   interval = u32(burst_interval(@activity))
 
@@ -140,6 +171,10 @@ inline fn History.write_bursts(edit self, until: Seconds, edit entries: List<Ent
   held_until = if @activity == :running { u32(@bout_ends) } else { 0 }
   var rng = @rng, now = u32(@next_burst)
   while now < until {
+    invariant now >= @next_burst and (old entries).is_prefix_of(entries)
+    invariant are_in_order(entries[old entries.size..], @next_burst, min(now, until))
+    invariant every entry in entries[old entries.size..] { entry.record.class == class }
+
     payload = draw_payload(edit rng, :burst)
     expires_at = if is_odd_burst(edit rng) {
       u32(@next_upload)
