@@ -70,6 +70,9 @@ pub fn Collars.pay_for_leg(edit self, end: Seconds, first_fit: Tally, planned: T
 // Moves on to the entry's time and writes its record. A collar pays for each second and each write
 // as it comes, and stops at the first that it can't.
 pub simd fn Collars.log(edit self, edit pair: Pair, entry: Entry) {
+  proved require pair.now() <= entry.record.written_at
+  claim pair.now() == entry.record.written_at
+
   @advance_to(edit pair, entry.record.written_at)
   (first_fit_was_on, planned_was_on) = (pair.first_fit.banks_on, pair.planned.banks_on)
   stored = pair.write(entry)
@@ -84,12 +87,14 @@ pub simd fn Collars.log(edit self, edit pair: Pair, entry: Entry) {
 
 // Releases each record that expires by this time.
 pub inline fn Collars.advance_to(edit self, edit pair: Pair, time: Time) {
-  // No record is released before its time.
-  tested claim every live in (old pair).live_records() {
-    live.entry.expires_at <= time or pair.live_records().has(live)
-  }
+  proved require pair.now() <= time
+
+  // No record is released before its time, or kept after it.
+  claim pair.now() <= time and pair.outlasts(time) and pair.has_offers_of(old pair)
 
   loop {
+    invariant pair.now() <= time and pair.has_offers_of(old pair)
+
     expiry = pair.next_expiry()
     @first_fit.run_until(min(expiry, time), pair.first_fit.banks_on)
     @planned.run_until(min(expiry, time), pair.planned.banks_on)

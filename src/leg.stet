@@ -34,26 +34,23 @@ pub fn Leg.end_from(self, predictor: Predictor) -> Checkpoint? {
   Checkpoint { ..@end, predictor: predictor.taking(@classes, @end.predictor) }
 }
 
-// Passes a leg's records on, half an hour at a time, until it ends or `log` returns false.
-inline fn Course.play(self, start: Checkpoint, log: fn([Entry]) -> Bool) -> (History, Classes) {
-  goal = (@span_of(start) + 1) * @span
-  var history = start.history, entries = List<Entry>(), classes: Classes = 0
-  loop {
-    classes |= history.write_half_hour(edit entries)
-    if not log(entries) or (history.time() >= goal and history.is_quiet(entries)) {
-      return (history, classes)
-    }
-  }
+// Whether the leg from `start` ends with the half hour that has just been written.
+inline fn Course.is_over(self, start: Checkpoint, history: History, half_hour: [Entry]) -> Bool {
+  history.time() >= (@span_of(start) + 1) * @span and history.is_quiet(half_hour)
 }
 
 // Runs a leg as though the batteries couldn't run out.
 pub fn Course.run(self, start: Checkpoint) -> Leg {
   var pair = Pair.new(@bank_count, @prices, start.predictor), offered = Offered {}
-  (history, classes) = @play(start, entries => {
+  var history = start.history, entries = List<Entry>(), classes: Classes = 0
+  loop {
+    invariant pair.now() <= history.time()
+
+    classes |= history.write_half_hour(edit entries)
     offered.blocks += pair.log_all(entries)
     offered.records += entries.size
-    true
-  })
+    if @is_over(start, history, entries) { break }
+  }
 
   pair.advance_to(u32(history.time()))
   if pair.first_fit.banks_on + pair.planned.banks_on > 0 { panic("a record outlived its leg") }
@@ -71,10 +68,19 @@ pub fn Course.run(self, start: Checkpoint) -> Leg {
 // Returns where it ends, which means nothing if both collars have stopped.
 pub fn Course.run_paying(self, start: Checkpoint, edit collars: Collars) -> Checkpoint {
   var pair = Pair.new(@bank_count, @prices, start.predictor)
-  (history, _) = @play(start, entries => {
-    for entry in entries { collars.log(edit pair, entry) }
-    collars.is_running()
-  })
+  var history = start.history, entries = List<Entry>()
+  loop {
+    invariant pair.now() <= history.time()
+
+    _ = history.write_half_hour(edit entries)
+    for at, entry in entries {
+      invariant pair.now() <= (entries.get(at)?.record.written_at else history.time())
+
+      collars.log(edit pair, entry)
+    }
+
+    if not collars.is_running() or @is_over(start, history, entries) { break }
+  }
 
   collars.advance_to(edit pair, u32(history.time()))
   Checkpoint { history, predictor: pair.planner.predictor }

@@ -1,5 +1,6 @@
-// All of a collar's banks. This module alone picks the blocks and switches the power, and an
-// allocator only chooses a bank, so no allocator or prediction can lose a record.
+// All of a collar's banks. This module alone picks the blocks and switches the power, so a bank is
+// on while it holds a record. It releases whichever record it's told to, and src/pair.stet proves
+// that this is never one that's still live.
 import ./blocks { Block, Count, per_bank }
 import ./meter { Meter }
 import ./record { Payload, Time }
@@ -102,6 +103,8 @@ pub inline fn Memory.are_off(self, first: BankId, count: Size) -> Bool {
 
 // The contents of the record that starts at this address, if any does.
 pub spec fn Memory.get(self, address: Address) -> Payload? {
+  claim if result is not none { @is_on(bank_of(address)) }
+
   if address < @cells.size { Payload.in_cell(@cells[address]) } else { none }
 }
 
@@ -145,6 +148,11 @@ pub spec fn Memory.is_after_store(
 // Whether all that has changed is that a record is gone.
 pub spec fn Memory.is_after_release(self, before: Memory, address: Address) -> Bool {
   before.get(address) is not none and @get(address) is none and @differs_only_at(before, address)
+}
+
+// Whether nothing has changed but the meter.
+pub spec fn Memory.is_after_drop(self, before: Memory) -> Bool {
+  @used == before.used and @cells == before.cells and @bank_count == before.bank_count
 }
 
 // Whether every other address reads as before, and every other bank has the same blocks in use.
@@ -249,7 +257,11 @@ inline fn Memory.fill(
 }
 
 // Counts a record that there was no room for.
-pub fn Memory.drop(edit self, payload: Payload) { @meter.note_drop(payload.blocks()) }
+pub fn Memory.drop(edit self, payload: Payload) {
+  claim @is_after_drop(old self)
+
+  @meter.note_drop(payload.blocks())
+}
 
 // Reads a record back and ends its life. If it was its bank's last, the bank powers down, and this
 // returns true.

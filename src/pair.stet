@@ -1,11 +1,13 @@
-// The two collars' memories, which take the same records side by side. Only this module releases
-// memory, and it goes by a record's true expiry, never by a prediction.
+// The two collars' memories, which take the same records side by side. Only this module decides
+// when memory is released, and it goes by a record's true expiry, never by a prediction. The
+// planner is lent one memory to edit, but the claims below hold whatever it does.
 //
 // A record expires at the same time in both, so one heap serves the two of them.
 import ./battery { Prices }
 import ./blocks { per_bank }
 import ./expiries { Expiries }
 import ./history { Entry }
+import ./logbook { Logbook, Offer }
 import ./memory { Address, BankCount, Memory, bank_of }
 import ./planner { Planner }
 import ./predictor { Predictor }
@@ -22,12 +24,71 @@ pub type Pair {
   // The live records that only first fit had room for. In the other heap, they would change the
   // order in which the planner learns.
   strays: Heap<Stray> = Heap(),
+  pub readonly first_fit_book: ProofOnly<Logbook> = proof_only(logbook.empty()),
+  pub readonly planned_book: ProofOnly<Logbook> = proof_only(logbook.empty()),
 }
+  // Every record that's been stored and hasn't expired reads back, from a bank that's on.
+  claim @first_fit_book.is_safe_in(@first_fit) and @planned_book.is_safe_in(@planned)
+
+  // Each memory holds just its live records.
+  claim @first_fit_book.describes(@first_fit) and @planned_book.describes(@planned)
+
+  // Both collars have been offered the same records.
+  claim @first_fit_book.now == @planned_book.now
+  claim @first_fit_book.entries() == @planned_book.entries()
+
   claim @planner.is_current(@planned)
 
-  // Every live record reads back as it was written, and memory holds nothing else.
-  tested claim holds_just(@first_fit, @live_records(), live => live.first_fit)
-  tested claim holds_just(@planned, @live_records(), live => live.planned)
+  // Each item in a heap stands for live records, and has their expiry.
+  claim every time: Time {
+    every tag: u32 {
+      if @expiries.count(time, tag) > 0 {
+        @expiries.count(time, tag) == 1
+          and @written.get(planned_address(tag)) is some(entry)
+          and entry.expires_at == time
+          and @planned_book.live.get(planned_address(tag)) == entry
+          and if first_fit_address(tag) is some(address) {
+            @first_fit_book.live.get(address) == entry
+              and every stray in @strays.items() { stray.address != address }
+          }
+      }
+    }
+  }
+
+  claim is_heap(@strays.items(), expires_first)
+  claim every stray in @strays.items() {
+    @first_fit_book.live.get(stray.address) == stray.entry and @strays.items().count_of(stray) == 1
+  }
+
+  // No two stand for the same record.
+  claim every time: Time {
+    every tag: u32 {
+      every other: u32 {
+        if tag != other and @expiries.count(time, tag) > 0 and @expiries.count(time, other) > 0 {
+          planned_address(tag) != planned_address(other)
+            and (first_fit_address(tag) is none
+              or first_fit_address(tag) != first_fit_address(other))
+        }
+      }
+    }
+  }
+
+  // Each live record has one.
+  claim every address: Address {
+    if @planned_book.live.get(address) is some(entry) {
+      any tag: u32 {
+        @expiries.count(entry.expires_at, tag) > 0 and planned_address(tag) == address
+      }
+    }
+  }
+
+  claim every address: Address {
+    if @first_fit_book.live.get(address) is some(entry) {
+      @strays.items().has(Stray { entry, address }) or any tag: u32 {
+        @expiries.count(entry.expires_at, tag) > 0 and first_fit_address(tag) == address
+      }
+    }
+  }
 
 data Stray { entry: Entry, address: Address }
 
@@ -36,10 +97,22 @@ fn expires_first(a: Stray, b: Stray) -> Bool { a.entry.expires_at < b.entry.expi
 // In a tag, this stands for the address of a record that first fit dropped.
 const nowhere = 0xffff
 
+inline fn tag_of(first_fit: Int, planned: Address) -> u32 {
+  proved require 0 <= first_fit <= nowhere
+  claim first_fit_address(result) == Address.of(first_fit) and planned_address(result) == planned
+
+  u32((first_fit << 16) | planned)
+}
+
 fn first_fit_address(tag: u32) -> Address? { Address.of(tag >> 16) }
 fn planned_address(tag: u32) -> Address { tag & 0x3fff }
 
 pub fn Pair.new(bank_count: BankCount, prices: Prices, predictor: Predictor) -> Pair {
+  claim result.now() == 0
+    and result.first_fit_book.offers == []
+    and result.planned_book.offers == []
+
+  proof logbook.describes_new(Memory.new(bank_count))
   var written = List<Entry>()
   written.reserve(memory.usual_addresses(bank_count))
   Pair {
@@ -51,16 +124,31 @@ pub fn Pair.new(bank_count: BankCount, prices: Prices, predictor: Predictor) -> 
   }
 }
 
+// The time of the latest write or expiry.
+pub spec fn Pair.now(self) -> Time { @planned_book.now }
+
+// Whether every live record is still needed in this second.
+pub spec fn Pair.outlasts(self, second: Int) -> Bool {
+  @first_fit_book.outlasts(second) and @planned_book.outlasts(second)
+}
+
+pub spec fn Pair.has_offers_of(self, other: Pair) -> Bool {
+  @first_fit_book.offers == other.first_fit_book.offers
+    and @planned_book.offers == other.planned_book.offers
+}
+
 // Returns when the next record expires, or the last time that there can be if none is live.
 pub inline fn Pair.next_expiry(self) -> Time {
+  claim result >= @now() and @outlasts(result - 1)
+
+  proof logbook.is_safe(@first_fit_book, @first_fit)
+  proof logbook.is_safe(@planned_book, @planned)
   min(@expiries.first_time(), @strays.peek()?.entry.expires_at else u32.max_value())
 }
 
 // Releases the record that expires first.
 pub inline fn Pair.expire(edit self) {
-  tested claim every live in (old self).live_records() {
-    live.entry.expires_at == (old self).next_expiry() or @live_records().has(live)
-  }
+  claim @now() == (old self).next_expiry() and @has_offers_of(old self)
 
   if @strays.peek() is some(stray) and stray.entry.expires_at <= @expiries.first_time() {
     @expire_stray()
@@ -70,20 +158,53 @@ pub inline fn Pair.expire(edit self) {
 }
 
 fn Pair.expire_stray(edit self) {
+  proved require @strays.peek()?.entry.expires_at == @next_expiry()
+  claim @now() == (old self).next_expiry() and @has_offers_of(old self)
+
+  spec before = self
   Stray { entry, address } = @strays.pop(expires_first) else panic("a stray is due")
   _ = @first_fit.release(address, entry.record.payload, entry.expires_at)
+
+  proof logbook.follows_wait(@planned_book, @planned, entry.expires_at)
+  proof logbook.follows_wait(@first_fit_book, before.first_fit, entry.expires_at)
+  proof logbook.follows_release(
+    @first_fit_book.at(entry.expires_at),
+    before.first_fit,
+    @first_fit,
+    address,
+  )
+  @planned_book = proof_only(@planned_book.at(entry.expires_at))
+  @first_fit_book = proof_only(@first_fit_book.at(entry.expires_at).after_release(address))
+  proof logbook.is_safe(@first_fit_book, @first_fit)
+  proof logbook.is_safe(@planned_book, @planned)
 }
 
 inline fn Pair.expire_planned(edit self) {
+  require @expiries.size > 0
+  proved require @expiries.first_time() == @next_expiry()
+  claim @now() == (old self).next_expiry() and @has_offers_of(old self)
+
+  spec before = self
   tag = @expiries.first_tag()
   address = planned_address(tag)
   Entry { record, expires_at } = @written[address]
+  proof logbook.follows_wait(@planned_book, @planned, expires_at)
+  proof logbook.follows_wait(@first_fit_book, @first_fit, expires_at)
+  @planned_book = proof_only(@planned_book.at(expires_at))
+  @first_fit_book = proof_only(@first_fit_book.at(expires_at))
+
   @planner.release(edit @planned, address, record, expires_at)
+  proof logbook.follows_release(@planned_book, before.planned, @planned, address)
+  @planned_book = proof_only(@planned_book.after_release(address))
   if first_fit_address(tag) is some(other) {
     _ = @first_fit.release(other, record.payload, expires_at)
+    proof logbook.follows_release(@first_fit_book, before.first_fit, @first_fit, other)
+    @first_fit_book = proof_only(@first_fit_book.after_release(other))
   }
 
   @expiries.pop()
+  proof logbook.is_safe(@first_fit_book, @first_fit)
+  proof logbook.is_safe(@planned_book, @planned)
 }
 
 // Whether each collar had room for a record.
@@ -91,10 +212,17 @@ pub data Stored { first_fit: Bool, planned: Bool }
 
 // Offers a record to both allocators, and tells neither when it will expire.
 pub inline fn Pair.write(edit self, entry: Entry) -> Stored {
+  proved require @now() <= entry.record.written_at and @outlasts(entry.record.written_at)
+
   // A record is dropped only when no bank has room for it.
   claim result.first_fit != (old @first_fit).is_full(entry.record.payload.blocks())
   claim result.planned != (old @planned).is_full(entry.record.payload.blocks())
-  tested claim every live in (old self).live_records() { @live_records().has(live) }
+  claim @first_fit_book.is_after_offer(old @first_fit_book, entry, result.first_fit)
+  claim @planned_book.is_after_offer(old @planned_book, entry, result.planned)
+
+  spec before = self
+  proof logbook.is_safe(@first_fit_book, @first_fit)
+  proof logbook.is_safe(@planned_book, @planned)
 
   record = entry.record
   lowest = @first_fit.store_first_fit(record.payload, record.written_at) else {
@@ -102,8 +230,21 @@ pub inline fn Pair.write(edit self, entry: Entry) -> Stored {
     nowhere
   }
 
+  proof logbook.follows_offer(
+    @first_fit_book,
+    before.first_fit,
+    @first_fit,
+    entry,
+    Address.of(lowest),
+  )
+  @first_fit_book = proof_only(@first_fit_book.after_offer(entry, Address.of(lowest)))
+  proof logbook.is_safe(@first_fit_book, @first_fit)
+
   address = @planner.store(edit @planned, record) else {
     @planned.drop(record.payload)
+    proof logbook.follows_offer(@planned_book, before.planned, @planned, entry, none)
+    @planned_book = proof_only(@planned_book.after_offer(entry, none))
+    proof logbook.is_safe(@planned_book, @planned)
     if lowest != nowhere {
       @strays.push(Stray { entry, address: lowest }, expires_first)
     }
@@ -111,36 +252,58 @@ pub inline fn Pair.write(edit self, entry: Entry) -> Stored {
     return Stored { first_fit: lowest != nowhere, planned: false }
   }
 
+  proof logbook.follows_offer(@planned_book, before.planned, @planned, entry, address)
+  @planned_book = proof_only(@planned_book.after_offer(entry, address))
+  proof logbook.is_safe(@planned_book, @planned)
+
   if address >= @written.size { @written.grow_to((bank_of(address) + 1) * per_bank, entry) }
 
   @written[address] = entry
-  @expiries.push(entry.expires_at, u32((lowest << 16) | address))
+  @expiries.push(entry.expires_at, tag_of(lowest, address))
   Stored { first_fit: lowest != nowhere, planned: true }
 }
 
 // Releases each record that expires by this time.
 pub inline fn Pair.advance_to(edit self, time: Time) {
-  // No record is released before its time.
-  tested claim every live in (old self).live_records() {
-    live.entry.expires_at <= time or @live_records().has(live)
-  }
+  proved require @now() <= time
+
+  // No record is released before its time, or kept after it.
+  claim @now() <= time and @outlasts(time) and @has_offers_of(old self)
 
   if @strays.is_empty() {
-    while @expiries.first_time() <= time { @expire_planned() }
+    while @expiries.first_time() <= time {
+      invariant @now() <= time and @has_offers_of(old self) and @strays.is_empty()
+
+      @expire_planned()
+    }
   } else {
     @advance_with_strays(time)
   }
 }
 
 fn Pair.advance_with_strays(edit self, time: Time) {
-  while @next_expiry() <= time { @expire() }
+  proved require @now() <= time
+  claim @now() <= time and @outlasts(time) and @has_offers_of(old self)
+
+  while @next_expiry() <= time {
+    invariant @now() <= time and @has_offers_of(old self)
+
+    @expire()
+  }
 }
 
 // Writes each record at its time, and returns how many blocks they asked for. Nearly all of a
 // simulation is spent here.
 pub simd fn Pair.log_all(edit self, entries: [Entry]) -> Int {
+  proved require history.are_in_order(entries, @now(), u32.max_value())
+  claim @planned_book.entries() == (old @planned_book).entries() + entries
+  claim @now() == (entries.last()?.record.written_at else (old self).now())
+
   var blocks = 0
-  for entry in entries {
+  for at, entry in entries {
+    invariant @planned_book.entries() == (old @planned_book).entries() + entries[..at]
+    invariant @now() == if at == 0 { (old self).now() } else { entries[at - 1].record.written_at }
+
     @advance_to(entry.record.written_at)
     _ = @write(entry)
     blocks += entry.record.payload.blocks()
@@ -149,7 +312,7 @@ pub simd fn Pair.log_all(edit self, entries: [Entry]) -> Int {
   blocks
 }
 
-// A live record, and where each collar has it. Only claims and tests need these.
+// A live record, and where each collar has it. Only tests need these.
 pub data Live { entry: Entry, first_fit: Address?, planned: Address? }
 
 pub fn Pair.live_records(self) -> List<Live> {
@@ -161,19 +324,4 @@ pub fn Pair.live_records(self) -> List<Live> {
   shared + @strays.unordered().map(stray => {
     Live { entry: stray.entry, first_fit: stray.address, planned: none }
   })
-}
-
-fn holds_just(memory: Memory, records: [Live], address_in: fn(Live) -> Address?) -> Bool {
-  var addresses = Set<Address>()
-  for live in records {
-    if address_in(live) is some(address) {
-      if addresses.has(address) or not memory.holds(address, live.entry.record.payload) {
-        return false
-      }
-
-      addresses.add(address)
-    }
-  }
-
-  addresses.size == memory.record_count()
 }
