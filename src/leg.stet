@@ -4,6 +4,7 @@
 import ./battery { Prices }
 import ./collar { Collars }
 import ./history { Entry, History }
+import ./logbook { Offer, is_tally_of }
 import ./memory { BankCount }
 import ./meter { Offered, Tally }
 import ./pair { Pair }
@@ -18,13 +19,19 @@ pub data Course { bank_count: BankCount, prices: Prices, span: Seconds } where s
 pub fn Course.span_of(self, checkpoint: Checkpoint) -> Size { checkpoint.history.time() / @span }
 
 // `assumed` is the predictor that it started with, and `classes` has those of all its records.
-pub data Leg {
-  assumed: Predictor,
-  classes: Classes,
-  end: Checkpoint,
-  first_fit: Tally,
-  planned: Tally,
+pub type Leg {
+  pub readonly assumed: Predictor,
+  pub readonly classes: Classes,
+  pub readonly end: Checkpoint,
+  pub readonly first_fit: Tally,
+  pub readonly planned: Tally,
+  pub readonly first_fit_offers: ProofOnly<List<Offer>>,
+  pub readonly planned_offers: ProofOnly<List<Offer>>,
 }
+  // One rule gives both tallies, from the same records and the places that each collar found them.
+  claim is_tally_of(@first_fit, @first_fit_offers, @end.history.time())
+  claim is_tally_of(@planned, @planned_offers, @end.history.time())
+  claim @first_fit_offers.map(offer => offer.entry) == @planned_offers.map(offer => offer.entry)
 
 // Returns where the leg would have ended if it had started with this predictor, or none if it might
 // have gone differently. An estimate for a class that it never met is neither used nor changed.
@@ -45,6 +52,8 @@ pub fn Course.run(self, start: Checkpoint) -> Leg {
   var history = start.history, entries = List<Entry>(), classes: Classes = 0
   loop {
     invariant pair.now() <= history.time()
+    invariant offered.records == pair.planned_book.offers.size
+    invariant offered.blocks == logbook.blocks_asked(pair.planned_book.entries())
 
     classes |= history.write_half_hour(edit entries)
     offered.blocks += pair.log_all(entries)
@@ -55,12 +64,16 @@ pub fn Course.run(self, start: Checkpoint) -> Leg {
   pair.advance_to(u32(history.time()))
   if pair.first_fit.banks_on + pair.planned.banks_on > 0 { panic("a record outlived its leg") }
 
+  proof logbook.meters_wait(pair.first_fit_book, pair.first_fit, history.time())
+  proof logbook.meters_wait(pair.planned_book, pair.planned, history.time())
   Leg {
     assumed: start.predictor,
     classes,
     end: Checkpoint { history, predictor: pair.planner.predictor },
     first_fit: pair.first_fit.meter.tally(offered),
     planned: pair.planned.meter.tally(offered),
+    first_fit_offers: proof_only(pair.first_fit_book.offers),
+    planned_offers: proof_only(pair.planned_book.offers),
   }
 }
 

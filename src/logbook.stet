@@ -1,11 +1,66 @@
 // What a collar has been offered, and where it put each record. Only proofs use this. It knows
 // nothing of allocators, and both collars are proved to follow it.
 import ./history { Entry }
-import ./memory { Address, Memory, bank_of }
+import ./memory { Address, Memory, bank_of, max_banks }
+import ./meter { Meter, Tally }
 import ./record { Time }
 
 // A record that was dropped has no address.
 pub data Offer { entry: Entry, address: Address? }
+
+// Whether a bank has to be on during this second.
+spec fn is_needed(offers: [Offer], bank: Int, second: Int) -> Bool {
+  any offer in offers {
+    offer.address is some(address)
+      and bank_of(address) == bank
+      and offer.entry.record.written_at <= second < offer.entry.expires_at
+  }
+}
+
+spec fn banks_needed(offers: [Offer], second: Int) -> Int {
+  opaque
+
+  range_list(0, max_banks).count(bank => is_needed(offers, bank, second))
+}
+
+// The power that these records need before this time, counted one second at a time.
+pub spec fn bank_seconds(offers: [Offer], until: Int) -> Int {
+  opaque
+
+  if until <= 0 {
+    0
+  } else {
+    bank_seconds(offers, until - 1) + banks_needed(offers, until - 1)
+  }
+}
+
+// A record wakes its bank, unless an earlier one needs that bank in the same second.
+pub spec fn wakes(offers: [Offer]) -> Int {
+  last = offers.last() else return 0
+  earlier = offers[..offers.size - 1]
+  does_wake = last.address is some(address)
+    and not is_needed(earlier, bank_of(address), last.entry.record.written_at)
+  wakes(earlier) + Int(does_wake)
+}
+
+pub spec fn stored(offers: [Offer]) -> Int { offers.count(offer => offer.address is not none) }
+
+pub spec fn blocks_written(offers: [Offer]) -> Int {
+  offers.sum(offer => if offer.address is none { 0 } else { offer.entry.record.payload.blocks() })
+}
+
+pub spec fn blocks_asked(entries: [Entry]) -> Int {
+  entries.sum(entry => entry.record.payload.blocks())
+}
+
+// Whether a tally has just what these records needed before this time.
+pub spec fn is_tally_of(tally: Tally, offers: [Offer], until: Int) -> Bool {
+  tally.bank_seconds == bank_seconds(offers, until)
+    and tally.wakes == wakes(offers)
+    and tally.blocks_written == blocks_written(offers)
+    and tally.stored == stored(offers)
+    and tally.dropped == offers.size - stored(offers)
+}
 
 pub spec data Logbook {
   // Every record so far, in order.
@@ -54,6 +109,14 @@ pub spec fn Logbook.is_safe_in(self, memory: Memory) -> Bool {
   }
 }
 
+// Whether a memory's meter shows just what these records have needed so far.
+pub spec fn Logbook.is_metered_by(self, memory: Memory) -> Bool {
+  memory.bank_seconds_by(@now) == bank_seconds(@offers, @now)
+    and memory.meter.wakes == wakes(@offers)
+    and memory.meter.dropped == @offers.size - stored(@offers)
+    and memory.meter.blocks_dropped == blocks_asked(@entries()) - blocks_written(@offers)
+}
+
 // Whether a memory holds just the live records. Those are the ones that were stored and haven't
 // expired, and perhaps some that expire this very second.
 pub spec fn Logbook.describes(self, memory: Memory) -> Bool {
@@ -82,7 +145,8 @@ pub spec fn Logbook.outlasts(self, second: Int) -> Bool {
 
 pub proof fn describes_new(memory: Memory) {
   require every address: Address { memory.get(address) is none }
-  claim empty().describes(memory)
+  require memory.banks_on == 0, memory.meter == Meter.new()
+  claim empty().describes(memory) and empty().is_metered_by(memory)
 }
 
 pub proof fn is_safe(book: Logbook, memory: Memory) {
@@ -93,9 +157,50 @@ pub proof fn is_safe(book: Logbook, memory: Memory) {
   }
 }
 
+// Until the next expiry, the banks that are on are just those that are needed.
+proof fn needs_what_is_on(book: Logbook, held: Memory, second: Int) {
+  require book.describes(held), book.now <= second, book.outlasts(second)
+  claim every bank in 0..max_banks { is_needed(book.offers, bank, second) == held.is_on(bank) }
+  claim banks_needed(book.offers, second) == held.banks_on
+
+  memory.counts_banks(held)
+  prove every bank in 0..max_banks { is_needed(book.offers, bank, second) == held.is_on(bank) }
+}
+
+pub proof fn meters_wait(book: Logbook, memory: Memory, time: Int) {
+  require book.describes(memory), book.is_metered_by(memory)
+  require book.now <= time, book.outlasts(time - 1)
+  claim bank_seconds(book.offers, time) == memory.bank_seconds_by(time)
+  decreases time
+
+  if time > book.now {
+    meters_wait(book, memory, time - 1)
+    needs_what_is_on(book, memory, time - 1)
+  }
+}
+
+// A record needs no power before it's written.
+pub proof fn needs_nothing_earlier(offers: [Offer], offer: Offer, until: Int) {
+  require until <= offer.entry.record.written_at
+  claim bank_seconds(offers + [offer], until) == bank_seconds(offers, until)
+  decreases until
+
+  if until > 0 {
+    needs_nothing_earlier(offers, offer, until - 1)
+    prove every bank in 0..max_banks {
+      is_needed(offers + [offer], bank, until - 1) == is_needed(offers, bank, until - 1)
+    }
+
+    prove banks_needed(offers + [offer], until - 1) == banks_needed(offers, until - 1)
+  }
+}
+
 pub proof fn follows_wait(book: Logbook, memory: Memory, time: Time) {
-  require book.describes(memory), book.now <= time, book.outlasts(time - 1)
-  claim book.at(time).describes(memory)
+  require book.describes(memory), book.is_metered_by(memory)
+  require book.now <= time, book.outlasts(time - 1)
+  claim book.at(time).describes(memory) and book.at(time).is_metered_by(memory)
+
+  meters_wait(book, memory, time)
 }
 
 pub proof fn follows_offer(
@@ -105,21 +210,26 @@ pub proof fn follows_offer(
   entry: Entry,
   address: Address?,
 ) {
-  require book.describes(before), book.now <= entry.record.written_at
-  require book.outlasts(entry.record.written_at)
+  require book.describes(before), book.is_metered_by(before)
+  require book.now <= entry.record.written_at, book.outlasts(entry.record.written_at)
   require if address is some(at) {
-    after.is_after_store(before, at, entry.record.payload)
+    after.is_after_store(before, at, entry.record.payload, entry.record.written_at)
   } else {
-    after.is_after_drop(before)
+    after.is_after_drop(before, entry.record.payload)
   }
 
   claim book.after_offer(entry, address).describes(after)
+  claim book.after_offer(entry, address).is_metered_by(after)
 
   follows_wait(book, before, entry.record.written_at)
+  needs_what_is_on(book, before, entry.record.written_at)
+  needs_nothing_earlier(book.offers, Offer { entry, address }, entry.record.written_at)
 }
 
 pub proof fn follows_release(book: Logbook, before: Memory, after: Memory, address: Address) {
-  require book.describes(before), book.live.get(address)?.expires_at == book.now
-  require after.is_after_release(before, address)
+  require book.describes(before), book.is_metered_by(before)
+  require book.live.get(address)?.expires_at == book.now
+  require after.is_after_release(before, address, book.now)
   claim book.after_release(address).describes(after)
+  claim book.after_release(address).is_metered_by(after)
 }

@@ -80,6 +80,7 @@ pub fn usual_addresses(bank_count: BankCount) -> Size { min(bank_count, 64) * pe
 
 pub fn Memory.new(bank_count: BankCount) -> Memory {
   claim result.bank_count == bank_count and result.banks_on == 0
+  claim result.meter == Meter.new()
   claim every address: Address { result.get(address) is none }
 
   var used = [u64.max_value(); max_banks]
@@ -131,35 +132,88 @@ pub fn Memory.has_room(self, bank: BankId, count: Count) -> Bool {
 }
 
 // Whether a record was stored at this address. If there's no address, nothing may have changed.
-pub spec fn Memory.is_after_offer(self, before: Memory, found: Address?, payload: Payload) -> Bool {
-  if found is some(address) { @is_after_store(before, address, payload) } else { self == before }
+pub spec fn Memory.is_after_offer(
+  self,
+  before: Memory,
+  found: Address?,
+  payload: Payload,
+  now: Time,
+) -> Bool {
+  if found is some(at) { @is_after_store(before, at, payload, now) } else { self == before }
 }
 
-// Whether all that has changed is that a record is stored where none was.
+// Whether all that has changed is that a record is stored where none was, waking its bank if that
+// was off.
 pub spec fn Memory.is_after_store(
   self,
   before: Memory,
   address: Address,
   payload: Payload,
+  now: Time,
 ) -> Bool {
-  before.get(address) is none and @get(address) == payload and @differs_only_at(before, address)
+  wakes = Int(not before.is_on(bank_of(address)))
+  before.get(address) is none
+    and @get(address) == payload
+    and @differs_only_at(before, address, now)
+    and @banks_on == before.banks_on + wakes
+    and @meter.wakes == before.meter.wakes + wakes
 }
 
 // Whether all that has changed is that a record is gone.
-pub spec fn Memory.is_after_release(self, before: Memory, address: Address) -> Bool {
-  before.get(address) is not none and @get(address) is none and @differs_only_at(before, address)
+pub spec fn Memory.is_after_release(self, before: Memory, address: Address, now: Time) -> Bool {
+  before.get(address) is not none
+    and @get(address) is none
+    and @differs_only_at(before, address, now)
+    and @meter.wakes == before.meter.wakes
 }
 
-// Whether nothing has changed but the meter.
-pub spec fn Memory.is_after_drop(self, before: Memory) -> Bool {
-  @used == before.used and @cells == before.cells and @bank_count == before.bank_count
+// Whether all that has changed is that a record is counted as dropped.
+pub spec fn Memory.is_after_drop(self, before: Memory, payload: Payload) -> Bool {
+  (@bank_count, @banks_on) == (before.bank_count, before.banks_on)
+    and (@used, @cells) == (before.used, before.cells)
+    and (@meter.bank_seconds, @meter.wakes) == (before.meter.bank_seconds, before.meter.wakes)
+    and @meter.dropped == before.meter.dropped + 1
+    and @meter.blocks_dropped == before.meter.blocks_dropped + payload.blocks()
 }
 
-// Whether every other address reads as before, and every other bank has the same blocks in use.
-pub spec fn Memory.differs_only_at(self, before: Memory, address: Address) -> Bool {
+// The seconds of power on the meter, if the banks that are on stay on until this time.
+pub spec fn Memory.bank_seconds_by(self, time: Int) -> Int {
+  @meter.bank_seconds + @banks_on * time
+}
+
+// Whether every other address and bank is as it was, and so are the drops and the power up to now.
+pub spec fn Memory.differs_only_at(self, before: Memory, address: Address, now: Time) -> Bool {
   @bank_count == before.bank_count
     and (every other: Address { other == address or @get(other) == before.get(other) })
-    and every bank: BankId { bank == bank_of(address) or @used[bank] == before.used[bank] }
+    and (every bank: BankId { bank == bank_of(address) or @used[bank] == before.used[bank] })
+    and @meter.dropped == before.meter.dropped
+    and @meter.blocks_dropped == before.meter.blocks_dropped
+    and @bank_seconds_by(now) == before.bank_seconds_by(now)
+}
+
+// A bank is on just if it holds a record, and `banks_on` counts those.
+pub proof fn counts_banks(memory: Memory) {
+  claim every bank: BankId {
+    memory.is_on(bank)
+      == any address: Address { bank_of(address) == bank and memory.get(address) is not none }
+  }
+
+  claim memory.banks_on == range_list(0, max_banks).count(bank => memory.is_on(bank))
+
+  prove every count in 0..max_banks + 1 {
+    range_list(0, count).count(bank => memory.is_on(bank))
+      == memory.used[..min(count, memory.bank_count)].count(bits => bits != 0)
+  }
+
+  prove every bank: BankId {
+    if memory.is_on(bank) {
+      any address: Address { bank_of(address) == bank and memory.get(address) is not none }
+    }
+  } by {
+    block = memory.used[bank].trailing_zeros()
+    prove blocks.has(memory.used[bank], block)
+    prove any first in 0..64 { memory.get(address_of(bank, first)) is not none }
+  }
 }
 
 // Stores a record in the lowest blocks of a bank that it fits, waking the bank if it's off. Returns
@@ -171,7 +225,7 @@ pub inline fn Memory.store(edit self, bank: BankId, payload: Payload, now: Time)
     if @has_room(bank, count) { (old self).has_room(bank, count) }
   }
 
-  claim @is_after_offer(old self, result, payload)
+  claim @is_after_offer(old self, result, payload, now)
 
   first = try blocks.find_run(@used[bank], payload.blocks())
   @fill(bank, first, payload, now)
@@ -184,7 +238,7 @@ pub inline fn Memory.store_first_fit(edit self, payload: Payload, now: Time) -> 
     every lower in 0..bank_of(address) { not (old self).has_room(lower, payload.blocks()) }
   }
 
-  claim @is_after_offer(old self, result, payload)
+  claim @is_after_offer(old self, result, payload, now)
 
   count = blocks.ShortCount.of(payload.blocks())
     else return @store(try @lowest_with_room(payload.blocks()), payload, now)
@@ -226,7 +280,7 @@ inline fn Memory.fill(
 ) -> Address {
   proved require blocks.is_free(@used[bank], first, payload.blocks())
   claim result == address_of(bank, first)
-  claim @is_after_store(old self, result, payload)
+  claim @is_after_store(old self, result, payload, now)
 
   prove not blocks.has(@used[bank], first)
   prove bank < @bank_count
@@ -258,7 +312,7 @@ inline fn Memory.fill(
 
 // Counts a record that there was no room for.
 pub fn Memory.drop(edit self, payload: Payload) {
-  claim @is_after_drop(old self)
+  claim @is_after_drop(old self, payload)
 
   @meter.note_drop(payload.blocks())
 }
@@ -266,7 +320,7 @@ pub fn Memory.drop(edit self, payload: Payload) {
 // Reads a record back and ends its life. If it was its bank's last, the bank powers down, and this
 // returns true.
 pub inline fn Memory.release(edit self, address: Address, written: Payload, now: Time) -> Bool {
-  claim (old self).holds(address, written) and @is_after_release(old self, address)
+  claim (old self).holds(address, written) and @is_after_release(old self, address, now)
   claim result == not @is_on(bank_of(address))
 
   if not @holds(address, written) { panic("a live record didn't read back as it was written") }

@@ -5,10 +5,10 @@ import ./record { Seconds, Time }
 
 pub type Meter {
   // The times at which banks powered down, less those at which they woke.
-  bank_seconds: Int = 0,
-  wakes: Size = 0,
-  dropped: Size = 0,
-  blocks_dropped: Size = 0,
+  pub readonly bank_seconds: Int = 0,
+  pub readonly wakes: Size = 0,
+  pub readonly dropped: Size = 0,
+  pub readonly blocks_dropped: Size = 0,
   most_banks_on: Size = 0,
 }
 
@@ -41,6 +41,10 @@ pub data Offered { records: Size = 0, blocks: Size = 0 }
 
 // Reads the meter, once these records have been offered and every bank is off again.
 pub fn Meter.tally(self, offered: Offered) -> Tally {
+  claim result.bank_seconds == @bank_seconds and result.wakes == @wakes
+  claim result.blocks_written == offered.blocks - @blocks_dropped
+  claim result.stored == offered.records - @dropped and result.dropped == @dropped
+
   Tally {
     bank_seconds: @bank_seconds,
     wakes: u32(@wakes),

@@ -33,6 +33,9 @@ pub type Pair {
   // Each memory holds just its live records.
   claim @first_fit_book.describes(@first_fit) and @planned_book.describes(@planned)
 
+  // Each meter shows just the wakes, drops and seconds of power that its records have needed.
+  claim @first_fit_book.is_metered_by(@first_fit) and @planned_book.is_metered_by(@planned)
+
   // Both collars have been offered the same records.
   claim @first_fit_book.now == @planned_book.now
   claim @first_fit_book.entries() == @planned_book.entries()
@@ -163,6 +166,11 @@ fn Pair.expire_stray(edit self) {
 
   spec before = self
   Stray { entry, address } = @strays.pop(expires_first) else panic("a stray is due")
+
+  // None of the strays that remain is at the address that's about to be released.
+  prove @strays.items().count_of(Stray { entry, address }) == 0
+  prove every stray in @strays.items() { stray.address != address }
+
   _ = @first_fit.release(address, entry.record.payload, entry.expires_at)
 
   proof logbook.follows_wait(@planned_book, @planned, entry.expires_at)
@@ -298,9 +306,11 @@ pub simd fn Pair.log_all(edit self, entries: [Entry]) -> Int {
   proved require history.are_in_order(entries, @now(), u32.max_value())
   claim @planned_book.entries() == (old @planned_book).entries() + entries
   claim @now() == (entries.last()?.record.written_at else (old self).now())
+  claim result == logbook.blocks_asked(entries)
 
   var blocks = 0
   for at, entry in entries {
+    invariant blocks == logbook.blocks_asked(entries[..at])
     invariant @planned_book.entries() == (old @planned_book).entries() + entries[..at]
     invariant @now() == if at == 0 { (old self).now() } else { entries[at - 1].record.written_at }
 

@@ -72,7 +72,7 @@ pub inline fn Planner.store(edit self, edit memory: Memory, record: Record) -> A
 
   // It drops a record only when no bank has room, and does nothing else to memory but store it.
   claim (result is none) == (old memory).is_full(record.payload.blocks())
-  claim memory.is_after_offer(old memory, result, record.payload)
+  claim memory.is_after_offer(old memory, result, record.payload, record.written_at)
 
   tested claim if result is some(address) {
     (old self).cheapest(old memory, record) == bank_of(address)
@@ -151,7 +151,7 @@ pub inline fn Planner.release(
   claim @is_current(memory)
 
   // It releases the record that it's told to, and does nothing else to memory.
-  claim memory.is_after_release(old memory, address)
+  claim memory.is_after_release(old memory, address, now)
 
   bank = bank_of(address)
   @predictor.learn(expired.class, now - expired.written_at)
