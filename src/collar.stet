@@ -1,6 +1,8 @@
 // What becomes of each collar: its battery, and how many records it stores before that's empty.
 import ./battery { Battery, Write }
 import ./history { Entry }
+import ./logbook { Logbook, Offer, is_tally_of }
+import ./memory { Memory }
 import ./meter { Tally }
 import ./pair { Pair }
 import ./record { Seconds, Time }
@@ -11,6 +13,33 @@ pub type Collar {
   pub readonly stored: Size = 0,
   pub readonly dropped: Size = 0,
   pub readonly most_banks_on: Size = 0,
+}
+
+// Whether a collar has since paid for just what these records needed, up to the second that it has
+// reached. This is the one rule for both collars, whether they pay by steps or for a leg at once.
+pub spec fn Collar.has_paid_for(self, before: Collar, offers: [Offer], predicts: Bool) -> Bool {
+  (used, was) = (@battery.usage, before.battery.usage)
+  used.bank_seconds == was.bank_seconds + logbook.bank_seconds(offers, used.seconds)
+    and used.wakes == was.wakes + logbook.wakes(offers)
+    and used.blocks_written == was.blocks_written + logbook.blocks_written(offers)
+    and used.predictions == was.predictions + (if predicts { logbook.stored(offers) } else { 0 })
+    and @stored == before.stored + logbook.stored(offers)
+    and @dropped == before.dropped + offers.size - logbook.stored(offers)
+}
+
+// Whether a collar has since paid for all of these records, or for those before it stopped.
+pub spec fn Collar.is_paid_up(self, before: Collar, offers: [Offer], predicts: Bool) -> Bool {
+  if not before.is_running { return self == before }
+
+  seen = (@stored + @dropped) - (before.stored + before.dropped)
+  0 <= seen <= offers.size
+    and (seen == offers.size or not @is_running)
+    and @has_paid_for(before, offers[..seen], predicts)
+}
+
+// Whether a collar has stopped, or has paid for every second before this one and no others.
+pub spec fn Collar.has_reached(self, time: Int) -> Bool {
+  not @is_running or @battery.usage.seconds == time
 }
 
 inline fn Collar.run_until(edit self, time: Time, banks_on: Size) {
@@ -54,10 +83,42 @@ pub fn Collars.new(battery: Battery) -> Collars {
 
 pub fn Collars.is_running(self) -> Bool { @first_fit.is_running or @planned.is_running }
 
+// Whether both collars are paid up for their own offers. Only the planner's pays for predictions.
+pub spec fn Collars.are_paid_up(
+  self,
+  before: Collars,
+  first_fit: [Offer],
+  planned: [Offer],
+) -> Bool {
+  @first_fit.is_paid_up(before.first_fit, first_fit, predicts: false)
+    and @planned.is_paid_up(before.planned, planned, predicts: true)
+}
+
+pub spec fn Collars.have_reached(self, time: Int) -> Bool {
+  @first_fit.has_reached(time) and @planned.has_reached(time)
+}
+
+// Whether both collars are paid up for all that a pair has been offered, and for its expiries.
+pub spec fn Collars.keep_up_with(self, pair: Pair, before: Collars) -> Bool {
+  @are_paid_up(before, pair.first_fit_book.offers, pair.planned_book.offers)
+    and (not @first_fit.is_running or @first_fit.battery.usage.seconds >= pair.now())
+    and (not @planned.is_running or @planned.battery.usage.seconds >= pair.now())
+}
+
 // Pays for a leg that ends at this time. Returns false, and charges neither collar, if one that's
 // running can't pay for all of it.
 pub fn Collars.pay_for_leg(edit self, end: Seconds, first_fit: Tally, planned: Tally) -> Bool {
   claim result or self == old self
+  claim if result { @have_reached(end) }
+  claim every first_fit_offers: List<Offer> {
+    every planned_offers: List<Offer> {
+      if result
+          and is_tally_of(first_fit, first_fit_offers, end)
+          and is_tally_of(planned, planned_offers, end) {
+        @are_paid_up(old self, first_fit_offers, planned_offers)
+      }
+    }
+  }
 
   var paid = self
   if not paid.first_fit.pay_for_leg(end, first_fit, was_predicted: false) { return false }
@@ -72,10 +133,17 @@ pub fn Collars.pay_for_leg(edit self, end: Seconds, first_fit: Tally, planned: T
 pub simd fn Collars.log(edit self, edit pair: Pair, entry: Entry) {
   proved require pair.now() <= entry.record.written_at
   claim pair.now() == entry.record.written_at
+  claim pair.planned_book.entries() == (old pair).planned_book.entries() + [entry]
+  claim every before: Collars {
+    if (old self).keep_up_with(old pair, before) { @keep_up_with(pair, before) }
+  }
 
   @advance_to(edit pair, entry.record.written_at)
   (first_fit_was_on, planned_was_on) = (pair.first_fit.banks_on, pair.planned.banks_on)
+  spec earlier = pair
   stored = pair.write(entry)
+  proof logbook.counts_offer(earlier.first_fit_book, pair.first_fit_book, entry, stored.first_fit)
+  proof logbook.counts_offer(earlier.planned_book, pair.planned_book, entry, stored.planned)
   (first_fit_on, planned_on) = (pair.first_fit.banks_on, pair.planned.banks_on)
 
   blocks = entry.record.payload.blocks()
@@ -91,11 +159,20 @@ pub inline fn Collars.advance_to(edit self, edit pair: Pair, time: Time) {
 
   // No record is released before its time, or kept after it.
   claim pair.now() <= time and pair.outlasts(time) and pair.has_offers_of(old pair)
+  claim @have_reached(time)
+  claim every before: Collars {
+    if (old self).keep_up_with(old pair, before) { @keep_up_with(pair, before) }
+  }
 
   loop {
     invariant pair.now() <= time and pair.has_offers_of(old pair)
+    invariant every before: Collars {
+      if (old self).keep_up_with(old pair, before) { @keep_up_with(pair, before) }
+    }
 
     expiry = pair.next_expiry()
+    proof logbook.meters_until(pair.first_fit_book, pair.first_fit, expiry)
+    proof logbook.meters_until(pair.planned_book, pair.planned, expiry)
     @first_fit.run_until(min(expiry, time), pair.first_fit.banks_on)
     @planned.run_until(min(expiry, time), pair.planned.banks_on)
     if expiry > time { return }

@@ -41,6 +41,18 @@ pub fn Leg.end_from(self, predictor: Predictor) -> Checkpoint? {
   Checkpoint { ..@end, predictor: predictor.taking(@classes, @end.predictor) }
 }
 
+// Has both collars pay for the whole leg. Returns false, and charges neither, if one can't.
+pub fn Leg.charge(self, edit collars: Collars) -> Bool {
+  claim if result {
+    collars.are_paid_up(old collars, @first_fit_offers, @planned_offers)
+      and collars.have_reached(@end.history.time())
+  } else {
+    collars == old collars
+  }
+
+  collars.pay_for_leg(@end.history.time(), @first_fit, @planned)
+}
+
 // Whether the leg from `start` ends with the half hour that has just been written.
 inline fn Course.is_over(self, start: Checkpoint, history: History, half_hour: [Entry]) -> Bool {
   history.time() >= (@span_of(start) + 1) * @span and history.is_quiet(half_hour)
@@ -81,13 +93,23 @@ pub fn Course.run(self, start: Checkpoint) -> Leg {
 // Returns where it ends, which means nothing if both collars have stopped.
 pub fn Course.run_paying(self, start: Checkpoint, edit collars: Collars) -> Checkpoint {
   var pair = Pair.new(@bank_count, @prices, start.predictor)
+  history = @pay_by_steps(start, edit pair, edit collars)
+  Checkpoint { history, predictor: pair.planner.predictor }
+}
+
+fn Course.pay_by_steps(self, start: Checkpoint, edit pair: Pair, edit collars: Collars) -> History {
+  proved require pair.now() == 0 and pair.planned_book.offers.is_empty()
+  claim collars.are_paid_up(old collars, pair.first_fit_book.offers, pair.planned_book.offers)
+  claim collars.have_reached(result.time())
+
   var history = start.history, entries = List<Entry>()
   loop {
-    invariant pair.now() <= history.time()
+    invariant pair.now() <= history.time() and collars.keep_up_with(pair, old collars)
 
     _ = history.write_half_hour(edit entries)
     for at, entry in entries {
       invariant pair.now() <= (entries.get(at)?.record.written_at else history.time())
+      invariant collars.keep_up_with(pair, old collars)
 
       collars.log(edit pair, entry)
     }
@@ -96,7 +118,7 @@ pub fn Course.run_paying(self, start: Checkpoint, edit collars: Collars) -> Chec
   }
 
   collars.advance_to(edit pair, u32(history.time()))
-  Checkpoint { history, predictor: pair.planner.predictor }
+  history
 }
 
 // Jumps to the first leg that starts in a later span, or after it, in a fraction of the time that

@@ -27,6 +27,8 @@ spec fn banks_needed(offers: [Offer], second: Int) -> Int {
 pub spec fn bank_seconds(offers: [Offer], until: Int) -> Int {
   opaque
 
+  claim if offers.is_empty() { result == 0 }
+
   if until <= 0 {
     0
   } else {
@@ -179,8 +181,32 @@ pub proof fn meters_wait(book: Logbook, memory: Memory, time: Int) {
   }
 }
 
+pub proof fn meters_until(book: Logbook, memory: Memory, expiry: Int) {
+  require book.describes(memory), book.is_metered_by(memory), book.outlasts(expiry - 1)
+  claim every time in book.now..expiry + 1 {
+    bank_seconds(book.offers, time) == memory.bank_seconds_by(time)
+  }
+
+  prove every time in book.now..expiry + 1 {
+    bank_seconds(book.offers, time) == memory.bank_seconds_by(time)
+  } by {
+    meters_wait(book, memory, time)
+  }
+}
+
+pub proof fn counts_offer(before: Logbook, after: Logbook, entry: Entry, is_stored: Bool) {
+  require after.is_after_offer(before, entry, is_stored)
+  claim bank_seconds(after.offers, after.now) == bank_seconds(before.offers, after.now)
+  claim 0 <= wakes(after.offers) - wakes(before.offers) <= Int(is_stored)
+  claim stored(after.offers) == stored(before.offers) + Int(is_stored)
+  claim blocks_written(after.offers)
+    == blocks_written(before.offers) + if is_stored { entry.record.payload.blocks() } else { 0 }
+
+  needs_nothing_earlier(before.offers, after.offers[before.offers.size], after.now)
+}
+
 // A record needs no power before it's written.
-pub proof fn needs_nothing_earlier(offers: [Offer], offer: Offer, until: Int) {
+proof fn needs_nothing_earlier(offers: [Offer], offer: Offer, until: Int) {
   require until <= offer.entry.record.written_at
   claim bank_seconds(offers + [offer], until) == bank_seconds(offers, until)
   decreases until

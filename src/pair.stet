@@ -228,6 +228,11 @@ pub inline fn Pair.write(edit self, entry: Entry) -> Stored {
   claim @first_fit_book.is_after_offer(old @first_fit_book, entry, result.first_fit)
   claim @planned_book.is_after_offer(old @planned_book, entry, result.planned)
 
+  // A write turns on one more bank for each wake.
+  claim @first_fit.banks_on - @first_fit.meter.wakes
+    == old (@first_fit.banks_on - @first_fit.meter.wakes)
+  claim @planned.banks_on - @planned.meter.wakes == old (@planned.banks_on - @planned.meter.wakes)
+
   spec before = self
   proof logbook.is_safe(@first_fit_book, @first_fit)
   proof logbook.is_safe(@planned_book, @planned)

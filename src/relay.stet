@@ -141,9 +141,7 @@ fn Relay.advance(edit self, index: Size, horizon: Size) -> Work? {
     }
 
     if span < @legs.size and @legs[span] is some(leg) and leg.end_from(at.predictor) is some(end) {
-      if is_leader and not @collars.pay_for_leg(end.history.time(), leg.first_fit, leg.planned) {
-        return :run_paying(@collars)
-      }
+      if is_leader and not leg.charge(edit @collars) { return :run_paying(@collars) }
 
       if is_leader { @legs[span] = none }
 
