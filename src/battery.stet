@@ -50,6 +50,10 @@ pub fn Battery.new(size: MilliampHours, prices: Prices) -> Battery {
   Battery { prices, capacity, left: capacity, usage: Usage {} }
 }
 
+pub spec fn Battery.is_like(self, other: Battery) -> Bool {
+  @prices == other.prices and @capacity == other.capacity
+}
+
 // How long it would last with no bank on and nothing written.
 pub fn Battery.longest_life(self) -> Seconds { @capacity / base_microwatts }
 

@@ -75,9 +75,13 @@ fn Collar.pay_for_leg(edit self, end: Seconds, tally: Tally, was_predicted: Bool
   true
 }
 
-pub data Collars { first_fit: Collar, planned: Collar }
+pub type Collars { pub readonly first_fit: Collar, pub readonly planned: Collar }
+  claim @planned.battery.is_like(@first_fit.battery)
+  claim every method { @first_fit.battery.is_like(old @first_fit.battery) }
 
 pub fn Collars.new(battery: Battery) -> Collars {
+  claim result.first_fit.battery == battery and result.planned.battery == battery
+
   Collars { first_fit: Collar { battery }, planned: Collar { battery } }
 }
 

@@ -22,9 +22,11 @@ pub data Setup {
 // Carries on until both batteries are empty, so neither lifetime is an extrapolation. The number
 // of cores changes only how long it takes.
 pub fn run(setup: Setup, cores: CoreCount = 1) -> Collars {
+  claim result.planned.battery.prices == result.first_fit.battery.prices
+  claim result.planned.battery.capacity == result.first_fit.battery.capacity
+
+  // A proof can't follow the batteries through `work_through`.
   tested claim result.first_fit.battery.prices == setup.prices
-  tested claim result.planned.battery.prices == setup.prices
-  tested claim result.first_fit.battery.capacity == result.planned.battery.capacity
 
   course = Course { bank_count: setup.bank_count, prices: setup.prices, span: leg_span }
   history = History.new(setup.animal, setup.seed)
