@@ -55,11 +55,12 @@ test "the planner learns a lifetime only once the record has expired" {
   brief.log(burst(0, 5, 32))
   lingering.log(burst(0, 5000, 32))
   expect brief.pair.planner == lingering.pair.planner
+  expect brief.pair.predictor == lingering.pair.predictor
 
   brief.collars.advance_to(edit brief.pair, 10)
   lingering.collars.advance_to(edit lingering.pair, 10)
   expect brief.collars.is_running() and lingering.collars.is_running()
-  expect brief.pair.planner.predictor != lingering.pair.planner.predictor
+  expect brief.pair.predictor != lingering.pair.predictor
 }
 
 // A step's lifetime has nothing to do with its kind, so most predictions are badly wrong.

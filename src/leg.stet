@@ -81,7 +81,7 @@ pub fn Course.run(self, start: Checkpoint) -> Leg {
   Leg {
     assumed: start.predictor,
     classes,
-    end: Checkpoint { history, predictor: pair.planner.predictor },
+    end: Checkpoint { history, predictor: pair.predictor },
     first_fit: pair.first_fit.meter.tally(offered),
     planned: pair.planned.meter.tally(offered),
     first_fit_offers: proof_only(pair.first_fit_book.offers),
@@ -94,7 +94,7 @@ pub fn Course.run(self, start: Checkpoint) -> Leg {
 pub fn Course.run_paying(self, start: Checkpoint, edit collars: Collars) -> Checkpoint {
   var pair = Pair.new(@bank_count, @prices, start.predictor)
   history = @pay_by_steps(start, edit pair, edit collars)
-  Checkpoint { history, predictor: pair.planner.predictor }
+  Checkpoint { history, predictor: pair.predictor }
 }
 
 fn Course.pay_by_steps(self, start: Checkpoint, edit pair: Pair, edit collars: Collars) -> History {

@@ -17,6 +17,7 @@ pub type Pair {
   pub readonly first_fit: Memory,
   pub readonly planned: Memory,
   pub readonly planner: Planner,
+  pub readonly predictor: Predictor,
   // The planner's live records. A tag has the record's address in each memory.
   expiries: Expiries,
   // What was written at each address of the planned memory.
@@ -121,7 +122,8 @@ pub fn Pair.new(bank_count: BankCount, prices: Prices, predictor: Predictor) -> 
   Pair {
     first_fit: Memory.new(bank_count),
     planned: Memory.new(bank_count),
-    planner: Planner.new(prices, predictor),
+    planner: Planner.new(prices),
+    predictor,
     expiries: Expiries.new(),
     written,
   }
@@ -201,7 +203,8 @@ inline fn Pair.expire_planned(edit self) {
   @planned_book = proof_only(@planned_book.at(expires_at))
   @first_fit_book = proof_only(@first_fit_book.at(expires_at))
 
-  @planner.release(edit @planned, address, record, expires_at)
+  @predictor.learn(record.class, expires_at - record.written_at)
+  @planner.release(edit @planned, address, record.payload, expires_at)
   proof logbook.follows_release(@planned_book, before.planned, @planned, address)
   @planned_book = proof_only(@planned_book.after_release(address))
   if first_fit_address(tag) is some(other) {
@@ -253,7 +256,7 @@ pub inline fn Pair.write(edit self, entry: Entry) -> Stored {
   @first_fit_book = proof_only(@first_fit_book.after_offer(entry, Address.of(lowest)))
   proof logbook.is_safe(@first_fit_book, @first_fit)
 
-  address = @planner.store(edit @planned, record) else {
+  address = @planner.store(edit @planned, record, @predictor.lifetime(record.class)) else {
     @planned.drop(record.payload)
     proof logbook.follows_offer(@planned_book, before.planned, @planned, entry, none)
     @planned_book = proof_only(@planned_book.after_offer(entry, none))

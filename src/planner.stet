@@ -2,8 +2,7 @@
 import ./battery { Price, Prices }
 import ./blocks { Count, per_bank }
 import ./memory { Address, BankId, Memory, bank_of, max_banks }
-import ./predictor { Predictor }
-import ./record { Record, Time }
+import ./record { Payload, Record, Time }
 
 // A record in a bank that outlasts it costs no power, but takes room that a longer-lived one may
 // need. So this many seconds of such slack count as one second of power. Lower values keep too many
@@ -29,7 +28,6 @@ pub type Planner {
   // A rank below a lifetime's at this rate, plus a wake's, is surely cheaper than waking a bank.
   rank_per_second: Rate,
   wake_rank: Price,
-  pub readonly predictor: Predictor,
   // For each bank that's on, the latest predicted expiry among the records put there since it woke.
   due: [Time; max_banks] = [0; max_banks],
   // No free run in a bank that's on is longer than this. It's lowered only when a search fails.
@@ -39,13 +37,12 @@ pub type Planner {
   last_row: Row = 0,
 }
 
-pub fn Planner.new(prices: Prices, predictor: Predictor) -> Planner {
+pub fn Planner.new(prices: Prices) -> Planner {
   Prices { bank_microwatts, wake_microjoules } = prices
   Planner {
     prices,
     rank_per_second: min(bank_microwatts, slack_discount),
     wake_rank: wake_microjoules * slack_discount / max(bank_microwatts, slack_discount),
-    predictor,
   }
 }
 
@@ -65,8 +62,14 @@ fn bounds_room(room: i32, memory: Memory, bank: BankId) -> Bool {
   room >= 0 and (room >= per_bank or not memory.has_room(bank, Int(room) + 1))
 }
 
-// Stores a record in the cheapest bank that has room, or the lowest of several.
-pub inline fn Planner.store(edit self, edit memory: Memory, record: Record) -> Address? {
+// Stores a record in the cheapest bank that has room, or the lowest of several. The lifetime is a
+// prediction, and may be wrong by any amount.
+pub inline fn Planner.store(
+  edit self,
+  edit memory: Memory,
+  record: Record,
+  lifetime: Time,
+) -> Address? {
   proved require @is_current(memory)
   claim @is_current(memory)
 
@@ -75,11 +78,10 @@ pub inline fn Planner.store(edit self, edit memory: Memory, record: Record) -> A
   claim memory.is_after_offer(old memory, result, record.payload, record.written_at)
 
   tested claim if result is some(address) {
-    (old self).cheapest(old memory, record) == bank_of(address)
+    (old self).cheapest(old memory, record, lifetime) == bank_of(address)
   }
 
   count = record.payload.blocks()
-  lifetime = @predictor.lifetime(record.class)
   loop {
     invariant memory == old memory and @is_current(memory)
 
@@ -91,7 +93,7 @@ pub inline fn Planner.store(edit self, edit memory: Memory, record: Record) -> A
 
     var bank: BankId = bid & 0xff
     if (bid >> 8) >= min(Int(lifetime) * @rank_per_second + @wake_rank, unranked) {
-      bank = try @weigh_waking(memory, record, bid)
+      bank = try @weigh_waking(memory, record, lifetime, bid)
       if bank == @first_off { @wake(memory) }
     }
 
@@ -105,7 +107,13 @@ pub inline fn Planner.store(edit self, edit memory: Memory, record: Record) -> A
 }
 
 // Chooses between the least bid's bank and the lowest that's off, if either exists.
-inline fn Planner.weigh_waking(self, memory: Memory, record: Record, bid: u32) -> BankId? {
+inline fn Planner.weigh_waking(
+  self,
+  memory: Memory,
+  record: Record,
+  lifetime: Time,
+  bid: u32,
+) -> BankId? {
   proved require @is_current(memory) and @is_bid(bid, record.payload.blocks())
   claim if result is some(bank) {
     memory.is_on(bank) or (bank == @first_off and bank < memory.bank_count)
@@ -115,11 +123,11 @@ inline fn Planner.weigh_waking(self, memory: Memory, record: Record, bid: u32) -
 
   off = if @first_off < memory.bank_count { @first_off } else { none }
   if bid == no_bid { return off }
-  if (bid >> 8) == unranked { return @cheapest(memory, record) }
+  if (bid >> 8) == unranked { return @cheapest(memory, record, lifetime) }
 
   bidder: BankId = bid & 0xff
   cost = Int(bid >> 8) * max(@prices.bank_microwatts, slack_discount) / slack_discount
-  wake_cost = @wake_cost(@predictor.lifetime(record.class))
+  wake_cost = @wake_cost(lifetime)
   if off is some(bank) and (wake_cost < cost or (wake_cost == cost and bank < bidder)) {
     bank
   } else {
@@ -139,12 +147,12 @@ inline fn Planner.wake(edit self, memory: Memory) {
   while @first_off < max_banks and memory.is_on(@first_off) { @first_off += 1 }
 }
 
-// Releases a record that has just expired, and learns from how long it lasted.
+// Releases a record that has just expired.
 pub inline fn Planner.release(
   edit self,
   edit memory: Memory,
   address: Address,
-  expired: Record,
+  written: Payload,
   now: Time,
 ) {
   proved require @is_current(memory)
@@ -154,9 +162,8 @@ pub inline fn Planner.release(
   claim memory.is_after_release(old memory, address, now)
 
   bank = bank_of(address)
-  @predictor.learn(expired.class, now - expired.written_at)
   @room[bank] = per_bank
-  if memory.release(address, expired.payload, now) {
+  if memory.release(address, written, now) {
     @room[bank] = 0
     @first_off = min(@first_off, bank)
     while @last_row > 0 and memory.are_off(@last_row * row_size, row_size) {
@@ -243,7 +250,7 @@ inline fn Planner.bids(
 }
 
 // Prices every bank in full, as is needed only when days of mismatch are the best on offer.
-fn Planner.cheapest(self, memory: Memory, record: Record) -> BankId? {
+fn Planner.cheapest(self, memory: Memory, record: Record, lifetime: Time) -> BankId? {
   claim (result is none) == memory.is_full(record.payload.blocks())
 
   // Banks that are off all cost the same, so it wakes only the lowest.
@@ -252,7 +259,6 @@ fn Planner.cheapest(self, memory: Memory, record: Record) -> BankId? {
       and (memory.is_on(bank) or every lower in 0..bank { memory.is_on(lower) })
   }
 
-  lifetime = @predictor.lifetime(record.class)
   var best: BankId? = none, best_cost = 0
   for bank in 0..memory.bank_count {
     invariant (best is none)

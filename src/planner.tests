@@ -2,6 +2,7 @@ import sim
 import ./blocks { RecordSize }
 import ./battery { Price }
 import ./memory { BankCount }
+import ./predictor { Predictor }
 import ./record { Kind, Payload, class_of, hour }
 
 // Nothing here expires, so the predictor keeps its first guesses: a minute for a burst, half an
@@ -9,14 +10,14 @@ import ./record { Kind, Payload, class_of, hour }
 type Bench { planner: Planner, memory: Memory }
 
 fn Bench.new(bank_count: BankCount, wake_microjoules: Price) -> Bench {
-  planner = Planner.new(Prices { bank_microwatts: 25, wake_microjoules }, Predictor.new())
+  planner = Planner.new(Prices { bank_microwatts: 25, wake_microjoules })
   Bench { planner, memory: Memory.new(bank_count) }
 }
 
 fn Bench.put(edit self, written_at: record.Time, kind: Kind, size: RecordSize = 32) -> BankId? {
   payload = Payload(0, size)
   record = Record { written_at, payload, class: class_of(kind, :roaming) }
-  bank_of(try @planner.store(edit @memory, record))
+  bank_of(try @planner.store(edit @memory, record, Predictor.new().lifetime(record.class)))
 }
 
 test "records that should expire together share a bank" {
@@ -59,20 +60,23 @@ test "bids choose the bank that full prices would" (_: u8) {
     for _ in 0..250 { predictor.learn(u8(class), lifetime) }
   }
 
-  var planner = Planner.new(prices, predictor), memory = Memory.new(sim.one_of([1, 3, 8, 9, 20]))
+  var planner = Planner.new(prices), memory = Memory.new(sim.one_of([1, 3, 8, 9, 20]))
   var live = List<(Address, Record)>(), now: u32 = 0
   for _ in 0..60 {
     if Sim.below(4) == 0 { now += any_span() }
     payload = Payload(0, sim.one_of([1, 300, 1100, 2048]))
     record = Record { written_at: now, payload, class: u8(Sim.below(3)) }
-    cheapest = planner.cheapest(memory, record)
-    placed = planner.store(edit memory, record)
+    lifetime = predictor.lifetime(record.class)
+    cheapest = planner.cheapest(memory, record, lifetime)
+    placed = planner.store(edit memory, record, lifetime)
     expect placed.map(bank_of) == cheapest
     if placed is some(address) { live.push((address, record)) }
 
     if Sim.below(3) == 0 and not live.is_empty() {
       (address, expired) = live.remove(Sim.below(live.size))
-      planner.release(edit memory, address, expired, expired.written_at + any_span())
+      lasted = any_span()
+      predictor.learn(expired.class, lasted)
+      planner.release(edit memory, address, expired.payload, expired.written_at + lasted)
     }
 
     expect planner.is_current(memory)
