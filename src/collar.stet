@@ -105,8 +105,8 @@ pub spec fn Collars.have_reached(self, time: Int) -> Bool {
 // Whether both collars are paid up for all that a pair has been offered, and for its expiries.
 pub spec fn Collars.keep_up_with(self, pair: Pair, before: Collars) -> Bool {
   @are_paid_up(before, pair.first_fit_book.offers, pair.planned_book.offers)
-    and (not @first_fit.is_running or @first_fit.battery.usage.seconds >= pair.now())
-    and (not @planned.is_running or @planned.battery.usage.seconds >= pair.now())
+    and (not @first_fit.is_running or @first_fit.battery.usage.seconds >= pair.now)
+    and (not @planned.is_running or @planned.battery.usage.seconds >= pair.now)
 }
 
 // Pays for a leg that ends at this time. Returns false, and charges neither collar, if one that's
@@ -135,8 +135,8 @@ pub fn Collars.pay_for_leg(edit self, end: Seconds, first_fit: Tally, planned: T
 // Moves on to the entry's time and writes its record. A collar pays for each second and each write
 // as it comes, and stops at the first that it can't.
 pub simd fn Collars.log(edit self, edit pair: Pair, entry: Entry) {
-  proved require pair.now() <= entry.record.written_at
-  claim pair.now() == entry.record.written_at
+  proved require pair.now <= entry.record.written_at
+  claim pair.now == entry.record.written_at
   claim pair.planned_book.entries() == (old pair).planned_book.entries() + [entry]
   claim every before: Collars {
     if (old self).keep_up_with(old pair, before) { @keep_up_with(pair, before) }
@@ -159,17 +159,17 @@ pub simd fn Collars.log(edit self, edit pair: Pair, entry: Entry) {
 
 // Releases each record that expires by this time.
 pub inline fn Collars.advance_to(edit self, edit pair: Pair, time: Time) {
-  proved require pair.now() <= time
+  proved require pair.now <= time
 
   // No record is released before its time, or kept after it.
-  claim pair.now() <= time and pair.outlasts(time) and pair.has_offers_of(old pair)
+  claim pair.now <= time and pair.outlasts(time) and pair.has_offers_of(old pair)
   claim @have_reached(time)
   claim every before: Collars {
     if (old self).keep_up_with(old pair, before) { @keep_up_with(pair, before) }
   }
 
   loop {
-    invariant pair.now() <= time and pair.has_offers_of(old pair)
+    invariant pair.now <= time and pair.has_offers_of(old pair)
     invariant every before: Collars {
       if (old self).keep_up_with(old pair, before) { @keep_up_with(pair, before) }
     }

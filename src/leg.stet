@@ -1,13 +1,17 @@
 // Now and then an upload leaves no record alive, and every bank is off. All that a collar carries
 // past such a quiet moment is its battery and its predictor. A leg runs from one of them to
 // another.
+part proofs/leg_guesses
+
 import ./battery { Prices }
 import ./collar { Collars }
 import ./history { Entry, History }
 import ./logbook { Offer, is_tally_of }
 import ./memory { BankCount }
 import ./meter { Offered, Tally }
-import ./pair { Pair }
+import ./pair {
+  Guesses, Pair, after_advance, after_log_all, are_twins, twins_advance, twins_log_all,
+}
 import ./predictor { Predictor }
 import ./record { Classes, Seconds, minute }
 
@@ -41,6 +45,17 @@ pub fn Leg.end_from(self, predictor: Predictor) -> Checkpoint? {
   Checkpoint { ..@end, predictor: predictor.taking(@classes, @end.predictor) }
 }
 
+// A leg that stands for a predictor is just what running it again from that one would give.
+pub proof fn guess_makes_no_difference(course: Course, start: Checkpoint, predictor: Predictor) {
+  claim if course.run(start) returns leg
+      and leg.end_from(predictor) is some(end)
+      and course.run(Checkpoint { ..start, predictor }) returns rerun {
+    rerun.first_fit == leg.first_fit and rerun.planned == leg.planned and identical(rerun.end, end)
+  }
+
+  twins_run(course, start, Checkpoint { ..start, predictor })
+}
+
 // Has both collars pay for the whole leg. Returns false, and charges neither, if one can't.
 pub fn Leg.charge(self, edit collars: Collars) -> Bool {
   claim if result {
@@ -61,16 +76,16 @@ inline fn Course.is_over(self, start: Checkpoint, history: History, half_hour: [
 // Runs a leg as though the batteries couldn't run out.
 pub fn Course.run(self, start: Checkpoint) -> Leg {
   var pair = Pair.new(@bank_count, @prices, start.predictor), offered = Offered {}
-  var history = start.history, entries = List<Entry>(), classes: Classes = 0
-  loop {
-    invariant pair.now() <= history.time()
+  var history = start.history, entries = List<Entry>(), classes: Classes = 0, is_over = false
+  while not is_over {
+    invariant pair.now <= history.time()
     invariant offered.records == pair.planned_book.offers.size
     invariant offered.blocks == logbook.blocks_asked(pair.planned_book.entries())
 
     classes |= history.write_half_hour(edit entries)
     offered.blocks += pair.log_all(entries)
     offered.records += entries.size
-    if @is_over(start, history, entries) { break }
+    is_over = @is_over(start, history, entries)
   }
 
   pair.advance_to(u32(history.time()))
@@ -98,17 +113,17 @@ pub fn Course.run_paying(self, start: Checkpoint, edit collars: Collars) -> Chec
 }
 
 fn Course.pay_by_steps(self, start: Checkpoint, edit pair: Pair, edit collars: Collars) -> History {
-  proved require pair.now() == 0 and pair.planned_book.offers.is_empty()
+  proved require pair.now == 0 and pair.planned_book.offers.is_empty()
   claim collars.are_paid_up(old collars, pair.first_fit_book.offers, pair.planned_book.offers)
   claim collars.have_reached(result.time())
 
   var history = start.history, entries = List<Entry>()
   loop {
-    invariant pair.now() <= history.time() and collars.keep_up_with(pair, old collars)
+    invariant pair.now <= history.time() and collars.keep_up_with(pair, old collars)
 
     _ = history.write_half_hour(edit entries)
     for at, entry in entries {
-      invariant pair.now() <= (entries.get(at)?.record.written_at else history.time())
+      invariant pair.now <= (entries.get(at)?.record.written_at else history.time())
       invariant collars.keep_up_with(pair, old collars)
 
       collars.log(edit pair, entry)

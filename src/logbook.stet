@@ -145,6 +145,14 @@ pub spec fn Logbook.outlasts(self, second: Int) -> Bool {
   }
 }
 
+// Whether all that expires by this record's time has been released, and nothing later.
+pub spec fn Logbook.is_ready_for(self, entry: Entry, memory: Memory) -> Bool {
+  @describes(memory)
+    and @is_metered_by(memory)
+    and @now <= entry.record.written_at
+    and @outlasts(entry.record.written_at)
+}
+
 pub proof fn describes_new(memory: Memory) {
   require every address: Address { memory.get(address) is none }
   require memory.banks_on == 0, memory.meter == Meter.new()
@@ -236,8 +244,7 @@ pub proof fn follows_offer(
   entry: Entry,
   address: Address?,
 ) {
-  require book.describes(before), book.is_metered_by(before)
-  require book.now <= entry.record.written_at, book.outlasts(entry.record.written_at)
+  require book.is_ready_for(entry, before)
   require if address is some(at) {
     after.is_after_store(before, at, entry.record.payload, entry.record.written_at)
   } else {
@@ -246,6 +253,8 @@ pub proof fn follows_offer(
 
   claim book.after_offer(entry, address).describes(after)
   claim book.after_offer(entry, address).is_metered_by(after)
+  claim book.after_offer(entry, address).is_safe_in(after)
+  claim if address is some(at) { book.live.get(at) is none }
 
   follows_wait(book, before, entry.record.written_at)
   needs_what_is_on(book, before, entry.record.written_at)

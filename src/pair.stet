@@ -3,6 +3,8 @@
 // planner is lent one memory to edit, but the claims below hold whatever it does.
 //
 // A record expires at the same time in both, so one heap serves the two of them.
+part proofs/pair_guesses
+
 import ./battery { Prices }
 import ./blocks { per_bank }
 import ./expiries { Expiries }
@@ -11,7 +13,7 @@ import ./logbook { Logbook, Offer }
 import ./memory { Address, BankCount, Memory, bank_of }
 import ./planner { Planner }
 import ./predictor { Predictor }
-import ./record { Time }
+import ./record { Class, Classes, Time, has_class }
 
 pub type Pair {
   pub readonly first_fit: Memory,
@@ -25,6 +27,8 @@ pub type Pair {
   // The live records that only first fit had room for. In the other heap, they would change the
   // order in which the planner learns.
   strays: Heap<Stray> = Heap(),
+  // The time of the latest write or expiry.
+  pub readonly now: Time = 0,
   pub readonly first_fit_book: ProofOnly<Logbook> = proof_only(logbook.empty()),
   pub readonly planned_book: ProofOnly<Logbook> = proof_only(logbook.empty()),
 }
@@ -38,7 +42,7 @@ pub type Pair {
   claim @first_fit_book.is_metered_by(@first_fit) and @planned_book.is_metered_by(@planned)
 
   // Both collars have been offered the same records.
-  claim @first_fit_book.now == @planned_book.now
+  claim @first_fit_book.now == @now and @planned_book.now == @now
   claim @first_fit_book.entries() == @planned_book.entries()
 
   claim @planner.is_current(@planned)
@@ -112,9 +116,7 @@ fn first_fit_address(tag: u32) -> Address? { Address.of(tag >> 16) }
 fn planned_address(tag: u32) -> Address { tag & 0x3fff }
 
 pub fn Pair.new(bank_count: BankCount, prices: Prices, predictor: Predictor) -> Pair {
-  claim result.now() == 0
-    and result.first_fit_book.offers == []
-    and result.planned_book.offers == []
+  claim result.now == 0 and result.first_fit_book.offers == [] and result.planned_book.offers == []
 
   proof logbook.describes_new(Memory.new(bank_count))
   var written = List<Entry>()
@@ -129,9 +131,6 @@ pub fn Pair.new(bank_count: BankCount, prices: Prices, predictor: Predictor) -> 
   }
 }
 
-// The time of the latest write or expiry.
-pub spec fn Pair.now(self) -> Time { @planned_book.now }
-
 // Whether every live record is still needed in this second.
 pub spec fn Pair.outlasts(self, second: Int) -> Bool {
   @first_fit_book.outlasts(second) and @planned_book.outlasts(second)
@@ -144,7 +143,7 @@ pub spec fn Pair.has_offers_of(self, other: Pair) -> Bool {
 
 // Returns when the next record expires, or the last time that there can be if none is live.
 pub inline fn Pair.next_expiry(self) -> Time {
-  claim result >= @now() and @outlasts(result - 1)
+  claim result >= @now and @outlasts(result - 1)
 
   proof logbook.is_safe(@first_fit_book, @first_fit)
   proof logbook.is_safe(@planned_book, @planned)
@@ -153,7 +152,7 @@ pub inline fn Pair.next_expiry(self) -> Time {
 
 // Releases the record that expires first.
 pub inline fn Pair.expire(edit self) {
-  claim @now() == (old self).next_expiry() and @has_offers_of(old self)
+  claim @now == (old self).next_expiry() and @has_offers_of(old self)
 
   if @strays.peek() is some(stray) and stray.entry.expires_at <= @expiries.first_time() {
     @expire_stray()
@@ -164,7 +163,7 @@ pub inline fn Pair.expire(edit self) {
 
 fn Pair.expire_stray(edit self) {
   proved require @strays.peek()?.entry.expires_at == @next_expiry()
-  claim @now() == (old self).next_expiry() and @has_offers_of(old self)
+  claim @now == (old self).next_expiry() and @has_offers_of(old self)
 
   spec before = self
   Stray { entry, address } = @strays.pop(expires_first) else panic("a stray is due")
@@ -173,6 +172,7 @@ fn Pair.expire_stray(edit self) {
   prove @strays.items().count_of(Stray { entry, address }) == 0
   prove every stray in @strays.items() { stray.address != address }
 
+  @now = entry.expires_at
   _ = @first_fit.release(address, entry.record.payload, entry.expires_at)
 
   proof logbook.follows_wait(@planned_book, @planned, entry.expires_at)
@@ -190,9 +190,8 @@ fn Pair.expire_stray(edit self) {
 }
 
 inline fn Pair.expire_planned(edit self) {
-  require @expiries.size > 0
-  proved require @expiries.first_time() == @next_expiry()
-  claim @now() == (old self).next_expiry() and @has_offers_of(old self)
+  require @expiries.size > 0, @expiries.first_time() == @next_expiry()
+  claim @now == (old self).next_expiry() and @has_offers_of(old self)
 
   spec before = self
   tag = @expiries.first_tag()
@@ -203,6 +202,7 @@ inline fn Pair.expire_planned(edit self) {
   @planned_book = proof_only(@planned_book.at(expires_at))
   @first_fit_book = proof_only(@first_fit_book.at(expires_at))
 
+  @now = expires_at
   @predictor.learn(record.class, expires_at - record.written_at)
   @planner.release(edit @planned, address, record.payload, expires_at)
   proof logbook.follows_release(@planned_book, before.planned, @planned, address)
@@ -223,7 +223,7 @@ pub data Stored { first_fit: Bool, planned: Bool }
 
 // Offers a record to both allocators, and tells neither when it will expire.
 pub inline fn Pair.write(edit self, entry: Entry) -> Stored {
-  proved require @now() <= entry.record.written_at and @outlasts(entry.record.written_at)
+  proved require @now <= entry.record.written_at and @outlasts(entry.record.written_at)
 
   // A record is dropped only when no bank has room for it.
   claim result.first_fit != (old @first_fit).is_full(entry.record.payload.blocks())
@@ -236,41 +236,16 @@ pub inline fn Pair.write(edit self, entry: Entry) -> Stored {
     == old (@first_fit.banks_on - @first_fit.meter.wakes)
   claim @planned.banks_on - @planned.meter.wakes == old (@planned.banks_on - @planned.meter.wakes)
 
-  spec before = self
-  proof logbook.is_safe(@first_fit_book, @first_fit)
-  proof logbook.is_safe(@planned_book, @planned)
-
-  record = entry.record
-  lowest = @first_fit.store_first_fit(record.payload, record.written_at) else {
-    @first_fit.drop(record.payload)
-    nowhere
-  }
-
-  proof logbook.follows_offer(
-    @first_fit_book,
-    before.first_fit,
-    @first_fit,
-    entry,
-    Address.of(lowest),
-  )
-  @first_fit_book = proof_only(@first_fit_book.after_offer(entry, Address.of(lowest)))
-  proof logbook.is_safe(@first_fit_book, @first_fit)
-
-  address = @planner.store(edit @planned, record, @predictor.lifetime(record.class)) else {
-    @planned.drop(record.payload)
-    proof logbook.follows_offer(@planned_book, before.planned, @planned, entry, none)
-    @planned_book = proof_only(@planned_book.after_offer(entry, none))
-    proof logbook.is_safe(@planned_book, @planned)
+  @now = entry.record.written_at
+  lowest = offer_first_fit(edit @first_fit, edit @first_fit_book, entry)
+  lifetime = @predictor.lifetime(entry.record.class)
+  address = offer_planned(edit @planner, edit @planned, edit @planned_book, entry, lifetime) else {
     if lowest != nowhere {
       @strays.push(Stray { entry, address: lowest }, expires_first)
     }
 
     return Stored { first_fit: lowest != nowhere, planned: false }
   }
-
-  proof logbook.follows_offer(@planned_book, before.planned, @planned, entry, address)
-  @planned_book = proof_only(@planned_book.after_offer(entry, address))
-  proof logbook.is_safe(@planned_book, @planned)
 
   if address >= @written.size { @written.grow_to((bank_of(address) + 1) * per_bank, entry) }
 
@@ -279,16 +254,69 @@ pub inline fn Pair.write(edit self, entry: Entry) -> Stored {
   Stored { first_fit: lowest != nowhere, planned: true }
 }
 
+// Returns where first fit put a record, or `nowhere`.
+inline fn offer_first_fit(edit memory: Memory, edit book: ProofOnly<Logbook>, entry: Entry) -> Int {
+  proved require book.is_ready_for(entry, memory)
+  claim 0 <= result <= nowhere and (result == nowhere) == (Address.of(result) is none)
+  claim is_after_offer(memory, book, old memory, old book, entry, Address.of(result))
+
+  lowest = memory.store_first_fit(entry.record.payload, entry.record.written_at) else {
+    memory.drop(entry.record.payload)
+    nowhere
+  }
+
+  proof logbook.follows_offer(book, old memory, memory, entry, Address.of(lowest))
+  book = proof_only(book.after_offer(entry, Address.of(lowest)))
+  lowest
+}
+
+inline fn offer_planned(
+  edit planner: Planner,
+  edit memory: Memory,
+  edit book: ProofOnly<Logbook>,
+  entry: Entry,
+  lifetime: Time,
+) -> Address? {
+  proved require book.is_ready_for(entry, memory) and planner.is_current(memory)
+  claim is_after_offer(memory, book, old memory, old book, entry, result)
+    and planner.is_current(memory)
+
+  address = planner.store(edit memory, entry.record, lifetime)
+  if address is none { memory.drop(entry.record.payload) }
+
+  proof logbook.follows_offer(book, old memory, memory, entry, address)
+  book = proof_only(book.after_offer(entry, address))
+  address
+}
+
+// What an offer does to either collar's memory and logbook.
+spec fn is_after_offer(
+  memory: Memory,
+  book: Logbook,
+  old_memory: Memory,
+  old_book: Logbook,
+  entry: Entry,
+  address: Address?,
+) -> Bool {
+  identical(book, old_book.after_offer(entry, address))
+    and book.describes(memory)
+    and book.is_safe_in(memory)
+    and book.is_metered_by(memory)
+    and (address is none) == old_memory.is_full(entry.record.payload.blocks())
+    and (if address is some(at) { old_book.live.get(at) is none })
+    and memory.banks_on - memory.meter.wakes == old_memory.banks_on - old_memory.meter.wakes
+}
+
 // Releases each record that expires by this time.
 pub inline fn Pair.advance_to(edit self, time: Time) {
-  proved require @now() <= time
+  proved require @now <= time
 
   // No record is released before its time, or kept after it.
-  claim @now() <= time and @outlasts(time) and @has_offers_of(old self)
+  claim @now <= time and @outlasts(time) and @has_offers_of(old self)
 
   if @strays.is_empty() {
     while @expiries.first_time() <= time {
-      invariant @now() <= time and @has_offers_of(old self) and @strays.is_empty()
+      invariant @now <= time and @has_offers_of(old self) and @strays.is_empty()
 
       @expire_planned()
     }
@@ -298,32 +326,39 @@ pub inline fn Pair.advance_to(edit self, time: Time) {
 }
 
 fn Pair.advance_with_strays(edit self, time: Time) {
-  proved require @now() <= time
-  claim @now() <= time and @outlasts(time) and @has_offers_of(old self)
+  proved require @now <= time
+  claim @now <= time and @outlasts(time) and @has_offers_of(old self)
 
   while @next_expiry() <= time {
-    invariant @now() <= time and @has_offers_of(old self)
+    invariant @now <= time and @has_offers_of(old self)
 
     @expire()
   }
 }
 
+inline fn Pair.log(edit self, entry: Entry) {
+  require @now <= entry.record.written_at
+  claim @now == entry.record.written_at
+  claim @planned_book.entries() == (old @planned_book).entries() + [entry]
+
+  @advance_to(entry.record.written_at)
+  _ = @write(entry)
+}
+
 // Writes each record at its time, and returns how many blocks they asked for. Nearly all of a
 // simulation is spent here.
 pub simd fn Pair.log_all(edit self, entries: [Entry]) -> Int {
-  proved require history.are_in_order(entries, @now(), u32.max_value())
   claim @planned_book.entries() == (old @planned_book).entries() + entries
-  claim @now() == (entries.last()?.record.written_at else (old self).now())
+  claim @now == (entries.last()?.record.written_at else (old self).now)
   claim result == logbook.blocks_asked(entries)
 
   var blocks = 0
   for at, entry in entries {
     invariant blocks == logbook.blocks_asked(entries[..at])
     invariant @planned_book.entries() == (old @planned_book).entries() + entries[..at]
-    invariant @now() == if at == 0 { (old self).now() } else { entries[at - 1].record.written_at }
+    invariant @now == if at == 0 { (old self).now } else { entries[at - 1].record.written_at }
 
-    @advance_to(entry.record.written_at)
-    _ = @write(entry)
+    @log(entry)
     blocks += entry.record.payload.blocks()
   }
 

@@ -34,12 +34,32 @@ pub inline fn Predictor.learn(edit self, class: Class, lifetime: Time) {
   @estimates[class] = u32(Int(lifetime).clamp(estimate - step, estimate + step))
 }
 
+pub spec fn Predictor.agrees_with(self, other: Predictor, classes: Classes) -> Bool {
+  every class: Class {
+    if has_class(classes, class) { @lifetime(class) == other.lifetime(class) }
+  }
+}
+
 // Returns this predictor, with another's estimates for some classes.
 pub fn Predictor.taking(self, classes: Classes, other: Predictor) -> Predictor {
+  claim every class: Class {
+    result.lifetime(class)
+      == if has_class(classes, class) { other.lifetime(class) } else { @lifetime(class) }
+  }
+
   var mixed = self
   for class in 0..class_count {
     if has_class(classes, u8(class)) { mixed.estimates[class] = other.estimates[class] }
   }
 
   mixed
+}
+
+pub proof fn are_equal(a: Predictor, b: Predictor) {
+  require every class: Class { a.lifetime(class) == b.lifetime(class) }
+  claim a == b
+
+  prove every at in 0..class_count { a.estimates[at] == b.estimates[at] } by {
+    prove a.lifetime(u8(at)) == b.lifetime(u8(at))
+  }
 }

@@ -22,10 +22,7 @@ pub data Setup {
 // Carries on until both batteries are empty, so neither lifetime is an extrapolation. The number
 // of cores changes only how long it takes.
 pub fn run(setup: Setup, cores: CoreCount = 1) -> Collars {
-  claim result.planned.battery.prices == result.first_fit.battery.prices
-  claim result.planned.battery.capacity == result.first_fit.battery.capacity
-
-  // A proof can't follow the batteries through `work_through`.
+  // Collars claims that the two batteries are alike, but no proof can follow them through the jobs.
   tested claim result.first_fit.battery.prices == setup.prices
 
   course = Course { bank_count: setup.bank_count, prices: setup.prices, span: leg_span }
