@@ -71,6 +71,16 @@ pub fn History.new(animal: Animal, seed: Int) -> History {
   History { animal, rng: random.new(seed) }
 }
 
+// Whether two histories will go on to write the same records. An Rng has no `==`.
+pub fn History.is_same(self, other: History) -> Bool {
+  claim result == identical(self, other)
+
+  (@animal, @activity, @bout_ends) == (other.animal, other.activity, other.bout_ends)
+    and (@next_fix, @next_burst) == (other.next_fix, other.next_burst)
+    and (@next_summary, @next_upload) == (other.next_summary, other.next_upload)
+    and @rng.stand_in() == other.rng.stand_in()
+}
+
 // When the next half hour begins.
 pub fn History.time(self) -> Seconds {
   if @bout_ends == 0 { 0 } else { @next_summary }

@@ -22,9 +22,9 @@ pub data Course { bank_count: BankCount, prices: Prices, span: Seconds } where s
 
 pub fn Course.span_of(self, checkpoint: Checkpoint) -> Size { checkpoint.history.time() / @span }
 
-// `assumed` is the predictor that it started with, and `classes` has those of all its records.
+// The predictor in `start` may be a guess. `classes` has those of all its records.
 pub type Leg {
-  pub readonly assumed: Predictor,
+  pub readonly start: Checkpoint,
   pub readonly classes: Classes,
   pub readonly end: Checkpoint,
   pub readonly first_fit: Tally,
@@ -37,23 +37,27 @@ pub type Leg {
   claim is_tally_of(@planned, @planned_offers, @end.history.time())
   claim @first_fit_offers.map(offer => offer.entry) == @planned_offers.map(offer => offer.entry)
 
-// Returns where the leg would have ended if it had started with this predictor, or none if it might
-// have gone differently. An estimate for a class that it never met is neither used nor changed.
-pub fn Leg.end_from(self, predictor: Predictor) -> Checkpoint? {
-  if predictor.taking(@classes, @assumed) != predictor { return none }
+// Returns where the leg would have ended if it had started here, or none if it might have gone
+// differently. An estimate for a class that it never met is neither used nor changed.
+pub fn Leg.end_from(self, at: Checkpoint) -> Checkpoint? {
+  // It always stands for its own start, so running a leg again is never in vain.
+  claim if identical(at, @start) { result is not none }
 
-  Checkpoint { ..@end, predictor: predictor.taking(@classes, @end.predictor) }
+  if not at.history.is_same(@start.history) { return none }
+  if at.predictor.taking(@classes, @start.predictor) != at.predictor { return none }
+
+  Checkpoint { ..@end, predictor: at.predictor.taking(@classes, @end.predictor) }
 }
 
-// A leg that stands for a predictor is just what running it again from that one would give.
-pub proof fn guess_makes_no_difference(course: Course, start: Checkpoint, predictor: Predictor) {
-  claim if course.run(start) returns leg
-      and leg.end_from(predictor) is some(end)
-      and course.run(Checkpoint { ..start, predictor }) returns rerun {
+// A leg that was run from a guess, and stands for the truth, is just what running it again gives.
+pub proof fn guess_makes_no_difference(course: Course, guess: Checkpoint, truth: Checkpoint) {
+  claim if course.run(guess) returns leg
+      and leg.end_from(truth) is some(end)
+      and course.run(truth) returns rerun {
     rerun.first_fit == leg.first_fit and rerun.planned == leg.planned and identical(rerun.end, end)
   }
 
-  twins_run(course, start, Checkpoint { ..start, predictor })
+  if identical(guess.history, truth.history) { twins_run(course, guess, truth) }
 }
 
 // Has both collars pay for the whole leg. Returns false, and charges neither, if one can't.
@@ -75,6 +79,8 @@ inline fn Course.is_over(self, start: Checkpoint, history: History, half_hour: [
 
 // Runs a leg as though the batteries couldn't run out.
 pub fn Course.run(self, start: Checkpoint) -> Leg {
+  claim identical(result.start, start)
+
   var pair = Pair.new(@bank_count, @prices, start.predictor), offered = Offered {}
   var history = start.history, entries = List<Entry>(), classes: Classes = 0, is_over = false
   while not is_over {
@@ -94,7 +100,7 @@ pub fn Course.run(self, start: Checkpoint) -> Leg {
   proof logbook.meters_wait(pair.first_fit_book, pair.first_fit, history.time())
   proof logbook.meters_wait(pair.planned_book, pair.planned, history.time())
   Leg {
-    assumed: start.predictor,
+    start,
     classes,
     end: Checkpoint { history, predictor: pair.predictor },
     first_fit: pair.first_fit.meter.tally(offered),

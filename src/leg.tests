@@ -43,7 +43,7 @@ test "a jump lands where running would" (animal: Animal, seed: Int) {
   while course.span_of(at) < span { at = course.run(at).end }
 
   landed = course.jump(start, span)
-  expect landed.history.time() == at.history.time()
+  expect landed.history.is_same(at.history)
   expect course.run(landed).first_fit == course.run(at).first_fit
 }
 
@@ -57,9 +57,18 @@ test "a leg stands for another just if their predictors agree on the classes tha
 
   expect has_class(leg.classes, class_of(:fix, :resting))
   expect not has_class(leg.classes, class_of(:summary, :running))
-  expect (leg.end_from(other.predictor) is none) == has_class(leg.classes, class)
-  if leg.end_from(other.predictor) is some(end) {
+  expect (leg.end_from(other) is none) == has_class(leg.classes, class)
+  if leg.end_from(other) is some(end) {
     rerun = course.run(other)
     expect end.predictor == rerun.end.predictor and leg.planned == rerun.planned
   }
+}
+
+test "a leg never stands for another point in the history, or another history" {
+  course = Course { bank_count: 64, prices, span: 6 * hour }
+  start = first_checkpoint(:caribou, 1)
+  leg = course.run(start)
+  expect leg.end_from(start) is some(end) and end.history.is_same(leg.end.history)
+  expect leg.end_from(Checkpoint { ..start, history: leg.end.history }) is none
+  expect leg.end_from(first_checkpoint(:caribou, 2)) is none
 }

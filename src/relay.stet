@@ -140,7 +140,7 @@ fn Relay.advance(edit self, index: Size, horizon: Size) -> Work? {
       _ = @runners.remove(index + 1)
     }
 
-    if span < @legs.size and @legs[span] is some(leg) and leg.end_from(at.predictor) is some(end) {
+    if span < @legs.size and @legs[span] is some(leg) and leg.end_from(at) is some(end) {
       if is_leader and not leg.charge(edit @collars) { return :run_paying(@collars) }
 
       if is_leader { @legs[span] = none }

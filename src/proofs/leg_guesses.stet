@@ -50,7 +50,6 @@ proof fn ends_after_passes(course: Course, start: Checkpoint, leg: Leg, n: Int) 
   require n == Course.run.given(course, start).passes()
   require Course.run.given(course, start).after(n).pair.now
     <= Course.run.given(course, start).after(n).history.time()
-  claim leg.assumed == start.predictor
   claim leg.classes == Course.run.given(course, start).after(n).classes
   claim identical(leg.end.history, Course.run.given(course, start).after(n).history)
   claim leg.end.history.time() <= u32.max_value()
@@ -79,14 +78,12 @@ proof fn twins_end(leg: Leg, rerun: Leg, a: Pair, b: Pair, offered: Offered, gue
 proof fn twins_run(course: Course, a: Checkpoint, b: Checkpoint) {
   require identical(a.history, b.history)
   claim if course.run(a) returns leg
-      and leg.end_from(b.predictor) is some(end)
+      and leg.end_from(b) is some(end)
       and course.run(b) returns rerun {
     rerun.first_fit == leg.first_fit and rerun.planned == leg.planned and identical(rerun.end, end)
   }
 
-  if course.run(a) returns leg
-      and leg.end_from(b.predictor) is not none
-      and course.run(b) returns rerun {
+  if course.run(a) returns leg and leg.end_from(b) is not none and course.run(b) returns rerun {
     guesses = Guesses { ours: a.predictor, theirs: b.predictor, classes: leg.classes }
     n = min(Course.run.given(course, a).passes(), Course.run.given(course, b).passes())
     twins_pass(course, a, b, guesses, n)
