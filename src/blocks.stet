@@ -20,10 +20,10 @@ pub spec fn is_free(used: u64, first: Int, count: Int) -> Bool {
   }
 }
 
-pub inline fn is_run_free(used: u64, first: Block, count: Count) -> Bool {
-  claim result == is_free(used, first, count)
+pub inline fn is_run_used(used: u64, first: Block, count: Count) -> Bool {
+  claim result == every block in first..min(first + count, per_bank) { has(used, block) }
 
-  first + count <= per_bank and (used & mask(first, count)) == 0
+  (~used & mask(first, count)) == 0
 }
 
 // Returns the bits of a run, as far as it lies inside the bank.

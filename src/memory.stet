@@ -109,15 +109,35 @@ pub spec fn Memory.get(self, address: Address) -> Payload? {
   if address < @cells.size { Payload.in_cell(@cells[address]) } else { none }
 }
 
-// Whether the live record at this address reads back as this.
-pub fn Memory.holds(self, address: Address, payload: Payload) -> Bool {
+// Whether the live record at this address reads back as this, and still has all of its blocks. If
+// two records ever shared a block, releasing either would take it from the other.
+pub inline fn Memory.holds(self, address: Address, payload: Payload) -> Bool {
   claim result == (@get(address) == payload)
   claim if result { @is_on(bank_of(address)) }
 
-  address < @cells.size and @cells[address] == payload.bits
+  address < @cells.size
+    and @cells[address] == payload.bits
+    and blocks.is_run_used(@used[bank_of(address)], block_of(address), payload.blocks())
 }
 
 pub fn Memory.record_count(self) -> Size { @cells.count(cell => cell != forgotten) }
+
+// No other record has a byte among those that this one was written to.
+pub proof fn has_its_bytes_alone(memory: Memory, address: Address, other: Address) {
+  claim if memory.get(address) is some(payload) {
+    (block_of(address) * blocks.block_bytes + payload.size() <= blocks.bank_bytes)
+      and if address < other and memory.get(other) is not none {
+        address * blocks.block_bytes + payload.size() <= other * blocks.block_bytes
+      }
+  }
+
+  prove address_of(bank_of(address), block_of(address)) == address
+  prove address_of(bank_of(other), block_of(other)) == other
+  prove length_at(memory.cells, bank_of(address), block_of(address))
+    == (memory.get(address)?.blocks() else 0)
+  prove length_at(memory.cells, bank_of(other), block_of(other))
+    == (memory.get(other)?.blocks() else 0)
+}
 
 // Whether no bank has room for this many blocks.
 pub spec fn Memory.is_full(self, count: Count) -> Bool {

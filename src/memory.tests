@@ -54,6 +54,18 @@ test "only the first record in a bank wakes it" {
   expect memory.store(1, fix, 0) == 64 and memory.meter.tally(Offered {}).wakes == 2
 }
 
+test "a record doesn't read back if another has been on one of its later blocks" {
+  var memory = Memory.new(1)
+  long = Payload(3, 4 * 32)
+  expect memory.put(long) == 0 and memory.holds(0, long)
+
+  // No method can do this, so the record is planted.
+  intruder = each(1, 2, 3)
+  memory.cells[intruder] = fix.bits
+  _ = memory.release(intruder, fix, 0)
+  expect not memory.holds(0, long)
+}
+
 type Step = store(RecordSize) | release(u8)
 data ModelRecord { address: Address, payload: Payload }
 

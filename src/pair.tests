@@ -1,4 +1,6 @@
-import ./blocks { RecordSize }
+import sim
+import ./blocks { RecordSize, bank_bytes, block_bytes }
+import ./history { Animal, History }
 import ./record { Kind, Payload, Record, class_of }
 
 fn new_pair(bank_count: BankCount) -> Pair {
@@ -48,4 +50,68 @@ test "a record that just one collar had room for still expires on time" {
     expect pair.first_fit.record_count() == first_fit_records
     expect pair.planned.record_count() == planned_records
   }
+}
+
+// The bytes that a memory's words stand for. Each record's are filled with its serial number.
+type Chip { bytes: List<Int>, live: List<(Int, Entry, Address)> = [] }
+
+const wiped = -1
+
+fn Chip.new(bank_count: BankCount) -> Chip {
+  Chip { bytes: List.filled(bank_count * bank_bytes, wiped) }
+}
+
+fn Chip.write(edit self, serial: Int, entry: Entry, address: Address) {
+  start = address * block_bytes
+  @bytes[start..start + entry.record.payload.size()].fill(serial)
+  @live.push((serial, entry, address))
+}
+
+// Reads back every byte of the records that expire by this time.
+fn Chip.expire(edit self, time: Time) {
+  for (serial, entry, address) in @live {
+    if entry.expires_at <= time {
+      start = address * block_bytes
+      expect @bytes[start..start + entry.record.payload.size()].all(byte => byte == serial)
+    }
+  }
+
+  @live.retain(((_, entry, _)) => entry.expires_at > time)
+}
+
+fn Chip.follow_power(edit self, memory: Memory) {
+  for bank in 0..memory.bank_count {
+    if not memory.is_on(bank) {
+      @bytes[bank * bank_bytes..(bank + 1) * bank_bytes].fill(wiped)
+    }
+  }
+}
+
+test "every byte of a record lasts until it expires, in both collars" (animal: Animal, seed: Int) {
+  bank_count = sim.one_of([1, 2, 5])
+  var pair = new_pair(bank_count), first_fit = Chip(bank_count), planned = Chip(bank_count)
+  var history = History.new(animal, seed), entries = List<Entry>(), serial = 0
+  while serial < 400 {
+    _ = history.write_half_hour(edit entries)
+    for entry in entries {
+      first_fit.expire(entry.record.written_at)
+      planned.expire(entry.record.written_at)
+      pair.advance_to(entry.record.written_at)
+      first_fit.follow_power(pair.first_fit)
+      planned.follow_power(pair.planned)
+
+      _ = pair.write(entry)
+      serial += 1
+      if pair.live_records().first_where(live => live.entry == entry) is some(live) {
+        if live.first_fit is some(address) { first_fit.write(serial, entry, address) }
+        if live.planned is some(address) { planned.write(serial, entry, address) }
+      }
+
+      expect pair.first_fit.record_count() == first_fit.live.size
+      expect pair.planned.record_count() == planned.live.size
+    }
+  }
+
+  first_fit.expire(u32.max_value())
+  planned.expire(u32.max_value())
 }
