@@ -163,7 +163,7 @@ pub inline fn Collars.advance_to(edit self, edit pair: Pair, time: Time) {
 
   // No record is released before its time, or kept after it.
   claim pair.now <= time and pair.outlasts(time) and pair.has_offers_of(old pair)
-  claim @have_reached(time)
+  claim @have_reached(time) and (not @is_running() or (old self).is_running())
   claim every before: Collars {
     if (old self).keep_up_with(old pair, before) { @keep_up_with(pair, before) }
   }

@@ -86,6 +86,15 @@ pub fn History.time(self) -> Seconds {
   if @bout_ends == 0 { 0 } else { @next_summary }
 }
 
+// No record so far expires after this. One that isn't waiting for an upload is gone by the end of
+// the next half hour.
+pub spec fn History.last_expiry(self) -> Int { max(@next_upload, @time() + summary_interval) }
+
+// Whether a run that's under way at this time is as short as runs are.
+fn History.ends_any_run_by(self, time: Seconds) -> Bool {
+  @activity != :running or @bout_ends <= time + bout_range(:running).1
+}
+
 // Whether the last half hour, whose entries these are, ends with an upload that leaves no record
 // alive. Any earlier record that wasn't waiting for that upload is long gone.
 pub fn History.is_quiet(self, last_half_hour: [Entry]) -> Bool {
@@ -95,10 +104,12 @@ pub fn History.is_quiet(self, last_half_hour: [Entry]) -> Bool {
 // Replaces the entries with those of the next half hour, in the order that they're written.
 // Returns a set that has all of their classes.
 pub simd fn History.write_half_hour(edit self, edit entries: List<Entry>) -> Classes {
-  require @time() == @bursts_end() <= @next_burst
+  require @time() == @bursts_end() <= @next_burst, @ends_any_run_by(@time())
   claim @time() == (old self).time() + summary_interval
   claim are_in_order(entries, (old self).time(), @time())
   claim every entry in entries { has_class(result, entry.record.class) }
+  claim @next_upload >= old @next_upload
+  claim every entry in entries { entry.expires_at <= @last_expiry() }
 
   entries.clear()
   var classes: Classes = 0
@@ -108,6 +119,10 @@ pub simd fn History.write_half_hour(edit self, edit entries: List<Entry>) -> Cla
     invariant @next_summary == (old self).time() + summary_interval
       or (@next_summary == (old self).time() and @bout_ends > 0 and @bursts_end() == @next_summary)
     invariant every entry in entries { has_class(classes, entry.record.class) }
+    invariant @next_upload >= old @next_upload and @ends_any_run_by(@bursts_end())
+    invariant every entry in entries {
+      entry.expires_at <= max(@next_upload, (old self).time() + 2 * summary_interval)
+    }
 
     entry = @next_fix_or_summary()
     entries.push(entry)
@@ -141,7 +156,12 @@ fn History.bursts_end(self) -> Seconds { min(@next_summary, min(@next_fix, @bout
 inline fn History.next_fix_or_summary(edit self) -> Entry {
   claim result.record.written_at == (old self).bursts_end() <= @bursts_end()
   claim @next_burst >= min(old @next_burst, result.record.written_at)
-  claim @bout_ends > 0
+  claim @bout_ends > 0 and @next_upload >= old @next_upload
+  claim result.expires_at <= max(@next_upload, @next_summary)
+  claim if (old self).ends_any_run_by(result.record.written_at) {
+    @ends_any_run_by(result.record.written_at)
+  }
+
   claim @next_summary
     == old @next_summary
       + if result.record.written_at == old @next_summary { summary_interval } else { 0 }
@@ -168,6 +188,10 @@ inline fn History.next_fix_or_summary(edit self) -> Entry {
 }
 
 inline fn History.write_bursts(edit self, until: Seconds, edit entries: List<Entry>) {
+  claim every entry in entries[old entries.size..] {
+    entry.expires_at <= max(@next_upload, until + summary_interval) or not @ends_any_run_by(until)
+  }
+
   claim @next_burst >= until and (old entries).is_prefix_of(entries)
   claim are_in_order(entries[old entries.size..], old @next_burst, until)
   claim every entry in entries[old entries.size..] {
@@ -184,6 +208,9 @@ inline fn History.write_bursts(edit self, until: Seconds, edit entries: List<Ent
     invariant now >= @next_burst and (old entries).is_prefix_of(entries)
     invariant are_in_order(entries[old entries.size..], @next_burst, min(now, until))
     invariant every entry in entries[old entries.size..] { entry.record.class == class }
+    invariant every entry in entries[old entries.size..] {
+      entry.expires_at <= max(@next_upload, until + summary_interval) or not @ends_any_run_by(until)
+    }
 
     payload = draw_payload(edit rng, :burst)
     expires_at = if is_odd_burst(edit rng) {
@@ -224,6 +251,7 @@ inline fn draw_payload(edit rng: random.Rng, kind: Kind) -> Payload {
 // This is `rng.between(low, high)`, in a form that leaves little to do if the result isn't used.
 inline fn draw_between(edit rng: random.Rng, low: Size, high: Size) -> Int {
   require low <= high
+  claim low <= result <= high
 
   count = u64(high - low + 1)
   var draw = rng.next()

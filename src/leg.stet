@@ -37,6 +37,13 @@ pub type Leg {
   claim is_tally_of(@planned, @planned_offers, @end.history.time())
   claim @first_fit_offers.map(offer => offer.entry) == @planned_offers.map(offer => offer.entry)
 
+  // No record outlives it, so the next leg loses none by starting with empty memories.
+  claim are_over_by(@planned_offers.map(offer => offer.entry), @end.history.time())
+
+spec fn are_over_by(entries: [Entry], time: Int) -> Bool {
+  every entry in entries { entry.expires_at <= time }
+}
+
 // Returns where the leg would have ended if it had started here, or none if it might have gone
 // differently. An estimate for a class that it never met is neither used nor changed.
 pub fn Leg.end_from(self, at: Checkpoint) -> Checkpoint? {
@@ -87,6 +94,8 @@ pub fn Course.run(self, start: Checkpoint) -> Leg {
     invariant pair.now <= history.time()
     invariant offered.records == pair.planned_book.offers.size
     invariant offered.blocks == logbook.blocks_asked(pair.planned_book.entries())
+    invariant are_over_by(pair.planned_book.entries(), history.last_expiry())
+    invariant if is_over { are_over_by(pair.planned_book.entries(), history.time()) }
 
     classes |= history.write_half_hour(edit entries)
     offered.blocks += pair.log_all(entries)
@@ -122,15 +131,19 @@ fn Course.pay_by_steps(self, start: Checkpoint, edit pair: Pair, edit collars: C
   proved require pair.now == 0 and pair.planned_book.offers.is_empty()
   claim collars.are_paid_up(old collars, pair.first_fit_book.offers, pair.planned_book.offers)
   claim collars.have_reached(result.time())
+  claim if collars.is_running() { are_over_by(pair.planned_book.entries(), result.time()) }
 
   var history = start.history, entries = List<Entry>()
   loop {
     invariant pair.now <= history.time() and collars.keep_up_with(pair, old collars)
+    invariant are_over_by(pair.planned_book.entries(), history.last_expiry())
 
+    spec earlier = pair.planned_book.entries()
     _ = history.write_half_hour(edit entries)
     for at, entry in entries {
       invariant pair.now <= (entries.get(at)?.record.written_at else history.time())
       invariant collars.keep_up_with(pair, old collars)
+      invariant pair.planned_book.entries() == earlier + entries[..at]
 
       collars.log(edit pair, entry)
     }
