@@ -254,6 +254,21 @@ pub inline fn Pair.write(edit self, entry: Entry) -> Stored {
   Stored { first_fit: lowest != nowhere, planned: true }
 }
 
+// Where a record goes depends on no expiry, whether its own or a live record's.
+pub proof fn expiries_are_hidden(a: Pair, b: Pair, ours: Entry, theirs: Entry) {
+  require places_like(a, b), ours.record == theirs.record
+  require a.now <= ours.record.written_at, a.outlasts(ours.record.written_at)
+  require b.now <= ours.record.written_at, b.outlasts(ours.record.written_at)
+  claim if after_write(a, ours) returns x and after_write(b, theirs) returns y { places_like(x, y) }
+}
+
+spec fn places_like(a: Pair, b: Pair) -> Bool {
+  identical(a.first_fit, b.first_fit)
+    and identical(a.planned, b.planned)
+    and identical(a.planner, b.planner)
+    and identical(a.predictor, b.predictor)
+}
+
 // Returns where first fit put a record, or `nowhere`.
 inline fn offer_first_fit(edit memory: Memory, edit book: ProofOnly<Logbook>, entry: Entry) -> Int {
   proved require book.is_ready_for(entry, memory)

@@ -6,6 +6,11 @@ import ./record { Seconds, day }
 import ./simulation { Setup }
 
 pub fn text(setup: Setup, outcome: Collars) -> Text {
+  claim result.ends_with(
+    verdict(outcome.first_fit.battery.usage.seconds, outcome.planned.battery.usage.seconds)
+      + drop_warning(outcome.first_fit.dropped, outcome.planned.dropped)
+  )
+
   Collars { first_fit, planned } = outcome
   heading(setup)
     + "\n"
@@ -59,6 +64,10 @@ fn joules(microjoules: Size) -> Text { (F64(microjoules) / 1_000_000.0).to_fixed
 
 // A gain and a loss share one sentence, so that neither can be played down.
 fn verdict(first_fit: Seconds, planned: Seconds) -> Text {
+  claim if planned > first_fit { result.starts_with("Gain: ") }
+  claim if planned < first_fit { result.starts_with("Loss: ") }
+  claim if planned == first_fit { result.starts_with("Tie: ") }
+
   if planned == first_fit { return "Tie: both batteries last equally long.\n" }
 
   (label, direction, sign) = if planned > first_fit {
