@@ -1,8 +1,7 @@
 // What becomes of each collar: its battery, and how many records it stores before that's empty.
 import ./battery { Battery, Write }
 import ./history { Entry }
-import ./logbook { Logbook, Offer, is_tally_of }
-import ./memory { Memory }
+import ./logbook { Offer, is_tally_of }
 import ./meter { Tally }
 import ./pair { Pair }
 import ./record { Seconds, Time }

@@ -93,7 +93,6 @@ pub inline fn Expiries.push(edit self, time: Time, tag: u32) {
   @size = hole
   item = (u64(time) << 32) | tag
   while hole >= 16 {
-    invariant 1 <= hole <= @size and @size == old @size + 1 and @slots.size == before.size
     invariant is_padded(@slots, @size) and is_ordered(@slots) and fits_above(@slots, hole, item)
     invariant differs_by(@slots, before, @slots[hole], vacant)
 
@@ -156,6 +155,8 @@ pub inline fn Expiries.pop(edit self) {
   hole >>= Int(hole >= end)
   while is_later(@slots[hole >> 1], last) {
     invariant 1 <= hole < end and @size == end - 1 and @slots.size == before.size
+
+    // The hole keeps a copy of a neighbor, so the slots are in order throughout.
     invariant is_padded(@slots, @size) and is_ordered(@slots) and fits_above(@slots, hole, last)
     invariant differs_by(@slots, before, @slots[hole], before[1])
 
@@ -248,6 +249,4 @@ proof fn count_padding(slots: [u64], size: Int) {
 proof fn root_is_first(slots: [u64]) {
   require is_ordered(slots)
   claim every at in 1..slots.size { time_in(slots[1]) <= time_in(slots[at]) }
-
-  prove every at in 1..slots.size { time_in(slots[1]) <= time_in(slots[at]) }
 }

@@ -205,12 +205,7 @@ inline fn History.write_bursts(edit self, until: Seconds, edit entries: List<Ent
   held_until = if @activity == :running { u32(@bout_ends) } else { 0 }
   var rng = @rng, now = u32(@next_burst)
   while now < until {
-    invariant now >= @next_burst and (old entries).is_prefix_of(entries)
     invariant are_in_order(entries[old entries.size..], @next_burst, min(now, until))
-    invariant every entry in entries[old entries.size..] { entry.record.class == class }
-    invariant every entry in entries[old entries.size..] {
-      entry.expires_at <= max(@next_upload, until + summary_interval) or not @ends_any_run_by(until)
-    }
 
     payload = draw_payload(edit rng, :burst)
     expires_at = if is_odd_burst(edit rng) {

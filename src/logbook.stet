@@ -2,7 +2,7 @@
 // nothing of allocators, and both collars are proved to follow it.
 import ./history { Entry }
 import ./memory { Address, Memory, bank_of, max_banks }
-import ./meter { Meter, Tally }
+import ./meter { Tally }
 import ./record { Time }
 
 // A record that was dropped has no address.
@@ -153,12 +153,6 @@ pub spec fn Logbook.is_ready_for(self, entry: Entry, memory: Memory) -> Bool {
     and @outlasts(entry.record.written_at)
 }
 
-pub proof fn describes_new(memory: Memory) {
-  require every address: Address { memory.get(address) is none }
-  require memory.banks_on == 0, memory.meter == Meter.new()
-  claim empty().describes(memory) and empty().is_metered_by(memory)
-}
-
 pub proof fn is_safe(book: Logbook, memory: Memory) {
   require book.describes(memory)
   claim book.is_safe_in(memory) and book.outlasts(book.now - 1)
@@ -219,14 +213,7 @@ proof fn needs_nothing_earlier(offers: [Offer], offer: Offer, until: Int) {
   claim bank_seconds(offers + [offer], until) == bank_seconds(offers, until)
   decreases until
 
-  if until > 0 {
-    needs_nothing_earlier(offers, offer, until - 1)
-    prove every bank in 0..max_banks {
-      is_needed(offers + [offer], bank, until - 1) == is_needed(offers, bank, until - 1)
-    }
-
-    prove banks_needed(offers + [offer], until - 1) == banks_needed(offers, until - 1)
-  }
+  if until > 0 { needs_nothing_earlier(offers, offer, until - 1) }
 }
 
 pub proof fn follows_wait(book: Logbook, memory: Memory, time: Time) {

@@ -130,13 +130,6 @@ pub proof fn has_its_bytes_alone(memory: Memory, address: Address, other: Addres
         address * blocks.block_bytes + payload.size() <= other * blocks.block_bytes
       }
   }
-
-  prove address_of(bank_of(address), block_of(address)) == address
-  prove address_of(bank_of(other), block_of(other)) == other
-  prove length_at(memory.cells, bank_of(address), block_of(address))
-    == (memory.get(address)?.blocks() else 0)
-  prove length_at(memory.cells, bank_of(other), block_of(other))
-    == (memory.get(other)?.blocks() else 0)
 }
 
 // Whether no bank has room for this many blocks.
@@ -223,16 +216,6 @@ pub proof fn counts_banks(memory: Memory) {
   prove every count in 0..max_banks + 1 {
     range_list(0, count).count(bank => memory.is_on(bank))
       == memory.used[..min(count, memory.bank_count)].count(bits => bits != 0)
-  }
-
-  prove every bank: BankId {
-    if memory.is_on(bank) {
-      any address: Address { bank_of(address) == bank and memory.get(address) is not none }
-    }
-  } by {
-    block = memory.used[bank].trailing_zeros()
-    prove blocks.has(memory.used[bank], block)
-    prove any first in 0..64 { memory.get(address_of(bank, first)) is not none }
   }
 }
 

@@ -9,7 +9,7 @@ import ./battery { Prices }
 import ./blocks { per_bank }
 import ./expiries { Expiries }
 import ./history { Entry }
-import ./logbook { Logbook, Offer }
+import ./logbook { Logbook }
 import ./memory { Address, BankCount, Memory, bank_of }
 import ./planner { Planner }
 import ./predictor { Predictor }
@@ -118,7 +118,6 @@ fn planned_address(tag: u32) -> Address { tag & 0x3fff }
 pub fn Pair.new(bank_count: BankCount, prices: Prices, predictor: Predictor) -> Pair {
   claim result.now == 0 and result.first_fit_book.offers == [] and result.planned_book.offers == []
 
-  proof logbook.describes_new(Memory.new(bank_count))
   var written = List<Entry>()
   written.reserve(memory.usual_addresses(bank_count))
   Pair {
@@ -186,7 +185,6 @@ fn Pair.expire_stray(edit self) {
   @planned_book = proof_only(@planned_book.at(entry.expires_at))
   @first_fit_book = proof_only(@first_fit_book.at(entry.expires_at).after_release(address))
   proof logbook.is_safe(@first_fit_book, @first_fit)
-  proof logbook.is_safe(@planned_book, @planned)
 }
 
 inline fn Pair.expire_planned(edit self) {
@@ -197,7 +195,6 @@ inline fn Pair.expire_planned(edit self) {
   tag = @expiries.first_tag()
   address = planned_address(tag)
   Entry { record, expires_at } = @written[address]
-  proof logbook.follows_wait(@planned_book, @planned, expires_at)
   proof logbook.follows_wait(@first_fit_book, @first_fit, expires_at)
   @planned_book = proof_only(@planned_book.at(expires_at))
   @first_fit_book = proof_only(@first_fit_book.at(expires_at))
@@ -330,11 +327,7 @@ pub inline fn Pair.advance_to(edit self, time: Time) {
   claim @now <= time and @outlasts(time) and @has_offers_of(old self)
 
   if @strays.is_empty() {
-    while @expiries.first_time() <= time {
-      invariant @now <= time and @has_offers_of(old self) and @strays.is_empty()
-
-      @expire_planned()
-    }
+    while @expiries.first_time() <= time { @expire_planned() }
   } else {
     @advance_with_strays(time)
   }
@@ -344,11 +337,7 @@ fn Pair.advance_with_strays(edit self, time: Time) {
   proved require @now <= time
   claim @now <= time and @outlasts(time) and @has_offers_of(old self)
 
-  while @next_expiry() <= time {
-    invariant @now <= time and @has_offers_of(old self)
-
-    @expire()
-  }
+  while @next_expiry() <= time { @expire() }
 }
 
 inline fn Pair.log(edit self, entry: Entry) {
@@ -368,11 +357,7 @@ pub simd fn Pair.log_all(edit self, entries: [Entry]) -> Int {
   claim result == logbook.blocks_asked(entries)
 
   var blocks = 0
-  for at, entry in entries {
-    invariant blocks == logbook.blocks_asked(entries[..at])
-    invariant @planned_book.entries() == (old @planned_book).entries() + entries[..at]
-    invariant @now == if at == 0 { (old self).now } else { entries[at - 1].record.written_at }
-
+  for entry in entries {
     @log(entry)
     blocks += entry.record.payload.blocks()
   }

@@ -83,6 +83,7 @@ pub inline fn Planner.store(
 
   count = record.payload.blocks()
   loop {
+    // A bank that turns out to have no room only teaches the planner so.
     invariant memory == old memory and @is_current(memory)
 
     bid = if RankedLifetime.of(lifetime) is some(ranked) {
@@ -166,11 +167,7 @@ pub inline fn Planner.release(
   if memory.release(address, written, now) {
     @room[bank] = 0
     @first_off = min(@first_off, bank)
-    while @last_row > 0 and memory.are_off(@last_row * row_size, row_size) {
-      invariant @is_current(memory)
-
-      @last_row -= 1
-    }
+    while @last_row > 0 and memory.are_off(@last_row * row_size, row_size) { @last_row -= 1 }
   }
 }
 
@@ -189,7 +186,6 @@ inline fn Planner.least_bid(self, now: Time, lifetime: RankedLifetime, count: Co
 
   var least = @bids(0, now, lifetime, count), row = @last_row
   while row > 0 {
-    invariant row <= @last_row
     invariant every lane in 0..row_size {
       if least[lane] == no_bid {
         @room[lane] < count
@@ -261,14 +257,8 @@ fn Planner.cheapest(self, memory: Memory, record: Record, lifetime: Time) -> Ban
 
   var best: BankId? = none, best_cost = 0
   for bank in 0..memory.bank_count {
-    invariant (best is none)
-      == every lower in 0..bank { not memory.has_room(lower, record.payload.blocks()) }
     invariant every lower in 0..bank {
       memory.is_on(lower) or (best is not none and best_cost <= @wake_cost(lifetime))
-    }
-
-    invariant if best is some(chosen) {
-      chosen < bank and (memory.is_on(chosen) or every lower in 0..chosen { memory.is_on(lower) })
     }
 
     cost = if memory.is_on(bank) {

@@ -54,12 +54,3 @@ pub fn Predictor.taking(self, classes: Classes, other: Predictor) -> Predictor {
 
   mixed
 }
-
-pub proof fn are_equal(a: Predictor, b: Predictor) {
-  require every class: Class { a.lifetime(class) == b.lifetime(class) }
-  claim a == b
-
-  prove every at in 0..class_count { a.estimates[at] == b.estimates[at] } by {
-    prove a.lifetime(u8(at)) == b.lifetime(u8(at))
-  }
-}

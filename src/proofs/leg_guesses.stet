@@ -68,11 +68,6 @@ proof fn twins_end(leg: Leg, rerun: Leg, a: Pair, b: Pair, offered: Offered, gue
   require is_read_from(leg, a, offered), is_read_from(rerun, b, offered), are_twins(a, b, guesses)
   claim rerun.first_fit == leg.first_fit and rerun.planned == leg.planned
   claim rerun.end.predictor == guesses.theirs.taking(guesses.classes, leg.end.predictor)
-
-  predictor.are_equal(
-    rerun.end.predictor,
-    guesses.theirs.taking(guesses.classes, leg.end.predictor),
-  )
 }
 
 proof fn twins_run(course: Course, a: Checkpoint, b: Checkpoint) {
