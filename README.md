@@ -65,30 +65,62 @@ four cores, in under 3 MB. `STET_CORES` limits the cores, and never changes the 
   the guess was right for every class of record in it, and otherwise run again (src/relay.stet).
 
 src/plain has a plain simulator, which takes one record at a time and copies every byte. It isn't
-part of the command, but the tests hold the command to its answers.
+part of the command, but the tests hold the command to its answers. src/logbook.stet and src/proofs
+are only for proofs.
 
 ## What's proved
-Of the command:
-- A bank is on exactly when it holds a live record, whatever was predicted.
-- Live records never overlap. Each reads back as it was written, and storing or releasing another
-  leaves it alone. The bytes themselves are copied only in the plain simulator.
-- First fit takes the lowest bank that has a long enough run of free blocks, and drops a record only
-  when none has.
-- Each battery has lost exactly the price of the usage recorded for it, and refuses a charge only
-  when it can't pay.
+These hold of the command, for both collars and whatever was predicted. Like any claim, they're
+about the calls that return: that a run ends, and doesn't panic, is only tested.
 
-Of the plain simulator, all of those, and also that the planner drops a record only when no bank has
-room, that no record is released early, and that both batteries have the same capacity and prices.
+**Memory** (src/pair.stet and src/memory.stet)
+- A record that's been stored and hasn't expired reads back as it was written, from a bank that's on.
+  None is released before its time, or is still there for a write at or after that time. None
+  outlives its leg.
+- Memory holds nothing but live records, and a bank is on exactly when it holds one.
+- No two live records share a byte. A store or a release changes no other address, and a store that
+  finds no room changes nothing. The planner can do nothing else to memory.
+- A record is dropped only when no bank has a long enough run of free blocks. First fit takes the
+  lowest bank that has one.
+
+What's read back is the word that stands for a record's bytes. That different contents have
+different words is only tested.
+
+**Energy** (src/logbook.stet, src/collar.stet and src/battery.stet)
+- In each leg, both collars pay by one rule: for a bank in each second that a record needs it, for a
+  wake when a record goes in a bank that none needed, and for the blocks that were written. The
+  planner also pays for a prediction for each record that it stored. That holds whether a leg is paid
+  for at once or by steps.
+- The two batteries have the same prices and capacity. Each has lost exactly the price of the usage
+  recorded for it, and refuses a charge only when it can't pay.
+
+That the legs are paid for once each and in order, that a collar stops only when its battery
+refuses, and that the prices are those on the command line are only tested.
+
+**Fairness** (src/pair.stet, src/leg.stet and src/report.stet)
+- Both collars are offered the same records, and a write puts a record in the same place whenever
+  it and the live ones expire.
+- A leg that was run on a guess stands only if running it again from the true predictor would give
+  the same tallies and the same end.
+- The report ends with a verdict that begins with Gain, Loss or Tie, as the two lives compare, and
+  then any warning.
+
+That the relay keeps only legs that stand, and that the predictor otherwise learns a lifetime only
+when it's over, are only tested.
+
+The plain simulator has its own proofs of the rules about memory, on real bytes, and of the
+batteries' sums and prices. No proof ties it to the command.
+
+## What's checked on every run
+- As a record expires, its word is compared with what was written, and all of its blocks must still
+  be marked as used. A bank's contents really are wiped when it powers down.
+- Records come in order of time, and a leg that's paid for at once ends with every bank off.
 
 ## What's only tested
-- Those last three, for the command, and that its memories hold just the records that haven't expired.
+Besides what's named above:
 - That the command gives the plain simulator's answers, on any number of cores and in whatever order
-  they finish. test/comparison.sh has nine whole battery lives.
-- That each collar tells its battery of every wake, write and second of power, and releases records
-  on time. Both are compared with a plain second-by-second count, under badly wrong predictions.
-- That both collars get the same history, and the planner learns a lifetime only when it's over.
-- The history, the predictor, how well the planner chooses, and the report, where a loss is worded
-  just as a gain is.
-
-Every run also compares each record with what was written as it expires. A bank's contents really
-are wiped when it powers down.
+  they finish. test/comparison.sh has nine whole battery lives, and test/whole-lives.stet has ten
+  more, on other seeds and prices.
+- That every byte of a record would last until it expires, on a model of the banks' bytes.
+- The history, and that a leg is given its records and no others.
+- The predictor, and that the planner picks the cheapest bank.
+- The report's figures, and that the rest of a loss's sentence is worded just as a gain's is.
