@@ -73,8 +73,8 @@ These hold of the command, for both collars and whatever was predicted. Like any
 about the calls that return: that a run ends, and doesn't panic, is only tested.
 
 **Memory** (src/pair.stet and src/memory.stet)
-- A record that's been stored and hasn't expired reads back as it was written, from a bank that's on.
-  None is released before its time, or is still there for a write at or after that time. None
+- A record that's been stored and hasn't expired reads back as it was written, from a bank that's
+  on. None is released before its time, or is still there for a write at or after that time. None
   outlives its leg.
 - Memory holds nothing but live records, and a bank is on exactly when it holds one.
 - No two live records share a byte. A store or a release changes no other address, and a store that
@@ -88,8 +88,8 @@ different words is only tested.
 **Energy** (src/logbook.stet, src/collar.stet and src/battery.stet)
 - In each leg, both collars pay by one rule: for a bank in each second that a record needs it, for a
   wake when a record goes in a bank that none needed, and for the blocks that were written. The
-  planner also pays for a prediction for each record that it stored. That holds whether a leg is paid
-  for at once or by steps.
+  planner also pays for a prediction for each record that it stored. That holds whether a leg is
+  paid for at once or by steps.
 - The two batteries have the same prices and capacity. Each has lost exactly the price of the usage
   recorded for it, and refuses a charge only when it can't pay.
 
@@ -97,8 +97,8 @@ That the legs are paid for once each and in order, that a collar stops only when
 refuses, and that the prices are those on the command line are only tested.
 
 **Fairness** (src/pair.stet, src/leg.stet and src/report.stet)
-- Both collars are offered the same records, and a write puts a record in the same place whenever
-  it and the live ones expire.
+- Both collars are offered the same records, and where a write puts a record doesn't depend on when
+  it, or any live record, will expire.
 - A leg that was run on a guess stands only if running it again from the true predictor would give
   the same tallies and the same end.
 - The report ends with a verdict that begins with Gain, Loss or Tie, as the two lives compare, and
