@@ -45,6 +45,9 @@ pub type Pair {
   claim @first_fit_book.now == @now and @planned_book.now == @now
   claim @first_fit_book.entries() == @planned_book.entries()
 
+  // Neither collar has more memory than the other.
+  claim @first_fit.bank_count == @planned.bank_count
+
   claim @planner.is_current(@planned)
 
   // Each item in a heap stands for live records, and has their expiry.
@@ -117,6 +120,7 @@ fn planned_address(tag: u32) -> Address { tag & 0x3fff }
 
 pub fn Pair.new(bank_count: BankCount, prices: Prices, predictor: Predictor) -> Pair {
   claim result.now == 0 and result.first_fit_book.offers == [] and result.planned_book.offers == []
+  claim result.planned.bank_count == bank_count
 
   var written = List<Entry>()
   written.reserve(memory.usual_addresses(bank_count))
@@ -311,6 +315,7 @@ spec fn is_after_offer(
   address: Address?,
 ) -> Bool {
   identical(book, old_book.after_offer(entry, address))
+    and memory.bank_count == old_memory.bank_count
     and book.describes(memory)
     and book.is_safe_in(memory)
     and book.is_metered_by(memory)
