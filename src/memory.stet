@@ -137,6 +137,11 @@ pub spec fn Memory.is_full(self, count: Count) -> Bool {
   every bank in 0..@bank_count { not @has_room(bank, count) }
 }
 
+// Whether no lower bank than this one has room for this many blocks.
+pub spec fn Memory.is_full_below(self, bank: BankId, count: Count) -> Bool {
+  every lower in 0..bank { not @has_room(lower, count) }
+}
+
 pub fn Memory.has_room(self, bank: BankId, count: Count) -> Bool {
   claim result == any first in 0..64 { blocks.is_free(@used[bank], first, count) }
   claim if bank < @bank_count and not @is_on(bank) { result }
@@ -237,10 +242,7 @@ pub inline fn Memory.store(edit self, bank: BankId, payload: Payload, now: Time)
 // The naive allocator: stores a record in the lowest bank that has room, whether it's on or off.
 pub inline fn Memory.store_first_fit(edit self, payload: Payload, now: Time) -> Address? {
   claim (result is none) == (old self).is_full(payload.blocks())
-  claim if result is some(address) {
-    every lower in 0..bank_of(address) { not (old self).has_room(lower, payload.blocks()) }
-  }
-
+  claim if result is some(address) { (old self).is_full_below(bank_of(address), payload.blocks()) }
   claim @is_after_offer(old self, result, payload, now)
 
   count = blocks.ShortCount.of(payload.blocks())

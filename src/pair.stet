@@ -232,6 +232,11 @@ pub inline fn Pair.write(edit self, entry: Entry) -> Stored {
   claim @first_fit_book.is_after_offer(old @first_fit_book, entry, result.first_fit)
   claim @planned_book.is_after_offer(old @planned_book, entry, result.planned)
 
+  // First fit takes the lowest bank that has room.
+  claim if @first_fit_book.offers.last()?.address is some(address) {
+    (old @first_fit).is_full_below(bank_of(address), entry.record.payload.blocks())
+  }
+
   // A write turns on one more bank for each wake.
   claim @first_fit.banks_on - @first_fit.meter.wakes
     == old (@first_fit.banks_on - @first_fit.meter.wakes)
@@ -275,6 +280,9 @@ inline fn offer_first_fit(edit memory: Memory, edit book: ProofOnly<Logbook>, en
   proved require book.is_ready_for(entry, memory)
   claim 0 <= result <= nowhere and (result == nowhere) == (Address.of(result) is none)
   claim is_after_offer(memory, book, old memory, old book, entry, Address.of(result))
+  claim if Address.of(result) is some(address) {
+    (old memory).is_full_below(bank_of(address), entry.record.payload.blocks())
+  }
 
   lowest = memory.store_first_fit(entry.record.payload, entry.record.written_at) else {
     memory.drop(entry.record.payload)
