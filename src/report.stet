@@ -89,6 +89,8 @@ fn verdict(first_fit: Seconds, planned: Seconds) -> Text {
 }
 
 fn drop_warning(first_fit: Size, planned: Size) -> Text {
+  claim if first_fit + planned > 0 { result.starts_with("Warning: ") } else { result == "" }
+
   if first_fit == 0 and planned == 0 { return "" }
 
   "Warning: memory ran out. Dropped records cost no energy, so the comparison may be unfair.\n"
