@@ -115,3 +115,27 @@ test "every byte of a record lasts until it expires, in both collars" (animal: A
   first_fit.expire(u32.max_value())
   planned.expire(u32.max_value())
 }
+
+// Lifetimes are in tens of seconds and writes are close together, so that many expiries tie.
+data Step { wait: Wait, tens: Tens, other_tens: Tens, kind: Kind, size: RecordSize }
+type Wait = Int where 0 <= it <= 5
+type Tens = Int where 1 <= it <= 8
+type Steps = List<Step> where it.size <= 40
+
+// expiries_are_hidden is about one write. This covers the releases and lessons between writes too.
+test "nothing so far depends on when the live records will expire" (steps: Steps) {
+  end = steps.sum(step => step.wait)
+  var ours = new_pair(sim.one_of([1, 3, 9])), theirs = copy ours, now = 0
+  for step in steps {
+    now += step.wait
+    payload = Payload(0, step.size)
+    record = Record { written_at: u32(now), payload, class: class_of(step.kind, :resting) }
+    expiry = (now / 10 + step.tens) * 10
+    other_expiry = if expiry > end { end + step.other_tens * 10 } else { expiry }
+    _ = ours.log_all([Entry { record, expires_at: u32(expiry) }])
+    _ = theirs.log_all([Entry { record, expires_at: u32(other_expiry) }])
+
+    expect ours.predictor == theirs.predictor and ours.planner == theirs.planner
+    expect ours.first_fit == theirs.first_fit and ours.planned == theirs.planned
+  }
+}
