@@ -1,5 +1,6 @@
 #!/bin/sh
-# Runs the built program, $PROGRAM, on whole battery lives of a few million records each.
+# Runs the built program, $PROGRAM, on whole battery lives, from a few million records to the
+# longest that the options allow.
 set -eu
 
 # Prints one cell of a report: column 1 is first fit's, and column 2 is the planner's.
@@ -30,3 +31,19 @@ grep -q '^Warning: ' bear
 # The largest battery, memory and prices overflow nothing.
 "$PROGRAM" --battery 100000 --banks 256 --bank-power 1000000000 --wake-cost 1000000000 > dearest
 grep -q '^Battery life' dearest
+
+# The longest life is 117 years, and its seconds nearly fill 32 bits. These figures are the plain
+# simulator's.
+timeout 120 "$PROGRAM" --animal bear --banks 1 --battery 100000 --bank-power 0 --wake-cost 0 \
+  > longest
+expect_row() { [ "$(cell longest "$1" 1) $(cell longest "$1" 2)" = "$2" ]; }
+expect_row 'Battery life' '42849.02 42842.81'
+expect_row 'Records stored' '37580236 37577106'
+expect_row 'Records dropped' '104884035 104866456'
+expect_row 'Bank wakes' '55515 55511'
+
+# A report that can't be written isn't a success.
+status=0
+"$PROGRAM" --battery 1 > /dev/full 2> complaint || status=$?
+[ $status -eq 1 ]
+grep -q '^collar: the report was lost: ' complaint
