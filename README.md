@@ -34,6 +34,9 @@ apart is a waste, unless first fit's wakes are made expensive:
     tmp/collar --animal caribou                      # a loss of 42 days
     tmp/collar --animal caribou --wake-cost 20000    # a gain of 45 days
 
+Don't lean on a caribou's figures when wakes are that dear. They move by weeks with an arbitrary
+detail of the predictor, which is an open question in NOTES.md.
+
 `--help` lists the options for the animal, seed, banks, battery and prices.
 
 ## The model
