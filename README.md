@@ -57,7 +57,7 @@ All of the numbers are invented.
   leaning away from banks that will long outlast the record (src/planner.stet).
 
 ## How it's fast
-A whole life on a 19,000 mAh battery is 20 to 26 million records. It takes under a second on
+A whole life on a 19,000 mAh battery is 19 to 26 million records. It takes under a second on
 four cores, in under 3 MB. `STET_CORES` limits the cores, and never changes the report.
 
 - Both collars take each record side by side, and share one heap of expiries (src/pair.stet). Each
@@ -96,19 +96,19 @@ different words is only tested.
 - The two batteries have the same prices and capacity. Each has lost exactly the price of the usage
   recorded for it, and refuses a charge only when it can't pay.
 
-That the legs are paid for once each and in order, that a collar stops only when its battery
-refuses, and that the prices are those on the command line are only tested.
+That the legs are paid for once each and in order, and that a collar stops only when its battery
+refuses, are only tested.
 
 **Fairness** (src/pair.stet, src/leg.stet and src/report.stet)
-- Both collars are offered the same records, and where a write puts a record doesn't depend on when
-  it, or any live record, will expire.
+- Both collars have the same number of banks, and are offered the same records.
+- A write makes no use of when its record, or any live one, will expire.
 - A leg that was run on a guess stands only if running it again from the true predictor would give
   the same tallies and the same end.
-- The report ends with a verdict that begins with Gain, Loss or Tie, as the two lives compare, and
-  then any warning.
+- The report ends with a verdict that begins with Gain, Loss or Tie, as the two lives compare. A
+  warning follows if either collar dropped a record.
 
-That the relay keeps only legs that stand, and that the predictor otherwise learns a lifetime only
-when it's over, are only tested.
+That the relay keeps only legs that stand, and that nothing is learned between writes about an
+expiry that's yet to come, are only tested.
 
 The plain simulator has its own proofs of the rules about memory, on real bytes, and of the
 batteries' sums and prices. No proof ties it to the command.
@@ -122,7 +122,8 @@ batteries' sums and prices. No proof ties it to the command.
 Besides what's named above:
 - That the command gives the plain simulator's answers, on any number of cores and in whatever order
   they finish. test/comparison.sh has nine whole battery lives, and test/whole-lives.stet has ten
-  more, on other seeds and prices.
+  more, on other seeds and prices. test/full-size.sh has the longest, of 117 years.
+- That the animal, seed, banks, battery and prices are those on the command line.
 - That every byte of a record would last until it expires, on a model of the banks' bytes.
 - The history, and that a leg is given its records and no others.
 - The predictor, and that the planner picks the cheapest bank.

@@ -1,6 +1,6 @@
 #!/bin/sh
-# Runs a designer's comparison of whole battery lives, which is nine runs of 20 million records or
-# more. The checksums are those of the reports that the plain simulator gave, in three minutes.
+# Runs a designer's comparison of whole battery lives, which is nine runs of 19 to 26 million
+# records. The checksums are those of the reports that the plain simulator gave, in three minutes.
 set -eu
 
 check() {
