@@ -1,22 +1,5 @@
 # Notes
 
-## Open questions
-- The spec doesn't say what happens when memory is full. Here the new record is dropped, never a
-  live one, and the report says so. Should a collar that drops more be able to win?
-  `--animal bear --banks 3 --wake-cost 20000` is a gain of 5.8 days, with the warning, though the
-  planner stores 12,889 fewer records in its longer life. The report could give no verdict there.
-- In what order should records that expire in the same second teach the predictor? An upload ends
-  many at once, and the last few count the most, so the order can decide the verdict. Here it's
-  whatever order a binary heap gives them up in (src/expiries.stet), which a real collar is unlikely
-  to share. Oldest first, or by address, would be easier to build and explain. These are the days
-  gained, as the plain simulator gives them with each order:
-
-  | Options | Heap (now) | Oldest first | By address | Newest first |
-  |-|-|-|-|-|
-  | none | 119.7 | 117.5 | 119.9 | 119.5 |
-  | `--animal caribou --wake-cost 20000` | 44.6 | 62.7 | 61.0 | 10.3 |
-  | `--animal caribou --wake-cost 15000` | -15.6 | 19.5 | 15.7 | -33.1 |
-
 ## Rules that must always hold
 1. A bank never powers down while it holds a live record, however wrong a prediction was.
 2. Live records never overlap.
@@ -26,15 +9,26 @@
 6. Both allocators are charged by the same energy rules, including the cost of waking banks.
 7. A loss is reported as plainly as a gain.
 8. The same options give the same report, however many cores share the work.
+9. What the predictor learns from the records that the planner stored depends only on their kinds
+   and activities, when they were written and when they expired. It never depends on where they
+   lay, or on how the simulator keeps track of them.
+10. A collar that dropped even one record is never shown as having dropped none, or 0.00%.
 
 ## Other rules
 - A record lies in one bank, on neighboring blocks, and is never moved. So a bank with only
   scattered gaps can have no room for it.
 - A bank powers down the second that its last record expires, and a write in that same second pays
   to wake it again.
+- Records that expire in the same second teach the predictor in the order that they were written,
+  oldest first, and before any write of that second. Only those that the planner stored teach it.
+- A full memory drops the new record, and never a live one.
 - A collar stops at the first second or write that it can't pay for in full. Charge that's left over
   then isn't used, and that last record counts as neither stored nor dropped.
-- A dropped record costs no energy, so the report warns whenever either collar dropped one.
+- A dropped record costs no energy, so the report warns whenever either collar dropped one. The
+  verdict is about the batteries alone, so a collar that drops more can still win.
+- After that warning, a last line gives each collar's records dropped as a share of its records
+  stored and dropped. That's `none` if it dropped nothing, and `under 0.01%` if it's below that
+  before rounding. Any other has two decimals, rounded to the nearest, with an exact half going up.
 - Each column of the report covers that collar's own life, so the longer-lived one has more records.
 - A gap of under 0.01 days is given in seconds, and one of under 0.1% has no percentage.
 - A gain, a loss and a tie all exit with 0. A bad option exits with 2, and a report that can't be
