@@ -49,6 +49,16 @@ test "each option reaches the simulation" with scenarios {
   })
 }
 
+test "the shares dropped follow the warning, and end the report" with scenarios {
+  with_tool(() => {
+    run = run_command("--animal bear --seed 227 --banks 8 --battery 2")
+    expect run.exit_code == 0
+    expect run.stdout.ends_with(
+      "may be unfair.\nFirst fit dropped 5.11% of its records, and the planner none.\n"
+    )
+  })
+}
+
 test "a battery that can't wake one bank lasts no time" with scenarios {
   with_tool(() => {
     run = run_command("--battery 1 --wake-cost 1000000000")

@@ -9,6 +9,7 @@ pub fn text(setup: Setup, outcome: Collars) -> Text {
   claim result.ends_with(
     verdict(outcome.first_fit.battery.usage.seconds, outcome.planned.battery.usage.seconds)
       + drop_warning(outcome.first_fit.dropped, outcome.planned.dropped)
+      + drop_shares(outcome.first_fit, outcome.planned)
   )
 
   Collars { first_fit, planned } = outcome
@@ -18,6 +19,7 @@ pub fn text(setup: Setup, outcome: Collars) -> Text {
     + "\n"
     + verdict(first_fit.battery.usage.seconds, planned.battery.usage.seconds)
     + drop_warning(first_fit.dropped, planned.dropped)
+    + drop_shares(first_fit, planned)
 }
 
 fn heading(setup: Setup) -> Text {
@@ -94,4 +96,34 @@ fn drop_warning(first_fit: Size, planned: Size) -> Text {
   if first_fit == 0 and planned == 0 { return "" }
 
   "Warning: memory ran out. Dropped records cost no energy, so the comparison may be unfair.\n"
+}
+
+// The table's counts cover lives of different lengths, so only shares can be compared.
+fn drop_shares(first_fit: Collar, planned: Collar) -> Text {
+  claim if first_fit.dropped + planned.dropped > 0 {
+    result
+      == "First fit dropped {share_dropped(first_fit.stored, first_fit.dropped)} of its records, "
+        + "and the planner {share_dropped(planned.stored, planned.dropped)}.\n"
+  } else {
+    result == ""
+  }
+
+  if first_fit.dropped == 0 and planned.dropped == 0 { return "" }
+
+  first_fit_share = share_dropped(first_fit.stored, first_fit.dropped)
+  planned_share = share_dropped(planned.stored, planned.dropped)
+  "First fit dropped {first_fit_share} of its records, and the planner {planned_share}.\n"
+}
+
+fn share_dropped(stored: Size, dropped: Size) -> Text {
+  // Not even one dropped record is hidden.
+  claim (result == "none") == (dropped == 0) and result != "0.00%"
+
+  if dropped == 0 { return "none" }
+
+  offered = stored + dropped
+  if i128(dropped) * 10_000 < offered { return "under 0.01%" }
+
+  hundredths = dropped.mul_div(10_000, offered, :half_up) else never
+  "{hundredths / 100}.{(hundredths % 100).zero_pad(2)}%"
 }

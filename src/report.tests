@@ -19,3 +19,31 @@ test "a loss reads just as the same gain would" (first_fit: u32, gap: u32) {
 
 expect drop_warning(0, 0) == ""
 expect drop_warning(1, 0).starts_with("Warning: ") and drop_warning(0, 1).starts_with("Warning: ")
+
+// Each case has the records stored, and then those dropped.
+test share_dropped {
+  0, 0                 => "none"
+  1036, 0              => "none"
+  1 << 56, 1           => "under 0.01%"
+  15_607, 1            => "under 0.01%"  // This would round to 0.01%.
+  10_000, 1            => "under 0.01%"
+  9999, 1              => "0.01%"
+  19_998, 3            => "0.01%"
+  19_997, 3            => "0.02%"  // This is an exact half, as are the next two.
+  19_799, 201          => "1.01%"
+  737, 63              => "7.88%"
+  1_847_002, 1_184_216 => "39.07%"
+  1_838_249, 1_230_403 => "40.10%"
+  1 << 56, 1 << 56     => "50.00%"
+  1, 19_999            => "100.00%"
+  0, 1                 => "100.00%"
+}
+
+test "a share is within half a hundredth, and a half goes up" (stored: u16, dropped: u16) {
+  offered = Int(stored) + dropped
+  if dropped > 0 and Int(dropped) * 10_000 >= offered {
+    shown = share_dropped(stored, dropped)
+    hundredths = shown.replace(".", "").trim_suffix("%").to_int() else panic("it's a number")
+    expect -offered < 2 * (hundredths * offered - Int(dropped) * 10_000) <= offered
+  }
+}
