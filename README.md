@@ -13,29 +13,31 @@ prints, in about a tenth of a second:
     A bank draws 25 µW while it's on, and takes 500 µJ to wake.
 
                              first fit    planner
-    Battery life (days)         747.49     867.18
-    Records stored           3,049,516  3,540,178
+    Battery life (days)         747.49     864.95
+    Records stored           3,049,516  3,531,741
     Records dropped                  0          0
-    Banks on, average             6.82       3.93
-    Banks on, peak                  39         39
-    Bank wakes                 129,061    131,661
+    Banks on, average             6.82       3.97
+    Banks on, peak                  39         41
+    Bank wakes                 129,061    151,209
     Energy (joules)
-      GPS, radio, processor    22604.0    26223.5
-      keeping banks on         11004.7     7362.6
-      waking banks                64.5       65.8
+      GPS, radio, processor    22604.0    26156.1
+      keeping banks on         11004.7     7420.3
+      waking banks                64.5       75.6
       writing records             22.8       26.4
       predicting                   0.0       17.7
 
-    Gain: the planner's battery lasts 119.69 days more than first fit's (+16.0%).
+    Gain: the planner's battery lasts 117.46 days more than first fit's (+15.7%).
 
 The planner doesn't always win. A caribou's few records mostly fit in one bank, so keeping them
 apart is a waste, unless first fit's wakes are made expensive:
 
-    tmp/collar --animal caribou                      # a loss of 42 days
-    tmp/collar --animal caribou --wake-cost 20000    # a gain of 45 days
+    tmp/collar --animal caribou                      # a loss of 40 days
+    tmp/collar --animal caribou --wake-cost 20000    # a gain of 63 days
 
-Don't lean on a caribou's figures when wakes are that dear. They move by weeks with an arbitrary
-detail of the predictor, which is an open question in NOTES.md.
+If memory runs out, the new record is dropped. The verdict is still about the batteries alone, so a
+warning follows it, and then the share of its records that each collar dropped:
+
+    First fit dropped 39.07% of its records, and the planner 40.10%.
 
 `--help` lists the options for the animal, seed, banks, battery and prices.
 
@@ -52,7 +54,9 @@ All of the numbers are invented.
 - **A record's contents** are a stretch of fixed noise. A bank holds that stretch's start and size,
   which stand for its bytes exactly (src/record.stet).
 - **The predictor** starts from a guess for each kind of record, and follows the median lifetime of
-  expired records of the same kind and activity (src/predictor.stet).
+  expired records of the same kind and activity (src/predictor.stet). Only records that the planner
+  stored teach it. Those that expire in the same second teach it in the order that they were
+  written, oldest first, and all before any write of that second.
 - **The planner** picks the bank where a record should add the least energy, counting a wake, and
   leaning away from banks that will long outlast the record (src/planner.stet).
 
@@ -60,8 +64,8 @@ All of the numbers are invented.
 A whole life on a 19,000 mAh battery is 19 to 26 million records. It takes under a second on
 four cores, in under 3 MB. `STET_CORES` limits the cores, and never changes the report.
 
-- Both collars take each record side by side, and share one heap of expiries (src/pair.stet). Each
-  allocator looks at several banks at once.
+- Both collars take each record side by side, and share one queue of expiries (src/pair.stet).
+  Each allocator looks at several banks at once.
 - Every few days an upload leaves both memories empty. The history is run in legs between those
   moments, and a battery pays for a whole leg at once, unless it would run out (src/leg.stet).
 - Other cores start far ahead, on a guess at what the predictor will have learned. A leg is kept if

@@ -7,20 +7,20 @@ const wolf_report = """
   A bank draws 25 µW while it's on, and takes 500 µJ to wake.
 
                            first fit  planner
-  Battery life (days)           3.05     3.46
-  Records stored              12,035   13,870
+  Battery life (days)           3.05     3.48
+  Records stored              12,035   13,978
   Records dropped                  0        0
-  Banks on, average             5.65     3.27
-  Banks on, peak                  29       30
-  Bank wakes                     474      549
+  Banks on, average             5.65     3.17
+  Banks on, peak                  29       29
+  Bank wakes                     474      622
   Energy (joules)
-    GPS, radio, processor       92.1    104.7
-    keeping banks on            37.2     24.4
+    GPS, radio, processor       92.1    105.3
+    keeping banks on            37.2     23.9
     waking banks                 0.2      0.3
     writing records              0.1      0.1
     predicting                   0.0      0.1
 
-  Gain: the planner's battery lasts 0.42 days more than first fit's (+13.7%).
+  Gain: the planner's battery lasts 0.43 days more than first fit's (+14.3%).
 
   """
 

@@ -2,7 +2,7 @@
 // when memory is released, and it goes by a record's true expiry, never by a prediction. The
 // planner is lent one memory to edit, but the claims below hold whatever it does.
 //
-// A record expires at the same time in both, so one heap serves the two of them.
+// A record expires at the same time in both, so one queue serves the two of them.
 part proofs/pair_guesses
 
 import ./battery { Prices }
@@ -24,8 +24,8 @@ pub type Pair {
   expiries: Expiries,
   // What was written at each address of the planned memory.
   written: List<Entry>,
-  // The live records that only first fit had room for. In the other heap, they would change the
-  // order in which the planner learns.
+  // The live records that only first fit had room for. They teach the predictor nothing, so
+  // their order within a second doesn't matter.
   strays: Heap<Stray> = Heap(),
   // The time of the latest write or expiry.
   pub readonly now: Time = 0,
@@ -50,7 +50,7 @@ pub type Pair {
 
   claim @planner.is_current(@planned)
 
-  // Each item in a heap stands for live records, and has their expiry.
+  // Each item in the queue or the heap stands for live records, and has their expiry.
   claim every time: Time {
     every tag: u32 {
       if @expiries.count(time, tag) > 0 {
@@ -153,7 +153,7 @@ pub inline fn Pair.next_expiry(self) -> Time {
   min(@expiries.first_time(), @strays.peek()?.entry.expires_at else u32.max_value())
 }
 
-// Releases the record that expires first.
+// Releases the record that expires first. Of the planner's that tie, it's the oldest.
 pub inline fn Pair.expire(edit self) {
   claim @now == (old self).next_expiry() and @has_offers_of(old self)
 
@@ -192,7 +192,7 @@ fn Pair.expire_stray(edit self) {
 }
 
 inline fn Pair.expire_planned(edit self) {
-  require @expiries.size > 0, @expiries.first_time() == @next_expiry()
+  require @expiries.items.size > 0, @expiries.first_time() == @next_expiry()
   claim @now == (old self).next_expiry() and @has_offers_of(old self)
 
   spec before = self
@@ -382,9 +382,9 @@ pub simd fn Pair.log_all(edit self, entries: [Entry]) -> Int {
 pub data Live { entry: Entry, first_fit: Address?, planned: Address? }
 
 pub fn Pair.live_records(self) -> List<Live> {
-  shared = @expiries.items().map(((_, tag)) => {
-    planned = planned_address(tag)
-    Live { entry: @written[planned], first_fit: first_fit_address(tag), planned }
+  shared = @expiries.items.map(item => {
+    planned = planned_address(item.tag)
+    Live { entry: @written[planned], first_fit: first_fit_address(item.tag), planned }
   })
 
   shared + @strays.unordered().map(stray => {

@@ -139,3 +139,45 @@ test "nothing so far depends on when the live records will expire" (steps: Steps
     expect ours.first_fit == theirs.first_fit and ours.planned == theirs.planned
   }
 }
+
+fn fix_at(written_at: Time, expires_at: Time, size: RecordSize = 24) -> Entry {
+  record = Record { written_at, payload: Payload(0, size), class: class_of(:fix, :resting) }
+  Entry { record, expires_at }
+}
+
+test "records that expire together teach oldest first, and before a write of that second" {
+  // The estimate follows them from 1,800 to 1,850, and then to 1,750. Newest first ends at 1,850.
+  var pair = new_pair(4)
+  _ = pair.log_all([fix_at(0, 1850), fix_at(100, 1850), fix_at(1850, 6000)])
+  expect pair.predictor.lifetime(class_of(:fix, :resting)) == 1750
+}
+
+test "a record that the planner dropped teaches it nothing" {
+  var pair = new_pair(1)
+  _ = pair.log_all([fix_at(0, 1800, 2048), fix_at(1, 2)])
+  pair.advance_to(1800)
+  expect pair.planned.meter.dropped == 1 and pair.predictor == Predictor.new()
+}
+
+test "the predictor has learned from just the stored records, wherever they lay" (steps: Steps) {
+  var pair = new_pair(sim.one_of([1, 3, 9])), stored = List<Entry>(), now = 0
+  for step in steps {
+    now += step.wait
+    pair.advance_to(u32(now))
+
+    // The sort is stable, so records that tie stay in the order that they were written.
+    var taught = Predictor.new()
+    for lesson in stored.sorted_by(entry => entry.expires_at) {
+      if lesson.expires_at <= now {
+        taught.learn(lesson.record.class, lesson.expires_at - lesson.record.written_at)
+      }
+    }
+
+    expect pair.predictor == taught
+
+    payload = Payload(0, step.size)
+    record = Record { written_at: u32(now), payload, class: class_of(step.kind, :resting) }
+    entry = Entry { record, expires_at: u32((now / 10 + step.tens) * 10) }
+    if pair.write(entry).planned { stored.push(entry) }
+  }
+}

@@ -11,18 +11,18 @@ check() {
   fi
 }
 
-check wolf 16 '382277056 960'
-check wolf 64 '2305141629 808'
-check wolf 256 '287246709 809'
-check bear 16 '745263128 959'
-check bear 64 '2015276703 807'
-check bear 256 '2405516278 808'
-check caribou 16 '1859692659 963'
-check caribou 64 '1431644746 810'
-check caribou 256 '2308041085 811'
+check wolf 16 '3071399786 960'
+check wolf 64 '3055856589 808'
+check wolf 256 '777914821 809'
+check bear 16 '2991726138 960'
+check bear 64 '1898009081 807'
+check bear 256 '2254355600 808'
+check caribou 16 '1533422514 963'
+check caribou 64 '336070357 810'
+check caribou 256 '3368863202 811'
 
 # The number of cores makes no difference.
 for cores in 1 3; do
   export STET_CORES=$cores
-  check bear 16 '745263128 959'
+  check bear 16 '2991726138 960'
 done

@@ -4,11 +4,13 @@ import ./history { Entry }
 import ./memory { Address, BankCount, BankId, Memory }
 import ./record { Record, Seconds }
 
-pub data Live { record: Record, expires_at: Seconds, address: Address }
+// `serial` is the number of records that were stored before this one.
+pub data Live { record: Record, expires_at: Seconds, address: Address, serial: Size }
 
-fn expires_first(a: Live, b: Live) -> Bool { a.expires_at < b.expires_at }
+// Records that expire in the same second go in the order that they were written, oldest first.
+fn expires_first(a: Live, b: Live) -> Bool { (a.expires_at, a.serial) < (b.expires_at, b.serial) }
 
-pub type Logbook { pub readonly memory: Memory, pub readonly live: Heap<Live> }
+pub type Logbook { pub readonly memory: Memory, pub readonly live: Heap<Live>, stored: Size = 0 }
   // Every live record reads back as it was written, from a bank that's on.
   claim every live in @live.items() { @memory.get(live.address) == live.record.payload.bytes() }
 
@@ -35,7 +37,8 @@ pub fn Logbook.add(edit self, entry: Entry, id: BankId) -> Bool {
 
   Entry { record, expires_at } = entry
   stored = @memory.store(id, record.payload.bytes())
-  @live.push(Live { record, expires_at, address: stored.address }, expires_first)
+  @live.push(Live { record, expires_at, address: stored.address, serial: @stored }, expires_first)
+  @stored += 1
   stored.woke_bank
 }
 
