@@ -109,7 +109,8 @@ refuses, are only tested.
 - A leg that was run on a guess stands only if running it again from the true predictor would give
   the same tallies and the same end.
 - The report ends with a verdict that begins with Gain, Loss or Tie, as the two lives compare. A
-  warning follows if either collar dropped a record.
+  warning follows if either collar dropped a record, and then a line with each collar's own share.
+  A share is `none` just when that collar dropped nothing, and is never `0.00%`.
 
 That the relay keeps only legs that stand, and that nothing is learned between writes about an
 expiry that's yet to come, are only tested.
@@ -126,9 +127,13 @@ batteries' sums and prices. No proof ties it to the command.
 Besides what's named above:
 - That the command gives the plain simulator's answers, on any number of cores and in whatever order
   they finish. test/comparison.sh has nine whole battery lives, and test/whole-lives.stet has ten
-  more, on other seeds and prices. test/full-size.sh has the longest, of 117 years.
+  more, on other seeds and prices. test/full-size.sh has the longest, of 117 years, and
+  test/reports.sh has eight reports in full.
 - That the animal, seed, banks, battery and prices are those on the command line.
 - That every byte of a record would last until it expires, on a model of the banks' bytes.
 - The history, and that a leg is given its records and no others.
 - The predictor, and that the planner picks the cheapest bank.
-- The report's figures, and that the rest of a loss's sentence is worded just as a gain's is.
+- That the predictor learns from just the stored records, by expiry and then oldest first, wherever
+  they lay.
+- The report's figures, including how a share is rounded, and that the rest of a loss's sentence is
+  worded just as a gain's is.
