@@ -72,8 +72,8 @@ four cores, in under 3 MB. `STET_CORES` limits the cores, and never changes the 
   the guess was right for every class of record in it, and otherwise run again (src/relay.stet).
 
 src/plain has a plain simulator, which takes one record at a time and copies every byte. It isn't
-part of the command, but the tests hold the command to its answers. src/logbook.stet and src/proofs
-are only for proofs.
+part of the command, but the tests hold the command to its answers. src/logbook.stet,
+src/lessons.stet and src/proofs are only for proofs.
 
 ## What's proved
 These hold of the command, for both collars and whatever was predicted. Like any claim, they're
@@ -103,6 +103,14 @@ different words is only tested.
 That the legs are paid for once each and in order, and that a collar stops only when its battery
 refuses, are only tested.
 
+**Learning** (src/lessons.stet, src/proofs/pair_lessons.stet and src/leg.stet)
+- At each write, and at the end of a leg that's paid for at once, the predictor has learned from
+  just those records of the leg that the planner stored and that have expired by then. It took them
+  by expiry, and oldest first where they tie, wherever they lay.
+
+How far a lesson moves an estimate, and that one leg's predictor is handed to the next, are only
+tested.
+
 **Fairness** (src/pair.stet, src/leg.stet and src/report.stet)
 - Both collars have the same number of banks, and are offered the same records.
 - A write makes no use of when its record, or any live one, will expire.
@@ -112,8 +120,8 @@ refuses, are only tested.
   warning follows if either collar dropped a record, and then a line with each collar's own share.
   A share is `none` just when that collar dropped nothing, and is never `0.00%`.
 
-That the relay keeps only legs that stand, and that nothing is learned between writes about an
-expiry that's yet to come, are only tested.
+That the relay keeps only legs that stand, and that no placement depends on an expiry that's yet to
+come through what happens between writes, are only tested.
 
 The plain simulator has its own proofs of the rules about memory, on real bytes, and of the
 batteries' sums and prices. No proof ties it to the command.
@@ -132,8 +140,6 @@ Besides what's named above:
 - That the animal, seed, banks, battery and prices are those on the command line.
 - That every byte of a record would last until it expires, on a model of the banks' bytes.
 - The history, and that a leg is given its records and no others.
-- The predictor, and that the planner picks the cheapest bank.
-- That the predictor learns from just the stored records, by expiry and then oldest first, wherever
-  they lay.
+- The predictor's first guesses, and that the planner picks the cheapest bank.
 - The report's figures, including how a share is rounded, and that the rest of a loss's sentence is
   worded just as a gain's is.

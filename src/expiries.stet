@@ -45,7 +45,11 @@ pub fn Expiries.first_time(self) -> Time {
 
 pub fn Expiries.first_tag(self) -> u32 { @items[@items.size - 1].tag }
 
-pub inline fn Expiries.push(edit self, time: Time, tag: u32) {
+// Returns the new item's place, which is behind every item that's no later.
+pub inline fn Expiries.push(edit self, time: Time, tag: u32) -> ignorable Size {
+  claim result <= old @items.size
+  claim @items == (old @items)[..result] + [Item { time, tag }] + (old @items)[result..]
+  claim every at in 0..old @items.size { ((old @items)[at].time > time) == (at < result) }
   claim every some_time: Time {
     every some_tag: u32 {
       @count(some_time, some_tag)
@@ -69,6 +73,7 @@ pub inline fn Expiries.push(edit self, time: Time, tag: u32) {
 
   @items[hole] = item
   prove @items == (old @items)[..hole] + [item] + (old @items)[hole..]
+  hole
 }
 
 // Removes the first item.

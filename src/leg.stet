@@ -6,11 +6,13 @@ part proofs/leg_guesses
 import ./battery { Prices }
 import ./collar { Collars }
 import ./history { Entry, History }
+import ./lessons
 import ./logbook { Offer, is_tally_of }
 import ./memory { BankCount }
 import ./meter { Offered, Tally }
 import ./pair {
-  Guesses, Pair, after_advance, after_log_all, are_twins, twins_advance, twins_log_all,
+  Guesses, Pair, after_advance, after_log_all, are_twins, has_learned_by, twins_advance,
+  twins_log_all,
 }
 import ./predictor { Predictor }
 import ./record { Classes, Seconds, minute }
@@ -36,6 +38,11 @@ pub type Leg {
   claim is_tally_of(@first_fit, @first_fit_offers, @end.history.time())
   claim is_tally_of(@planned, @planned_offers, @end.history.time())
   claim @first_fit_offers.map(offer => offer.entry) == @planned_offers.map(offer => offer.entry)
+
+  // The predictor has learned from the records that the planner stored, oldest first where they
+  // tie.
+  claim @end.predictor
+    == lessons.taught(@start.predictor, lessons.due_by(@planned_offers, @end.history.time()))
 
   // No record outlives it, so the next leg loses none by starting with empty memories.
   claim are_over_by(@planned_offers.map(offer => offer.entry), @end.history.time())
@@ -91,6 +98,7 @@ pub fn Course.run(self, start: Checkpoint) -> Leg {
   var pair = Pair.new(@bank_count, @prices, start.predictor), offered = Offered {}
   var history = start.history, entries = List<Entry>(), classes: Classes = 0, is_over = false
   while not is_over {
+    invariant pair.first_predictor == start.predictor
     invariant offered.records == pair.planned_book.offers.size
     invariant offered.blocks == logbook.blocks_asked(pair.planned_book.entries())
     invariant are_over_by(pair.planned_book.entries(), history.last_expiry())
@@ -105,6 +113,7 @@ pub fn Course.run(self, start: Checkpoint) -> Leg {
   pair.advance_to(u32(history.time()))
   if pair.first_fit.banks_on + pair.planned.banks_on > 0 { panic("a record outlived its leg") }
 
+  proof has_learned_by(pair, u32(history.time()))
   proof logbook.meters_wait(pair.first_fit_book, pair.first_fit, history.time())
   proof logbook.meters_wait(pair.planned_book, pair.planned, history.time())
   Leg {

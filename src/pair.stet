@@ -3,12 +3,13 @@
 // planner is lent one memory to edit, but the claims below hold whatever it does.
 //
 // A record expires at the same time in both, so one queue serves the two of them.
-part proofs/pair_guesses
+part proofs/pair_guesses, proofs/pair_lessons
 
 import ./battery { Prices }
 import ./blocks { per_bank }
-import ./expiries { Expiries }
+import ./expiries { Expiries, Item }
 import ./history { Entry }
+import ./lessons
 import ./logbook { Logbook }
 import ./memory { Address, BankCount, Memory, bank_of }
 import ./planner { Planner }
@@ -31,6 +32,9 @@ pub type Pair {
   pub readonly now: Time = 0,
   pub readonly first_fit_book: ProofOnly<Logbook> = proof_only(logbook.empty()),
   pub readonly planned_book: ProofOnly<Logbook> = proof_only(logbook.empty()),
+  pub readonly first_predictor: ProofOnly<Predictor>,
+  // The record that each item in the queue stands for.
+  waiting: ProofOnly<List<Entry>> = proof_only([]),
 }
   // Every record that's been stored and hasn't expired reads back, from a bank that's on.
   claim @first_fit_book.is_safe_in(@first_fit) and @planned_book.is_safe_in(@planned)
@@ -49,6 +53,10 @@ pub type Pair {
   claim @first_fit.bank_count == @planned.bank_count
 
   claim @planner.is_current(@planned)
+
+  // The predictor has learned from each stored record that has left the queue, in the right order.
+  claim lessons.has_learned(@predictor, @first_predictor, @planned_book.offers, @waiting, @now)
+  claim stand_for(@expiries.items, @waiting, @written)
 
   // Each item in the queue or the heap stands for live records, and has their expiry.
   claim every time: Time {
@@ -120,7 +128,7 @@ fn planned_address(tag: u32) -> Address { tag & 0x3fff }
 
 pub fn Pair.new(bank_count: BankCount, prices: Prices, predictor: Predictor) -> Pair {
   claim result.now == 0 and result.first_fit_book.offers == [] and result.planned_book.offers == []
-  claim result.planned.bank_count == bank_count
+  claim result.planned.bank_count == bank_count and result.first_predictor == predictor
 
   var written = List<Entry>()
   written.reserve(memory.usual_addresses(bank_count))
@@ -131,6 +139,7 @@ pub fn Pair.new(bank_count: BankCount, prices: Prices, predictor: Predictor) -> 
     predictor,
     expiries: Expiries.new(),
     written,
+    first_predictor: proof_only(predictor),
   }
 }
 
@@ -142,6 +151,7 @@ pub spec fn Pair.outlasts(self, second: Int) -> Bool {
 pub spec fn Pair.has_offers_of(self, other: Pair) -> Bool {
   @first_fit_book.offers == other.first_fit_book.offers
     and @planned_book.offers == other.planned_book.offers
+    and @first_predictor == other.first_predictor
 }
 
 // Returns when the next record expires, or the last time that there can be if none is live.
@@ -215,6 +225,16 @@ inline fn Pair.expire_planned(edit self) {
   }
 
   @expiries.pop()
+  proof stand_after_pop(before.expiries, @expiries, @waiting, @written)
+  proof lessons.follows_expiry(
+    before.predictor,
+    @first_predictor,
+    @planned_book.offers,
+    @waiting,
+    before.now,
+    @written[address],
+  )
+  @waiting = proof_only(@waiting[..@waiting.size - 1])
   proof logbook.is_safe(@first_fit_book, @first_fit)
   proof logbook.is_safe(@planned_book, @planned)
 }
@@ -242,6 +262,7 @@ pub inline fn Pair.write(edit self, entry: Entry) -> Stored {
     == old (@first_fit.banks_on - @first_fit.meter.wakes)
   claim @planned.banks_on - @planned.meter.wakes == old (@planned.banks_on - @planned.meter.wakes)
 
+  spec before = self
   @now = entry.record.written_at
   lowest = offer_first_fit(edit @first_fit, edit @first_fit_book, entry)
   lifetime = @predictor.lifetime(entry.record.class)
@@ -256,7 +277,27 @@ pub inline fn Pair.write(edit self, entry: Entry) -> Stored {
   if address >= @written.size { @written.grow_to((bank_of(address) + 1) * per_bank, entry) }
 
   @written[address] = entry
-  @expiries.push(entry.expires_at, tag_of(lowest, address))
+  proof stand_after_write(@expiries, @waiting, before.written, @written, address)
+  place = @expiries.push(entry.expires_at, tag_of(lowest, address))
+  proof stand_after_push(
+    before.expiries.items,
+    @expiries.items,
+    @waiting,
+    @written,
+    entry,
+    tag_of(lowest, address),
+    place,
+  )
+  proof lessons.follows_offer(
+    @predictor,
+    @first_predictor,
+    before.planned_book.offers,
+    @waiting,
+    before.now,
+    logbook.Offer { entry, address },
+    place,
+  )
+  @waiting = proof_only(@waiting[..place] + [entry] + @waiting[place..])
   Stored { first_fit: lowest != nowhere, planned: true }
 }
 

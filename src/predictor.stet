@@ -34,6 +34,13 @@ pub inline fn Predictor.learn(edit self, class: Class, lifetime: Time) {
   @estimates[class] = u32(Int(lifetime).clamp(estimate - step, estimate + step))
 }
 
+// A claim can't call a method that edits, so this calls `learn` on a copy.
+pub fn Predictor.after_lesson(self, class: Class, lifetime: Time) -> Predictor {
+  var after = self
+  after.learn(class, lifetime)
+  after
+}
+
 pub spec fn Predictor.agrees_with(self, other: Predictor, classes: Classes) -> Bool {
   every class: Class {
     if has_class(classes, class) { @lifetime(class) == other.lifetime(class) }
