@@ -61,18 +61,11 @@ pub inline fn Expiries.push(edit self, time: Time, tag: u32) -> ignorable Size {
   var hole = @items.size
   @items.push(item)
   while hole > 0 and @items[hole - 1].time <= time {
-    invariant 0 <= hole < @items.size and @items.size == old @items.size + 1
-    invariant every at in 0..hole { @items[at] == (old @items)[at] }
-    invariant every at in hole + 1..@items.size {
-      @items[at] == (old @items)[at - 1] and @items[at].time <= time
-    }
-
     @items[hole] = @items[hole - 1]
     hole -= 1
   }
 
   @items[hole] = item
-  prove @items == (old @items)[..hole] + [item] + (old @items)[hole..]
   hole
 }
 

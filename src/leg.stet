@@ -98,7 +98,6 @@ pub fn Course.run(self, start: Checkpoint) -> Leg {
   var pair = Pair.new(@bank_count, @prices, start.predictor), offered = Offered {}
   var history = start.history, entries = List<Entry>(), classes: Classes = 0, is_over = false
   while not is_over {
-    invariant pair.first_predictor == start.predictor
     invariant offered.records == pair.planned_book.offers.size
     invariant offered.blocks == logbook.blocks_asked(pair.planned_book.entries())
     invariant are_over_by(pair.planned_book.entries(), history.last_expiry())

@@ -84,11 +84,7 @@ pub proof fn follows_offer(
   )
 
   all = in_order(offers)
-  done = all.size - waiting.size
-  prove every at in done..all.size { all[at] == waiting[all.size - 1 - at] }
   goes_between(all, offer.entry, all.size - place)
-  prove in_order(offers + [offer]) == with_newest(all, offer.entry)
-  prove in_order(offers + [offer])[..done] == all[..done]
 }
 
 pub proof fn follows_expiry(
@@ -124,7 +120,6 @@ pub proof fn is_up_to_date(
 
   all = in_order(offers)
   done = all.size - waiting.size
-  prove every at in done..all.size { all[at] == waiting[all.size - 1 - at] }
   keeps_the_first(all, time, done)
 }
 

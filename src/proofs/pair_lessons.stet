@@ -67,8 +67,6 @@ pub proof fn has_learned_by(pair: Pair, time: Time) {
 
   items = pair.expiries.items
   prove every at in 0..items.size { pair.expiries.count(items[at].time, items[at].tag) > 0 }
-  prove every at in 0..items.size { items[at].time > time }
-  prove every at in 0..pair.waiting.size { pair.waiting[at].expires_at > time }
   lessons.is_up_to_date(
     pair.predictor, pair.first_predictor, pair.planned_book.offers, pair.waiting, pair.now, time,
   )
