@@ -13,6 +13,11 @@
    and activities, when they were written and when they expired. It never depends on where they
    lay, or on how the simulator keeps track of them.
 10. A collar that dropped even one record is never shown as having dropped none, or 0.00%.
+11. Until it stops, each collar is offered every record of a log exactly once in each repeat, at its
+    time, and no other.
+12. Replaying an export that outlasts both batteries gives that animal's own report, apart from the
+    first line.
+13. Rules 1 to 10 hold for any log that's accepted.
 
 ## Other rules
 - A record lies in one bank, on neighboring blocks, and is never moved. So a bank with only
@@ -29,7 +34,11 @@
 - After that warning, a last line gives each collar's records dropped as a share of its records
   stored and dropped. That's `none` if it dropped nothing, and `under 0.01%` if it's below that
   before rounding. Any other has two decimals, rounded to the nearest, with an exact half going up.
+  So it can be 100.00% though some records were stored.
 - Each column of the report covers that collar's own life, so the longer-lived one has more records.
 - A gap of under 0.01 days is given in seconds, and one of under 0.1% has no percentage.
-- A gain, a loss and a tie all exit with 0. A bad option exits with 2, and a report that can't be
-  written with 1.
+- A gain, a loss and a tie all exit with 0. A bad option or a refused log exits with 2, and a report
+  or an export that can't be written with 1, even if that's because a pipe was closed.
+- A log is read to its end before any of it is replayed, so a bad line is refused wherever it is.
+- Empty lines may come before a log's header too. A line of only spaces or commas isn't empty.
+- A number in a log may have leading zeros.
