@@ -5,7 +5,7 @@ import ./battery { MilliampHours, Price, Prices }
 import ./history { Animal }
 import ./memory { BankCount }
 import ./report
-import ./simulation { Setup }
+import ./simulation { Hardware, Setup }
 
 // Simulates a tracking collar until its battery is empty, once with first-fit placement and once
 // with records grouped by their predicted lifetimes, and reports the days gained or lost.
@@ -27,15 +27,15 @@ Options is cli.Cli {
 
 fn main() -> u8 {
   options = cli.read<Options>("collar") catch e { return cli.report(e) }
-  setup = Setup {
-    animal: options.animal,
-    seed: options.seed,
+  hardware = Hardware {
     bank_count: options.banks,
     battery_size: options.battery,
     prices: Prices { bank_microwatts: options.bank_power, wake_microjoules: options.wake_cost },
   }
 
-  io.write_stdout(report.text(setup, simulation.run(setup, cores.count()))) catch e {
+  setup = Setup { animal: options.animal, seed: options.seed, hardware }
+  outcome = simulation.run(setup, cores.count())
+  io.write_stdout(report.text(report.animal_subject(setup), hardware, outcome)) catch e {
     return io.report(1, "collar: the report was lost: {e}")
   }
 

@@ -3,9 +3,10 @@ import unicode
 import ./blocks { bank_bytes }
 import ./collar { Collar, Collars }
 import ./record { Seconds, day }
-import ./simulation { Setup }
+import ./simulation { Hardware, Setup }
 
-pub fn text(setup: Setup, outcome: Collars) -> Text {
+// The subject begins the first line, and says where the records came from.
+pub fn text(subject: Str, hardware: Hardware, outcome: Collars) -> Text {
   claim result.ends_with(
     verdict(outcome.first_fit.battery.usage.seconds, outcome.planned.battery.usage.seconds)
       + drop_warning(outcome.first_fit.dropped, outcome.planned.dropped)
@@ -13,7 +14,7 @@ pub fn text(setup: Setup, outcome: Collars) -> Text {
   )
 
   Collars { first_fit, planned } = outcome
-  heading(setup)
+  heading(subject, hardware)
     + "\n"
     + comparison(outcome)
     + "\n"
@@ -22,11 +23,13 @@ pub fn text(setup: Setup, outcome: Collars) -> Text {
     + drop_shares(first_fit, planned)
 }
 
-fn heading(setup: Setup) -> Text {
-  banks = setup.bank_count.with_noun("bank", "banks")
+pub fn animal_subject(setup: Setup) -> Text { "A {setup.animal}'s collar (seed {setup.seed})" }
+
+fn heading(subject: Str, hardware: Hardware) -> Text {
+  banks = hardware.bank_count.with_noun("bank", "banks")
   """
-    A {setup.animal}'s collar (seed {setup.seed}), with {banks} of {bank_bytes / 1024} KiB and a {setup.battery_size} mAh battery.
-    A bank draws {setup.prices.bank_microwatts} µW while it's on, and takes {setup.prices.wake_microjoules} µJ to wake.
+    {subject}, with {banks} of {bank_bytes / 1024} KiB and a {hardware.battery_size} mAh battery.
+    A bank draws {hardware.prices.bank_microwatts} µW while it's on, and takes {hardware.prices.wake_microjoules} µJ to wake.
 
     """
 }

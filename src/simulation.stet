@@ -11,24 +11,20 @@ import ./relay { CoreCount, Relay }
 
 const leg_span = 4 * day
 
-pub data Setup {
-  animal: Animal,
-  seed: Int,
-  bank_count: BankCount,
-  battery_size: MilliampHours,
-  prices: Prices,
-}
+pub data Hardware { bank_count: BankCount, battery_size: MilliampHours, prices: Prices }
+pub data Setup { animal: Animal, seed: Int, hardware: Hardware }
 
 // Carries on until both batteries are empty, so neither lifetime is an extrapolation. The number
 // of cores changes only how long it takes.
 pub fn run(setup: Setup, cores: CoreCount = 1) -> Collars {
   // Collars claims that the two batteries are alike, but no proof can follow them through the jobs.
-  tested claim result.first_fit.battery.prices == setup.prices
+  tested claim result.first_fit.battery.prices == setup.hardware.prices
 
-  course = Course { bank_count: setup.bank_count, prices: setup.prices, span: leg_span }
+  Hardware { bank_count, battery_size, prices } = setup.hardware
+  course = Course { bank_count, prices, span: leg_span }
   history = History.new(setup.animal, setup.seed)
   start = Checkpoint { history, predictor: Predictor.new() }
-  collars = Collars.new(Battery.new(setup.battery_size, setup.prices))
+  collars = Collars.new(Battery.new(battery_size, prices))
   ended = parallel.work_through(
     Relay.new(course, start, collars, cores),
     at_once: cores,

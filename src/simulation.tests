@@ -5,13 +5,13 @@ import ./plain/collar as plain_collar
 import ./plain/history as plain_history
 import ./plain/simulation as plain
 
-const wolf = Setup {
-  animal: :wolf,
-  seed: 1,
+const small = Hardware {
   bank_count: 64,
   battery_size: 10,
   prices: Prices { bank_microwatts: 25, wake_microjoules: 500 },
 }
+
+const wolf = Setup { animal: :wolf, seed: 1, hardware: small }
 
 test "the planner keeps a wolf's collar running longer" {
   Collars { first_fit, planned } = run(wolf)
@@ -21,7 +21,8 @@ test "the planner keeps a wolf's collar running longer" {
 
 test "if banks cost nothing, the planner loses by what it spent on predicting" {
   free = Prices { bank_microwatts: 0, wake_microjoules: 0 }
-  Collars { first_fit, planned } = run(Setup { ..wolf, prices: free })
+  Collars { first_fit, planned } =
+    run(Setup { ..wolf, hardware: Hardware { ..small, prices: free } })
   expect planned.battery.usage.seconds < first_fit.battery.usage.seconds
   expect planned.battery.usage.predictions == planned.stored
   expect first_fit.battery.usage.predictions == 0
@@ -33,7 +34,7 @@ test "each collar is offered the history's records, up to the second that it sto
   bank_count: BankCount,
   prices: Prices,
 ) {
-  outcome = run(Setup { animal, seed, bank_count, battery_size: 1, prices })
+  outcome = run(Setup { animal, seed, hardware: Hardware { bank_count, battery_size: 1, prices } })
   for collar in [outcome.first_fit, outcome.planned] {
     var history = plain_history.History.new(plain_history.Animal.all[Int(animal)], seed)
     for _ in 0..collar.stored + collar.dropped {
@@ -46,12 +47,12 @@ test "each collar is offered the history's records, up to the second that it sto
 }
 
 fn run_plainly(setup: Setup) -> plain.Outcome {
-  Prices { bank_microwatts, wake_microjoules } = setup.prices
+  Prices { bank_microwatts, wake_microjoules } = setup.hardware.prices
   plain.run(plain.Setup {
     animal: plain_history.Animal.all[Int(setup.animal)],
     seed: setup.seed,
-    bank_count: setup.bank_count,
-    battery_size: setup.battery_size,
+    bank_count: setup.hardware.bank_count,
+    battery_size: setup.hardware.battery_size,
     prices: plain_battery.Prices { bank_microwatts, wake_microjoules },
   })
 }
@@ -69,26 +70,28 @@ fn expect_plain_answers(setup: Setup) {
 }
 
 test "each animal gets the plain simulator's answers, with memory to spare or without" {
-  expect_plain_answers(Setup { ..wolf, animal: each(Animal.all), bank_count: each(5, 16, 64) })
+  hardware = Hardware { ..small, bank_count: each(5, 16, 64) }
+  expect_plain_answers(Setup { ..wolf, animal: each(Animal.all), hardware })
 }
 
 test "a battery that lasts several legs gets the plain simulator's answers" {
-  expect_plain_answers(Setup { ..wolf, animal: each(Animal.all), bank_count: 16, battery_size: 40 })
+  hardware = Hardware { ..small, bank_count: 16, battery_size: 40 }
+  expect_plain_answers(Setup { ..wolf, animal: each(Animal.all), hardware })
 }
 
 test "likely setups get the plain simulator's answers" (animal: Animal, seed: Int) {
-  expect_plain_answers(Setup {
-    animal,
-    seed,
+  hardware = Hardware {
     bank_count: sim.one_of([1, 2, 3, 7, 8, 9, 17, 65]),
     battery_size: 1 + Sim.below(3),
     prices: Prices {
       bank_microwatts: sim.one_of([0, 1, 7, 15, 16, 17, 25, 400]),
       wake_microjoules: sim.one_of([0, 1, 500, 20_000, 1_000_000]),
     },
-  })
+  }
+
+  expect_plain_answers(Setup { animal, seed, hardware })
 }
 
 test "any setup with a small battery gets the plain simulator's answers" (setup: Setup) {
-  expect_plain_answers(Setup { ..setup, battery_size: 1 })
+  expect_plain_answers(Setup { ..setup, hardware: Hardware { ..setup.hardware, battery_size: 1 } })
 }

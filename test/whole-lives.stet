@@ -7,7 +7,7 @@ import /src/plain/battery as plain_battery
 import /src/plain/collar as plain_collar
 import /src/plain/history as plain_history
 import /src/plain/simulation as plain
-import /src/simulation { Setup }
+import /src/simulation { Hardware, Setup }
 
 // The animal, the seed, the banks, the battery, a bank's power and a wake's cost.
 const lives: List<(Animal, Int, Int, Int, Int, Int)> = [
@@ -24,12 +24,12 @@ const lives: List<(Animal, Int, Int, Int, Int, Int)> = [
 ]
 
 fn run_plainly(setup: Setup) -> plain.Outcome {
-  Prices { bank_microwatts, wake_microjoules } = setup.prices
+  Prices { bank_microwatts, wake_microjoules } = setup.hardware.prices
   plain.run(plain.Setup {
     animal: plain_history.Animal.all[Int(setup.animal)],
     seed: setup.seed,
-    bank_count: setup.bank_count,
-    battery_size: setup.battery_size,
+    bank_count: setup.hardware.bank_count,
+    battery_size: setup.hardware.battery_size,
     prices: plain_battery.Prices { bank_microwatts, wake_microjoules },
   })
 }
@@ -45,7 +45,7 @@ fn main() -> u8 {
   var exit_code: u8 = 0
   for (animal, seed, bank_count, battery_size, bank_microwatts, wake_microjoules) in lives {
     prices = Prices { bank_microwatts, wake_microjoules }
-    setup = Setup { animal, seed, bank_count, battery_size, prices }
+    setup = Setup { animal, seed, hardware: Hardware { bank_count, battery_size, prices } }
     slow = run_plainly(setup)
     for cores in [1, 2, 4, 16] {
       fast = simulation.run(setup, cores)
