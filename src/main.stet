@@ -2,6 +2,7 @@ import cli
 import cores
 import io
 import ./battery { MilliampHours, Price, Prices }
+import ./field_log { ExportDays }
 import ./history { Animal }
 import ./memory { BankCount }
 import ./report
@@ -16,17 +17,21 @@ data Options {
   battery: MilliampHours = 2600,  // the battery's capacity, at 3.6 V
   bank_power: Price = 25,         // what a bank draws while it's on
   wake_cost: Price = 500,         // what it takes to wake a bank
+  export: ExportDays?,            // print this many days of the history as a log, and no report
 }
 
 Options is cli.Cli {
   animal as "--animal",
   battery as "--battery MAH",
   bank_power as "--bank-power MICROWATTS",
-  wake_cost as "--wake-cost MICROJOULES"
+  wake_cost as "--wake-cost MICROJOULES",
+  export as "--export DAYS"
 }
 
 fn main() -> u8 {
   options = cli.read<Options>("collar") catch e { return cli.report(e) }
+  if options.export is some(days) { return print_export(options.animal, options.seed, days) }
+
   hardware = Hardware {
     bank_count: options.banks,
     battery_size: options.battery,
@@ -37,6 +42,14 @@ fn main() -> u8 {
   outcome = simulation.run(setup, cores.count())
   io.write_stdout(report.text(report.animal_subject(setup), hardware, outcome)) catch e {
     return io.report(1, "collar: the report was lost: {e}")
+  }
+
+  0
+}
+
+fn print_export(animal: Animal, seed: Int, days: ExportDays) -> u8 {
+  field_log.export(animal, seed, days, lines => io.write_stdout(lines)) catch e {
+    return io.report(1, "collar: the export was lost: {e}")
   }
 
   0

@@ -75,3 +75,28 @@ test "an option that's out of range is refused" with scenarios {
     }
   })
 }
+
+test "an export is printed in place of the report, whatever the hardware" with scenarios {
+  with_tool(() => {
+    run = run_command("--export 1")
+    expect run.exit_code == 0 and run.stderr == "" and run.stdout.count("\n") == 1 + 5022
+    expect run.stdout.starts_with(
+      "written,kind,activity,bytes,expires\n0,fix,resting,24,1800\n0,burst,resting,116,80\n"
+    )
+    expect run.stdout.ends_with("\n86396,burst,roaming,257,86428\n")
+    expect run_command("--export 1 --banks 1 --battery 1 --bank-power 9999 --wake-cost 0") == run
+    for other in ["--animal bear", "--seed 2"] {
+      changed = run_command("--export 1 {other}")
+      expect changed.exit_code == 0 and changed.stdout != run.stdout
+    }
+  })
+}
+
+test "an export is of 1 to 1000 days" with scenarios {
+  with_tool(() => {
+    stderr = "collar: --export must be 1 to 1000 (see --help)\n"
+    for days in [0, 1001] {
+      expect run_command("--export {days}") == CommandResult { exit_code: 2, stderr }
+    }
+  })
+}

@@ -29,6 +29,7 @@ pub fn has_class(classes: Classes, class: Class) -> Bool { (classes & only(class
 pub data Record { written_at: Time, payload: Payload, class: Class }
 
 pub fn Record.kind(self) -> Kind { Kind.all[@class / 3] }
+pub fn Record.activity(self) -> Activity { Activity.all[@class % 3] }
 
 // A record's contents are `size` bytes of a fixed noise, from `start` on. Those two numbers stand
 // for the bytes exactly, so they're what a bank holds, and the noise itself is never needed.
