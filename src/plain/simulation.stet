@@ -4,9 +4,10 @@
 // isn't part of the command. The tests hold the fast one to its answers, so they share no code.
 import ./battery { Battery, MilliampHours, Prices }
 import ./collar { Collar }
-import ./history { Animal, History }
+import ./history { Animal, Entry, History }
 import ./memory { BankCount }
 import ./planner { Planner }
+import ./record { Record, day }
 
 pub data Setup {
   animal: Animal,
@@ -32,6 +33,28 @@ pub fn run(setup: Setup) -> Outcome {
     entry = history.next()
     first_fit.log(entry)
     planned.log(entry)
+  }
+
+  Outcome { first_fit, planned }
+}
+
+// Repeats a log, which has at least one record, until both batteries are empty.
+pub fn replay(log: [Entry], bank_count: BankCount, battery: Battery) -> Outcome {
+  length = (log[log.size - 1].record.written_at / day + 1) * day
+  var first_fit = Collar.new(:first_fit, bank_count, battery)
+  var planned = Collar.new(:planned(Planner.new(battery.prices)), bank_count, battery)
+  var count = 0
+  while first_fit.is_running or planned.is_running {
+    Entry { record, expires_at } = log[count % log.size]
+    later = count / log.size * length
+    entry = Entry {
+      record: Record { ..record, written_at: record.written_at + later },
+      expires_at: expires_at + later,
+    }
+
+    first_fit.log(entry)
+    planned.log(entry)
+    count += 1
   }
 
   Outcome { first_fit, planned }

@@ -1,0 +1,90 @@
+import sim
+import ./battery { Prices }
+import ./collar { Collar }
+import ./field_log { Parser }
+import ./history { Animal }
+import ./plain/battery as plain_battery
+import ./plain/collar as plain_collar
+import ./plain/history as plain_history
+import ./plain/record as plain_record
+import ./plain/simulation as plain
+import ./simulation { Setup }
+
+fn parse(text: Str) -> FieldLog {
+  var parser = Parser.new()
+  for line in text.lines() { parser.add(line) }
+  parser.finish()
+}
+
+fn any_hardware(battery_size: Int) -> Hardware {
+  Hardware {
+    bank_count: sim.one_of([1, 2, 3, 9, 17, 64]),
+    battery_size,
+    prices: Prices {
+      bank_microwatts: sim.one_of([0, 1, 15, 16, 25, 400]),
+      wake_microjoules: sim.one_of([0, 1, 500, 20_000, 1_000_000]),
+    },
+  }
+}
+
+test "an export that outlasts the batteries has its animal's outcome" (animal: Animal, seed: Int) {
+  hardware = any_hardware(1 + Sim.below(2))  // 2 mAh lasts under a day.
+  var text = ""
+  field_log.export(animal, seed, 1, piece => text.add(piece))
+  expect run(parse(text), hardware) == simulation.run(Setup { animal, seed, hardware })
+}
+
+// Times are on or beside a grid, so that many tie. Lifetimes may be far longer than the log.
+fn any_entries(grid: Int) -> List<plain_history.Entry> {
+  var entries = List<plain_history.Entry>(), now = 0
+  for _ in 0..=Sim.below(20) {
+    now = min(now + sim.one_of([0, 0, 1, grid - 1, grid, 3 * grid]), 99_999_999)
+    record = plain_record.Record {
+      written_at: now,
+      kind: sim.one_of(plain_record.Kind.all),
+      activity: sim.one_of(plain_record.Activity.all),
+      payload: plain_record.Payload { start: 0, size: sim.one_of([1, 33, 512, 513, 1024, 2048]) },
+    }
+
+    lifetime = sim.one_of([1, 60, grid, 2 * grid, 50 * grid, 100_000_000])
+    entries.push(plain_history.Entry { record, expires_at: min(now + lifetime, 100_000_000) })
+  }
+
+  entries
+}
+
+fn text_of(entries: [plain_history.Entry]) -> Text {
+  var text = "written,kind,activity,bytes,expires\n"
+  for entry in entries {
+    plain_record.Record { written_at, kind, activity, payload } = entry.record
+    text.add("{written_at},{kind},{activity},{payload.size},{entry.expires_at}\n")
+  }
+
+  text
+}
+
+fn expect_same_collar(fast: Collar, slow: plain_collar.Collar) {
+  expect "{fast.battery.usage}" == "{slow.battery.usage}" and fast.battery.left == slow.battery.left
+  expect fast.stored == slow.stored and fast.dropped == slow.dropped
+  expect fast.most_banks_on == slow.most_banks_on
+}
+
+test "a log of hours, months or years gets the plain simulator's answers" (_: u8) {
+  (grid, battery_size) = sim.one_of([(3600, 100), (5 * day, 2600), (100 * day, 100_000)])
+  (entries, hardware) = (any_entries(grid), any_hardware(battery_size))
+  fast = run(parse(text_of(entries)), hardware)
+
+  Prices { bank_microwatts, wake_microjoules } = hardware.prices
+  prices = plain_battery.Prices { bank_microwatts, wake_microjoules }
+  slow = plain.replay(entries, hardware.bank_count, plain_battery.Battery.new(battery_size, prices))
+  expect_same_collar(fast.first_fit, slow.first_fit)
+  expect_same_collar(fast.planned, slow.planned)
+}
+
+test "a record that outlasts its repeat stays beside its later copies" {
+  log = parse("written,kind,activity,bytes,expires\n0,summary,resting,2048,216000")
+  prices = Prices { bank_microwatts: 25, wake_microjoules: 500 }
+  Collars { first_fit, planned } = run(log, Hardware { bank_count: 64, battery_size: 100, prices })
+  expect first_fit.stored == 37 and first_fit.most_banks_on == 3
+  expect planned.stored == 37 and planned.most_banks_on == 3
+}
