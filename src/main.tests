@@ -1,4 +1,4 @@
-import server/scenarios { CommandResult, run_command }
+import server/scenarios { CommandResult, run_command, write_file }
 
 fn with_tool(scene: fn()) { scenarios.run(main, autostart: false, scene) }
 
@@ -98,5 +98,70 @@ test "an export is of 1 to 1000 days" with scenarios {
     for days in [0, 1001] {
       expect run_command("--export {days}") == CommandResult { exit_code: 2, stderr }
     }
+  })
+}
+
+const header = "written,kind,activity,bytes,expires\n"
+
+test "replaying an export gives the animal's report, apart from the first line" with scenarios {
+  with_tool(() => {
+    own = run_command("--battery 2").stdout
+    subject = "A collar replaying 5,022 records from 1 day"
+    expected = CommandResult { stdout: own.replace("A wolf's collar (seed 1)", subject) }
+    log = run_command("--export 1").stdout
+    write_file("wolf.csv", log)
+    expect run_command("--log wolf.csv --battery 2") == expected
+    expect run_command("--log - --battery 2", input: log) == expected
+  })
+}
+
+fn refused(why: Str) -> CommandResult { CommandResult { exit_code: 2, stderr: "collar: {why}\n" } }
+
+test "a log can't go with a made-up history's options, even at their defaults" with scenarios {
+  with_tool(() => {
+    write_file("log.csv", "{header}0,fix,resting,24,1800\n")
+    for (option, value) in [("--animal", "wolf"), ("--seed", "1"), ("--export", "1")] {
+      expect run_command("--log log.csv {option} {value}")
+        == refused("--log can't be used with {option} (see --help)")
+    }
+  })
+}
+
+test "a log that's missing or has no records is refused" with scenarios {
+  with_tool(() => {
+    expect run_command("--log lost.csv")
+      == refused("can't read the log: \"lost.csv\": no such file or folder")
+    for input in ["", "\u{feff}", "\r\n\n", header, "\u{feff}\r\n{header}\r\n"] {
+      expect run_command("--log -", input) == refused("the log has no records")
+    }
+  })
+}
+
+test "the first bad line is refused, even if no battery would reach it" with scenarios {
+  with_tool(() => {
+    write_file(
+      "log.csv",
+      header + """
+        0,fix,resting,24,1800
+
+        9000000,fix,resting,24,9001800
+        8999999,burst,resting,96,9000060
+        9000001,fix,resting,0,9001800
+
+        """,
+    )
+    expect run_command("--log log.csv --battery 1")
+      == refused("line 5: written is earlier than that of the record before it")
+
+    write_file("log.csv", "{header}0,fix,resting,24,1800\n60,burst,resting,96,60\n")
+    expect run_command("--log log.csv")
+      == refused("line 3: a record must expire at least a second after it's written")
+  })
+}
+
+test "the help gives both of a log's options" with scenarios {
+  with_tool(() => {
+    help = run_command("--help").stdout
+    expect help.contains("--log FILE") and help.contains("--export DAYS")
   })
 }

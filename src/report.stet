@@ -2,6 +2,7 @@
 import unicode
 import ./blocks { bank_bytes }
 import ./collar { Collar, Collars }
+import ./field_log { FieldLog }
 import ./record { Seconds, day }
 import ./simulation { Hardware, Setup }
 
@@ -24,6 +25,14 @@ pub fn text(subject: Str, hardware: Hardware, outcome: Collars) -> Text {
 }
 
 pub fn animal_subject(setup: Setup) -> Text { "A {setup.animal}'s collar (seed {setup.seed})" }
+
+pub fn log_subject(log: FieldLog) -> Text {
+  "A collar replaying {counted(log.entries.size, "record")} from {counted(log.days(), "day")}"
+}
+
+fn counted(count: Size, noun: Str) -> Text {
+  if count == 1 { "1 {noun}" } else { "{count.with_commas()} {noun}s" }
+}
 
 fn heading(subject: Str, hardware: Hardware) -> Text {
   banks = hardware.bank_count.with_noun("bank", "banks")

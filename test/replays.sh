@@ -1,0 +1,151 @@
+#!/bin/sh
+# Holds the built program to whole reports on small logs.
+set -eu
+
+header=written,kind,activity,bytes,expires
+
+# The last record expires just as the next repeat begins.
+cat > log.csv <<END
+$header
+0,burst,running,2048,60
+0,summary,running,100,43200
+120,summary,running,100,43200
+86399,fix,resting,24,86400
+END
+timeout 60 "$PROGRAM" --log log.csv > report
+diff - report <<'END'
+A collar replaying 4 records from 1 day, with 64 banks of 2 KiB and a 2600 mAh battery.
+A bank draws 25 µW while it's on, and takes 500 µJ to wake.
+
+                         first fit  planner
+Battery life (days)        1039.98  1075.75
+Records stored               4,159    4,303
+Records dropped                  0        0
+Banks on, average             1.00     0.50
+Banks on, peak                   2        2
+Bank wakes                   4,159    3,227
+Energy (joules)
+  GPS, radio, processor    31449.0  32530.6
+  keeping banks on          2244.9   1163.7
+  waking banks                 2.1      1.6
+  writing records              0.1      0.1
+  predicting                   0.0      0.0
+
+Gain: the planner's battery lasts 35.77 days more than first fit's (+3.4%).
+END
+
+# A record stays beside its later copies, so memory is never empty.
+cat > log.csv <<END
+$header
+0,summary,resting,2048,216000
+END
+timeout 60 "$PROGRAM" --log - --battery 100 < log.csv > report
+diff - report <<'END'
+A collar replaying 1 record from 1 day, with 64 banks of 2 KiB and a 100 mAh battery.
+A bank draws 25 µW while it's on, and takes 500 µJ to wake.
+
+                         first fit  planner
+Battery life (days)          36.47    36.47
+Records stored                  37       37
+Records dropped                  0        0
+Banks on, average             2.45     2.45
+Banks on, peak                   3        3
+Bank wakes                      37       37
+Energy (joules)
+  GPS, radio, processor     1102.9   1102.9
+  keeping banks on           193.1    193.1
+  waking banks                 0.0      0.0
+  writing records              0.0      0.0
+  predicting                   0.0      0.0
+
+Tie: both batteries last equally long.
+END
+
+# A spreadsheet's log, with a byte order mark, CRLF, an empty line and no last newline.
+mkdir field
+{
+  printf '\357\273\277'
+  printf '%s\r\n' $header 5,burst,roaming,1024,65 5,burst,roaming,1024,65 '' \
+    5,summary,roaming,33,100000 5,burst,roaming,2048,50 65,fix,roaming,1,1800 70,burst,running,2017,200
+  printf 86400,fix,resting,24,172805
+} > field/sheet.csv
+timeout 60 "$PROGRAM" --banks 2 --log field/sheet.csv --battery 500 > report
+diff - report <<'END'
+A collar replaying 7 records from 2 days, with 2 banks of 2 KiB and a 500 mAh battery.
+A bank draws 25 µW while it's on, and takes 500 µJ to wake.
+
+                         first fit  planner
+Battery life (days)         198.82   199.77
+Records stored                 499      506
+Records dropped                200      194
+Banks on, average             1.09     1.02
+Banks on, peak                   2        2
+Bank wakes                     399      309
+Energy (joules)
+  GPS, radio, processor     6012.2   6041.0
+  keeping banks on           467.6    438.8
+  waking banks                 0.2      0.2
+  writing records              0.0      0.0
+  predicting                   0.0      0.0
+
+Gain: the planner's battery lasts 0.95 days more than first fit's (+0.5%).
+Warning: memory ran out. Dropped records cost no energy, so the comparison may be unfair.
+First fit dropped 28.61% of its records, and the planner 27.71%.
+END
+
+# Records that last for years pile up.
+cat > log.csv <<END
+$header
+200000,fix,roaming,24,100000000
+200000,burst,roaming,700,200030
+200001,summary,roaming,64,900000
+END
+timeout 60 "$PROGRAM" --log log.csv --banks 20 --battery 19000 > report
+diff - report <<'END'
+A collar replaying 3 records from 3 days, with 20 banks of 2 KiB and a 19000 mAh battery.
+A bank draws 25 µW while it's on, and takes 500 µJ to wake.
+
+                         first fit   planner
+Battery life (days)        5608.74   3818.84
+Records stored               5,607     3,819
+Records dropped                  0         0
+Banks on, average             6.33     15.85
+Banks on, peak                   7        20
+Bank wakes                      91       838
+Energy (joules)
+  GPS, radio, processor   169608.3  115481.8
+  keeping banks on         76631.6  130757.8
+  waking banks                 0.0       0.4
+  writing records              0.0       0.0
+  predicting                   0.0       0.0
+
+Loss: the planner's battery lasts 1789.90 days less than first fit's (-31.9%).
+END
+
+# The latest times that a log can have, repeated for the longest life.
+cat > log.csv <<END
+$header
+0,fix,resting,24,100000000
+99999999,summary,running,2048,100000000
+END
+timeout 60 "$PROGRAM" --log log.csv --battery 100000 --bank-power 0 > report
+diff - report <<'END'
+A collar replaying 2 records from 1,158 days, with 64 banks of 2 KiB and a 100000 mAh battery.
+A bank draws 0 µW while it's on, and takes 500 µJ to wake.
+
+                         first fit    planner
+Battery life (days)       42857.14   42857.14
+Records stored                  75         75
+Records dropped                  0          0
+Banks on, average             1.00       1.00
+Banks on, peak                   2          2
+Bank wakes                      75         75
+Energy (joules)
+  GPS, radio, processor  1296000.0  1296000.0
+  keeping banks on             0.0        0.0
+  waking banks                 0.0        0.0
+  writing records              0.0        0.0
+  predicting                   0.0        0.0
+
+Loss: the planner's battery lasts 1 second less than first fit's.
+END
