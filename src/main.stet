@@ -18,7 +18,7 @@ data Options {
   battery: MilliampHours = 2600,  // the battery's capacity, at 3.6 V
   bank_power: Price = 25,         // what a bank draws while it's on
   wake_cost: Price = 500,         // what it takes to wake a bank
-  log: cli.FileOrDash?,           // replay this log in place of a made-up history (- for stdin)
+  log: cli.FileOrDash?,           // replay this log in place of a made-up history
   export: ExportDays?,            // print this many days of the history as a log, and no report
 }
   where log is none or animal is none, "--log can't be used with --animal",
