@@ -16,7 +16,7 @@ test "items come out earliest first, and in order of arrival if they tie" (seed:
         queue.pop()
       }
 
-      expect queue.items.size == arrivals.size
+      expect queue.unordered().size == arrivals.size
     }
   }
 }
@@ -30,5 +30,32 @@ test "the earliest and latest times are kept like any other" {
     expiries.pop()
   }
 
-  expect expiries.items.is_empty()
+  expect expiries.is_empty()
+}
+
+test "a queue that outgrows its list keeps the same order" (seed: Int, spread: u8, drift: i8) {
+  var rng = random.new(seed), queue = Expiries.new(), waiting = List<Item>(), serial = 0
+
+  // It outgrows the list, is popped into the backlog, outgrows the list again and drains.
+  for (pushes, pops) in [
+    (longest_list + 200, longest_list + 100),
+    (longest_list + 50, longest_list + 150),
+  ] {
+    for _ in 0..pushes {
+      time = u32(1000 + serial * drift / 200 + rng.below(Int(spread) + 1))
+      queue.push(time, u32(serial))
+      waiting.push(Item { time, tag: u32(serial) })
+      serial += 1
+    }
+
+    waiting.sort_by(item => item.time)  // The sort is stable.
+    for item in waiting[..pops] {
+      expect Item { time: queue.first_time(), tag: queue.first_tag() } == item
+      queue.pop()
+    }
+
+    waiting.remove_range(0, pops)
+  }
+
+  expect queue.is_empty()
 }

@@ -56,7 +56,7 @@ pub type Pair {
 
   // The predictor has learned from each stored record that has left the queue, in the right order.
   claim lessons.has_learned(@predictor, @first_predictor, @planned_book.offers, @waiting, @now)
-  claim stand_for(@expiries.items, @waiting, @written)
+  claim stand_for(@expiries.items(), @waiting, @written)
 
   // Each item in the queue or the heap stands for live records, and has their expiry.
   claim every time: Time {
@@ -202,7 +202,7 @@ fn Pair.expire_stray(edit self) {
 }
 
 inline fn Pair.expire_planned(edit self) {
-  require @expiries.items.size > 0, @expiries.first_time() == @next_expiry()
+  require not @expiries.is_empty(), @expiries.first_time() == @next_expiry()
   claim @now == (old self).next_expiry() and @has_offers_of(old self)
 
   spec before = self
@@ -278,10 +278,11 @@ pub inline fn Pair.write(edit self, entry: Entry) -> Stored {
 
   @written[address] = entry
   proof stand_after_write(@expiries, @waiting, before.written, @written, address)
-  place = @expiries.push(entry.expires_at, tag_of(lowest, address))
+  spec place = expiries.place_for(@expiries.items(), entry.expires_at)
+  @expiries.push(entry.expires_at, tag_of(lowest, address))
   proof stand_after_push(
-    before.expiries.items,
-    @expiries.items,
+    before.expiries.items(),
+    @expiries.items(),
     @waiting,
     @written,
     entry,
@@ -423,7 +424,7 @@ pub simd fn Pair.log_all(edit self, entries: [Entry]) -> Int {
 pub data Live { entry: Entry, first_fit: Address?, planned: Address? }
 
 pub fn Pair.live_records(self) -> List<Live> {
-  shared = @expiries.items.map(item => {
+  shared = @expiries.unordered().map(item => {
     planned = planned_address(item.tag)
     Live { entry: @written[planned], first_fit: first_fit_address(item.tag), planned }
   })

@@ -69,22 +69,40 @@ fn expect_same_collar(fast: Collar, slow: plain_collar.Collar) {
   expect fast.most_banks_on == slow.most_banks_on
 }
 
-test "a log of hours, months or years gets the plain simulator's answers" (_: u8) {
-  (grid, battery_size) = sim.one_of([(3600, 100), (5 * day, 2600), (100 * day, 100_000)])
-  (entries, hardware) = (any_entries(grid), any_hardware(battery_size))
+fn expect_plain_answers(entries: [plain_history.Entry], hardware: Hardware) {
   fast = run(parse(text_of(entries)), hardware)
 
   Prices { bank_microwatts, wake_microjoules } = hardware.prices
   prices = plain_battery.Prices { bank_microwatts, wake_microjoules }
-  slow = plain.replay(entries, hardware.bank_count, plain_battery.Battery.new(battery_size, prices))
+  battery = plain_battery.Battery.new(hardware.battery_size, prices)
+  slow = plain.replay(entries, hardware.bank_count, battery)
   expect_same_collar(fast.first_fit, slow.first_fit)
   expect_same_collar(fast.planned, slow.planned)
 }
 
+test "a log of hours, months or years gets the plain simulator's answers" (_: u8) {
+  (grid, battery_size) = sim.one_of([(3600, 100), (5 * day, 2600), (100 * day, 100_000)])
+  expect_plain_answers(any_entries(grid), any_hardware(battery_size))
+}
+
+const usual_prices = Prices { bank_microwatts: 25, wake_microjoules: 500 }
+
+test "a log in which thousands wait for one upload gets the plain simulator's answers" {
+  entries = List.filled_by(3000, at => {
+    kind = plain_record.Kind.all[at % 3]
+    payload = plain_record.Payload { start: 0, size: 24 }
+    record = plain_record.Record { written_at: at * 25, kind, activity: :roaming, payload }
+    plain_history.Entry { record, expires_at: if kind == :burst { at * 26 + 1 } else { 100_000 } }
+  })
+
+  hardware = Hardware { bank_count: each(20, 64), battery_size: 20, prices: usual_prices }
+  expect_plain_answers(entries, hardware)
+}
+
 test "a record that outlasts its repeat stays beside its later copies" {
   log = parse("written,kind,activity,bytes,expires\n0,summary,resting,2048,216000")
-  prices = Prices { bank_microwatts: 25, wake_microjoules: 500 }
-  Collars { first_fit, planned } = run(log, Hardware { bank_count: 64, battery_size: 100, prices })
+  hardware = Hardware { bank_count: 64, battery_size: 100, prices: usual_prices }
+  Collars { first_fit, planned } = run(log, hardware)
   expect first_fit.stored == 37 and first_fit.most_banks_on == 3
   expect planned.stored == 37 and planned.most_banks_on == 3
 }

@@ -12,10 +12,10 @@ spec fn stand_for(items: [Item], waiting: [Entry], written: [Entry]) -> Bool {
 }
 
 proof fn stand_after_pop(before: Expiries, after: Expiries, waiting: [Entry], written: [Entry]) {
-  require stand_for(before.items, waiting, written), before.items.size > 0
-  require after.items == before.items[..before.items.size - 1]
+  require stand_for(before.items(), waiting, written), before.items().size > 0
+  require after.items() == before.items()[..before.items().size - 1]
   claim waiting.size > 0 and waiting.last() == written.get(planned_address(before.first_tag()))
-  claim stand_for(after.items, waiting[..waiting.size - 1], written)
+  claim stand_for(after.items(), waiting[..waiting.size - 1], written)
 }
 
 proof fn stand_after_write(
@@ -25,7 +25,7 @@ proof fn stand_after_write(
   after: [Entry],
   address: Address,
 ) {
-  require stand_for(queue.items, waiting, before), before.size <= after.size
+  require stand_for(queue.items(), waiting, before), before.size <= after.size
   require every at in 0..before.size { at == address or after[at] == before[at] }
   require every time: Time {
     every tag: u32 {
@@ -33,10 +33,10 @@ proof fn stand_after_write(
     }
   }
 
-  claim stand_for(queue.items, waiting, after)
+  claim stand_for(queue.items(), waiting, after)
 
-  prove every at in 0..queue.items.size {
-    queue.count(queue.items[at].time, queue.items[at].tag) > 0
+  prove every at in 0..queue.items().size {
+    queue.count(queue.items()[at].time, queue.items()[at].tag) > 0
   }
 }
 
@@ -65,7 +65,7 @@ pub proof fn has_learned_by(pair: Pair, time: Time) {
   claim pair.predictor
     == lessons.taught(pair.first_predictor, lessons.due_by(pair.planned_book.offers, time))
 
-  items = pair.expiries.items
+  items = pair.expiries.items()
   prove every at in 0..items.size { pair.expiries.count(items[at].time, items[at].tag) > 0 }
   lessons.is_up_to_date(
     pair.predictor, pair.first_predictor, pair.planned_book.offers, pair.waiting, pair.now, time,
