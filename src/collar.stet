@@ -41,6 +41,16 @@ pub spec fn Collar.has_reached(self, time: Int) -> Bool {
   not @is_running or @battery.usage.seconds == time
 }
 
+// Whether a collar that was running has counted one more record at this time, or stopped on the
+// way.
+pub spec fn Collar.is_after_offer(self, before: Collar, time: Int) -> Bool {
+  if not before.is_running { return self == before }
+
+  before.battery.usage.seconds <= @battery.usage.seconds <= time
+    and @has_reached(time)
+    and @stored + @dropped == before.stored + before.dropped + Int(@is_running)
+}
+
 inline fn Collar.run_until(edit self, time: Time, banks_on: Size) {
   if @is_running { @is_running = @battery.run_until(time, banks_on) }
 }
@@ -136,6 +146,9 @@ pub fn Collars.pay_for_leg(edit self, end: Seconds, first_fit: Tally, planned: T
 pub simd fn Collars.log(edit self, edit pair: Pair, entry: Entry) {
   proved require pair.now <= entry.record.written_at
   claim pair.now == entry.record.written_at
+  claim pair.outlasts(pair.now) and pair.first_predictor == old pair.first_predictor
+  claim @first_fit.is_after_offer(old @first_fit, pair.now)
+  claim @planned.is_after_offer(old @planned, pair.now)
   claim pair.planned_book.entries() == (old pair).planned_book.entries() + [entry]
   claim every before: Collars {
     if (old self).keep_up_with(old pair, before) { @keep_up_with(pair, before) }

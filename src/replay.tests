@@ -1,6 +1,5 @@
 import sim
 import ./battery { Prices }
-import ./collar { Collar }
 import ./field_log { Parser }
 import ./history { Animal }
 import ./plain/battery as plain_battery
