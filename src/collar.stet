@@ -41,8 +41,7 @@ pub spec fn Collar.has_reached(self, time: Int) -> Bool {
   not @is_running or @battery.usage.seconds == time
 }
 
-// Whether a collar that was running has counted one more record at this time, or stopped on the
-// way.
+// Whether a collar that was running has counted one more record at this time, or stopped first.
 pub spec fn Collar.is_after_offer(self, before: Collar, time: Int) -> Bool {
   if not before.is_running { return self == before }
 

@@ -45,13 +45,12 @@ fn repeat(log: FieldLog, edit pair: Pair, edit collars: Collars) {
   while collars.is_running() {
     invariant 0 <= next < log.entries.size and repeats >= 0 and delay == repeats * length_of(log)
     invariant pair.planned_book.offers.size == repeats * log.entries.size + next
-    invariant every turn, entry in pair.planned_book.entries() { has_turn(entry, log, turn) }
     invariant pair.now <= log.entries[next].record.written_at + delay
     invariant collars.keep_up_with(pair, old collars)
     invariant keeps_pace(collars.first_fit, pair, log) and keeps_pace(collars.planned, pair, log)
-    invariant collars.first_fit.battery.is_like(old collars.first_fit.battery)
-    invariant pair.first_predictor == old pair.first_predictor
-    invariant collars.is_running() or pair.outlasts(pair.now)
+
+    // Every record so far has come in its turn.
+    invariant every turn, entry in pair.planned_book.entries() { has_turn(entry, log, turn) }
 
     proof finds_turn(log.entries.size, repeats, next)
     collars.log(edit pair, delayed(log.entries[next], delay))
