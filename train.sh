@@ -11,3 +11,4 @@ done
 
 tmp/main --bank-power 5 --battery 100 > /dev/null
 tmp/main --banks 4 --wake-cost 20000 --battery 100 > /dev/null
+tmp/main --export 30 --seed 7 | tmp/main --log - --battery 600 > /dev/null
