@@ -42,3 +42,4 @@
 - A log is read to its end before any of it is replayed, so a bad line is refused wherever it is.
 - Empty lines may come before a log's header too. A line of only spaces or commas isn't empty.
 - A number in a log may have leading zeros.
+- A carriage return ends a line only with a newline after it, even on the last line.

@@ -39,7 +39,44 @@ warning follows it, and then the share of its records that each collar dropped:
 
     First fit dropped 39.07% of its records, and the planner 40.10%.
 
-`--help` lists the options for the animal, seed, banks, battery and prices.
+`--help` lists the options for the animal, seed, banks, battery, prices and logs.
+
+## Replaying a log
+`--log FILE` takes the history from a collar's own log, or from standard input if FILE is `-`. It
+can't be used with `--animal`, `--seed` or `--export`.
+
+    written,kind,activity,bytes,expires
+    0,fix,resting,24,1800
+    0,burst,resting,116,80
+
+The header is exactly that. Each later line is a record of five fields, with no quotes or spaces.
+Numbers are digits alone. CRLF, a byte order mark, empty lines and a missing last newline are fine.
+
+- `written` and `expires` are seconds since the collar was fitted, from 0 to 100000000. A record
+  expires at least a second after it's written.
+- `written` never decreases. Records of the same second are written in the order of their lines, and
+  identical lines are separate records.
+- `kind` is `fix`, `burst` or `summary`, and `activity` is `resting`, `roaming` or `running`.
+- `bytes` is 1 to 2048. The contents are made up.
+
+A log that can't be read, has no records or has any bad line is refused, with exit code 2:
+
+    collar: line 3: a record must expire at least a second after it's written
+
+**A log repeats** until both batteries are empty. Its length in days is its last `written` divided
+by 86400, rounded down, plus one, and each repeat moves both times of every record later by that
+length. Nothing is reset in between. The predictor keeps what it has learned, and a record that
+outlasts its repeat stays until its own expiry, beside its later copies. Only the report's first
+line differs:
+
+    A collar replaying 126,106 records from 30 days, with 64 banks of 2 KiB and a 2600 mAh battery.
+
+**`--export DAYS`**, from 1 to 1000, prints the animal's first days as a log, in place of the
+report. Each record has its true expiry, even if that's later. Replaying an export that outlasts
+both batteries gives the animal's own figures:
+
+    tmp/collar --animal bear --export 1000 > bear.csv
+    tmp/collar --log bear.csv
 
 ## The model
 All of the numbers are invented.
@@ -71,13 +108,20 @@ four cores, in under 3 MB. `STET_CORES` limits the cores, and never changes the 
 - Other cores start far ahead, on a guess at what the predictor will have learned. A leg is kept if
   the guess was right for every class of record in it, and otherwise run again (src/relay.stet).
 
+A log may never leave memory empty, so it's replayed on one core, a record at a time
+(src/replay.stet). Reading and replaying four million records takes about a second, and 70 MB. When
+thousands are live, most of the queue is kept in a heap (src/backlog.stet), and three million
+records that fill 256 banks take two to four seconds.
+
 src/plain has a plain simulator, which takes one record at a time and copies every byte. It isn't
 part of the command, but the tests hold the command to its answers. src/logbook.stet,
 src/lessons.stet and src/proofs are only for proofs.
 
 ## What's proved
 These hold of the command, for both collars and whatever was predicted. Like any claim, they're
-about the calls that return: that a run ends, and doesn't panic, is only tested.
+about the calls that return: that a run ends, and doesn't panic, is only tested. They hold
+for any log that's accepted, too. A replay counts as one leg that's paid for by steps, except that
+records may still be live when it ends.
 
 **Memory** (src/pair.stet and src/memory.stet)
 - A record that's been stored and hasn't expired reads back as it was written, from a bank that's
@@ -123,6 +167,17 @@ tested.
 That the relay keeps only legs that stand, and that no placement depends on an expiry that's yet to
 come through what happens between writes, are only tested.
 
+**Replays** (src/replay.stet and src/field_log.stet)
+- A log that's accepted has at least one record, and they're in order of time.
+- Until it stops, each collar is offered every record of the log exactly once in each repeat, in
+  order and with both times moved to that repeat, and no other. It counts as stored or dropped each
+  one that's due before its last second, and none that's due after it.
+- One predictor learns from all of the repeats, and a replay ends only when both collars have
+  stopped.
+
+That the records are those that the log's text gives, and that just the bad logs are refused, are
+only tested.
+
 The plain simulator has its own proofs of the rules about memory, on real bytes, and of the
 batteries' sums and prices. No proof ties it to the command.
 
@@ -137,7 +192,11 @@ Besides what's named above:
   they finish. test/comparison.sh has nine whole battery lives, and test/whole-lives.stet has ten
   more, on other seeds and prices. test/full-size.sh has the longest, of 117 years, and
   test/reports.sh has eight reports in full.
-- That the animal, seed, banks, battery and prices are those on the command line.
+- That a replay gives the plain simulator's answers too. test/replays.sh has five reports in full,
+  and test/large-logs.sh has three replays of millions of records.
+- What an export holds, and that replaying one that outlasts both batteries gives the animal's own
+  report.
+- That the animal, seed, log, banks, battery and prices are those on the command line.
 - That every byte of a record would last until it expires, on a model of the banks' bytes.
 - The history, and that a leg is given its records and no others.
 - The predictor's first guesses, and that the planner picks the cheapest bank.
