@@ -1,5 +1,11 @@
 # Notes
 
+## Open question
+- Should a record be dropped when its own part of memory is full, though the other part has room?
+  The ticket for `--summary-banks` gives each kind its part, with no exception, but doesn't lift
+  rule 4. So the rule stands, and such a record goes in the other part. Firmware that keeps the parts
+  strictly apart would drop it, and to simulate that, rule 4 would have to change.
+
 ## Rules that must always hold
 1. A bank never powers down while it holds a live record, however wrong a prediction was.
 2. Live records never overlap.
@@ -18,6 +24,7 @@
 12. Replaying an export that outlasts both batteries gives that animal's own report, apart from the
     first line.
 13. Rules 1 to 10 hold for any log that's accepted.
+14. First fit's figures are the same whatever `--summary-banks` is.
 
 ## Other rules
 - A record lies in one bank, on neighboring blocks, and is never moved. So a bank with only
@@ -26,6 +33,10 @@
   to wake it again.
 - Records that expire in the same second teach the predictor in the order that they were written,
   oldest first, and before any write of that second. Only those that the planner stored teach it.
+- With `--summary-banks`, a record goes in the other part just when no bank of its own part, on or
+  off, has room for it. There too it takes the cheapest bank, counting a wake, and the lowest of
+  several. The report doesn't count such records apart.
+- A bad `--summary-banks` is refused even with `--export`.
 - A full memory drops the new record, and never a live one.
 - A collar stops at the first second or write that it can't pay for in full. Charge that's left over
   then isn't used, and that last record counts as neither stored nor dropped.
