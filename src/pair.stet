@@ -135,7 +135,7 @@ pub fn Pair.new(bank_count: BankCount, prices: Prices, predictor: Predictor) -> 
   Pair {
     first_fit: Memory.new(bank_count),
     planned: Memory.new(bank_count),
-    planner: Planner.new(prices),
+    planner: Planner.new(bank_count, prices),
     predictor,
     expiries: Expiries.new(),
     written,

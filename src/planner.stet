@@ -1,7 +1,7 @@
 // The allocator that fills banks with records that are likely to expire together.
 import ./battery { Price, Prices }
 import ./blocks { Count, per_bank }
-import ./memory { Address, BankId, Memory, bank_of, max_banks }
+import ./memory { Address, BankCount, BankId, Memory, bank_of, max_banks }
 import ./record { Payload, Record, Time }
 
 // A record in a bank that outlasts it costs no power, but takes room that a longer-lived one may
@@ -23,47 +23,19 @@ type RankedLifetime = u32 where it < (1 << 23) / slack_discount
 type Rate = Int where 0 <= it <= slack_discount
 type Boundary = Int where 0 <= it <= max_banks
 
-pub type Planner {
-  prices: Prices,
-  // A rank below a lifetime's at this rate, plus a wake's, is surely cheaper than waking a bank.
-  rank_per_second: Rate,
-  wake_rank: Price,
-  // For each bank that's on, the latest predicted expiry among the records put there since it woke.
-  due: [Time; max_banks] = [0; max_banks],
-  // No free run in a bank that's on is longer than this. It's lowered only when a search fails.
-  room: [i32; max_banks] = [0; max_banks],
-  // The lowest bank that's off, or the bank count. No bank is on past the last row.
-  first_off: Boundary = 0,
-  last_row: Row = 0,
-}
+pub type Planner { whole: Part }
 
-pub fn Planner.new(prices: Prices) -> Planner {
-  Prices { bank_microwatts, wake_microjoules } = prices
-  Planner {
-    prices,
-    rank_per_second: min(bank_microwatts, slack_discount),
-    wake_rank: wake_microjoules * slack_discount / max(bank_microwatts, slack_discount),
-  }
+pub fn Planner.new(bank_count: BankCount, prices: Prices) -> Planner {
+  Planner { whole: Part.new(0, bank_count, prices) }
 }
 
 // Whether all that the planner remembers about the banks is true of this memory.
 pub fn Planner.is_current(self, memory: Memory) -> Bool {
-  every bank in 0..max_banks {
-    if memory.is_on(bank) {
-      bank != @first_off and bank / row_size <= @last_row and bounds_room(@room[bank], memory, bank)
-    } else {
-      bank >= @first_off and @room[bank] == 0
-    }
-  }
+  @whole.start == 0 and @whole.end == memory.bank_count and @whole.is_current(memory)
 }
 
-// Whether no free run in a bank is longer than this.
-fn bounds_room(room: i32, memory: Memory, bank: BankId) -> Bool {
-  room >= 0 and (room >= per_bank or not memory.has_room(bank, Int(room) + 1))
-}
-
-// Stores a record in the cheapest bank that has room, or the lowest of several. The lifetime is a
-// prediction, and may be wrong by any amount.
+// Stores a record in the cheapest bank that has room. The lifetime is a prediction, and may be
+// wrong by any amount.
 pub inline fn Planner.store(
   edit self,
   edit memory: Memory,
@@ -75,6 +47,96 @@ pub inline fn Planner.store(
 
   // It drops a record only when no bank has room, and does nothing else to memory but store it.
   claim (result is none) == (old memory).is_full(record.payload.blocks())
+  claim memory.is_after_offer(old memory, result, record.payload, record.written_at)
+
+  @whole.store(edit memory, record, lifetime)
+}
+
+// Releases a record that has just expired.
+pub inline fn Planner.release(
+  edit self,
+  edit memory: Memory,
+  address: Address,
+  written: Payload,
+  now: Time,
+) {
+  proved require @is_current(memory)
+  claim @is_current(memory)
+
+  // It releases the record that it's told to, and does nothing else to memory.
+  claim memory.is_after_release(old memory, address, now)
+
+  @whole.release(edit memory, address, written, now)
+}
+
+// The banks from `start` up to `end`, among which the planner chooses the cheapest.
+type Part {
+  start: Boundary,
+  end: Boundary,
+  prices: Prices,
+  // A rank below a lifetime's at this rate, plus a wake's, is surely cheaper than waking a bank.
+  rank_per_second: Rate,
+  wake_rank: Price,
+  // For each bank that's on, the latest predicted expiry among the records put there since it woke.
+  due: [Time; max_banks] = [0; max_banks],
+  // No free run in a bank that's on is longer than this. It's lowered only when a search fails.
+  // It's 0 for a bank that's off or outside the part, so that those never bid.
+  room: [i32; max_banks] = [0; max_banks],
+  // The part's lowest bank that's off, or its end.
+  first_off: Boundary,
+  // None of its banks is on outside these rows.
+  first_row: Row,
+  last_row: Row,
+}
+
+fn Part.new(start: BankId, end: Boundary, prices: Prices) -> Part {
+  Prices { bank_microwatts, wake_microjoules } = prices
+  Part {
+    start,
+    end,
+    prices,
+    rank_per_second: min(bank_microwatts, slack_discount),
+    wake_rank: wake_microjoules * slack_discount / max(bank_microwatts, slack_discount),
+    first_off: start,
+    first_row: start / row_size,
+    last_row: start / row_size,
+  }
+}
+
+fn Part.has(self, bank: BankId) -> Bool { @start <= bank < @end }
+
+// Whether none of the part's banks has room for this many blocks.
+spec fn Part.is_full(self, memory: Memory, count: Count) -> Bool {
+  every bank in @start..@end { not memory.has_room(bank, count) }
+}
+
+// Whether all that's remembered about the part's banks is true of this memory.
+fn Part.is_current(self, memory: Memory) -> Bool {
+  @start <= @first_off <= @end <= memory.bank_count and every bank in 0..max_banks {
+    if not @has(bank) {
+      @room[bank] == 0
+    } else if memory.is_on(bank) {
+      bank != @first_off
+        and @first_row <= bank / row_size <= @last_row
+        and bounds_room(@room[bank], memory, bank)
+    } else {
+      bank >= @first_off and @first_row <= bank / row_size and @room[bank] == 0
+    }
+  }
+}
+
+// Whether no free run in a bank is longer than this.
+fn bounds_room(room: i32, memory: Memory, bank: BankId) -> Bool {
+  room >= 0 and (room >= per_bank or not memory.has_room(bank, Int(room) + 1))
+}
+
+// Stores a record in the part's cheapest bank that has room, or the lowest of several.
+inline fn Part.store(edit self, edit memory: Memory, record: Record, lifetime: Time) -> Address? {
+  proved require @is_current(memory)
+  claim @is_current(memory)
+
+  claim (result is none) == @is_full(old memory, record.payload.blocks())
+  claim if result is some(address) { @has(bank_of(address)) }
   claim memory.is_after_offer(old memory, result, record.payload, record.written_at)
 
   tested claim if result is some(address) {
@@ -108,7 +170,7 @@ pub inline fn Planner.store(
 }
 
 // Chooses between the least bid's bank and the lowest that's off, if either exists.
-inline fn Planner.weigh_waking(
+inline fn Part.weigh_waking(
   self,
   memory: Memory,
   record: Record,
@@ -117,12 +179,12 @@ inline fn Planner.weigh_waking(
 ) -> BankId? {
   proved require @is_current(memory) and @is_bid(bid, record.payload.blocks())
   claim if result is some(bank) {
-    memory.is_on(bank) or (bank == @first_off and bank < memory.bank_count)
+    @has(bank) and (memory.is_on(bank) or bank == @first_off)
   } else {
-    memory.is_full(record.payload.blocks())
+    @is_full(memory, record.payload.blocks())
   }
 
-  off = if @first_off < memory.bank_count { @first_off } else { none }
+  off = if @first_off < @end { @first_off } else { none }
   if bid == no_bid { return off }
   if (bid >> 8) == unranked { return @cheapest(memory, record, lifetime) }
 
@@ -137,19 +199,18 @@ inline fn Planner.weigh_waking(
 }
 
 // Expects the lowest bank that's off to be woken.
-inline fn Planner.wake(edit self, memory: Memory) {
-  claim @first_off > old @first_off and (@first_off == max_banks or not memory.is_on(@first_off))
+inline fn Part.wake(edit self, memory: Memory) {
+  claim @first_off > old @first_off and (@first_off >= @end or not memory.is_on(@first_off))
   claim every bank in old @first_off + 1..@first_off { memory.is_on(bank) }
 
   @due[@first_off] = 0
   @room[@first_off] = per_bank
   @last_row = max(@last_row, @first_off / row_size)
   @first_off += 1
-  while @first_off < max_banks and memory.is_on(@first_off) { @first_off += 1 }
+  while @first_off < @end and memory.is_on(@first_off) { @first_off += 1 }
 }
 
-// Releases a record that has just expired.
-pub inline fn Planner.release(
+inline fn Part.release(
   edit self,
   edit memory: Memory,
   address: Address,
@@ -157,9 +218,7 @@ pub inline fn Planner.release(
   now: Time,
 ) {
   proved require @is_current(memory)
-  claim @is_current(memory)
-
-  // It releases the record that it's told to, and does nothing else to memory.
+  claim if @has(bank_of(address)) { @is_current(memory) }
   claim memory.is_after_release(old memory, address, now)
 
   bank = bank_of(address)
@@ -167,28 +226,30 @@ pub inline fn Planner.release(
   if memory.release(address, written, now) {
     @room[bank] = 0
     @first_off = min(@first_off, bank)
-    while @last_row > 0 and memory.are_off(@last_row * row_size, row_size) { @last_row -= 1 }
+    while @last_row > @first_row and memory.are_off(@last_row * row_size, row_size) {
+      @last_row -= 1
+    }
   }
 }
 
 // Whether a bid is unranked, or is that of a bank that may have room, or there's no such bank.
-spec fn Planner.is_bid(self, bid: u32, count: Count) -> Bool {
+spec fn Part.is_bid(self, bid: u32, count: Count) -> Bool {
   if bid == no_bid {
-    every bank in 0..(@last_row + 1) * row_size { @room[bank] < count }
+    every bank in @first_row * row_size..(@last_row + 1) * row_size { @room[bank] < count }
   } else {
     (bid >> 8) == unranked or @room[bid & 0xff] >= count
   }
 }
 
 // Returns the least bid among the banks that are on and may have room.
-inline fn Planner.least_bid(self, now: Time, lifetime: RankedLifetime, count: Count) -> u32 {
+inline fn Part.least_bid(self, now: Time, lifetime: RankedLifetime, count: Count) -> u32 {
   claim @is_bid(result, count)
 
-  var least = @bids(0, now, lifetime, count), row = @last_row
-  while row > 0 {
+  var least = @bids(@first_row, now, lifetime, count), row = @last_row
+  while row > @first_row {
     invariant every lane in 0..row_size {
       if least[lane] == no_bid {
-        @room[lane] < count
+        @room[@first_row * row_size + lane] < count
           and every done in row + 1..@last_row + 1 { @room[done * row_size + lane] < count }
       } else {
         @room[least[lane] & 0xff] >= count
@@ -207,7 +268,7 @@ inline fn Planner.least_bid(self, now: Time, lifetime: RankedLifetime, count: Co
 
 // Ranks a row's banks in the order of their `sharing_cost`, in 32 bits. A rank is that cost at a
 // price of at most 16 µW, since from there on every second of mismatch costs something.
-inline fn Planner.bids(
+inline fn Part.bids(
   self,
   row: Row,
   now: Time,
@@ -245,19 +306,19 @@ inline fn Planner.bids(
   bids
 }
 
-// Prices every bank in full, as is needed only when days of mismatch are the best on offer.
-fn Planner.cheapest(self, memory: Memory, record: Record, lifetime: Time) -> BankId? {
-  claim (result is none) == memory.is_full(record.payload.blocks())
+// Prices each of the part's banks in full, as is needed only when days of mismatch are the best on
+// offer.
+fn Part.cheapest(self, memory: Memory, record: Record, lifetime: Time) -> BankId? {
+  claim (result is none) == @is_full(memory, record.payload.blocks())
 
   // Banks that are off all cost the same, so it wakes only the lowest.
   claim if result is some(bank) {
-    bank < memory.bank_count
-      and (memory.is_on(bank) or every lower in 0..bank { memory.is_on(lower) })
+    @has(bank) and (memory.is_on(bank) or every lower in @start..bank { memory.is_on(lower) })
   }
 
   var best: BankId? = none, best_cost = 0
-  for bank in 0..memory.bank_count {
-    invariant every lower in 0..bank {
+  for bank in @start..@end {
+    invariant every lower in @start..bank {
       memory.is_on(lower) or (best is not none and best_cost <= @wake_cost(lifetime))
     }
 
@@ -277,12 +338,12 @@ fn Planner.cheapest(self, memory: Memory, record: Record, lifetime: Time) -> Ban
 }
 
 // Returns the microjoules that a record is expected to add by going in a bank that's off.
-inline fn Planner.wake_cost(self, lifetime: Time) -> Int {
+inline fn Part.wake_cost(self, lifetime: Time) -> Int {
   @prices.wake_microjoules + Int(lifetime) * @prices.bank_microwatts
 }
 
 // Returns the microjoules that a record is expected to add by going in a bank that's on.
-fn Planner.sharing_cost(self, due_in: Int, lifetime: Int) -> Int {
+fn Part.sharing_cost(self, due_in: Int, lifetime: Int) -> Int {
   // An overdue bank holds a record that was mispredicted. Expect it to linger for as long again.
   remaining = due_in.abs()
   if lifetime >= remaining {

@@ -1,7 +1,6 @@
 import sim
 import ./blocks { RecordSize }
 import ./battery { Price }
-import ./memory { BankCount }
 import ./predictor { Predictor }
 import ./record { Kind, Payload, class_of, hour }
 
@@ -10,7 +9,7 @@ import ./record { Kind, Payload, class_of, hour }
 type Bench { planner: Planner, memory: Memory }
 
 fn Bench.new(bank_count: BankCount, wake_microjoules: Price) -> Bench {
-  planner = Planner.new(Prices { bank_microwatts: 25, wake_microjoules })
+  planner = Planner.new(bank_count, Prices { bank_microwatts: 25, wake_microjoules })
   Bench { planner, memory: Memory.new(bank_count) }
 }
 
@@ -48,7 +47,7 @@ test "a poor match is better than dropping a record" {
 // Waits and lifetimes run from seconds to years, so that some banks are too far off to be ranked.
 fn any_span() -> u32 { u32(Sim.below(1 << sim.one_of([1, 3, 6, 12, 19, 20, 24]))) }
 
-test "bids choose the bank that full prices would" (_: u8) {
+test "bids choose the bank that full prices would, wherever the part lies" (_: u8) {
   prices = Prices {
     bank_microwatts: sim.one_of([0, 1, 7, 15, 16, 17, 25, 1_000_000_000]),
     wake_microjoules: sim.one_of([0, 1, 25, 500, 1_000_000, 1_000_000_000]),
@@ -60,15 +59,17 @@ test "bids choose the bank that full prices would" (_: u8) {
     for _ in 0..250 { predictor.learn(u8(class), lifetime) }
   }
 
-  var planner = Planner.new(prices), memory = Memory.new(sim.one_of([1, 3, 8, 9, 20]))
+  start = sim.one_of([0, 0, 5, 8, 233])
+  end = start + sim.one_of([1, 3, 8, 9, 20])
+  var part = Part.new(start, end, prices), memory = Memory.new(end + sim.one_of([0, 3]))
   var live = List<(Address, Record)>(), now: u32 = 0
   for _ in 0..60 {
     if Sim.below(4) == 0 { now += any_span() }
     payload = Payload(0, sim.one_of([1, 300, 1100, 2048]))
     record = Record { written_at: now, payload, class: u8(Sim.below(3)) }
     lifetime = predictor.lifetime(record.class)
-    cheapest = planner.cheapest(memory, record, lifetime)
-    placed = planner.store(edit memory, record, lifetime)
+    cheapest = part.cheapest(memory, record, lifetime)
+    placed = part.store(edit memory, record, lifetime)
     expect placed.map(bank_of) == cheapest
     if placed is some(address) { live.push((address, record)) }
 
@@ -76,9 +77,9 @@ test "bids choose the bank that full prices would" (_: u8) {
       (address, expired) = live.remove(Sim.below(live.size))
       lasted = any_span()
       predictor.learn(expired.class, lasted)
-      planner.release(edit memory, address, expired.payload, expired.written_at + lasted)
+      part.release(edit memory, address, expired.payload, expired.written_at + lasted)
     }
 
-    expect planner.is_current(memory)
+    expect part.is_current(memory)
   }
 }
