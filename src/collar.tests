@@ -9,7 +9,7 @@ const prices = Prices { bank_microwatts: 25, wake_microjoules: 1000 }
 type Bench { collars: Collars, pair: Pair }
 
 fn Bench.new(bank_count: BankCount) -> Bench {
-  pair = Pair.new(bank_count, prices, Predictor.new())
+  pair = Pair.new(bank_count, 0, prices, Predictor.new())
   Bench { collars: Collars.new(Battery.new(1, prices)), pair }
 }
 

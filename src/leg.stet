@@ -14,13 +14,19 @@ import ./pair {
   Guesses, Pair, after_advance, after_log_all, are_twins, has_learned_by, twins_advance,
   twins_log_all,
 }
+import ./planner { SummaryBanks }
 import ./predictor { Predictor }
 import ./record { Classes, Seconds, minute }
 
 pub data Checkpoint { history: History, predictor: Predictor }
 
 // Time is divided into spans, and a leg ends at the first quiet moment past the one it starts in.
-pub data Course { bank_count: BankCount, prices: Prices, span: Seconds } where span > 0
+pub data Course {
+  bank_count: BankCount,
+  summary_banks: SummaryBanks = 0,
+  prices: Prices,
+  span: Seconds,
+} where summary_banks < bank_count and span > 0
 
 pub fn Course.span_of(self, checkpoint: Checkpoint) -> Size { checkpoint.history.time() / @span }
 
@@ -95,7 +101,8 @@ inline fn Course.is_over(self, start: Checkpoint, history: History, half_hour: [
 pub fn Course.run(self, start: Checkpoint) -> Leg {
   claim identical(result.start, start)
 
-  var pair = Pair.new(@bank_count, @prices, start.predictor), offered = Offered {}
+  var pair = Pair.new(@bank_count, @summary_banks, @prices, start.predictor)
+  var offered = Offered {}
   var history = start.history, entries = List<Entry>(), classes: Classes = 0, is_over = false
   while not is_over {
     invariant offered.records == pair.planned_book.offers.size
@@ -129,7 +136,7 @@ pub fn Course.run(self, start: Checkpoint) -> Leg {
 // Runs a leg in which a battery may run out, paying for each second and each write as it comes.
 // Returns where it ends, which means nothing if both collars have stopped.
 pub fn Course.run_paying(self, start: Checkpoint, edit collars: Collars) -> Checkpoint {
-  var pair = Pair.new(@bank_count, @prices, start.predictor)
+  var pair = Pair.new(@bank_count, @summary_banks, @prices, start.predictor)
   history = @pay_by_steps(start, edit pair, edit collars)
   Checkpoint { history, predictor: pair.predictor }
 }

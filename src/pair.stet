@@ -12,7 +12,7 @@ import ./history { Entry }
 import ./lessons
 import ./logbook { Logbook }
 import ./memory { Address, BankCount, Memory, bank_of }
-import ./planner { Planner }
+import ./planner { Planner, SummaryBanks }
 import ./predictor { Predictor }
 import ./record { Class, Classes, Time, has_class }
 
@@ -126,7 +126,12 @@ inline fn tag_of(first_fit: Int, planned: Address) -> u32 {
 fn first_fit_address(tag: u32) -> Address? { Address.of(tag >> 16) }
 fn planned_address(tag: u32) -> Address { tag & 0x3fff }
 
-pub fn Pair.new(bank_count: BankCount, prices: Prices, predictor: Predictor) -> Pair {
+pub fn Pair.new(
+  bank_count: BankCount,
+  summary_banks: SummaryBanks,
+  prices: Prices,
+  predictor: Predictor,
+) -> Pair {
   claim result.now == 0 and result.first_fit_book.offers == [] and result.planned_book.offers == []
   claim result.planned.bank_count == bank_count and result.first_predictor == predictor
 
@@ -135,7 +140,7 @@ pub fn Pair.new(bank_count: BankCount, prices: Prices, predictor: Predictor) -> 
   Pair {
     first_fit: Memory.new(bank_count),
     planned: Memory.new(bank_count),
-    planner: Planner.new(bank_count, prices),
+    planner: Planner.new(bank_count, summary_banks, prices),
     predictor,
     expiries: Expiries.new(),
     written,

@@ -3,8 +3,9 @@ import ./blocks { RecordSize, bank_bytes, block_bytes }
 import ./history { Animal, History }
 import ./record { Kind, Payload, Record, class_of }
 
-fn new_pair(bank_count: BankCount) -> Pair {
-  Pair.new(bank_count, Prices { bank_microwatts: 25, wake_microjoules: 500 }, Predictor.new())
+fn new_pair(bank_count: BankCount, summary_banks: SummaryBanks = 0) -> Pair {
+  prices = Prices { bank_microwatts: 25, wake_microjoules: 500 }
+  Pair.new(bank_count, summary_banks, prices, Predictor.new())
 }
 
 fn entry(kind: Kind, size: RecordSize, expires_at: Time) -> Entry {
@@ -89,7 +90,8 @@ fn Chip.follow_power(edit self, memory: Memory) {
 
 test "every byte of a record lasts until it expires, in both collars" (animal: Animal, seed: Int) {
   bank_count = sim.one_of([1, 2, 5])
-  var pair = new_pair(bank_count), first_fit = Chip(bank_count), planned = Chip(bank_count)
+  var pair = new_pair(bank_count, Sim.below(bank_count))
+  var first_fit = Chip(bank_count), planned = Chip(bank_count)
   var history = History.new(animal, seed), entries = List<Entry>(), serial = 0
   while serial < 400 {
     _ = history.write_half_hour(edit entries)

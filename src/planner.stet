@@ -23,19 +23,33 @@ type RankedLifetime = u32 where it < (1 << 23) / slack_discount
 type Rate = Int where 0 <= it <= slack_discount
 type Boundary = Int where 0 <= it <= max_banks
 
-pub type Planner { whole: Part }
+// How many of the highest banks are set aside for summaries. With 0, memory is undivided.
+pub type SummaryBanks = Int where 0 <= it < max_banks
 
-pub fn Planner.new(bank_count: BankCount, prices: Prices) -> Planner {
-  Planner { whole: Part.new(0, bank_count, prices) }
+pub type Planner { pub readonly summary_banks: SummaryBanks, rest: Part, aside: Part }
+
+pub fn Planner.new(bank_count: BankCount, summary_banks: SummaryBanks, prices: Prices) -> Planner {
+  require summary_banks < bank_count
+
+  boundary = bank_count - summary_banks
+  Planner {
+    summary_banks,
+    rest: Part.new(0, boundary, prices),
+    aside: Part.new(boundary, bank_count, prices),
+  }
 }
 
 // Whether all that the planner remembers about the banks is true of this memory.
 pub fn Planner.is_current(self, memory: Memory) -> Bool {
-  @whole.start == 0 and @whole.end == memory.bank_count and @whole.is_current(memory)
+  boundary = memory.bank_count - @summary_banks
+  (@rest.start, @rest.end) == (0, boundary)
+    and (@aside.start, @aside.end) == (boundary, memory.bank_count)
+    and @rest.is_current(memory)
+    and @aside.is_current(memory)
 }
 
-// Stores a record in the cheapest bank that has room. The lifetime is a prediction, and may be
-// wrong by any amount.
+// Stores a record in its own part, or if that has no room, in the other rather than dropping it.
+// The lifetime is a prediction, and may be wrong by any amount.
 pub inline fn Planner.store(
   edit self,
   edit memory: Memory,
@@ -49,7 +63,21 @@ pub inline fn Planner.store(
   claim (result is none) == (old memory).is_full(record.payload.blocks())
   claim memory.is_after_offer(old memory, result, record.payload, record.written_at)
 
-  @whole.store(edit memory, record, lifetime)
+  is_divided = @summary_banks > 0
+  belongs_aside = is_divided and record.kind() == :summary
+  if belongs_aside and @store_aside(edit memory, record, lifetime) is some(at) { return at }
+  if @rest.store(edit memory, record, lifetime) is some(at) { return at }
+
+  if is_divided and not belongs_aside { @store_aside(edit memory, record, lifetime) } else { none }
+}
+
+simd fn Planner.store_aside(
+  edit self,
+  edit memory: Memory,
+  record: Record,
+  lifetime: Time,
+) -> Address? {
+  @aside.store(edit memory, record, lifetime)
 }
 
 // Releases a record that has just expired.
@@ -66,7 +94,11 @@ pub inline fn Planner.release(
   // It releases the record that it's told to, and does nothing else to memory.
   claim memory.is_after_release(old memory, address, now)
 
-  @whole.release(edit memory, address, written, now)
+  if bank_of(address) < @rest.end {
+    @rest.release(edit memory, address, written, now)
+  } else {
+    @aside.release(edit memory, address, written, now)
+  }
 }
 
 // The banks from `start` up to `end`, among which the planner chooses the cheapest.
@@ -89,8 +121,9 @@ type Part {
   last_row: Row,
 }
 
-fn Part.new(start: BankId, end: Boundary, prices: Prices) -> Part {
+fn Part.new(start: Boundary, end: Boundary, prices: Prices) -> Part {
   Prices { bank_microwatts, wake_microjoules } = prices
+  first_row = if start < end { start / row_size } else { 0 }
   Part {
     start,
     end,
@@ -98,8 +131,8 @@ fn Part.new(start: BankId, end: Boundary, prices: Prices) -> Part {
     rank_per_second: min(bank_microwatts, slack_discount),
     wake_rank: wake_microjoules * slack_discount / max(bank_microwatts, slack_discount),
     first_off: start,
-    first_row: start / row_size,
-    last_row: start / row_size,
+    first_row,
+    last_row: first_row,
   }
 }
 

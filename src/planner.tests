@@ -8,8 +8,12 @@ import ./record { Kind, Payload, class_of, hour }
 // hour for a fix and six hours for a summary.
 type Bench { planner: Planner, memory: Memory }
 
-fn Bench.new(bank_count: BankCount, wake_microjoules: Price) -> Bench {
-  planner = Planner.new(bank_count, Prices { bank_microwatts: 25, wake_microjoules })
+fn Bench.new(
+  bank_count: BankCount,
+  wake_microjoules: Price,
+  summary_banks: SummaryBanks = 0,
+) -> Bench {
+  planner = Planner.new(bank_count, summary_banks, Prices { bank_microwatts: 25, wake_microjoules })
   Bench { planner, memory: Memory.new(bank_count) }
 }
 
@@ -42,6 +46,32 @@ test "a poor match is better than dropping a record" {
   expect bench.put(0, :summary) == 0 and bench.put(0, :burst, 2048) == 1
   expect bench.put(0, :burst, 2016) == 0
   expect bench.put(0, :burst, 1) is none
+}
+
+test "each kind wakes the lowest bank of its own part, even where sharing would be cheaper" {
+  var bench = Bench(5, 1_000_000, summary_banks: 2)
+  expect bench.put(0, :fix) == 0 and bench.put(0, :summary) == 3 and bench.put(0, :burst) == 0
+  expect bench.put(0, :summary, 2048) == 4 and bench.put(0, :burst, 2016) == 1
+}
+
+test "a record goes in the other part just while its own has no room for it" {
+  (kind, own) = each((Kind.fix, 0), (Kind.burst, 0), (Kind.summary, 1))
+  var bench = Bench(2, 500, summary_banks: 1)
+  expect bench.put(0, kind, 2016) == own
+  expect bench.put(0, kind, 64) == 1 - own
+  expect bench.put(0, kind, 32) == own
+  expect bench.put(0, kind, 2016) is none
+}
+
+test "in the other part too, a record takes the cheapest bank" {
+  var bench = Bench(4, 500, summary_banks: 1)
+  expect bench.put(0, :burst) == 0 and bench.put(0, :fix, 2048) == 1
+  expect bench.put(0, :summary, 2048) == 3
+  expect bench.put(0, :summary) == 0
+
+  bench = Bench(4, 500, summary_banks: 3)
+  expect bench.put(0, :summary) == 1 and bench.put(0, :burst, 2048) == 0
+  expect bench.put(0, :burst) == 2
 }
 
 // Waits and lifetimes run from seconds to years, so that some banks are too far off to be ranked.

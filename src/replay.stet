@@ -17,7 +17,7 @@ pub fn run(log: FieldLog, hardware: Hardware) -> Collars {
   claim not result.is_running()
   claim has_missed_none(result.first_fit, log) and has_missed_none(result.planned, log)
 
-  var pair = Pair.new(hardware.bank_count, hardware.prices, Predictor.new())
+  var pair = Pair.new(hardware.bank_count, hardware.summary_banks, hardware.prices, Predictor.new())
   var collars = Collars.new(Battery.new(hardware.battery_size, hardware.prices))
   repeat(log, edit pair, edit collars)
   collars

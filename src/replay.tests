@@ -16,8 +16,10 @@ fn parse(text: Str) -> FieldLog {
 }
 
 fn any_hardware(battery_size: Int) -> Hardware {
+  bank_count = sim.one_of([1, 2, 3, 9, 17, 64])
   Hardware {
-    bank_count: sim.one_of([1, 2, 3, 9, 17, 64]),
+    bank_count,
+    summary_banks: sim.one_of([0, Sim.below(bank_count)]),
     battery_size,
     prices: Prices {
       bank_microwatts: sim.one_of([0, 1, 15, 16, 25, 400]),
@@ -74,7 +76,7 @@ fn expect_plain_answers(entries: [plain_history.Entry], hardware: Hardware) {
   Prices { bank_microwatts, wake_microjoules } = hardware.prices
   prices = plain_battery.Prices { bank_microwatts, wake_microjoules }
   battery = plain_battery.Battery.new(hardware.battery_size, prices)
-  slow = plain.replay(entries, hardware.bank_count, battery)
+  slow = plain.replay(entries, hardware.bank_count, hardware.summary_banks, battery)
   expect_same_collar(fast.first_fit, slow.first_fit)
   expect_same_collar(fast.planned, slow.planned)
 }
@@ -82,6 +84,12 @@ fn expect_plain_answers(entries: [plain_history.Entry], hardware: Hardware) {
 test "a log of hours, months or years gets the plain simulator's answers" (_: u8) {
   (grid, battery_size) = sim.one_of([(3600, 100), (5 * day, 2600), (100 * day, 100_000)])
   expect_plain_answers(any_entries(grid), any_hardware(battery_size))
+}
+
+test "first fit's outcome is the same however many banks are set aside" (_: u8) {
+  (log, hardware) = (parse(text_of(any_entries(3600))), any_hardware(100))
+  other = Hardware { ..hardware, summary_banks: Sim.below(hardware.bank_count) }
+  expect run(log, hardware).first_fit == run(log, other).first_fit
 }
 
 const usual_prices = Prices { bank_microwatts: 25, wake_microjoules: 500 }

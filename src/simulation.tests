@@ -52,6 +52,7 @@ fn run_plainly(setup: Setup) -> plain.Outcome {
     animal: plain_history.Animal.all[Int(setup.animal)],
     seed: setup.seed,
     bank_count: setup.hardware.bank_count,
+    summary_banks: setup.hardware.summary_banks,
     battery_size: setup.hardware.battery_size,
     prices: plain_battery.Prices { bank_microwatts, wake_microjoules },
   })
@@ -79,9 +80,19 @@ test "a battery that lasts several legs gets the plain simulator's answers" {
   expect_plain_answers(Setup { ..wolf, animal: each(Animal.all), hardware })
 }
 
+test "a divided memory gets the plain simulator's answers, and first fit's don't change" {
+  (bank_count, summary_banks) = each((2, 1), (16, 1), (16, 8), (64, 61), (256, 255))
+  undivided = Setup { ..wolf, hardware: Hardware { ..small, bank_count } }
+  divided = Setup { ..wolf, hardware: Hardware { ..small, bank_count, summary_banks } }
+  expect_plain_answers(divided)
+  expect run(divided).first_fit == run(undivided).first_fit
+}
+
 test "likely setups get the plain simulator's answers" (animal: Animal, seed: Int) {
+  bank_count = sim.one_of([1, 2, 3, 7, 8, 9, 17, 65])
   hardware = Hardware {
-    bank_count: sim.one_of([1, 2, 3, 7, 8, 9, 17, 65]),
+    bank_count,
+    summary_banks: sim.one_of([0, Sim.below(bank_count)]),
     battery_size: 1 + Sim.below(3),
     prices: Prices {
       bank_microwatts: sim.one_of([0, 1, 7, 15, 16, 17, 25, 400]),

@@ -29,6 +29,7 @@ fn run_plainly(setup: Setup) -> plain.Outcome {
     animal: plain_history.Animal.all[Int(setup.animal)],
     seed: setup.seed,
     bank_count: setup.hardware.bank_count,
+    summary_banks: setup.hardware.summary_banks,
     battery_size: setup.hardware.battery_size,
     prices: plain_battery.Prices { bank_microwatts, wake_microjoules },
   })

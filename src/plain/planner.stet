@@ -12,27 +12,33 @@ const slack_discount = 16
 
 pub type Planner {
   prices: Prices,
+  summary_banks: Size,
   predictor: Predictor,
   // For each bank that's on, the latest predicted expiry among the records put there since it woke.
   due: [Seconds; max_banks] = [0; max_banks],
 }
 
-pub fn Planner.new(prices: Prices) -> Planner { Planner { prices, predictor: Predictor.new() } }
+pub fn Planner.new(prices: Prices, summary_banks: Size) -> Planner {
+  Planner { prices, summary_banks, predictor: Predictor.new() }
+}
 
 // Returns the cheapest bank that has room, or the lowest of several, and expects the record to be
-// stored there.
+// stored there. Any bank of the record's own part comes before any of the other.
 pub fn Planner.place(edit self, memory: Memory, record: Record) -> BankId? {
   claim if result is some(id) { memory.banks[id].has_room(record.payload.size) }
   claim (result is none) == every bank in memory.banks { not bank.has_room(record.payload.size) }
 
   now = record.written_at
   lifetime = @predictor.lifetime(record)
-  var best: BankId? = none, best_cost = 0
+  var best: BankId? = none, best_rank = (false, 0)
   for id, bank in memory.banks {
     cost = expected_cost(@prices, bank, @due[id] - now, lifetime)
-    if (best is none or cost < best_cost) and bank.has_room(record.payload.size) {
+    is_set_aside = id >= memory.banks.size - @summary_banks
+    is_in_other_part = is_set_aside != (record.kind == :summary)
+    rank = (is_in_other_part, cost)
+    if (best is none or rank < best_rank) and bank.has_room(record.payload.size) {
       best = id
-      best_cost = cost
+      best_rank = rank
     }
   }
 

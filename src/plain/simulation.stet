@@ -13,6 +13,7 @@ pub data Setup {
   animal: Animal,
   seed: Int,
   bank_count: BankCount,
+  summary_banks: Size,
   battery_size: MilliampHours,
   prices: Prices,
 }
@@ -26,8 +27,9 @@ pub fn run(setup: Setup) -> Outcome {
   claim result.first_fit.battery.capacity == result.planned.battery.capacity
 
   battery = Battery.new(setup.battery_size, setup.prices)
+  planner = Planner.new(setup.prices, setup.summary_banks)
   var first_fit = Collar.new(:first_fit, setup.bank_count, battery)
-  var planned = Collar.new(:planned(Planner.new(setup.prices)), setup.bank_count, battery)
+  var planned = Collar.new(:planned(planner), setup.bank_count, battery)
   var history = History.new(setup.animal, setup.seed)
   while first_fit.is_running or planned.is_running {
     entry = history.next()
@@ -39,10 +41,16 @@ pub fn run(setup: Setup) -> Outcome {
 }
 
 // Repeats a log, which has at least one record, until both batteries are empty.
-pub fn replay(log: [Entry], bank_count: BankCount, battery: Battery) -> Outcome {
+pub fn replay(
+  log: [Entry],
+  bank_count: BankCount,
+  summary_banks: Size,
+  battery: Battery,
+) -> Outcome {
   length = (log[log.size - 1].record.written_at / day + 1) * day
+  planner = Planner.new(battery.prices, summary_banks)
   var first_fit = Collar.new(:first_fit, bank_count, battery)
-  var planned = Collar.new(:planned(Planner.new(battery.prices)), bank_count, battery)
+  var planned = Collar.new(:planned(planner), bank_count, battery)
   var count = 0
   while first_fit.is_running or planned.is_running {
     Entry { record, expires_at } = log[count % log.size]
