@@ -15,6 +15,7 @@ data Options {
   animal: Animal?,                // who wears the collar (wolf by default)
   seed: Int?,                     // which made-up history to use (1 by default)
   banks: BankCount = 64,          // how many 2 KiB banks the memory has
+  summary_banks: Int = 0,         // how many of them the planner sets aside for summaries
   battery: MilliampHours = 2600,  // the battery's capacity, at 3.6 V
   bank_power: Price = 25,         // what a bank draws while it's on
   wake_cost: Price = 500,         // what it takes to wake a bank
@@ -23,10 +24,13 @@ data Options {
 }
   where log is none or animal is none, "--log can't be used with --animal",
     log is none or seed is none, "--log can't be used with --seed",
-    log is none or export is none, "--log can't be used with --export"
+    log is none or export is none, "--log can't be used with --export",
+    0 <= summary_banks < banks,
+    "--summary-banks must be from 0 to one less than the number of banks"
 
 Options is cli.Cli {
   animal as "--animal",
+  summary_banks as "--summary-banks N",
   battery as "--battery MAH",
   bank_power as "--bank-power MICROWATTS",
   wake_cost as "--wake-cost MICROJOULES",
@@ -38,6 +42,7 @@ fn main() -> u8 {
   options = cli.read<Options>("collar") catch e { return cli.report(e) }
   hardware = Hardware {
     bank_count: options.banks,
+    summary_banks: options.summary_banks,
     battery_size: options.battery,
     prices: Prices { bank_microwatts: options.bank_power, wake_microjoules: options.wake_cost },
   }

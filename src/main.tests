@@ -165,3 +165,47 @@ test "the help gives both of a log's options" with scenarios {
     expect help.contains("--log FILE") and help.contains("--export DAYS")
   })
 }
+
+test "the banks that are set aside are the report's third line" with scenarios {
+  with_tool(() => {
+    for (count, banks) in [(1, "1 bank"), (2, "2 banks"), (99, "99 banks")] {
+      run = run_command("--summary-banks {count} --banks 100 --battery 1")
+      expect run.exit_code == 0
+      expect run.stdout.lines()[2..4] == ["The planner sets aside {banks} for summaries.", ""]
+    }
+  })
+}
+
+test "setting no banks aside changes no report, and setting some changes no export" with scenarios {
+  with_tool(() => {
+    expect run_command("--battery 10 --summary-banks 0") == CommandResult { stdout: wolf_report }
+    expect run_command("--export 1 --summary-banks 63") == run_command("--export 1")
+  })
+}
+
+test "from none to all but one of the banks can be set aside" with scenarios {
+  with_tool(() => {
+    why = "--summary-banks must be from 0 to one less than the number of banks (see --help)"
+    for arguments in [
+      "--summary-banks 64",
+      "--summary-banks -1",
+      "--summary-banks 1 --banks 1",
+      "--banks 256 --summary-banks 256",
+      "--summary-banks 64 --export 1",
+      "--summary-banks 64 --log -",
+    ] {
+      expect run_command(arguments) == refused(why)
+    }
+
+    for value in ["two", "1.5", "99999999999999999999", ""] {
+      run = run_command("--summary-banks {value}")
+      expect run.exit_code == 2 and run.stdout == "" and run.stderr.contains("--summary-banks")
+    }
+  })
+}
+
+test "the help gives the option that sets banks aside" with scenarios {
+  with_tool(() => {
+    expect run_command("--help").stdout.contains("--summary-banks N")
+  })
+}

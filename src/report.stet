@@ -16,6 +16,7 @@ pub fn text(subject: Str, hardware: Hardware, outcome: Collars) -> Text {
 
   Collars { first_fit, planned } = outcome
   heading(subject, hardware)
+    + set_aside(hardware.summary_banks)
     + "\n"
     + comparison(outcome)
     + "\n"
@@ -41,6 +42,12 @@ fn heading(subject: Str, hardware: Hardware) -> Text {
     A bank draws {hardware.prices.bank_microwatts} µW while it's on, and takes {hardware.prices.wake_microjoules} µJ to wake.
 
     """
+}
+
+fn set_aside(summary_banks: Size) -> Text {
+  if summary_banks == 0 { return "" }
+
+  "The planner sets aside {counted(summary_banks, "bank")} for summaries.\n"
 }
 
 fn comparison(outcome: Collars) -> Text {
