@@ -63,21 +63,23 @@ pub inline fn Planner.store(
   claim (result is none) == (old memory).is_full(record.payload.blocks())
   claim memory.is_after_offer(old memory, result, record.payload, record.written_at)
 
-  is_divided = @summary_banks > 0
-  belongs_aside = is_divided and record.kind() == :summary
-  if belongs_aside and @store_aside(edit memory, record, lifetime) is some(at) { return at }
-  if @rest.store(edit memory, record, lifetime) is some(at) { return at }
+  if @summary_banks > 0 and record.kind() == :summary {
+    if @store_aside(edit memory, record, lifetime) is some(at) { return at }
+  }
 
-  if is_divided and not belongs_aside { @store_aside(edit memory, record, lifetime) } else { none }
+  if @rest.store(edit memory, 0, record, lifetime) is some(at) { return at }
+
+  if @summary_banks > 0 { @store_aside(edit memory, record, lifetime) } else { none }
 }
 
+// This isn't inlined, so that the hot loop has only one copy of a part's search.
 simd fn Planner.store_aside(
   edit self,
   edit memory: Memory,
   record: Record,
   lifetime: Time,
 ) -> Address? {
-  @aside.store(edit memory, record, lifetime)
+  @aside.store(edit memory, @aside.first_row, record, lifetime)
 }
 
 // Releases a record that has just expired.
@@ -163,9 +165,16 @@ fn bounds_room(room: i32, memory: Memory, bank: BankId) -> Bool {
   room >= 0 and (room >= per_bank or not memory.has_room(bank, Int(room) + 1))
 }
 
-// Stores a record in the part's cheapest bank that has room, or the lowest of several.
-inline fn Part.store(edit self, edit memory: Memory, record: Record, lifetime: Time) -> Address? {
-  proved require @is_current(memory)
+// Stores a record in the part's cheapest bank that has room, or the lowest of several. The caller
+// passes the part's first row, so that a search from row 0 is compiled with that as a constant.
+inline fn Part.store(
+  edit self,
+  edit memory: Memory,
+  first_row: Row,
+  record: Record,
+  lifetime: Time,
+) -> Address? {
+  proved require @is_current(memory) and first_row == @first_row
   claim @is_current(memory)
 
   claim (result is none) == @is_full(old memory, record.payload.blocks())
@@ -182,7 +191,7 @@ inline fn Part.store(edit self, edit memory: Memory, record: Record, lifetime: T
     invariant memory == old memory and @is_current(memory)
 
     bid = if RankedLifetime.of(lifetime) is some(ranked) {
-      @least_bid(record.written_at, ranked, count)
+      @least_bid(first_row, record.written_at, ranked, count)
     } else {
       unranked << 8
     }
@@ -275,11 +284,18 @@ spec fn Part.is_bid(self, bid: u32, count: Count) -> Bool {
 }
 
 // Returns the least bid among the banks that are on and may have room.
-inline fn Part.least_bid(self, now: Time, lifetime: RankedLifetime, count: Count) -> u32 {
+inline fn Part.least_bid(
+  self,
+  first_row: Row,
+  now: Time,
+  lifetime: RankedLifetime,
+  count: Count,
+) -> u32 {
+  proved require first_row == @first_row
   claim @is_bid(result, count)
 
-  var least = @bids(@first_row, now, lifetime, count), row = @last_row
-  while row > @first_row {
+  var least = @bids(first_row, now, lifetime, count), row = @last_row
+  while row > first_row {
     invariant every lane in 0..row_size {
       if least[lane] == no_bid {
         @room[@first_row * row_size + lane] < count

@@ -99,7 +99,7 @@ test "bids choose the bank that full prices would, wherever the part lies" (_: u
     record = Record { written_at: now, payload, class: u8(Sim.below(3)) }
     lifetime = predictor.lifetime(record.class)
     cheapest = part.cheapest(memory, record, lifetime)
-    placed = part.store(edit memory, record, lifetime)
+    placed = part.store(edit memory, start / row_size, record, lifetime)
     expect placed.map(bank_of) == cheapest
     if placed is some(address) { live.push((address, record)) }
 
