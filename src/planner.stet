@@ -42,7 +42,7 @@ pub fn Planner.new(bank_count: BankCount, summary_banks: SummaryBanks, prices: P
 // Whether all that the planner remembers about the banks is true of this memory.
 pub fn Planner.is_current(self, memory: Memory) -> Bool {
   boundary = memory.bank_count - @summary_banks
-  (@rest.start, @rest.end) == (0, boundary)
+  (@rest.start, @rest.first_row, @rest.end) == (0, 0, boundary)
     and (@aside.start, @aside.end) == (boundary, memory.bank_count)
     and @rest.is_current(memory)
     and @aside.is_current(memory)
@@ -79,6 +79,8 @@ simd fn Planner.store_aside(
   record: Record,
   lifetime: Time,
 ) -> Address? {
+  proved require @is_current(memory)
+
   @aside.store(edit memory, @aside.first_row, record, lifetime)
 }
 
@@ -358,6 +360,7 @@ inline fn Part.bids(
 // Prices each of the part's banks in full, as is needed only when days of mismatch are the best on
 // offer.
 fn Part.cheapest(self, memory: Memory, record: Record, lifetime: Time) -> BankId? {
+  proved require @end <= memory.bank_count
   claim (result is none) == @is_full(memory, record.payload.blocks())
 
   // Banks that are off all cost the same, so it wakes only the lowest.
