@@ -134,6 +134,7 @@ pub fn Pair.new(
 ) -> Pair {
   claim result.now == 0 and result.first_fit_book.offers == [] and result.planned_book.offers == []
   claim result.planned.bank_count == bank_count and result.first_predictor == predictor
+  claim result.planner.summary_banks == summary_banks
 
   var written = List<Entry>()
   written.reserve(memory.usual_addresses(bank_count))
@@ -262,6 +263,11 @@ pub inline fn Pair.write(edit self, entry: Entry) -> Stored {
     (old @first_fit).is_full_below(bank_of(address), entry.record.payload.blocks())
   }
 
+  // The planner keeps a record to its own part of memory, if that has room.
+  claim if @planned_book.offers.last()?.address is some(address) {
+    (old @planner).allows(old @planned, entry.record, bank_of(address))
+  }
+
   // A write turns on one more bank for each wake.
   claim @first_fit.banks_on - @first_fit.meter.wakes
     == old (@first_fit.banks_on - @first_fit.meter.wakes)
@@ -322,6 +328,17 @@ spec fn places_like(a: Pair, b: Pair) -> Bool {
     and identical(a.predictor, b.predictor)
 }
 
+// What a write does to first fit's memory depends on nothing of the planner's, such as the banks
+// that it sets aside.
+pub proof fn first_fit_ignores_planner(a: Pair, b: Pair, entry: Entry) {
+  require identical(a.first_fit, b.first_fit)
+  require a.now <= entry.record.written_at, a.outlasts(entry.record.written_at)
+  require b.now <= entry.record.written_at, b.outlasts(entry.record.written_at)
+  claim if after_write(a, entry) returns x and after_write(b, entry) returns y {
+    identical(x.first_fit, y.first_fit)
+  }
+}
+
 // Returns where first fit put a record, or `nowhere`.
 inline fn offer_first_fit(edit memory: Memory, edit book: ProofOnly<Logbook>, entry: Entry) -> Int {
   proved require book.is_ready_for(entry, memory)
@@ -351,6 +368,9 @@ inline fn offer_planned(
   proved require book.is_ready_for(entry, memory) and planner.is_current(memory)
   claim is_after_offer(memory, book, old memory, old book, entry, result)
     and planner.is_current(memory)
+  claim if result is some(address) {
+    (old planner).allows(old memory, entry.record, bank_of(address))
+  }
 
   address = planner.store(edit memory, entry.record, lifetime)
   if address is none { memory.drop(entry.record.payload) }

@@ -48,6 +48,19 @@ pub fn Planner.is_current(self, memory: Memory) -> Bool {
     and @aside.is_current(memory)
 }
 
+// Whether a bank is in the part of memory that's meant for a record's kind.
+spec fn Planner.is_meant_for(self, memory: Memory, record: Record, bank: BankId) -> Bool {
+  is_set_aside = bank >= memory.bank_count - @summary_banks
+  @summary_banks == 0 or is_set_aside == (record.kind() == :summary)
+}
+
+// Whether a bank is meant for a record, or else none that is has room for it.
+pub spec fn Planner.allows(self, memory: Memory, record: Record, bank: BankId) -> Bool {
+  @is_meant_for(memory, record, bank) or every own in 0..memory.bank_count {
+    if @is_meant_for(memory, record, own) { not memory.has_room(own, record.payload.blocks()) }
+  }
+}
+
 // Stores a record in its own part, or if that has no room, in the other rather than dropping it.
 // The lifetime is a prediction, and may be wrong by any amount.
 pub inline fn Planner.store(
@@ -62,6 +75,9 @@ pub inline fn Planner.store(
   // It drops a record only when no bank has room, and does nothing else to memory but store it.
   claim (result is none) == (old memory).is_full(record.payload.blocks())
   claim memory.is_after_offer(old memory, result, record.payload, record.written_at)
+
+  // A record leaves its own part only when that has no room for it.
+  claim if result is some(address) { (old self).allows(old memory, record, bank_of(address)) }
 
   if @summary_banks > 0 and record.kind() == :summary {
     if @store_aside(edit memory, record, lifetime) is some(at) { return at }
