@@ -28,6 +28,16 @@ grep -q '^Loss: ' caribou
 grep -q '^Warning: ' bear
 [ "$(cell bear 'Records dropped' 2)" -gt 0 ]
 
+# Setting banks aside changes none of first fit's figures. Even if it leaves just one bank for fixes
+# and bursts, none is dropped while memory has room.
+first_fit() { awk '/^Battery life/, /predicting/ { print $(NF - 1) }' "$1"; }
+first_fit wolf > undivided
+for banks in 1 32 63; do
+  timeout 60 "$PROGRAM" --summary-banks $banks > divided
+  first_fit divided | diff undivided -
+  [ "$(cell divided 'Records dropped' 2)" -eq 0 ]
+done
+
 # The largest battery, memory and prices overflow nothing.
 "$PROGRAM" --battery 100000 --banks 256 --bank-power 1000000000 --wake-cost 1000000000 > dearest
 grep -q '^Battery life' dearest

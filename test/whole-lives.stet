@@ -9,18 +9,21 @@ import /src/plain/history as plain_history
 import /src/plain/simulation as plain
 import /src/simulation { Hardware, Setup }
 
-// The animal, the seed, the banks, the battery, a bank's power and a wake's cost.
-const lives: List<(Animal, Int, Int, Int, Int, Int)> = [
-  (:wolf, 2, 64, 2600, 25, 20_000),
-  (:wolf, -7, 9, 1500, 15, 0),
-  (:wolf, 1_000_003, 33, 1000, 0, 1_000_000),
-  (:wolf, 11, 256, 5000, 400, 1),
-  (:bear, 3, 8, 2000, 16, 500),
-  (:bear, 42, 65, 2600, 7, 77),
-  (:bear, 5, 1, 1000, 1, 500),
-  (:caribou, 4, 3, 2600, 17, 20_000),
-  (:caribou, 99, 16, 1500, 0, 0),
-  (:caribou, 6, 64, 20_000, 5000, 1_000_000),
+// The animal, the seed, the banks, those set aside, the battery, a bank's power and a wake's cost.
+const lives: List<(Animal, Int, Int, Int, Int, Int, Int)> = [
+  (:wolf, 2, 64, 0, 2600, 25, 20_000),
+  (:wolf, -7, 9, 0, 1500, 15, 0),
+  (:wolf, 1_000_003, 33, 0, 1000, 0, 1_000_000),
+  (:wolf, 11, 256, 0, 5000, 400, 1),
+  (:bear, 3, 8, 0, 2000, 16, 500),
+  (:bear, 42, 65, 0, 2600, 7, 77),
+  (:bear, 5, 1, 0, 1000, 1, 500),
+  (:caribou, 4, 3, 0, 2600, 17, 20_000),
+  (:caribou, 99, 16, 0, 1500, 0, 0),
+  (:caribou, 6, 64, 0, 20_000, 5000, 1_000_000),
+  (:wolf, 8, 64, 2, 1000, 25, 500),
+  (:bear, 9, 12, 5, 1000, 7, 20_000),
+  (:caribou, 10, 67, 66, 1000, 25, 500),
 ]
 
 fn run_plainly(setup: Setup) -> plain.Outcome {
@@ -44,9 +47,12 @@ fn is_same(fast: Collar, slow: plain_collar.Collar) -> Bool {
 
 fn main() -> u8 {
   var exit_code: u8 = 0
-  for (animal, seed, bank_count, battery_size, bank_microwatts, wake_microjoules) in lives {
+  for life in lives {
+    (animal, seed, bank_count, summary_banks, battery_size, bank_microwatts, wake_microjoules) =
+      life
     prices = Prices { bank_microwatts, wake_microjoules }
-    setup = Setup { animal, seed, hardware: Hardware { bank_count, battery_size, prices } }
+    hardware = Hardware { bank_count, summary_banks, battery_size, prices }
+    setup = Setup { animal, seed, hardware }
     slow = run_plainly(setup)
     for cores in [1, 2, 4, 16] {
       fast = simulation.run(setup, cores)
