@@ -41,6 +41,23 @@ warning follows it, and then the share of its records that each collar dropped:
 
 `--help` lists the options for the animal, seed, banks, battery, prices and logs.
 
+## Setting banks aside for summaries
+`--summary-banks N` divides the planner's memory in two. Summaries go in the N highest-numbered
+banks, and fixes and bursts go in the rest. N is from 0 to one less than the number of banks, and
+the default, 0, leaves memory undivided. Any other value is refused, with exit code 2.
+
+    tmp/collar --summary-banks 2    # the wolf's gain falls from 117 days to 89
+
+Within a part, the planner chooses as usual, so a record may wake a bank of its own part where
+sharing one in the other would have been cheaper. **If its own part has no room, a record goes in
+the other,** since one is dropped only when no bank has room. So the smaller a part is, the more the
+kinds mix.
+
+It works with an animal or a log, and a life takes about as long to simulate. First fit ignores it,
+and so does an export. Unless N is 0, the report has a third line:
+
+    The planner sets aside 2 banks for summaries.
+
 ## Replaying a log
 `--log FILE` takes the history from a collar's own log, or from standard input if FILE is `-`. It
 can't be used with `--animal`, `--seed` or `--export`.
@@ -132,6 +149,8 @@ records may still be live when it ends.
   finds no room changes nothing. The planner can do nothing else to memory.
 - A record is dropped only when no bank has a long enough run of free blocks. First fit takes the
   lowest bank that has one.
+- With banks set aside, the planner puts a record outside its own part only when no bank of that
+  part has room for it.
 
 What's read back is the word that stands for a record's bytes. That different contents have
 different words is only tested.
@@ -158,6 +177,8 @@ tested.
 **Fairness** (src/pair.stet, src/leg.stet and src/report.stet)
 - Both collars have the same number of banks, and are offered the same records.
 - A write makes no use of when its record, or any live one, will expire.
+- What a write does to first fit's memory depends on nothing of the planner's, such as the banks
+  that it sets aside.
 - A leg that was run on a guess stands only if running it again from the true predictor would give
   the same tallies and the same end.
 - The report ends with a verdict that begins with Gain, Loss or Tie, as the two lives compare. A
@@ -165,7 +186,8 @@ tested.
   A share is `none` just when that collar dropped nothing, and is never `0.00%`.
 
 That the relay keeps only legs that stand, and that no placement depends on an expiry that's yet to
-come through what happens between writes, are only tested.
+come through what happens between writes, are only tested. So is that first fit's figures for a
+whole life are the same whatever is set aside.
 
 **Replays** (src/replay.stet and src/field_log.stet)
 - A log that's accepted has at least one record, and they're in order of time.
@@ -189,16 +211,18 @@ batteries' sums and prices. No proof ties it to the command.
 ## What's only tested
 Besides what's named above:
 - That the command gives the plain simulator's answers, on any number of cores and in whatever order
-  they finish. test/comparison.sh has nine whole battery lives, and test/whole-lives.stet has ten
-  more, on other seeds and prices. test/full-size.sh has the longest, of 117 years, and
-  test/reports.sh has eight reports in full.
+  they finish. test/comparison.sh has nine whole battery lives, and test/whole-lives.stet has
+  thirteen more, on other seeds and prices, and three of them with banks set aside.
+  test/full-size.sh has the longest, of 117 years. test/reports.sh has eight reports in full, and
+  test/summary-banks.sh has five.
 - That a replay gives the plain simulator's answers too. test/replays.sh has five reports in full,
   and test/large-logs.sh has three replays of millions of records.
 - What an export holds, and that replaying one that outlasts both batteries gives the animal's own
   report.
-- That the animal, seed, log, banks, battery and prices are those on the command line.
+- That the animal, seed, log, banks, banks set aside, battery and prices are those on the command
+  line.
 - That every byte of a record would last until it expires, on a model of the banks' bytes.
 - The history, and that a leg is given its records and no others.
-- The predictor's first guesses, and that the planner picks the cheapest bank.
+- The predictor's first guesses, and that the planner picks the cheapest bank of a part.
 - The report's figures, including how a share is rounded, and that the rest of a loss's sentence is
   worded just as a gain's is.
