@@ -135,77 +135,74 @@ part of the command, but the tests hold the command to its answers. src/logbook.
 src/lessons.stet and src/proofs are only for proofs.
 
 ## What's proved
-These hold of the command, for both collars and whatever was predicted. Like any claim, they're
-about the calls that return: that a run ends, and doesn't panic, is only tested. They hold
-for any log that's accepted, too. A replay counts as one leg that's paid for by steps, except that
-records may still be live when it ends.
+These rules hold for both collars, with any animal or accepted log, however wrong a prediction was.
+They share three limits:
 
-**Memory** (src/pair.stet and src/memory.stet)
-- A record that's been stored and hasn't expired reads back as it was written, from a bank that's
-  on. None is released before its time, or is still there for a write at or after that time. None
-  outlives its leg.
+- **The report's figures, including the days gained, are only tested.**
+- An animal's life is simulated in *legs* of a few days, each ending with both memories empty. The
+  proofs cover one leg at a time. Joining the legs is only tested: that each is paid for once and in
+  order, starts with what the last one's predictor learned, and is run again if its guess was wrong.
+  A log's whole replay counts as one leg, though it may end with records still live.
+- That a run finishes, and doesn't crash, is only tested.
+
+**Memory** (src/pair.stet, src/memory.stet and src/planner.stet)
+- Until it expires, a stored record reads back as it was written, from a bank that's on.
+- A record is released when it expires, before any write of that second. None of an animal's records
+  is still live when its leg ends.
 - Memory holds nothing but live records, and a bank is on exactly when it holds one.
-- No two live records share a byte. A store or a release changes no other address, and a store that
-  finds no room changes nothing. The planner can do nothing else to memory.
-- A record is dropped only when no bank has a long enough run of free blocks. First fit takes the
-  lowest bank that has one.
+- No two live records share a byte. Storing, dropping or releasing a record disturbs no other.
+- A record is dropped only when no bank has enough free blocks in a row. First fit takes the lowest
+  bank that has.
 - With banks set aside, the planner puts a record outside its own part only when no bank of that
-  part has room for it.
+  part has room for it. Telling a record's kind, and so which part is its own, is only tested.
 
-What's read back is the word that stands for a record's bytes. That different contents have
-different words is only tested.
+In place of a record's bytes, a bank holds one number that stands for them, and that's what is read
+back. That different contents have different numbers is only tested.
 
 **Energy** (src/logbook.stet, src/collar.stet and src/battery.stet)
-- In each leg, both collars pay by one rule: for a bank in each second that a record needs it, for a
-  wake when a record goes in a bank that none needed, and for the blocks that were written. The
-  planner also pays for a prediction for each record that it stored. That holds whether a leg is
-  paid for at once or by steps.
-- The two batteries have the same prices and capacity. Each has lost exactly the price of the usage
-  recorded for it, and refuses a charge only when it can't pay.
+- Both collars pay by one rule: for each second that a bank holds a live record, for a wake whenever
+  a record goes in an empty bank, and for each block written. The planner also pays for a prediction
+  for each record that it stored.
+- The two batteries have the same prices and capacity. Each has lost exactly the price of what it
+  was charged for, and refuses a charge only when it can't pay.
 
-That the legs are paid for once each and in order, and that a collar stops only when its battery
-refuses, are only tested.
+That a collar stops only when its battery refuses a charge is only tested.
 
 **Learning** (src/lessons.stet, src/proofs/pair_lessons.stet and src/leg.stet)
-- At each write, and at the end of a leg that's paid for at once, the predictor has learned from
-  just those records of the leg that the planner stored and that have expired by then. It took them
-  by expiry, and oldest first where they tie, wherever they lay.
+- At each write, the predictor has learned from every record of the leg that the planner stored and
+  that has expired, and from no other of the leg's. It took them in order of expiry, and oldest
+  first where they tie, wherever they lay.
 
-How far a lesson moves an estimate, and that one leg's predictor is handed to the next, are only
-tested.
+How a lesson changes a prediction is only tested.
 
 **Fairness** (src/pair.stet, src/leg.stet and src/report.stet)
 - Both collars have the same number of banks, and are offered the same records.
-- A write makes no use of when its record, or any live one, will expire.
-- What a write does to first fit's memory depends on nothing of the planner's, such as the banks
-  that it sets aside.
-- A leg that was run on a guess stands only if running it again from the true predictor would give
-  the same tallies and the same end.
-- The report ends with a verdict that begins with Gain, Loss or Tie, as the two lives compare. A
-  warning follows if either collar dropped a record, and then a line with each collar's own share.
-  A share is `none` just when that collar dropped nothing, and is never `0.00%`.
-
-That the relay keeps only legs that stand, and that no placement depends on an expiry that's yet to
-come through what happens between writes, are only tested. So is that first fit's figures for a
-whole life are the same whatever is set aside.
+- Placing a record makes no use of when it, or any live record, will expire. That this knowledge
+  can't leak to an allocator between writes is only tested.
+- Where first fit puts a record depends on nothing of the planner's, such as the banks set aside.
+  That its figures for a whole life are the same whatever is set aside is only tested.
+- A leg that was run on a guess at the predictor passes its check only if the true predictor would
+  have given the same result.
+- The verdict begins with Gain, Loss or Tie, as the two lives compare. If either collar dropped a
+  record, a warning follows, and then each collar's share dropped. A share is `none` just when that
+  collar dropped nothing, and is never `0.00%`.
 
 **Replays** (src/replay.stet and src/field_log.stet)
 - A log that's accepted has at least one record, and they're in order of time.
 - Until it stops, each collar is offered every record of the log exactly once in each repeat, in
-  order and with both times moved to that repeat, and no other. It counts as stored or dropped each
-  one that's due before its last second, and none that's due after it.
+  order and with both times moved to that repeat, and no other. Each record that's due before the
+  second that it stops counts as stored or dropped, and none that's due after.
 - One predictor learns from all of the repeats, and a replay ends only when both collars have
   stopped.
 
-That the records are those that the log's text gives, and that just the bad logs are refused, are
-only tested.
+That a log's text is read correctly, and that just the bad logs are refused, are only tested.
 
-The plain simulator has its own proofs of the rules about memory, on real bytes, and of the
-batteries' sums and prices. No proof ties it to the command.
+The plain simulator has its own proofs that live records read back and never overlap, on real bytes,
+and of the batteries' sums and prices. No proof ties it to the command.
 
 ## What's checked on every run
-- As a record expires, its word is compared with what was written, and all of its blocks must still
-  be marked as used. A bank's contents really are wiped when it powers down.
+- As a record expires, the number that stands for its bytes is compared with what was written, and
+  all of its blocks must still be marked as used. A bank really is wiped when it powers down.
 - Records come in order of time, and a leg that's paid for at once ends with every bank off.
 
 ## What's only tested
@@ -224,5 +221,5 @@ Besides what's named above:
 - That every byte of a record would last until it expires, on a model of the banks' bytes.
 - The history, and that a leg is given its records and no others.
 - The predictor's first guesses, and that the planner picks the cheapest bank of a part.
-- The report's figures, including how a share is rounded, and that the rest of a loss's sentence is
-  worded just as a gain's is.
+- How a share is worked out and rounded, and that the rest of a loss's sentence is worded just as a
+  gain's is.
