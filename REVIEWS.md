@@ -38,3 +38,48 @@ All of these follow README.md or NOTES.md, but could mislead or hold up a design
    second, each lasting 30 seconds, is 864,000 lines. It repeats to 695 million records, and took 86
    seconds. That's no slower per record than any other log, but README.md gives times only for a
    few million.
+
+## 2027-01-07, of fae0f0d
+**No bug was found,** but README.md's account of the predictor is wrong for some ordinary logs
+(1, below). This review looked where the one above didn't.
+
+### What was tried
+- A new simulator in C agreed on the life, counts, peak, wakes and banks' energy for 4,000 sparse
+  logs on the largest battery. In 3,851 of them a life passed 2^31 seconds (68 years). Their times
+  ran to 100000000, and their lifetimes lay around the limits of the planner's 32-bit ranks. Its
+  planner follows src/plain's formulas.
+- The build from before `--summary-banks` (89f7910) gave the same reports, byte for byte, for 48
+  animals' lives and 18 replays. Today's was typically about 4% slower, on a noisy machine.
+- SIGINT, SIGTERM and SIGHUP during a life, a read, a replay or an export end it at once, with no
+  partial report. Stopping and continuing it, non-blocking pipes, a reader that waited 130 seconds,
+  one CPU, an empty environment and valgrind's processor changed no output. Closed streams and a
+  limit on file size give the documented exit codes.
+- Options were repeated, left without values, and given signs, the extreme seeds and bytes that
+  aren't UTF-8. A log with CRLF was read at 40 alignments, and one written out twice gave the same
+  figures as once. An export cut inside its last record was refused.
+
+### For the owner to decide
+1. **The predictor doesn't follow the median when many records wait for one upload,** though
+   README.md says that it does. Here a fix every 5 minutes waits for midnight, and a burst every 20
+   seconds lasts half an hour:
+
+       awk 'BEGIN { print "written,kind,activity,bytes,expires"
+         for (t = 0; t < 86400; t += 20) {
+           if (t % 300 == 0) print t ",fix,roaming,24,86400"
+           print t ",burst,roaming,200," t + 1800 } }' | tmp/main --log -
+
+   The fixes' median lifetime is 12 hours, but they're predicted to last 30 minutes, for the
+   collar's whole life, and 98% outlive that. The report gives a loss of 47.16 days. With a true
+   median of the expired records, the new simulator gives a loss of 2.07. It can flatter the
+   planner too: with a fix every 2 minutes, and a burst each minute that lasts 10, a gain of 1.67
+   days would be a loss of 26.15. The three animals' lives move by under 5 days on the defaults.
+
+   This isn't called a bug, since an earlier ticket (15cae9f) asked for oldest first, and said that
+   a lesson's step mustn't change. But in that order an upload's last lessons are its shortest
+   lifetimes, and the estimate ends near those. Should the predictor change, and nearly every report
+   with it, or should README.md say so?
+2. **Setting banks aside can double a replay's time,** where the ticket and README.md say "about as
+   long". It took an extreme log: 30 days of nothing but 100-byte summaries, one every 20 seconds,
+   all expiring at the end, so that 97% are dropped. With `--banks 256 --bank-power 2` that takes
+   about 2.5 seconds, and with `--summary-banks 255` too, about 5. Logs of mixed kinds were at most
+   a quarter slower. Is that near enough?
