@@ -115,6 +115,14 @@ test "replaying an export gives the animal's report, apart from the first line" 
   })
 }
 
+test "a log that starts on day 300 has a warning that each repeat idles" with scenarios {
+  with_tool(() => {
+    log = "{header}25920000,fix,resting,24,25921800\n26006399,fix,resting,24,26008200\n"
+    expect run_command("--log -", input: log).stdout
+      .ends_with("\nWarning: nothing is written for 300.00 days between one repeat and the next.\n")
+  })
+}
+
 fn refused(why: Str) -> CommandResult { CommandResult { exit_code: 2, stderr: "collar: {why}\n" } }
 
 test "a log can't go with a made-up history's options, even at their defaults" with scenarios {

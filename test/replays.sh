@@ -59,6 +59,7 @@ Energy (joules)
   predicting                   0.0      0.0
 
 Tie: both batteries last equally long.
+Warning: nothing is written for 1.00 days between one repeat and the next.
 END
 
 # A spreadsheet's log, with a byte order mark, CRLF, an empty line and no last newline.
@@ -89,6 +90,7 @@ Energy (joules)
   predicting                   0.0      0.0
 
 Gain: the planner's battery lasts 0.95 days more than first fit's (+0.5%).
+Warning: nothing is written for 1.00 days between one repeat and the next.
 Warning: memory ran out. Dropped records cost no energy, so the comparison may be unfair.
 First fit dropped 28.61% of its records, and the planner 27.71%.
 END
@@ -120,6 +122,7 @@ Energy (joules)
   predicting                   0.0       0.0
 
 Loss: the planner's battery lasts 1789.90 days less than first fit's (-31.9%).
+Warning: nothing is written for 3.00 days between one repeat and the next.
 END
 
 # The latest times that a log can have, repeated for the longest life.

@@ -29,6 +29,7 @@ Energy (joules)
   predicting                   0.0      0.0
 
 Loss: the planner's battery lasts 1.62 days less than first fit's (-0.1%).
+Warning: nothing is written for 1.00 days between one repeat and the next.
 END
 
 # With 0, one bank takes both.
@@ -52,6 +53,7 @@ Energy (joules)
   predicting                   0.0      0.0
 
 Loss: the planner's battery lasts 31 seconds less than first fit's.
+Warning: nothing is written for 1.00 days between one repeat and the next.
 END
 
 # More banks may be set aside than the default number, even before --banks is given.
