@@ -1,3 +1,4 @@
+import sim
 import server/scenarios { CommandResult, run_command, write_file }
 
 fn with_tool(scene: fn()) { scenarios.run(main, autostart: false, scene) }
@@ -120,6 +121,32 @@ test "a log that starts on day 300 has a warning that each repeat idles" with sc
     log = "{header}25920000,fix,resting,24,25921800\n26006399,fix,resting,24,26008200\n"
     expect run_command("--log -", input: log).stdout
       .ends_with("\nWarning: nothing is written for 300.00 days between one repeat and the next.\n")
+  })
+}
+
+// The lines that follow a report's verdict.
+fn warnings(report: Str) -> List<Str> {
+  lines = report.lines()
+  verdict = lines.find_last_where(line => line.is_empty()) else panic("a blank line comes first")
+  copy lines[verdict + 2..]
+}
+
+test "a warning gives the wait between repeats, just if it's over a tenth" (_: u8) with scenarios {
+  // The wait falls on the limit, beside it or anywhere, and on either side of a midnight.
+  length = sim.one_of([1, 2, 10, 30, 1157]) * 86_400
+  wait = sim.one_of([1, length / 10, length / 10 + 1, length, 1 + Sim.below(length)])
+  last = length - 1 - Sim.below(min(wait, 86_400))
+  first = last + wait - length
+  var log = copy header
+  for written in [first, first + Sim.below(last - first + 1), last] {
+    log.add("{written},fix,resting,24,{written + sim.one_of([1, 35_000])}\n")
+  }
+
+  days = (F64(wait) / 86_400.0).to_fixed(2)
+  warning = "Warning: nothing is written for {days} days between one repeat and the next."
+  with_tool(() => {
+    report = run_command("--log - --battery {sim.one_of([1, 2600])}", input: log).stdout
+    expect warnings(report) == if wait > length / 10 { [warning[..]] } else { [] }
   })
 }
 
