@@ -50,6 +50,7 @@
 - A gap of under 0.01 days is given in seconds, and one of under 0.1% has no percentage.
 - A gain, a loss and a tie all exit with 0. A bad option or a refused log exits with 2, and a report
   or an export that can't be written with 1, even if that's because a pipe was closed.
+- A pause is compared with a tenth of the log's length in seconds, before it's rounded to be shown.
 - A log is read to its end before any of it is replayed, so a bad line is refused wherever it is.
 - Empty lines may come before a log's header too. A line of only spaces or commas isn't empty.
 - A number in a log may have leading zeros.

@@ -83,10 +83,28 @@ A log that can't be read, has no records or has any bad line is refused, with ex
 **A log repeats** until both batteries are empty. Its length in days is its last `written` divided
 by 86400, rounded down, plus one, and each repeat moves both times of every record later by that
 length. Nothing is reset in between. The predictor keeps what it has learned, and a record that
-outlasts its repeat stays until its own expiry, beside its later copies. Only the report's first
-line differs:
+outlasts its repeat stays until its own expiry, beside its later copies. The report's first line
+names the log:
 
     A collar replaying 126,106 records from 30 days, with 64 banks of 2 KiB and a 2600 mAh battery.
+
+**Idle time repeats too.** A log's *pause* is the seconds from its last `written` to the first
+`written` of the next repeat. If that's more than a tenth of the log's length, a warning follows the
+verdict, even if the batteries die before the pause ends:
+
+    Warning: nothing is written for 300.00 days between one repeat and the next.
+
+Gaps between a log's own records don't count, so they get no warning however long they are.
+
+To cut a log so that it has no long pause, keep a whole number of days, and take the second that
+they start from both times of every record. Stop just short of the last day's end, since a record
+written on that second adds a day. This keeps the 30 days from day 300, which gain 123.93 days. Left
+at their own times, they would show a gain of 20.12.
+
+    tmp/collar --export 330 > wolf.csv
+    awk -F, -v OFS=, -v from=$((300 * 86400)) -v to=$((330 * 86400)) \
+      'NR == 1 { print } NR > 1 && $1 >= from && $1 < to { $1 -= from; $5 -= from; print }' \
+      wolf.csv | tmp/collar --log -
 
 **`--export DAYS`**, from 1 to 1000, prints the animal's first days as a log, in place of the
 report. Each record has its true expiry, even if that's later. Replaying an export that outlasts

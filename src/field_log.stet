@@ -13,6 +13,11 @@ pub type FieldLog { pub readonly entries: List<Entry> }
 // How long one repeat takes.
 pub fn FieldLog.days(self) -> Size { Int(@entries[@entries.size - 1].record.written_at) / day + 1 }
 
+// The time from one repeat's last write to the next repeat's first.
+pub fn FieldLog.pause(self) -> Seconds {
+  @days() * day + @entries[0].record.written_at - @entries[@entries.size - 1].record.written_at
+}
+
 pub table Problem | message: LogLine {
   bad_header      | "the header must be written,kind,activity,bytes,expires"
   bad_field_count | "a record must have five fields"

@@ -31,6 +31,7 @@ fn parse(text: [u8]) -> FieldLog {
 test "an export is accepted, and has the same records when it's read" (animal: Animal, seed: Int) {
   text = exported(animal, seed, 1)
   log = parse(text)
+  expect log.pause() <= 15 * 60  // A warning of a pause would spoil the animal's own report.
   expect log.days() == 1 and "{header}\n" + log.entries.map(line_of).join("") == text
 }
 

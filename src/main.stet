@@ -54,7 +54,7 @@ fn main() -> u8 {
 
   setup = Setup { animal, seed, hardware }
   outcome = simulation.run(setup, cores.count())
-  print_report(report.text(report.animal_subject(setup), hardware, outcome))
+  print_report(report.text(report.animal_source(setup), hardware, outcome))
 }
 
 // Reads standard input if there's no path.
@@ -74,7 +74,7 @@ fn print_replay(path: Path?, hardware: Hardware) -> u8 {
     }
   }
 
-  print_report(report.text(report.log_subject(log), hardware, replay.run(log, hardware)))
+  print_report(report.text(report.log_source(log), hardware, replay.run(log, hardware)))
 }
 
 fn print_report(text: Str) -> u8 {

@@ -101,6 +101,16 @@ spec fn has_missed_none(collar: Collar, log: FieldLog) -> Bool {
   (seen == 0 or time_of(log, seen - 1) <= life) and life <= time_of(log, seen)
 }
 
+// A log's pause is just how long the collars wait for the first record of any later repeat.
+pub proof fn waits_for_the_pause(log: FieldLog, repeats: Int) {
+  require repeats >= 1
+  claim time_of(log, repeats * log.entries.size) - time_of(log, repeats * log.entries.size - 1)
+    == log.pause()
+
+  finds_turn(log.entries.size, repeats, 0)
+  finds_turn(log.entries.size, repeats - 1, log.entries.size - 1)
+}
+
 spec fn is_unused(collar: Collar) -> Bool {
   collar.is_running and collar.stored + collar.dropped == 0 and collar.battery.usage.seconds == 0
 }

@@ -6,29 +6,46 @@ import ./field_log { FieldLog }
 import ./record { Seconds, day }
 import ./simulation { Hardware, Setup }
 
-// The subject begins the first line, and says where the records came from.
-pub fn text(subject: Str, hardware: Hardware, outcome: Collars) -> Text {
+// What a report says of where its records came from. The subject begins the first line, and any
+// warning follows the verdict.
+pub data Source { subject: Text, warning: Text = "" }
+
+pub fn text(source: Source, hardware: Hardware, outcome: Collars) -> Text {
   claim result.ends_with(
     verdict(outcome.first_fit.battery.usage.seconds, outcome.planned.battery.usage.seconds)
+      + source.warning
       + drop_warning(outcome.first_fit.dropped, outcome.planned.dropped)
       + drop_shares(outcome.first_fit, outcome.planned)
   )
 
   Collars { first_fit, planned } = outcome
-  heading(subject, hardware)
+  heading(source.subject, hardware)
     + set_aside(hardware.summary_banks)
     + "\n"
     + comparison(outcome)
     + "\n"
     + verdict(first_fit.battery.usage.seconds, planned.battery.usage.seconds)
+    + source.warning
     + drop_warning(first_fit.dropped, planned.dropped)
     + drop_shares(first_fit, planned)
 }
 
-pub fn animal_subject(setup: Setup) -> Text { "A {setup.animal}'s collar (seed {setup.seed})" }
+pub fn animal_source(setup: Setup) -> Source {
+  Source { subject: "A {setup.animal}'s collar (seed {setup.seed})" }
+}
 
-pub fn log_subject(log: FieldLog) -> Text {
-  "A collar replaying {counted(log.entries.size, "record")} from {counted(log.days(), "day")}"
+pub fn log_source(log: FieldLog) -> Source {
+  claim if log.pause() > log.days() * 8640 {
+    result.warning.starts_with("Warning: nothing is written for ")
+  } else {
+    result.warning == ""
+  }
+
+  records = counted(log.entries.size, "record")
+  Source {
+    subject: "A collar replaying {records} from {counted(log.days(), "day")}",
+    warning: pause_warning(log.pause(), log.days() * day),
+  }
 }
 
 fn counted(count: Size, noun: Str) -> Text {
@@ -107,6 +124,12 @@ fn verdict(first_fit: Seconds, planned: Seconds) -> Text {
   }
 
   "{label}: the planner's battery lasts {amount} {direction} than first fit's{share}.\n"
+}
+
+fn pause_warning(pause: Seconds, length: Seconds) -> Text {
+  if pause * 10 <= length { return "" }
+
+  "Warning: nothing is written for {days(pause)} days between one repeat and the next.\n"
 }
 
 fn drop_warning(first_fit: Size, planned: Size) -> Text {

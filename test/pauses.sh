@@ -89,3 +89,15 @@ Energy (joules)
 Loss: the planner's battery lasts 32 seconds less than first fit's.
 Warning: nothing is written for 0.10 days between one repeat and the next.
 END
+
+# README.md's way to cut a log leaves no long pause.
+"$PROGRAM" --export 330 > wolf.csv
+awk -F, -v OFS=, -v from=$((300 * 86400)) -v to=$((330 * 86400)) \
+  'NR == 1 { print } NR > 1 && $1 >= from && $1 < to { $1 -= from; $5 -= from; print }' \
+  wolf.csv | timeout 60 "$PROGRAM" --log - > report
+tail -n 1 report | grep -q '^Gain: .* 123.93 days more'
+
+# The same records, left at their own times, have one.
+awk -F, 'NR == 1 || $1 >= 300 * 86400' wolf.csv | timeout 60 "$PROGRAM" --log - > report
+grep -q '^Gain: .* 20.12 days more' report
+tail -n 1 report | grep -q '^Warning: nothing is written for 300.00 days '
