@@ -211,6 +211,15 @@ test "the banks that are set aside are the report's third line" with scenarios {
   })
 }
 
+test "a summary that goes among the fixes is counted, after the verdict" with scenarios {
+  with_tool(() => {
+    log = "{header}0,summary,resting,2048,80000\n0,summary,resting,1,9\n86399,fix,resting,1,86400\n"
+    report = run_command("--log - --banks 2 --summary-banks 1 --battery 1", input: log).stdout
+    expect warnings(report)
+      == ["Warning: a part of memory was full, so the planner stored 1 record in the other."]
+  })
+}
+
 test "setting no banks aside changes no report, and setting some changes no export" with scenarios {
   with_tool(() => {
     expect run_command("--battery 10 --summary-banks 0") == CommandResult { stdout: wolf_report }
