@@ -7,6 +7,7 @@ import ./plain/collar as plain_collar
 import ./plain/history as plain_history
 import ./plain/record as plain_record
 import ./plain/simulation as plain
+import ./report
 import ./simulation { Setup }
 
 fn parse(text: Str) -> FieldLog {
@@ -70,13 +71,15 @@ fn expect_same_collar(fast: Collar, slow: plain_collar.Collar) {
   expect fast.most_banks_on == slow.most_banks_on
 }
 
-fn expect_plain_answers(entries: [plain_history.Entry], hardware: Hardware) {
-  fast = run(parse(text_of(entries)), hardware)
-
+fn replay_plainly(entries: [plain_history.Entry], hardware: Hardware) -> plain.Outcome {
   Prices { bank_microwatts, wake_microjoules } = hardware.prices
   prices = plain_battery.Prices { bank_microwatts, wake_microjoules }
   battery = plain_battery.Battery.new(hardware.battery_size, prices)
-  slow = plain.replay(entries, hardware.bank_count, hardware.summary_banks, battery)
+  plain.replay(entries, hardware.bank_count, hardware.summary_banks, battery)
+}
+
+fn expect_plain_answers(entries: [plain_history.Entry], hardware: Hardware) {
+  (fast, slow) = (run(parse(text_of(entries)), hardware), replay_plainly(entries, hardware))
   expect_same_collar(fast.first_fit, slow.first_fit)
   expect_same_collar(fast.planned, slow.planned)
 }
@@ -84,6 +87,26 @@ fn expect_plain_answers(entries: [plain_history.Entry], hardware: Hardware) {
 test "a log of hours, months or years gets the plain simulator's answers" (_: u8) {
   (grid, battery_size) = sim.one_of([(3600, 100), (5 * day, 2600), (100 * day, 100_000)])
   expect_plain_answers(any_entries(grid), any_hardware(battery_size))
+}
+
+test "the report has the plain simulator's count of records outside their part" (_: u8) {
+  // The parts are small, so that either or both fill up, and some batteries stop at a wake.
+  bank_count = sim.one_of([2, 3, 9])
+  hardware = Hardware {
+    ..any_hardware(sim.one_of([1, 100])),
+    bank_count,
+    summary_banks: Sim.below(bank_count),
+  }
+
+  entries = any_entries(3600)
+  log = parse(text_of(entries))
+  text = report.text(report.log_source(log), hardware, run(log, hardware))
+
+  count = replay_plainly(entries, hardware).planned.stored_outside
+  records = if count == 1 { "1 record" } else { "{count.with_commas()} records" }
+  warning = "Warning: a part of memory was full, so the planner stored {records} in the other."
+  expect text.lines().filter(line => line.contains("a part of memory"))
+    == if count > 0 { [warning[..]] } else { [] }
 }
 
 test "first fit's outcome is the same however many banks are set aside" (_: u8) {

@@ -20,12 +20,17 @@ fn Allocator.place(edit self, memory: Memory, record: Record) -> BankId? {
   }
 }
 
+fn Allocator.is_in_other_part(self, memory: Memory, record: Record, id: BankId) -> Bool {
+  self is :planned(planner) and planner.is_in_other_part(memory, record, id)
+}
+
 pub type Collar {
   allocator: Allocator,
   logbook: Logbook,
   pub readonly battery: Battery,
   pub readonly is_running: Bool = true,
   pub readonly stored: Size = 0,
+  pub readonly stored_outside: Size = 0,
   pub readonly dropped: Size = 0,
   pub readonly most_banks_on: Size = 0,
 }
@@ -78,6 +83,7 @@ fn Collar.write(edit self, entry: Entry) -> Bool {
   if not @battery.pay_for(write) { return false }
 
   @stored += 1
+  if @allocator.is_in_other_part(@logbook.memory, entry.record, id) { @stored_outside += 1 }
   @most_banks_on = max(@most_banks_on, @logbook.memory.banks_on)
   true
 }

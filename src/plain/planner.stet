@@ -33,9 +33,7 @@ pub fn Planner.place(edit self, memory: Memory, record: Record) -> BankId? {
   var best: BankId? = none, best_rank = (false, 0)
   for id, bank in memory.banks {
     cost = expected_cost(@prices, bank, @due[id] - now, lifetime)
-    is_set_aside = id >= memory.banks.size - @summary_banks
-    is_in_other_part = is_set_aside != (record.kind == :summary)
-    rank = (is_in_other_part, cost)
+    rank = (@is_in_other_part(memory, record, id), cost)
     if (best is none or rank < best_rank) and bank.has_room(record.payload.size) {
       best = id
       best_rank = rank
@@ -45,6 +43,12 @@ pub fn Planner.place(edit self, memory: Memory, record: Record) -> BankId? {
   id = try best
   @due[id] = if memory.banks[id].is_on { max(@due[id], now + lifetime) } else { now + lifetime }
   id
+}
+
+// An undivided memory has no other part.
+pub fn Planner.is_in_other_part(self, memory: Memory, record: Record, id: BankId) -> Bool {
+  is_set_aside = id >= memory.banks.size - @summary_banks
+  @summary_banks > 0 and is_set_aside != (record.kind == :summary)
 }
 
 pub fn Planner.learn(edit self, expired: Record, lifetime: Seconds) {
