@@ -1,11 +1,5 @@
 # Notes
 
-## Open question
-- Should a record be dropped when its own part of memory is full, though the other part has room?
-  The ticket for `--summary-banks` gives each kind its part, with no exception, but doesn't lift
-  rule 4. So the rule stands, and such a record goes in the other part. Firmware that keeps the parts
-  strictly apart would drop it, and to simulate that, rule 4 would have to change.
-
 ## Rules that must always hold
 1. A bank never powers down while it holds a live record, however wrong a prediction was.
 2. Live records never overlap.
@@ -25,6 +19,8 @@
     first line.
 13. Rules 1 to 10 hold for any log that's accepted.
 14. First fit's figures are the same whatever `--summary-banks` is.
+15. The planner never stores a record outside its own part without the report counting it, exactly
+    once, on any number of cores.
 
 ## Other rules
 - A record lies in one bank, on neighboring blocks, and is never moved. So a bank with only
@@ -35,7 +31,7 @@
   oldest first, and before any write of that second. Only those that the planner stored teach it.
 - With `--summary-banks`, a record goes in the other part just when no bank of its own part, on or
   off, has room for it. There too it takes the cheapest bank, counting a wake, and the lowest of
-  several. The report doesn't count such records apart.
+  several.
 - A bad `--summary-banks` is refused even with `--export`.
 - A full memory drops the new record, and never a live one.
 - A collar stops at the first second or write that it can't pay for in full. Charge that's left over

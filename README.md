@@ -51,7 +51,14 @@ the default, 0, leaves memory undivided. Any other value is refused, with exit c
 Within a part, the planner chooses as usual, so a record may wake a bank of its own part where
 sharing one in the other would have been cheaper. **If its own part has no room, a record goes in
 the other,** since one is dropped only when no bank has room. So the smaller a part is, the more the
-kinds mix.
+kinds mix. If that ever happened, the layout wasn't kept, and a warning says how often:
+
+    Warning: a part of memory was full, so the planner stored 1,457,748 records in the other.
+
+That's the wolf's, with `--summary-banks 63`. It counts both directions, but only among the
+planner's `Records stored`, so it leaves out dropped records and one that the battery couldn't pay
+for. It follows the verdict and any warning of a log's pause, and comes before the lines about
+dropped records.
 
 It works with an animal or a log, and a life takes about as long to simulate. First fit ignores it,
 and so does an export. Unless N is 0, the report has a third line:

@@ -10,6 +10,8 @@ pub type Collar {
   pub readonly battery: Battery,
   pub readonly is_running: Bool = true,
   pub readonly stored: Size = 0,
+  // Those of the stored records that went outside their own part of memory.
+  pub readonly stored_outside: Size = 0,
   pub readonly dropped: Size = 0,
   pub readonly most_banks_on: Size = 0,
 }
@@ -55,7 +57,7 @@ inline fn Collar.run_until(edit self, time: Time, banks_on: Size) {
 }
 
 // Pays for a write, or counts a record as dropped if there was none.
-inline fn Collar.pay_for(edit self, attempt: Write?, banks_on: Size) {
+inline fn Collar.pay_for(edit self, attempt: Write?, banks_on: Size, is_outside: Bool = false) {
   if not @is_running { return }
 
   write = attempt else {
@@ -66,6 +68,7 @@ inline fn Collar.pay_for(edit self, attempt: Write?, banks_on: Size) {
   @is_running = @battery.pay_for(write)
   if @is_running {
     @stored += 1
+    if is_outside { @stored_outside += 1 }
     @most_banks_on = max(@most_banks_on, banks_on)
   }
 }
@@ -78,6 +81,7 @@ fn Collar.pay_for_leg(edit self, end: Seconds, tally: Tally, was_predicted: Bool
   if not @battery.pay_for_all(usage) { return false }
 
   @stored += tally.stored
+  @stored_outside += tally.stored_outside
   @dropped += tally.dropped
   @most_banks_on = max(@most_banks_on, tally.most_banks_on)
   true
@@ -155,6 +159,7 @@ pub simd fn Collars.log(edit self, edit pair: Pair, entry: Entry) {
 
   @advance_to(edit pair, entry.record.written_at)
   (first_fit_was_on, planned_was_on) = (pair.first_fit.banks_on, pair.planned.banks_on)
+  were_outside = pair.planner.stored_outside
   spec earlier = pair
   stored = pair.write(entry)
   proof logbook.counts_offer(earlier.first_fit_book, pair.first_fit_book, entry, stored.first_fit)
@@ -164,8 +169,9 @@ pub simd fn Collars.log(edit self, edit pair: Pair, entry: Entry) {
   blocks = entry.record.payload.blocks()
   first_fit = Write { blocks, woke_bank: first_fit_on > first_fit_was_on, was_predicted: false }
   planned = Write { blocks, woke_bank: planned_on > planned_was_on, was_predicted: true }
+  is_outside = pair.planner.stored_outside > were_outside
   @first_fit.pay_for(if stored.first_fit { first_fit } else { none }, first_fit_on)
-  @planned.pay_for(if stored.planned { planned } else { none }, planned_on)
+  @planned.pay_for(if stored.planned { planned } else { none }, planned_on, is_outside)
 }
 
 // Releases each record that expires by this time.

@@ -127,7 +127,7 @@ pub fn Course.run(self, start: Checkpoint) -> Leg {
     classes,
     end: Checkpoint { history, predictor: pair.predictor },
     first_fit: pair.first_fit.meter.tally(offered),
-    planned: pair.planned.meter.tally(offered),
+    planned: pair.planned.meter.tally(offered, pair.planner.stored_outside),
     first_fit_offers: proof_only(pair.first_fit_book.offers),
     planned_offers: proof_only(pair.planned_book.offers),
   }

@@ -10,7 +10,9 @@ fn first_checkpoint(animal: Animal, seed: Int) -> Checkpoint {
 }
 
 test "a leg's tally is what paying by steps comes to" (animal: Animal, seed: Int) {
-  course = Course { bank_count: sim.one_of([1, 4, 16, 64]), prices, span: 12 * hour }
+  bank_count = sim.one_of([1, 4, 16, 64])
+  summary_banks = sim.one_of([0, Sim.below(bank_count)])
+  course = Course { bank_count, summary_banks, prices, span: 12 * hour }
   var at = first_checkpoint(animal, seed)
   var by_steps = Collars.new(Battery.new(100_000, prices)), at_once = copy by_steps
   for _ in 0..2 {

@@ -33,23 +33,27 @@ pub data Tally {
   wakes: u32,
   blocks_written: u32,
   stored: u32,
+  stored_outside: u32,
   dropped: u32,
   most_banks_on: u16,
 }
 
 pub data Offered { records: Size = 0, blocks: Size = 0 }
 
-// Reads the meter, once these records have been offered and every bank is off again.
-pub fn Meter.tally(self, offered: Offered) -> Tally {
+// Reads the meter, once these records have been offered and every bank is off again. Only the
+// allocator knows how many it stored outside their own part of memory.
+pub fn Meter.tally(self, offered: Offered, stored_outside: Size = 0) -> Tally {
   claim result.bank_seconds == @bank_seconds and result.wakes == @wakes
   claim result.blocks_written == offered.blocks - @blocks_dropped
   claim result.stored == offered.records - @dropped and result.dropped == @dropped
+  claim result.stored_outside == stored_outside
 
   Tally {
     bank_seconds: @bank_seconds,
     wakes: u32(@wakes),
     blocks_written: u32(offered.blocks - @blocks_dropped),
     stored: u32(offered.records - @dropped),
+    stored_outside: u32(stored_outside),
     dropped: u32(@dropped),
     most_banks_on: u16(@most_banks_on),
   }

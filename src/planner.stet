@@ -26,7 +26,13 @@ type Boundary = Int where 0 <= it <= max_banks
 // How many of the highest banks are set aside for summaries. With 0, memory is undivided.
 pub type SummaryBanks = Int where 0 <= it < max_banks
 
-pub type Planner { pub readonly summary_banks: SummaryBanks, rest: Part, aside: Part }
+pub type Planner {
+  pub readonly summary_banks: SummaryBanks,
+  // How many records it has stored outside their own part.
+  pub readonly stored_outside: Size = 0,
+  rest: Part,
+  aside: Part,
+}
 
 pub fn Planner.new(bank_count: BankCount, summary_banks: SummaryBanks, prices: Prices) -> Planner {
   require summary_banks < bank_count
@@ -79,13 +85,19 @@ pub inline fn Planner.store(
   // A record leaves its own part only when that has no room for it.
   claim if result is some(address) { (old self).allows(old memory, record, bank_of(address)) }
 
-  if @summary_banks > 0 and record.kind() == :summary {
-    if @store_aside(edit memory, record, lifetime) is some(at) { return at }
+  belongs_aside = @summary_banks > 0 and record.kind() == :summary
+  if belongs_aside and @store_aside(edit memory, record, lifetime) is some(at) { return at }
+
+  if @rest.store(edit memory, 0, record, lifetime) is some(at) {
+    if belongs_aside { @stored_outside += 1 }
+    return at
   }
 
-  if @rest.store(edit memory, 0, record, lifetime) is some(at) { return at }
+  if @summary_banks == 0 { return none }
 
-  if @summary_banks > 0 { @store_aside(edit memory, record, lifetime) } else { none }
+  at = try @store_aside(edit memory, record, lifetime)
+  @stored_outside += 1
+  at
 }
 
 // This isn't inlined, so that the hot loop has only one copy of a part's search.

@@ -61,6 +61,7 @@ test "a record goes in the other part just while its own has no room for it" {
   expect bench.put(0, kind, 64) == 1 - own
   expect bench.put(0, kind, 32) == own
   expect bench.put(0, kind, 2016) is none
+  expect bench.planner.stored_outside == 1
 }
 
 test "in the other part too, a record takes the cheapest bank" {

@@ -52,9 +52,19 @@ test "four cores that take turns share the work, and get one's answer" {
   expect shared.jumps >= 3 and shared.collars == alone(course, start, battery)
 }
 
+test "cores that share the work count a record outside its part just once" {
+  set_time_limit(120s)
+  course = Course { ..short_course(16), summary_banks: each(1, 15) }
+  (start, battery) = (first_checkpoint(:wolf, 1), Battery.new(120, prices))
+  shared = race(course, start, battery, 4, _ => 0)
+  expect shared.jumps >= 3 and shared.collars.planned.stored_outside > 0
+  expect shared.collars == alone(course, start, battery)
+}
+
 test "the answer is the same in whatever order jobs finish" (animal: Animal, seed: Int) {
   set_time_limit(120s)
-  course = short_course(sim.one_of([2, 16, 64]))
+  bank_count = sim.one_of([2, 16, 64])
+  course = Course { ..short_course(bank_count), summary_banks: sim.one_of([0, 1, bank_count - 1]) }
   (start, battery) = (first_checkpoint(animal, seed), Battery.new(60, prices))
 
   // Always finishing the newest job leaves the leader far behind.

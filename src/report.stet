@@ -14,6 +14,7 @@ pub fn text(source: Source, hardware: Hardware, outcome: Collars) -> Text {
   claim result.ends_with(
     verdict(outcome.first_fit.battery.usage.seconds, outcome.planned.battery.usage.seconds)
       + source.warning
+      + outside_warning(outcome.planned.stored_outside)
       + drop_warning(outcome.first_fit.dropped, outcome.planned.dropped)
       + drop_shares(outcome.first_fit, outcome.planned)
   )
@@ -26,6 +27,7 @@ pub fn text(source: Source, hardware: Hardware, outcome: Collars) -> Text {
     + "\n"
     + verdict(first_fit.battery.usage.seconds, planned.battery.usage.seconds)
     + source.warning
+    + outside_warning(planned.stored_outside)
     + drop_warning(first_fit.dropped, planned.dropped)
     + drop_shares(first_fit, planned)
 }
@@ -130,6 +132,13 @@ fn pause_warning(pause: Seconds, length: Seconds) -> Text {
   if pause * 10 <= length { return "" }
 
   "Warning: nothing is written for {days(pause)} days between one repeat and the next.\n"
+}
+
+fn outside_warning(count: Size) -> Text {
+  if count == 0 { return "" }
+
+  records = counted(count, "record")
+  "Warning: a part of memory was full, so the planner stored {records} in the other.\n"
 }
 
 fn drop_warning(first_fit: Size, planned: Size) -> Text {

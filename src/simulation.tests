@@ -61,7 +61,7 @@ fn run_plainly(setup: Setup) -> plain.Outcome {
 fn expect_same_collar(fast: Collar, slow: plain_collar.Collar) {
   expect "{fast.battery.usage}" == "{slow.battery.usage}" and fast.battery.left == slow.battery.left
   expect fast.stored == slow.stored and fast.dropped == slow.dropped
-  expect fast.most_banks_on == slow.most_banks_on
+  expect fast.stored_outside == slow.stored_outside and fast.most_banks_on == slow.most_banks_on
 }
 
 fn expect_plain_answers(setup: Setup) {

@@ -151,3 +151,8 @@ Energy (joules)
 Loss: the planner's battery lasts 92 seconds less than first fit's.
 Warning: a part of memory was full, so the planner stored 2,152 records in the other.
 END
+
+# The number of cores makes no difference to the count.
+for cores in 1 3; do
+  STET_CORES=$cores timeout 60 "$PROGRAM" --summary-banks 63 | grep -q ' 1,457,748 records in'
+done

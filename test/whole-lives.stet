@@ -42,6 +42,7 @@ fn is_same(fast: Collar, slow: plain_collar.Collar) -> Bool {
   "{fast.battery.usage}" == "{slow.battery.usage}"
     and fast.battery.left == slow.battery.left
     and (fast.stored, fast.dropped) == (slow.stored, slow.dropped)
+    and fast.stored_outside == slow.stored_outside
     and fast.most_banks_on == slow.most_banks_on
 }
 
