@@ -132,12 +132,29 @@ All of the numbers are invented.
   record whose lifetime was predicted, which first fit never needs (src/battery.stet).
 - **A record's contents** are a stretch of fixed noise. A bank holds that stretch's start and size,
   which stand for its bytes exactly (src/record.stet).
-- **The predictor** starts from a guess for each kind of record, and follows the median lifetime of
-  expired records of the same kind and activity (src/predictor.stet). Only records that the planner
-  stored teach it. Those that expire in the same second teach it in the order that they were
-  written, oldest first, and all before any write of that second.
+- **The predictor** keeps an estimate of a record's lifetime, which it learns as below.
 - **The planner** picks the bank where a record should add the least energy, counting a wake, and
   leaning away from banks that will long outlast the record (src/planner.stet).
+
+### What the predictor learns
+It keeps nine estimates in whole seconds, one for each kind and activity, and predicts that a record
+will last as long as its estimate (src/predictor.stet). They start at 1,800 for a fix, 60 for a
+burst and 21,600 for a summary.
+
+Each record that the planner stored gives one *lesson* when it expires, which changes only the
+estimate for its own kind and activity:
+
+    lifetime = expires - written
+    step     = estimate / 16 + 1    (the division rounds down)
+    estimate = lifetime, but at least estimate - step and at most estimate + step
+
+Records that expire in the same second teach in the order that they were written, oldest first, and
+all before any write of that second.
+
+**When many similar records wait for one upload, the estimate ends near their shortest lifetimes,**
+since those are the last lessons. That can move the verdict by weeks either way. If a fix every 5
+minutes waits for midnight, half of them last over 12 hours, but from the first midnight on they're
+predicted to last about 30 minutes. REVIEWS.md has such a log.
 
 ## How it's fast
 A whole life on a 19,000 mAh battery is 19 to 26 million records. It takes under a second on

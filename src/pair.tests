@@ -154,6 +154,17 @@ test "records that expire together teach oldest first, and before a write of tha
   expect pair.predictor.lifetime(class_of(:fix, :resting)) == 1750
 }
 
+test "fixes that wait half a day on average for one upload are predicted to last half an hour" {
+  var pair = new_pair(64)
+  for midnight in 86_400..=30 * 86_400 by 86_400 {
+    _ = pair.log_all(
+      List.filled_by(288, at => fix_at(u32(midnight - 86_400 + at * 300), u32(midnight)))
+    )
+    pair.advance_to(u32(midnight))
+    expect pair.predictor.lifetime(class_of(:fix, :resting)) / 60 == 30
+  }
+}
+
 test "a record that the planner dropped teaches it nothing" {
   var pair = new_pair(1)
   _ = pair.log_all([fix_at(0, 1800, 2048), fix_at(1, 2)])

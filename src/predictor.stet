@@ -26,8 +26,8 @@ pub fn Predictor.new() -> Predictor {
 
 pub fn Predictor.lifetime(self, class: Class) -> Time { @estimates[class] }
 
-// Takes a small step toward the true lifetime, so the estimate settles near the median. A mean
-// would be thrown off by the rare burst that lasts a thousand times as long as the others.
+// Takes a small step toward the true lifetime, so the latest lessons count for most. A mean would
+// be thrown off by the rare burst that lasts a thousand times as long as the others.
 pub inline fn Predictor.learn(edit self, class: Class, lifetime: Time) {
   estimate = Int(@estimates[class])
   step = estimate / inertia + 1

@@ -25,8 +25,8 @@ pub fn Predictor.lifetime(self, of: Record) -> Seconds {
   @estimates[Int(of.kind)][Int(of.activity)]
 }
 
-// Takes a small step toward the true lifetime, so the estimate settles near the median. A mean
-// would be thrown off by the rare burst that lasts a thousand times as long as the others.
+// Takes a small step toward the true lifetime, so the latest lessons count for most. A mean would
+// be thrown off by the rare burst that lasts a thousand times as long as the others.
 pub fn Predictor.learn(edit self, expired: Record, lifetime: Seconds) {
   edit estimate = @estimates[Int(expired.kind)][Int(expired.activity)]
   step = estimate / inertia + 1
