@@ -85,6 +85,9 @@ pub inline fn Planner.store(
   // A record leaves its own part only when that has no room for it.
   claim if result is some(address) { (old self).allows(old memory, record, bank_of(address)) }
 
+  // A search may visit all of a part's banks, so there are no more searches than parts.
+  claim Part.store.calls.size <= 1 + Int(old @summary_banks > 0)
+
   belongs_aside = @summary_banks > 0 and record.kind() == :summary
   if belongs_aside and @store_aside(edit memory, record, lifetime) is some(at) { return at }
 
