@@ -88,23 +88,16 @@ pub inline fn Planner.store(
   // A search may visit all of a part's banks, so there are no more searches than parts.
   claim Part.store.calls.size <= 1 + Int(old @summary_banks > 0)
 
-  belongs_aside = @summary_banks > 0 and record.kind() == :summary
-  if belongs_aside and @store_aside(edit memory, record, lifetime) is some(at) { return at }
-
-  if @rest.store(edit memory, 0, record, lifetime) is some(at) {
-    if belongs_aside { @stored_outside += 1 }
-    return at
+  if @summary_banks > 0 and record.kind() == :summary {
+    return @store_summary(edit memory, record, lifetime)
   }
 
-  if @summary_banks == 0 { return none }
+  if @rest.store(edit memory, 0, record, lifetime) is some(at) { return at }
 
-  at = try @store_aside(edit memory, record, lifetime)
-  @stored_outside += 1
-  at
+  if @summary_banks > 0 { @store_among_summaries(edit memory, record, lifetime) } else { none }
 }
 
-// This isn't inlined, so that the hot loop has only one copy of a part's search.
-simd fn Planner.store_aside(
+fn Planner.store_summary(
   edit self,
   edit memory: Memory,
   record: Record,
@@ -112,7 +105,25 @@ simd fn Planner.store_aside(
 ) -> Address? {
   proved require @is_current(memory)
 
-  @aside.store(edit memory, @aside.first_row, record, lifetime)
+  if @aside.store_out_of_line(edit memory, record, lifetime) is some(at) { return at }
+
+  at = try @rest.store_out_of_line(edit memory, record, lifetime)
+  @stored_outside += 1
+  at
+}
+
+// Stores a fix or a burst that its own part has no room for.
+fn Planner.store_among_summaries(
+  edit self,
+  edit memory: Memory,
+  record: Record,
+  lifetime: Time,
+) -> Address? {
+  proved require @is_current(memory)
+
+  at = try @aside.store_out_of_line(edit memory, record, lifetime)
+  @stored_outside += 1
+  at
 }
 
 // Releases a record that has just expired.
@@ -242,6 +253,18 @@ inline fn Part.store(
 
     @room[bank] = i32(count - 1)
   }
+}
+
+// This isn't inlined, so that the hot loop has only one copy of a part's search.
+simd fn Part.store_out_of_line(
+  edit self,
+  edit memory: Memory,
+  record: Record,
+  lifetime: Time,
+) -> Address? {
+  proved require @is_current(memory)
+
+  @store(edit memory, @first_row, record, lifetime)
 }
 
 // Chooses between the least bid's bank and the lowest that's off, if either exists.
