@@ -197,6 +197,9 @@ They share three limits:
   bank that has.
 - With banks set aside, the planner puts a record outside its own part only when no bank of that
   part has room for it. Telling a record's kind, and so which part is its own, is only tested.
+- Each record that the planner's collar stored outside its part, and paid for, is counted exactly
+  once, and no other is. The report warns of them just when that count isn't zero.
+- The planner makes no more searches for a record than memory has parts.
 
 In place of a record's bytes, a bank holds one number that stands for them, and that's what is read
 back. That different contents have different numbers is only tested.
@@ -236,6 +239,8 @@ How a lesson changes a prediction is only tested.
   second that it stops counts as stored or dropped, and none that's due after.
 - One predictor learns from all of the repeats, and a replay ends only when both collars have
   stopped.
+- A log's pause is just the time that passes between one repeat's last record and the next's first.
+  The report warns of it just when it's over a tenth of the log's length.
 
 That a log's text is read correctly, and that just the bad logs are refused, are only tested.
 
@@ -253,9 +258,11 @@ Besides what's named above:
   they finish. test/comparison.sh has nine whole battery lives, and test/whole-lives.stet has
   thirteen more, on other seeds and prices, and three of them with banks set aside.
   test/full-size.sh has the longest, of 117 years. test/reports.sh has eight reports in full, and
-  test/summary-banks.sh has five.
+  test/summary-banks.sh and test/other-part.sh have five each.
 - That a replay gives the plain simulator's answers too. test/replays.sh has five reports in full,
-  and test/large-logs.sh has three replays of millions of records.
+  test/pauses.sh has three, and test/large-logs.sh has three replays of millions of records.
+- That setting banks aside adds little work to a replay that overflows memory
+  (test/divided-speed.sh, which is skipped without valgrind).
 - What an export holds, and that replaying one that outlasts both batteries gives the animal's own
   report.
 - That the animal, seed, log, banks, banks set aside, battery and prices are those on the command
@@ -263,5 +270,5 @@ Besides what's named above:
 - That every byte of a record would last until it expires, on a model of the banks' bytes.
 - The history, and that a leg is given its records and no others.
 - The predictor's first guesses, and that the planner picks the cheapest bank of a part.
-- How a share is worked out and rounded, and that the rest of a loss's sentence is worded just as a
-  gain's is.
+- The figures in the warnings, how a share is worked out and rounded, and that the rest of a loss's
+  sentence is worded just as a gain's is.

@@ -4,6 +4,7 @@ import ./history { Entry }
 import ./logbook { Offer, is_tally_of }
 import ./meter { Tally }
 import ./pair { Pair }
+import ./planner { Layout, undivided }
 import ./record { Seconds, Time }
 
 pub type Collar {
@@ -18,24 +19,37 @@ pub type Collar {
 
 // Whether a collar has since paid for just what these records needed, up to the second that it has
 // reached. This is the one rule for both collars, whether they pay by steps or for a leg at once.
-pub spec fn Collar.has_paid_for(self, before: Collar, offers: [Offer], predicts: Bool) -> Bool {
+pub spec fn Collar.has_paid_for(
+  self,
+  before: Collar,
+  offers: [Offer],
+  layout: Layout,
+  predicts: Bool,
+) -> Bool {
   (used, was) = (@battery.usage, before.battery.usage)
   used.bank_seconds == was.bank_seconds + logbook.bank_seconds(offers, used.seconds)
     and used.wakes == was.wakes + logbook.wakes(offers)
     and used.blocks_written == was.blocks_written + logbook.blocks_written(offers)
     and used.predictions == was.predictions + (if predicts { logbook.stored(offers) } else { 0 })
     and @stored == before.stored + logbook.stored(offers)
+    and @stored_outside == before.stored_outside + logbook.stored_outside(offers, layout)
     and @dropped == before.dropped + offers.size - logbook.stored(offers)
 }
 
 // Whether a collar has since paid for all of these records, or for those before it stopped.
-pub spec fn Collar.is_paid_up(self, before: Collar, offers: [Offer], predicts: Bool) -> Bool {
+pub spec fn Collar.is_paid_up(
+  self,
+  before: Collar,
+  offers: [Offer],
+  layout: Layout,
+  predicts: Bool,
+) -> Bool {
   if not before.is_running { return self == before }
 
   seen = (@stored + @dropped) - (before.stored + before.dropped)
   0 <= seen <= offers.size
     and (seen == offers.size or not @is_running)
-    and @has_paid_for(before, offers[..seen], predicts)
+    and @has_paid_for(before, offers[..seen], layout, predicts)
 }
 
 // Whether a collar has stopped, or has paid for every second before this one and no others.
@@ -87,6 +101,35 @@ fn Collar.pay_for_leg(edit self, end: Seconds, tally: Tally, was_predicted: Bool
   true
 }
 
+// A collar stays paid up if it pays for just what one more record adds, or has stopped without it.
+proof fn stays_paid_up(
+  was: Collar,
+  collar: Collar,
+  earlier: [Offer],
+  offers: [Offer],
+  layout: Layout,
+  predicts: Bool,
+) {
+  require offers.size == earlier.size + 1, offers[..earlier.size] == earlier
+  require if collar.is_running {
+    was.is_running and every before: Collar {
+      if was.has_paid_for(before, earlier, layout, predicts) {
+        collar.has_paid_for(before, offers, layout, predicts)
+      }
+    }
+  } else {
+    (collar.battery, collar.most_banks_on) == (was.battery, was.most_banks_on)
+      and (collar.stored, collar.stored_outside, collar.dropped)
+        == (was.stored, was.stored_outside, was.dropped)
+  }
+
+  claim every before: Collar {
+    if was.is_paid_up(before, earlier, layout, predicts) {
+      collar.is_paid_up(before, offers, layout, predicts)
+    }
+  }
+}
+
 pub type Collars { pub readonly first_fit: Collar, pub readonly planned: Collar }
   claim @planned.battery.is_like(@first_fit.battery)
   claim every method { @first_fit.battery.is_like(old @first_fit.battery) }
@@ -105,9 +148,10 @@ pub spec fn Collars.are_paid_up(
   before: Collars,
   first_fit: [Offer],
   planned: [Offer],
+  layout: Layout,
 ) -> Bool {
-  @first_fit.is_paid_up(before.first_fit, first_fit, predicts: false)
-    and @planned.is_paid_up(before.planned, planned, predicts: true)
+  @first_fit.is_paid_up(before.first_fit, first_fit, undivided(), predicts: false)
+    and @planned.is_paid_up(before.planned, planned, layout, predicts: true)
 }
 
 pub spec fn Collars.have_reached(self, time: Int) -> Bool {
@@ -116,7 +160,7 @@ pub spec fn Collars.have_reached(self, time: Int) -> Bool {
 
 // Whether both collars are paid up for all that a pair has been offered, and for its expiries.
 pub spec fn Collars.keep_up_with(self, pair: Pair, before: Collars) -> Bool {
-  @are_paid_up(before, pair.first_fit_book.offers, pair.planned_book.offers)
+  @are_paid_up(before, pair.first_fit_book.offers, pair.planned_book.offers, pair.layout())
     and (not @first_fit.is_running or @first_fit.battery.usage.seconds >= pair.now)
     and (not @planned.is_running or @planned.battery.usage.seconds >= pair.now)
 }
@@ -128,10 +172,12 @@ pub fn Collars.pay_for_leg(edit self, end: Seconds, first_fit: Tally, planned: T
   claim if result { @have_reached(end) }
   claim every first_fit_offers: List<Offer> {
     every planned_offers: List<Offer> {
-      if result
-          and is_tally_of(first_fit, first_fit_offers, end)
-          and is_tally_of(planned, planned_offers, end) {
-        @are_paid_up(old self, first_fit_offers, planned_offers)
+      every layout: Layout {
+        if result
+            and is_tally_of(first_fit, first_fit_offers, undivided(), end)
+            and is_tally_of(planned, planned_offers, layout, end) {
+          @are_paid_up(old self, first_fit_offers, planned_offers, layout)
+        }
       }
     }
   }
@@ -150,6 +196,7 @@ pub simd fn Collars.log(edit self, edit pair: Pair, entry: Entry) {
   proved require pair.now <= entry.record.written_at
   claim pair.now == entry.record.written_at
   claim pair.outlasts(pair.now) and pair.first_predictor == old pair.first_predictor
+  claim pair.layout() == (old pair).layout()
   claim @first_fit.is_after_offer(old @first_fit, pair.now)
   claim @planned.is_after_offer(old @planned, pair.now)
   claim pair.planned_book.entries() == (old pair).planned_book.entries() + [entry]
@@ -170,8 +217,31 @@ pub simd fn Collars.log(edit self, edit pair: Pair, entry: Entry) {
   first_fit = Write { blocks, woke_bank: first_fit_on > first_fit_was_on, was_predicted: false }
   planned = Write { blocks, woke_bank: planned_on > planned_was_on, was_predicted: true }
   is_outside = pair.planner.stored_outside > were_outside
+  prove logbook.stored_outside(pair.planned_book.offers, pair.layout())
+    == logbook.stored_outside(earlier.planned_book.offers, earlier.layout()) + Int(is_outside)
+  prove stored.planned or not is_outside
+  prove pair.layout() == earlier.layout()
+  spec unpaid = self
   @first_fit.pay_for(if stored.first_fit { first_fit } else { none }, first_fit_on)
   @planned.pay_for(if stored.planned { planned } else { none }, planned_on, is_outside)
+  prove @first_fit.is_after_offer(unpaid.first_fit, pair.now)
+  prove @planned.is_after_offer(unpaid.planned, pair.now)
+  proof stays_paid_up(
+    unpaid.first_fit,
+    @first_fit,
+    earlier.first_fit_book.offers,
+    pair.first_fit_book.offers,
+    undivided(),
+    false,
+  )
+  proof stays_paid_up(
+    unpaid.planned,
+    @planned,
+    earlier.planned_book.offers,
+    pair.planned_book.offers,
+    pair.layout(),
+    true,
+  )
 }
 
 // Releases each record that expires by this time.

@@ -14,7 +14,7 @@ import ./pair {
   Guesses, Pair, after_advance, after_log_all, are_twins, has_learned_by, twins_advance,
   twins_log_all,
 }
-import ./planner { SummaryBanks }
+import ./planner { Layout, SummaryBanks, undivided }
 import ./predictor { Predictor }
 import ./record { Classes, Seconds, minute }
 
@@ -39,10 +39,11 @@ pub type Leg {
   pub readonly planned: Tally,
   pub readonly first_fit_offers: ProofOnly<List<Offer>>,
   pub readonly planned_offers: ProofOnly<List<Offer>>,
+  pub readonly layout: ProofOnly<Layout>,
 }
   // One rule gives both tallies, from the same records and the places that each collar found them.
-  claim is_tally_of(@first_fit, @first_fit_offers, @end.history.time())
-  claim is_tally_of(@planned, @planned_offers, @end.history.time())
+  claim is_tally_of(@first_fit, @first_fit_offers, undivided(), @end.history.time())
+  claim is_tally_of(@planned, @planned_offers, @layout, @end.history.time())
   claim @first_fit_offers.map(offer => offer.entry) == @planned_offers.map(offer => offer.entry)
 
   // The predictor has learned from the records that the planner stored, oldest first where they
@@ -83,7 +84,7 @@ pub proof fn guess_makes_no_difference(course: Course, guess: Checkpoint, truth:
 // Has both collars pay for the whole leg. Returns false, and charges neither, if one can't.
 pub fn Leg.charge(self, edit collars: Collars) -> Bool {
   claim if result {
-    collars.are_paid_up(old collars, @first_fit_offers, @planned_offers)
+    collars.are_paid_up(old collars, @first_fit_offers, @planned_offers, @layout)
       and collars.have_reached(@end.history.time())
   } else {
     collars == old collars
@@ -100,6 +101,7 @@ inline fn Course.is_over(self, start: Checkpoint, history: History, half_hour: [
 // Runs a leg as though the batteries couldn't run out.
 pub fn Course.run(self, start: Checkpoint) -> Leg {
   claim identical(result.start, start)
+  claim result.layout == Layout { bank_count: @bank_count, summary_banks: @summary_banks }
 
   var pair = Pair.new(@bank_count, @summary_banks, @prices, start.predictor)
   var offered = Offered {}
@@ -130,6 +132,7 @@ pub fn Course.run(self, start: Checkpoint) -> Leg {
     planned: pair.planned.meter.tally(offered, pair.planner.stored_outside),
     first_fit_offers: proof_only(pair.first_fit_book.offers),
     planned_offers: proof_only(pair.planned_book.offers),
+    layout: proof_only(pair.layout()),
   }
 }
 
@@ -143,7 +146,12 @@ pub fn Course.run_paying(self, start: Checkpoint, edit collars: Collars) -> Chec
 
 fn Course.pay_by_steps(self, start: Checkpoint, edit pair: Pair, edit collars: Collars) -> History {
   proved require pair.now == 0 and pair.planned_book.offers.is_empty()
-  claim collars.are_paid_up(old collars, pair.first_fit_book.offers, pair.planned_book.offers)
+  claim collars.are_paid_up(
+    old collars,
+    pair.first_fit_book.offers,
+    pair.planned_book.offers,
+    (old pair).layout(),
+  )
   claim collars.have_reached(result.time())
   claim if collars.is_running() { are_over_by(pair.planned_book.entries(), result.time()) }
 

@@ -3,6 +3,7 @@
 import ./history { Entry }
 import ./memory { Address, Memory, bank_of, max_banks }
 import ./meter { Tally }
+import ./planner { Layout }
 import ./record { Time }
 
 // A record that was dropped has no address.
@@ -47,6 +48,10 @@ pub spec fn wakes(offers: [Offer]) -> Int {
 
 pub spec fn stored(offers: [Offer]) -> Int { offers.count(offer => offer.address is not none) }
 
+pub spec fn stored_outside(offers: [Offer], layout: Layout) -> Int {
+  offers.count(offer => layout.is_outside(offer.entry.record, offer.address))
+}
+
 pub spec fn blocks_written(offers: [Offer]) -> Int {
   offers.sum(offer => if offer.address is none { 0 } else { offer.entry.record.payload.blocks() })
 }
@@ -56,11 +61,12 @@ pub spec fn blocks_asked(entries: [Entry]) -> Int {
 }
 
 // Whether a tally has just what these records needed before this time.
-pub spec fn is_tally_of(tally: Tally, offers: [Offer], until: Int) -> Bool {
+pub spec fn is_tally_of(tally: Tally, offers: [Offer], layout: Layout, until: Int) -> Bool {
   tally.bank_seconds == bank_seconds(offers, until)
     and tally.wakes == wakes(offers)
     and tally.blocks_written == blocks_written(offers)
     and tally.stored == stored(offers)
+    and tally.stored_outside == stored_outside(offers, layout)
     and tally.dropped == offers.size - stored(offers)
 }
 
@@ -201,6 +207,12 @@ pub proof fn counts_offer(before: Logbook, after: Logbook, entry: Entry, is_stor
   claim bank_seconds(after.offers, after.now) == bank_seconds(before.offers, after.now)
   claim 0 <= wakes(after.offers) - wakes(before.offers) <= Int(is_stored)
   claim stored(after.offers) == stored(before.offers) + Int(is_stored)
+  claim every layout: Layout {
+    0
+      <= stored_outside(after.offers, layout) - stored_outside(before.offers, layout)
+      <= Int(is_stored)
+  }
+
   claim blocks_written(after.offers)
     == blocks_written(before.offers) + if is_stored { entry.record.payload.blocks() } else { 0 }
 

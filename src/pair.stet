@@ -12,7 +12,7 @@ import ./history { Entry }
 import ./lessons
 import ./logbook { Logbook }
 import ./memory { Address, BankCount, Memory, bank_of }
-import ./planner { Planner, SummaryBanks }
+import ./planner { Layout, Planner, SummaryBanks }
 import ./predictor { Predictor }
 import ./record { Class, Classes, Time, has_class }
 
@@ -53,6 +53,10 @@ pub type Pair {
   claim @first_fit.bank_count == @planned.bank_count
 
   claim @planner.is_current(@planned)
+
+  // The planner has counted each record that it stored outside its own part, and no other.
+  claim @planner.stored_outside
+    == logbook.stored_outside(@planned_book.offers, @planner.layout(@planned))
 
   // The predictor has learned from each stored record that has left the queue, in the right order.
   claim lessons.has_learned(@predictor, @first_predictor, @planned_book.offers, @waiting, @now)
@@ -154,10 +158,13 @@ pub spec fn Pair.outlasts(self, second: Int) -> Bool {
   @first_fit_book.outlasts(second) and @planned_book.outlasts(second)
 }
 
+pub spec fn Pair.layout(self) -> Layout { @planner.layout(@planned) }
+
 pub spec fn Pair.has_offers_of(self, other: Pair) -> Bool {
   @first_fit_book.offers == other.first_fit_book.offers
     and @planned_book.offers == other.planned_book.offers
     and @first_predictor == other.first_predictor
+    and @layout() == other.layout()
 }
 
 // Returns when the next record expires, or the last time that there can be if none is live.
@@ -268,6 +275,8 @@ pub inline fn Pair.write(edit self, entry: Entry) -> Stored {
     (old @planner).allows(old @planned, entry.record, bank_of(address))
   }
 
+  claim @layout() == (old self).layout()
+
   // A write turns on one more bank for each wake.
   claim @first_fit.banks_on - @first_fit.meter.wakes
     == old (@first_fit.banks_on - @first_fit.meter.wakes)
@@ -372,6 +381,9 @@ inline fn offer_planned(
     (old planner).allows(old memory, entry.record, bank_of(address))
   }
 
+  claim planner.stored_outside
+    == old planner.stored_outside + Int(planner.layout(memory).is_outside(entry.record, result))
+
   address = planner.store(edit memory, entry.record, lifetime)
   if address is none { memory.drop(entry.record.payload) }
 
@@ -422,7 +434,7 @@ fn Pair.advance_with_strays(edit self, time: Time) {
 
 inline fn Pair.log(edit self, entry: Entry) {
   require @now <= entry.record.written_at
-  claim @now == entry.record.written_at
+  claim @now == entry.record.written_at and @layout() == (old self).layout()
   claim @planned_book.entries() == (old @planned_book).entries() + [entry]
 
   @advance_to(entry.record.written_at)
@@ -434,7 +446,7 @@ inline fn Pair.log(edit self, entry: Entry) {
 pub simd fn Pair.log_all(edit self, entries: [Entry]) -> Int {
   claim @planned_book.entries() == (old @planned_book).entries() + entries
   claim @now == (entries.last()?.record.written_at else (old self).now)
-  claim result == logbook.blocks_asked(entries)
+  claim result == logbook.blocks_asked(entries) and @layout() == (old self).layout()
 
   var blocks = 0
   for entry in entries {

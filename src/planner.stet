@@ -54,16 +54,32 @@ pub fn Planner.is_current(self, memory: Memory) -> Bool {
     and @aside.is_current(memory)
 }
 
+// How a memory is divided.
+pub spec data Layout { bank_count: Int, summary_banks: Int }
+
+// First fit's layout, in which any bank is meant for any record.
+pub spec fn undivided() -> Layout { Layout { bank_count: max_banks, summary_banks: 0 } }
+
+pub spec fn Planner.layout(self, memory: Memory) -> Layout {
+  Layout { bank_count: memory.bank_count, summary_banks: @summary_banks }
+}
+
 // Whether a bank is in the part of memory that's meant for a record's kind.
-spec fn Planner.is_meant_for(self, memory: Memory, record: Record, bank: BankId) -> Bool {
-  is_set_aside = bank >= memory.bank_count - @summary_banks
+spec fn Layout.is_meant_for(self, record: Record, bank: BankId) -> Bool {
+  is_set_aside = bank >= @bank_count - @summary_banks
   @summary_banks == 0 or is_set_aside == (record.kind() == :summary)
+}
+
+// Whether a record was stored outside its own part. One that was dropped has no address.
+pub spec fn Layout.is_outside(self, record: Record, address: Address?) -> Bool {
+  address is some(at) and not @is_meant_for(record, bank_of(at))
 }
 
 // Whether a bank is meant for a record, or else none that is has room for it.
 pub spec fn Planner.allows(self, memory: Memory, record: Record, bank: BankId) -> Bool {
-  @is_meant_for(memory, record, bank) or every own in 0..memory.bank_count {
-    if @is_meant_for(memory, record, own) { not memory.has_room(own, record.payload.blocks()) }
+  layout = @layout(memory)
+  layout.is_meant_for(record, bank) or every own in 0..memory.bank_count {
+    if layout.is_meant_for(record, own) { not memory.has_room(own, record.payload.blocks()) }
   }
 }
 
@@ -84,6 +100,9 @@ pub inline fn Planner.store(
 
   // A record leaves its own part only when that has no room for it.
   claim if result is some(address) { (old self).allows(old memory, record, bank_of(address)) }
+
+  // It counts each record that does, and no other.
+  claim @stored_outside == old @stored_outside + Int(@layout(memory).is_outside(record, result))
 
   // A search may visit all of a part's banks, so there are no more searches than parts.
   claim Part.store.calls.size <= 1 + Int(old @summary_banks > 0)

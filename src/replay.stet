@@ -31,7 +31,12 @@ fn repeat(log: FieldLog, edit pair: Pair, edit collars: Collars) {
   claim every turn, entry in pair.planned_book.entries() { has_turn(entry, log, turn) }
 
   // Each collar took them in order until it stopped, and paid for them by the one rule.
-  claim collars.are_paid_up(old collars, pair.first_fit_book.offers, pair.planned_book.offers)
+  claim collars.are_paid_up(
+    old collars,
+    pair.first_fit_book.offers,
+    pair.planned_book.offers,
+    (old pair).layout(),
+  )
   claim has_missed_none(collars.first_fit, log) and has_missed_none(collars.planned, log)
   claim not collars.is_running()
     and collars.first_fit.battery.is_like(old collars.first_fit.battery)

@@ -135,6 +135,8 @@ fn pause_warning(pause: Seconds, length: Seconds) -> Text {
 }
 
 fn outside_warning(count: Size) -> Text {
+  claim if count > 0 { result.starts_with("Warning: a part of memory ") } else { result == "" }
+
   if count == 0 { return "" }
 
   records = counted(count, "record")
