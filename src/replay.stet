@@ -112,7 +112,6 @@ pub proof fn waits_for_the_pause(log: FieldLog, repeats: Int) {
   claim time_of(log, repeats * log.entries.size) - time_of(log, repeats * log.entries.size - 1)
     == log.pause()
 
-  finds_turn(log.entries.size, repeats, 0)
   finds_turn(log.entries.size, repeats - 1, log.entries.size - 1)
 }
 
