@@ -156,10 +156,32 @@ since those are the last lessons. That can move the verdict by weeks either way.
 minutes waits for midnight, half of them last over 12 hours, but from the first midnight on they're
 predicted to last about 30 minutes. REVIEWS.md has such a log.
 
-## How it's fast
-A whole life on a 19,000 mAh battery is 19 to 26 million records. It takes under a second on
-four cores, in under 3 MB. `STET_CORES` limits the cores, and never changes the report.
+## Time and memory
+An animal's whole life on a 19,000 mAh battery is 19 to 26 million records. It takes under a second
+on four cores, in about 3 MB, and 3.3 has been seen. The longest, of 117 years, takes about 6
+seconds and 5 MB. `STET_CORES` limits the cores, and never changes the report.
 
+**A replay's time goes by the records replayed over the whole life,** and not by the size of the
+log. Nothing is printed until it ends. To estimate it:
+
+    records replayed = the log's records / its days × the longer battery life in days
+
+A battery lasts at most 0.43 days for each mAh, or 1,115 days by default. Divide the records by the
+rate, which varies with the machine:
+
+| The log | Records a second |
+|-|-|
+| has a few hundred records live at once | 8 to 15 million |
+| has thousands live, and fills 256 banks | 1 to 4 million |
+| overflows 256 banks, so that most are dropped | about 1 million |
+
+One day of ten 24-byte bursts a second, each lasting 30 seconds, is only 864,000 lines. But it
+repeats for 804 days, to 695 million records, and takes 48 to 86 seconds.
+
+A replay's memory does go by the size of the log, at about 3 MB and 16 bytes a record. Four million
+records take about 70 MB, and a second to read and replay once.
+
+## How it's fast
 - Both collars take each record side by side, and share one queue of expiries (src/pair.stet).
   Each allocator looks at several banks at once.
 - Every few days an upload leaves both memories empty. The history is run in legs between those
@@ -168,9 +190,7 @@ four cores, in under 3 MB. `STET_CORES` limits the cores, and never changes the 
   the guess was right for every class of record in it, and otherwise run again (src/relay.stet).
 
 A log may never leave memory empty, so it's replayed on one core, a record at a time
-(src/replay.stet). Reading and replaying four million records takes about a second, and 70 MB. When
-thousands are live, most of the queue is kept in a heap (src/backlog.stet), and three million
-records that fill 256 banks take two to four seconds.
+(src/replay.stet). When thousands are live, most of the queue is kept in a heap (src/backlog.stet).
 
 src/plain has a plain simulator, which takes one record at a time and copies every byte. It isn't
 part of the command, but the tests hold the command to its answers. src/logbook.stet,
