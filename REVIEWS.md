@@ -1,4 +1,6 @@
 # Reviews
+The owner has settled the questions in the reviews of a33d344 and fae0f0d. README.md says what holds
+today.
 
 ## 2027-01-07, of a33d344
 **No bug was found.**
