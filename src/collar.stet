@@ -217,13 +217,18 @@ pub simd fn Collars.log(edit self, edit pair: Pair, entry: Entry) {
   first_fit = Write { blocks, woke_bank: first_fit_on > first_fit_was_on, was_predicted: false }
   planned = Write { blocks, woke_bank: planned_on > planned_was_on, was_predicted: true }
   is_outside = pair.planner.stored_outside > were_outside
+
+  // The planner's count has gone up just if this record was stored outside its part.
   prove logbook.stored_outside(pair.planned_book.offers, pair.layout())
     == logbook.stored_outside(earlier.planned_book.offers, earlier.layout()) + Int(is_outside)
   prove stored.planned or not is_outside
   prove pair.layout() == earlier.layout()
+
   spec unpaid = self
   @first_fit.pay_for(if stored.first_fit { first_fit } else { none }, first_fit_on)
   @planned.pay_for(if stored.planned { planned } else { none }, planned_on, is_outside)
+
+  // Each collar has paid for just this record, or has stopped without it.
   prove @first_fit.is_after_offer(unpaid.first_fit, pair.now)
   prove @planned.is_after_offer(unpaid.planned, pair.now)
   proof stays_paid_up(
@@ -232,7 +237,7 @@ pub simd fn Collars.log(edit self, edit pair: Pair, entry: Entry) {
     earlier.first_fit_book.offers,
     pair.first_fit_book.offers,
     undivided(),
-    false,
+    predicts: false,
   )
   proof stays_paid_up(
     unpaid.planned,
@@ -240,7 +245,7 @@ pub simd fn Collars.log(edit self, edit pair: Pair, entry: Entry) {
     earlier.planned_book.offers,
     pair.planned_book.offers,
     pair.layout(),
-    true,
+    predicts: true,
   )
 }
 
