@@ -2,9 +2,11 @@
 # Runs a designer's comparison of whole battery lives, which is nine runs of 19 to 26 million
 # records. The checksums are those of the reports that the plain simulator gave, in three minutes.
 set -eu
+. "$(dirname "$0")/helpers.sh"
+time_limit=120
 
 check() {
-  timeout 120 "$PROGRAM" --animal "$1" --banks "$2" --battery 19000 > report
+  run --animal "$1" --banks "$2" --battery 19000
   if [ "$(cksum < report)" != "$3" ]; then
     cat report
     exit 1

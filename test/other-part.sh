@@ -1,10 +1,10 @@
 #!/bin/sh
 # Holds the built program to whole reports in which a part of memory is full.
 set -eu
+. "$(dirname "$0")/helpers.sh"
 
 # The wolf seems to gain more than with an undivided memory, but the layout wasn't kept.
-timeout 60 "$PROGRAM" --summary-banks 63 > report
-diff - report <<'END'
+expect_report --summary-banks 63 <<'END'
 A wolf's collar (seed 1), with 64 banks of 2 KiB and a 2600 mAh battery.
 A bank draws 25 µW while it's on, and takes 500 µJ to wake.
 The planner sets aside 63 banks for summaries.
@@ -28,8 +28,7 @@ Warning: a part of memory was full, so the planner stored 1,457,748 records in t
 END
 
 # The warning comes before those about dropped records.
-timeout 60 "$PROGRAM" --animal bear --seed 3 --banks 12 --summary-banks 1 --battery 100 > report
-diff - report <<'END'
+expect_report --animal bear --seed 3 --banks 12 --summary-banks 1 --battery 100 <<'END'
 A bear's collar (seed 3), with 12 banks of 2 KiB and a 100 mAh battery.
 A bank draws 25 µW while it's on, and takes 500 µJ to wake.
 The planner sets aside 1 bank for summaries.
@@ -61,8 +60,7 @@ written,kind,activity,bytes,expires
 0,summary,resting,2048,80000
 10,burst,running,96,70
 END
-timeout 60 "$PROGRAM" --log log.csv --banks 2 --summary-banks 1 --battery 1 > report
-diff - report <<'END'
+expect_report --log log.csv --banks 2 --summary-banks 1 --battery 1 <<'END'
 A collar replaying 3 records from 1 day, with 2 banks of 2 KiB and a 1 mAh battery.
 A bank draws 25 µW while it's on, and takes 500 µJ to wake.
 The planner sets aside 1 bank for summaries.
@@ -95,8 +93,7 @@ written,kind,activity,bytes,expires
 5,summary,resting,2048,80000
 86399,fix,resting,24,86400
 END
-timeout 60 "$PROGRAM" --log log.csv --banks 2 --summary-banks 1 --battery 1 --wake-cost 7000000 > report
-diff - report <<'END'
+expect_report --log log.csv --banks 2 --summary-banks 1 --battery 1 --wake-cost 7000000 <<'END'
 A collar replaying 3 records from 1 day, with 2 banks of 2 KiB and a 1 mAh battery.
 A bank draws 25 µW while it's on, and takes 7000000 µJ to wake.
 The planner sets aside 1 bank for summaries.
@@ -128,8 +125,7 @@ written,kind,activity,bytes,expires
 1800,summary,roaming,2048,21600
 86399,fix,resting,24,86400
 END
-timeout 60 "$PROGRAM" --log log.csv --banks 2 --summary-banks 1 > report
-diff - report <<'END'
+expect_report --log log.csv --banks 2 --summary-banks 1 <<'END'
 A collar replaying 6 records from 1 day, with 2 banks of 2 KiB and a 2600 mAh battery.
 A bank draws 25 µW while it's on, and takes 500 µJ to wake.
 The planner sets aside 1 bank for summaries.
@@ -154,5 +150,7 @@ END
 
 # The number of cores makes no difference to the count.
 for cores in 1 3; do
-  STET_CORES=$cores timeout 60 "$PROGRAM" --summary-banks 63 | grep -q ' 1,457,748 records in'
+  export STET_CORES=$cores
+  run --summary-banks 63
+  grep -q ' 1,457,748 records in' report
 done

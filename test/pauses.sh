@@ -1,6 +1,7 @@
 #!/bin/sh
 # Holds the built program to whole reports on logs that pause between their repeats.
 set -eu
+. "$(dirname "$0")/helpers.sh"
 
 # A day that was cut from late in a log idles for all the days before it.
 cat > log.csv <<'END'
@@ -10,8 +11,7 @@ written,kind,activity,bytes,expires
 25963200,fix,roaming,24,25965000
 26006399,fix,resting,24,26008200
 END
-timeout 60 "$PROGRAM" --log log.csv > report
-diff - report <<'END'
+expect_report --log log.csv <<'END'
 A collar replaying 4 records from 301 days, with 64 banks of 2 KiB and a 2600 mAh battery.
 A bank draws 25 µW while it's on, and takes 500 µJ to wake.
 
@@ -39,8 +39,7 @@ written,kind,activity,bytes,expires
 100,fix,resting,24,1900
 77860,summary,resting,64,90000
 END
-timeout 60 "$PROGRAM" --log log.csv > report
-diff - report <<'END'
+expect_report --log log.csv <<'END'
 A collar replaying 2 records from 1 day, with 64 banks of 2 KiB and a 2600 mAh battery.
 A bank draws 25 µW while it's on, and takes 500 µJ to wake.
 
@@ -67,8 +66,7 @@ written,kind,activity,bytes,expires
 101,fix,resting,24,1900
 77860,summary,resting,64,90000
 END
-timeout 60 "$PROGRAM" --log log.csv > report
-diff - report <<'END'
+expect_report --log log.csv <<'END'
 A collar replaying 2 records from 1 day, with 64 banks of 2 KiB and a 2600 mAh battery.
 A bank draws 25 µW while it's on, and takes 500 µJ to wake.
 
@@ -94,10 +92,10 @@ END
 "$PROGRAM" --export 330 > wolf.csv
 awk -F, -v OFS=, -v from=$((300 * 86400)) -v to=$((330 * 86400)) \
   'NR == 1 { print } NR > 1 && $1 >= from && $1 < to { $1 -= from; $5 -= from; print }' \
-  wolf.csv | timeout 60 "$PROGRAM" --log - > report
+  wolf.csv | run --log -
 tail -n 1 report | grep -q '^Gain: .* 123.93 days more'
 
 # The same records, left at their own times, have one.
-awk -F, 'NR == 1 || $1 >= 300 * 86400' wolf.csv | timeout 60 "$PROGRAM" --log - > report
+awk -F, 'NR == 1 || $1 >= 300 * 86400' wolf.csv | run --log -
 grep -q '^Gain: .* 20.12 days more' report
 tail -n 1 report | grep -q '^Warning: nothing is written for 300.00 days '

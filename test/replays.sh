@@ -1,6 +1,7 @@
 #!/bin/sh
 # Holds the built program to whole reports on small logs.
 set -eu
+. "$(dirname "$0")/helpers.sh"
 
 header=written,kind,activity,bytes,expires
 
@@ -12,8 +13,7 @@ $header
 120,summary,running,100,43200
 86399,fix,resting,24,86400
 END
-timeout 60 "$PROGRAM" --log log.csv > report
-diff - report <<'END'
+expect_report --log log.csv <<'END'
 A collar replaying 4 records from 1 day, with 64 banks of 2 KiB and a 2600 mAh battery.
 A bank draws 25 µW while it's on, and takes 500 µJ to wake.
 
@@ -39,8 +39,7 @@ cat > log.csv <<END
 $header
 0,summary,resting,2048,216000
 END
-timeout 60 "$PROGRAM" --log - --battery 100 < log.csv > report
-diff - report <<'END'
+expect_report --log - --battery 100 <<'END'
 A collar replaying 1 record from 1 day, with 64 banks of 2 KiB and a 100 mAh battery.
 A bank draws 25 µW while it's on, and takes 500 µJ to wake.
 
@@ -70,8 +69,7 @@ mkdir field
     5,summary,roaming,33,100000 5,burst,roaming,2048,50 65,fix,roaming,1,1800 70,burst,running,2017,200
   printf 86400,fix,resting,24,172805
 } > field/sheet.csv
-timeout 60 "$PROGRAM" --banks 2 --log field/sheet.csv --battery 500 > report
-diff - report <<'END'
+expect_report --banks 2 --log field/sheet.csv --battery 500 <<'END'
 A collar replaying 7 records from 2 days, with 2 banks of 2 KiB and a 500 mAh battery.
 A bank draws 25 µW while it's on, and takes 500 µJ to wake.
 
@@ -102,8 +100,7 @@ $header
 200000,burst,roaming,700,200030
 200001,summary,roaming,64,900000
 END
-timeout 60 "$PROGRAM" --log log.csv --banks 20 --battery 19000 > report
-diff - report <<'END'
+expect_report --log log.csv --banks 20 --battery 19000 <<'END'
 A collar replaying 3 records from 3 days, with 20 banks of 2 KiB and a 19000 mAh battery.
 A bank draws 25 µW while it's on, and takes 500 µJ to wake.
 
@@ -131,8 +128,7 @@ $header
 0,fix,resting,24,100000000
 99999999,summary,running,2048,100000000
 END
-timeout 60 "$PROGRAM" --log log.csv --battery 100000 --bank-power 0 > report
-diff - report <<'END'
+expect_report --log log.csv --battery 100000 --bank-power 0 <<'END'
 A collar replaying 2 records from 1,158 days, with 64 banks of 2 KiB and a 100000 mAh battery.
 A bank draws 0 µW while it's on, and takes 500 µJ to wake.
 

@@ -1,15 +1,10 @@
 #!/bin/sh
 # Holds the built program to whole reports, which are those that the plain simulator gives.
 set -eu
-
-# Takes the options, and reads the report that they should give.
-check() {
-  timeout 60 "$PROGRAM" "$@" > report
-  diff - report
-}
+. "$(dirname "$0")/helpers.sh"
 
 # The default run.
-check <<'END'
+expect_report <<'END'
 A wolf's collar (seed 1), with 64 banks of 2 KiB and a 2600 mAh battery.
 A bank draws 25 µW while it's on, and takes 500 µJ to wake.
 
@@ -31,7 +26,7 @@ Gain: the planner's battery lasts 117.46 days more than first fit's (+15.7%).
 END
 
 # The order of tied lessons decides this verdict.
-check --animal caribou --wake-cost 15000 <<'END'
+expect_report --animal caribou --wake-cost 15000 <<'END'
 A caribou's collar (seed 1), with 64 banks of 2 KiB and a 2600 mAh battery.
 A bank draws 25 µW while it's on, and takes 15000 µJ to wake.
 
@@ -53,7 +48,7 @@ Gain: the planner's battery lasts 19.50 days more than first fit's (+2.1%).
 END
 
 # A loss.
-check --animal caribou <<'END'
+expect_report --animal caribou <<'END'
 A caribou's collar (seed 1), with 64 banks of 2 KiB and a 2600 mAh battery.
 A bank draws 25 µW while it's on, and takes 500 µJ to wake.
 
@@ -75,7 +70,7 @@ Loss: the planner's battery lasts 40.41 days less than first fit's (-4.0%).
 END
 
 # A collar that drops more can still win.
-check --animal bear --banks 3 --wake-cost 20000 <<'END'
+expect_report --animal bear --banks 3 --wake-cost 20000 <<'END'
 A bear's collar (seed 1), with 3 banks of 2 KiB and a 2600 mAh battery.
 A bank draws 25 µW while it's on, and takes 20000 µJ to wake.
 
@@ -99,7 +94,7 @@ First fit dropped 39.07% of its records, and the planner 40.10%.
 END
 
 # One record in 15,608 would round to 0.01%.
-check --seed 278 --banks 29 --battery 15 <<'END'
+expect_report --seed 278 --banks 29 --battery 15 <<'END'
 A wolf's collar (seed 278), with 29 banks of 2 KiB and a 15 mAh battery.
 A bank draws 25 µW while it's on, and takes 500 µJ to wake.
 
@@ -123,7 +118,7 @@ First fit dropped under 0.01% of its records, and the planner 0.32%.
 END
 
 # Only the planner drops records.
-check --seed 60 --banks 27 --battery 1 <<'END'
+expect_report --seed 60 --banks 27 --battery 1 <<'END'
 A wolf's collar (seed 60), with 27 banks of 2 KiB and a 1 mAh battery.
 A bank draws 25 µW while it's on, and takes 500 µJ to wake.
 
@@ -147,7 +142,7 @@ First fit dropped none of its records, and the planner 1.06%.
 END
 
 # Only first fit drops records.
-check --animal bear --seed 227 --banks 8 --battery 2 <<'END'
+expect_report --animal bear --seed 227 --banks 8 --battery 2 <<'END'
 A bear's collar (seed 227), with 8 banks of 2 KiB and a 2 mAh battery.
 A bank draws 25 µW while it's on, and takes 500 µJ to wake.
 
@@ -171,7 +166,7 @@ First fit dropped 5.11% of its records, and the planner none.
 END
 
 # 63 records in 800 is exactly 7.875%.
-check --animal bear --seed 221 --banks 16 --battery 1 <<'END'
+expect_report --animal bear --seed 221 --banks 16 --battery 1 <<'END'
 A bear's collar (seed 221), with 16 banks of 2 KiB and a 1 mAh battery.
 A bank draws 25 µW while it's on, and takes 500 µJ to wake.
 

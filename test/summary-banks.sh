@@ -1,6 +1,7 @@
 #!/bin/sh
 # Holds the built program to whole reports with banks set aside for summaries.
 set -eu
+. "$(dirname "$0")/helpers.sh"
 
 # A summary wakes a bank of its own, where sharing the fix's would have been cheaper.
 cat > log.csv <<'END'
@@ -8,8 +9,7 @@ written,kind,activity,bytes,expires
 0,fix,resting,24,1800
 0,summary,resting,64,21600
 END
-timeout 60 "$PROGRAM" --log log.csv --banks 2 --summary-banks 1 > report
-diff - report <<'END'
+expect_report --log log.csv --banks 2 --summary-banks 1 <<'END'
 A collar replaying 2 records from 1 day, with 2 banks of 2 KiB and a 2600 mAh battery.
 A bank draws 25 µW while it's on, and takes 500 µJ to wake.
 The planner sets aside 1 bank for summaries.
@@ -33,8 +33,7 @@ Warning: nothing is written for 1.00 days between one repeat and the next.
 END
 
 # With 0, one bank takes both.
-timeout 60 "$PROGRAM" --log log.csv --banks 1 --summary-banks 0 > report
-diff - report <<'END'
+expect_report --log log.csv --banks 1 --summary-banks 0 <<'END'
 A collar replaying 2 records from 1 day, with 1 bank of 2 KiB and a 2600 mAh battery.
 A bank draws 25 µW while it's on, and takes 500 µJ to wake.
 
@@ -68,8 +67,7 @@ written,kind,activity,bytes,expires
 100,summary,resting,100,40000
 80000,summary,running,64,90000
 END
-timeout 60 "$PROGRAM" --summary-banks 97 --banks 100 --log - --battery 500 < log.csv > report
-diff - report <<'END'
+expect_report --summary-banks 97 --banks 100 --log - --battery 500 <<'END'
 A collar replaying 8 records from 1 day, with 100 banks of 2 KiB and a 500 mAh battery.
 A bank draws 25 µW while it's on, and takes 500 µJ to wake.
 The planner sets aside 97 banks for summaries.
@@ -92,8 +90,7 @@ Loss: the planner's battery lasts 6.41 days less than first fit's (-3.1%).
 END
 
 # It works with an animal too.
-timeout 60 "$PROGRAM" --summary-banks 2 --battery 30 > report
-diff - report <<'END'
+expect_report --summary-banks 2 --battery 30 <<'END'
 A wolf's collar (seed 1), with 64 banks of 2 KiB and a 30 mAh battery.
 A bank draws 25 µW while it's on, and takes 500 µJ to wake.
 The planner sets aside 2 banks for summaries.
@@ -115,9 +112,8 @@ Energy (joules)
 Gain: the planner's battery lasts 0.99 days more than first fit's (+10.7%).
 END
 
-timeout 60 "$PROGRAM" --animal bear --seed 7 --banks 75 --summary-banks 9 \
-  --battery 60 --wake-cost 20000 > report
-diff - report <<'END'
+expect_report --animal bear --seed 7 --banks 75 --summary-banks 9 \
+  --battery 60 --wake-cost 20000 <<'END'
 A bear's collar (seed 7), with 75 banks of 2 KiB and a 60 mAh battery.
 A bank draws 25 µW while it's on, and takes 20000 µJ to wake.
 The planner sets aside 9 banks for summaries.
