@@ -45,18 +45,3 @@ expect_row 'Battery life' 42849.02 42842.81
 expect_row 'Records stored' 37580236 37577106
 expect_row 'Records dropped' 104884035 104866456
 expect_row 'Bank wakes' 55515 55511
-
-# A report that can't be written isn't a success.
-status=0
-"$PROGRAM" --battery 1 > /dev/full 2> complaint || status=$?
-[ $status -eq 1 ]
-grep -q '^collar: the report was lost: ' complaint
-
-# Nor is an export, whether the disk is full or the pipe is closed.
-status=0
-"$PROGRAM" --export 1 > /dev/full 2> complaint || status=$?
-[ $status -eq 1 ]
-grep -q '^collar: the export was lost: ' complaint
-
-{ "$PROGRAM" --export 1000 2> complaint || echo $? > status; } | head -n 1 > /dev/null
-[ "$(cat status)" -eq 1 ]

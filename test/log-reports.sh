@@ -1,13 +1,11 @@
 #!/bin/sh
-# Holds the built program to whole reports on small logs.
+# Holds the built program to whole reports on small logs, and on the pauses between their repeats.
 set -eu
 . "$(dirname "$0")/helpers.sh"
 
-header=written,kind,activity,bytes,expires
-
 # The last record expires just as the next repeat begins.
-cat > log.csv <<END
-$header
+cat > log.csv <<'END'
+written,kind,activity,bytes,expires
 0,burst,running,2048,60
 0,summary,running,100,43200
 120,summary,running,100,43200
@@ -35,8 +33,8 @@ Gain: the planner's battery lasts 35.77 days more than first fit's (+3.4%).
 END
 
 # A record stays beside its later copies, so memory is never empty.
-cat > log.csv <<END
-$header
+cat > log.csv <<'END'
+written,kind,activity,bytes,expires
 0,summary,resting,2048,216000
 END
 expect_report --log - --battery 100 <<'END'
@@ -65,8 +63,9 @@ END
 mkdir field
 {
   printf '\357\273\277'
-  printf '%s\r\n' $header 5,burst,roaming,1024,65 5,burst,roaming,1024,65 '' \
-    5,summary,roaming,33,100000 5,burst,roaming,2048,50 65,fix,roaming,1,1800 70,burst,running,2017,200
+  printf '%s\r\n' written,kind,activity,bytes,expires \
+    5,burst,roaming,1024,65 5,burst,roaming,1024,65 '' 5,summary,roaming,33,100000 \
+    5,burst,roaming,2048,50 65,fix,roaming,1,1800 70,burst,running,2017,200
   printf 86400,fix,resting,24,172805
 } > field/sheet.csv
 expect_report --banks 2 --log field/sheet.csv --battery 500 <<'END'
@@ -94,8 +93,8 @@ First fit dropped 28.61% of its records, and the planner 27.71%.
 END
 
 # Records that last for years pile up.
-cat > log.csv <<END
-$header
+cat > log.csv <<'END'
+written,kind,activity,bytes,expires
 200000,fix,roaming,24,100000000
 200000,burst,roaming,700,200030
 200001,summary,roaming,64,900000
@@ -123,8 +122,8 @@ Warning: nothing is written for 3.00 days between one repeat and the next.
 END
 
 # The latest times that a log can have, repeated for the longest life.
-cat > log.csv <<END
-$header
+cat > log.csv <<'END'
+written,kind,activity,bytes,expires
 0,fix,resting,24,100000000
 99999999,summary,running,2048,100000000
 END
@@ -147,4 +146,89 @@ Energy (joules)
   predicting                   0.0        0.0
 
 Loss: the planner's battery lasts 1 second less than first fit's.
+END
+
+# A day that was cut from late in a log idles for all the days before it.
+cat > log.csv <<'END'
+written,kind,activity,bytes,expires
+25920000,summary,resting,64,25941600
+25920000,burst,running,2048,25920060
+25963200,fix,roaming,24,25965000
+26006399,fix,resting,24,26008200
+END
+expect_report --log log.csv <<'END'
+A collar replaying 4 records from 301 days, with 64 banks of 2 KiB and a 2600 mAh battery.
+A bank draws 25 µW while it's on, and takes 500 µJ to wake.
+
+                         first fit  planner
+Battery life (days)        1114.22  1114.22
+Records stored                  12       12
+Records dropped                  0        0
+Banks on, average             0.00     0.00
+Banks on, peak                   2        2
+Bank wakes                      12       12
+Energy (joules)
+  GPS, radio, processor    33694.1  33694.1
+  keeping banks on             1.9      1.9
+  waking banks                 0.0      0.0
+  writing records              0.0      0.0
+  predicting                   0.0      0.0
+
+Tie: both batteries last equally long.
+Warning: nothing is written for 300.00 days between one repeat and the next.
+END
+
+# A pause of exactly a tenth of the log's length has no warning.
+cat > log.csv <<'END'
+written,kind,activity,bytes,expires
+100,fix,resting,24,1900
+77860,summary,resting,64,90000
+END
+expect_report --log log.csv <<'END'
+A collar replaying 2 records from 1 day, with 64 banks of 2 KiB and a 2600 mAh battery.
+A bank draws 25 µW while it's on, and takes 500 µJ to wake.
+
+                         first fit  planner
+Battery life (days)        1103.20  1103.20
+Records stored               2,207    2,207
+Records dropped                  0        0
+Banks on, average             0.14     0.14
+Banks on, peak                   1        1
+Bank wakes                   1,104    1,104
+Energy (joules)
+  GPS, radio, processor    33360.6  33360.6
+  keeping banks on           334.8    334.8
+  waking banks                 0.6      0.6
+  writing records              0.0      0.0
+  predicting                   0.0      0.0
+
+Loss: the planner's battery lasts 31 seconds less than first fit's.
+END
+
+# One second more has.
+cat > log.csv <<'END'
+written,kind,activity,bytes,expires
+101,fix,resting,24,1900
+77860,summary,resting,64,90000
+END
+expect_report --log log.csv <<'END'
+A collar replaying 2 records from 1 day, with 64 banks of 2 KiB and a 2600 mAh battery.
+A bank draws 25 µW while it's on, and takes 500 µJ to wake.
+
+                         first fit  planner
+Battery life (days)        1103.20  1103.20
+Records stored               2,207    2,207
+Records dropped                  0        0
+Banks on, average             0.14     0.14
+Banks on, peak                   1        1
+Bank wakes                   1,104    1,104
+Energy (joules)
+  GPS, radio, processor    33360.6  33360.6
+  keeping banks on           334.8    334.8
+  waking banks                 0.6      0.6
+  writing records              0.0      0.0
+  predicting                   0.0      0.0
+
+Loss: the planner's battery lasts 32 seconds less than first fit's.
+Warning: nothing is written for 0.10 days between one repeat and the next.
 END

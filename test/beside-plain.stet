@@ -1,5 +1,5 @@
-// Holds whole battery lives to the plain simulator's, to the microjoule, on several seeds and
-// prices. Unlike a test, a script has real threads, so this also has the cores race each other.
+// Runs whole battery lives on both simulators, and holds the fast one to the plain one's answers,
+// to the microjoule. Unlike a test, a script has real threads, so the cores also race each other.
 import /src/battery { Prices }
 import /src/collar { Collar }
 import /src/history { Animal }

@@ -1,6 +1,6 @@
 #!/bin/sh
-# Runs a designer's comparison of whole battery lives, which is nine runs of 19 to 26 million
-# records. The checksums are those of the reports that the plain simulator gave, in three minutes.
+# Holds nine battery lives, of 19 to 26 million records each, to saved checksums of the plain
+# simulator's reports. It takes three minutes to give those, so it isn't run here.
 set -eu
 . "$(dirname "$0")/helpers.sh"
 time_limit=120

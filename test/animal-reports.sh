@@ -1,5 +1,5 @@
 #!/bin/sh
-# Holds the built program to whole reports, which are those that the plain simulator gives.
+# Holds the built program to whole reports on animals. They're the plain simulator's.
 set -eu
 . "$(dirname "$0")/helpers.sh"
 
