@@ -1,3 +1,5 @@
+import codec
+import sha256 { sha256 }
 import sim
 import server/scenarios { CommandResult, run_command, write_file }
 
@@ -93,6 +95,15 @@ test "an export is printed in place of the report, whatever the hardware" with s
   })
 }
 
+test "an export of a caribou's day has just the bytes that it should" with scenarios {
+  with_tool(() => {
+    run = run_command("--animal caribou --seed 43 --export 1 --banks 2 --summary-banks 1")
+    expect run.exit_code == 0 and run.stdout.size == 55_717
+    expect codec.hex(sha256(run.stdout))
+      == "c9739e810a7d46f7f1e4bee0795ef223d79c6fdbad00978ec2118fd799e7be0d"
+  })
+}
+
 test "an export is of 1 to 1000 days" with scenarios {
   with_tool(() => {
     stderr = "collar: --export must be 1 to 1000 (see --help)\n"
@@ -166,9 +177,17 @@ test "a log that's missing or has no records is refused" with scenarios {
   with_tool(() => {
     expect run_command("--log lost.csv")
       == refused("can't read the log: \"lost.csv\": no such file or folder")
-    for input in ["", "\u{feff}", "\r\n\n", header, "\u{feff}\r\n{header}\r\n"] {
+    for input in ["", "\u{feff}", "\r\n\n", header, "\n{header}\r\n", "\u{feff}\r\n{header}\r\n"] {
       expect run_command("--log -", input) == refused("the log has no records")
     }
+  })
+}
+
+test "a carriage return doesn't end the last line by itself" with scenarios {
+  with_tool(() => {
+    write_file("log.csv", "{header}0,fix,resting,24,1800\r\n900,fix,resting,24,1800\r")
+    expect run_command("--log log.csv")
+      == refused("line 3: expires must be a number from 0 to 100000000, in digits alone")
   })
 }
 
@@ -236,6 +255,7 @@ test "from none to all but one of the banks can be set aside" with scenarios {
       "--summary-banks 1 --banks 1",
       "--banks 256 --summary-banks 256",
       "--summary-banks 64 --export 1",
+      "--export 1 --summary-banks 64",
       "--summary-banks 64 --log -",
     ] {
       expect run_command(arguments) == refused(why)

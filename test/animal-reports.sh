@@ -188,3 +188,49 @@ Gain: the planner's battery lasts 0.08 days more than first fit's (+33.7%).
 Warning: memory ran out. Dropped records cost no energy, so the comparison may be unfair.
 First fit dropped 7.88% of its records, and the planner 5.41%.
 END
+
+# A battery that can't wake one bank lasts no time, so it has no average.
+expect_report --battery 1 --wake-cost 1000000000 <<'END'
+A wolf's collar (seed 1), with 64 banks of 2 KiB and a 1 mAh battery.
+A bank draws 25 µW while it's on, and takes 1000000000 µJ to wake.
+
+                         first fit  planner
+Battery life (days)           0.00     0.00
+Records stored                   0        0
+Records dropped                  0        0
+Banks on, average                -        -
+Banks on, peak                   0        0
+Bank wakes                       0        0
+Energy (joules)
+  GPS, radio, processor        0.0      0.0
+  keeping banks on             0.0      0.0
+  waking banks                 0.0      0.0
+  writing records              0.0      0.0
+  predicting                   0.0      0.0
+
+Tie: both batteries last equally long.
+END
+
+# A seed may be negative, and wakes may be free.
+expect_report --animal bear --seed -5 --banks 20 --battery 40 --bank-power 7 --wake-cost 0 <<'END'
+A bear's collar (seed -5), with 20 banks of 2 KiB and a 40 mAh battery.
+A bank draws 7 µW while it's on, and takes 0 µJ to wake.
+
+                         first fit  planner
+Battery life (days)          15.45    15.66
+Records stored              51,598   52,267
+Records dropped                388      380
+Banks on, average             5.45     4.66
+Banks on, peak                  20       20
+Bank wakes                   2,312    1,316
+Energy (joules)
+  GPS, radio, processor      467.1    473.6
+  keeping banks on            50.9     44.1
+  waking banks                 0.0      0.0
+  writing records              0.4      0.4
+  predicting                   0.0      0.3
+
+Gain: the planner's battery lasts 0.21 days more than first fit's (+1.4%).
+Warning: memory ran out. Dropped records cost no energy, so the comparison may be unfair.
+First fit dropped 0.75% of its records, and the planner 0.72%.
+END

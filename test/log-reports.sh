@@ -232,3 +232,68 @@ Energy (joules)
 Loss: the planner's battery lasts 32 seconds less than first fit's.
 Warning: nothing is written for 0.10 days between one repeat and the next.
 END
+
+# A bank with only scattered gaps has no room. Empty lines may come first, and zeros may lead.
+cat > log.csv <<'END'
+
+
+written,kind,activity,bytes,expires
+0,burst,running,672,100
+0,summary,running,704,43200
+0,burst,running,672,100
+100,burst,roaming,673,200
+0100,burst,roaming,00672,0200
+43200,fix,resting,24,45000
+86399,fix,resting,24,86400
+END
+expect_report --log log.csv --banks 1 --battery 100 <<'END'
+A collar replaying 7 records from 1 day, with 1 bank of 2 KiB and a 100 mAh battery.
+A bank draws 25 µW while it's on, and takes 500 µJ to wake.
+
+                         first fit  planner
+Battery life (days)          41.31    41.31
+Records stored                 250      250
+Records dropped                 42       42
+Banks on, average             0.52     0.52
+Banks on, peak                   1        1
+Bank wakes                     124      124
+Energy (joules)
+  GPS, radio, processor     1249.1   1249.1
+  keeping banks on            46.8     46.8
+  waking banks                 0.1      0.1
+  writing records              0.0      0.0
+  predicting                   0.0      0.0
+
+Loss: the planner's battery lasts 4 seconds less than first fit's.
+Warning: memory ran out. Dropped records cost no energy, so the comparison may be unfair.
+First fit dropped 14.38% of its records, and the planner 14.38%.
+END
+
+# A share can round to 100.00%, though a record was stored.
+awk 'BEGIN {
+  print "written,kind,activity,bytes,expires"
+  print "0,summary,resting,2048,100000000"
+  for (t = 3600; t < 86400; t += 3600) print t ",fix,resting,24," t + 1800
+}' > log.csv
+expect_report --log - --banks 1 <<'END'
+A collar replaying 24 records from 1 day, with 1 bank of 2 KiB and a 2600 mAh battery.
+A bank draws 25 µW while it's on, and takes 500 µJ to wake.
+
+                         first fit  planner
+Battery life (days)        1040.00  1040.00
+Records stored                   1        1
+Records dropped             24,959   24,959
+Banks on, average             1.00     1.00
+Banks on, peak                   1        1
+Bank wakes                       1        1
+Energy (joules)
+  GPS, radio, processor    31449.6  31449.6
+  keeping banks on          2246.4   2246.4
+  waking banks                 0.0      0.0
+  writing records              0.0      0.0
+  predicting                   0.0      0.0
+
+Tie: both batteries last equally long.
+Warning: memory ran out. Dropped records cost no energy, so the comparison may be unfair.
+First fit dropped 100.00% of its records, and the planner 100.00%.
+END
