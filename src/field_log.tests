@@ -1,11 +1,6 @@
 import sim
+import ./helpers { exported, parse }
 import ./plain/history as plain
-
-fn exported(animal: Animal, seed: Int, days: ExportDays) -> Text {
-  var text = ""
-  export(animal, seed, days, piece => text.add(piece))
-  text
-}
 
 test "an export has just the plain history's records of those days" (animal: Animal, seed: Int) {
   days = 1 + Sim.below(2)
@@ -20,12 +15,6 @@ test "an export has just the plain history's records of those days" (animal: Ani
   }
 
   expect exported(animal, seed, days) == expected
-}
-
-fn parse(text: [u8]) -> FieldLog {
-  var parser = Parser.new()
-  for line in text.split('\n') { parser.add(line) }
-  parser.finish()
 }
 
 test "an export is accepted, and has the same records when it's read" (animal: Animal, seed: Int) {

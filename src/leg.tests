@@ -1,20 +1,15 @@
 import sim
 import ./battery { Battery }
+import ./helpers { first_checkpoint, usual_prices }
 import ./history { Animal }
 import ./record { class_count, class_of, has_class, hour }
-
-const prices = Prices { bank_microwatts: 25, wake_microjoules: 500 }
-
-fn first_checkpoint(animal: Animal, seed: Int) -> Checkpoint {
-  Checkpoint { history: History.new(animal, seed), predictor: Predictor.new() }
-}
 
 test "a leg's tally is what paying by steps comes to" (animal: Animal, seed: Int) {
   bank_count = sim.one_of([1, 4, 16, 64])
   summary_banks = sim.one_of([0, Sim.below(bank_count)])
-  course = Course { bank_count, summary_banks, prices, span: 12 * hour }
+  course = Course { bank_count, summary_banks, prices: usual_prices, span: 12 * hour }
   var at = first_checkpoint(animal, seed)
-  var by_steps = Collars.new(Battery.new(100_000, prices)), at_once = copy by_steps
+  var by_steps = Collars.new(Battery.new(100_000, usual_prices)), at_once = copy by_steps
   for _ in 0..2 {
     leg = course.run(at)
     end = course.run_paying(at, edit by_steps)
@@ -26,19 +21,19 @@ test "a leg's tally is what paying by steps comes to" (animal: Animal, seed: Int
 }
 
 test "neither collar pays for a leg that just one can afford" {
-  course = Course { bank_count: 64, prices, span: 72 * hour }
+  course = Course { bank_count: 64, prices: usual_prices, span: 72 * hour }
   leg = course.run(first_checkpoint(:wolf, 1))
   end = leg.end.history.time()
-  size = Int(prices.of(leg.planned.usage(end, true))).ceil_div(12_960_000)
-  var collars = Collars.new(Battery.new(size, prices))
-  expect prices.of(leg.first_fit.usage(end, false)) > collars.first_fit.battery.left
+  size = Int(usual_prices.of(leg.planned.usage(end, true))).ceil_div(12_960_000)
+  var collars = Collars.new(Battery.new(size, usual_prices))
+  expect usual_prices.of(leg.first_fit.usage(end, false)) > collars.first_fit.battery.left
   expect not collars.pay_for_leg(end, leg.first_fit, leg.planned)
   expect not collars.pay_for_leg(end, leg.planned, leg.first_fit)
-  expect collars == Collars.new(Battery.new(size, prices))
+  expect collars == Collars.new(Battery.new(size, usual_prices))
 }
 
 test "a jump lands where running would" (animal: Animal, seed: Int) {
-  course = Course { bank_count: 16, prices, span: 6 * hour }
+  course = Course { bank_count: 16, prices: usual_prices, span: 6 * hour }
   start = first_checkpoint(animal, seed)
   span = 1 + Sim.below(8)
   var at = start
@@ -50,7 +45,7 @@ test "a jump lands where running would" (animal: Animal, seed: Int) {
 }
 
 test "a leg stands for another just if their predictors agree on the classes that it met" {
-  course = Course { bank_count: 64, prices, span: 6 * hour }
+  course = Course { bank_count: 64, prices: usual_prices, span: 6 * hour }
   start = first_checkpoint(:caribou, 1)
   leg = course.run(start)
   class = u8(each(0..class_count))
@@ -67,7 +62,7 @@ test "a leg stands for another just if their predictors agree on the classes tha
 }
 
 test "a leg never stands for another point in the history, or another history" {
-  course = Course { bank_count: 64, prices, span: 6 * hour }
+  course = Course { bank_count: 64, prices: usual_prices, span: 6 * hour }
   start = first_checkpoint(:caribou, 1)
   leg = course.run(start)
   expect leg.end_from(start) is some(end) and end.history.is_same(leg.end.history)

@@ -1,11 +1,11 @@
 import sim
 import ./blocks { RecordSize, bank_bytes, block_bytes }
+import ./helpers { usual_prices }
 import ./history { Animal, History }
 import ./record { Kind, Payload, Record, class_of }
 
 fn new_pair(bank_count: BankCount, summary_banks: SummaryBanks = 0) -> Pair {
-  prices = Prices { bank_microwatts: 25, wake_microjoules: 500 }
-  Pair.new(bank_count, summary_banks, prices, Predictor.new())
+  Pair.new(bank_count, summary_banks, usual_prices, Predictor.new())
 }
 
 fn entry(kind: Kind, size: RecordSize, expires_at: Time) -> Entry {

@@ -1,13 +1,13 @@
 import sim
-import ./battery { Battery, Prices }
-import ./history { Animal, History }
-import ./predictor { Predictor }
+import ./battery { Battery }
+import ./helpers { first_checkpoint, usual_prices }
+import ./history { Animal }
 import ./record { hour }
 
-const prices = Prices { bank_microwatts: 25, wake_microjoules: 500 }
-
 // Legs are as short as they can be, so that a battery of a few weeks has dozens.
-fn short_course(bank_count: Int) -> Course { Course { bank_count, prices, span: 6 * hour } }
+fn short_course(bank_count: Int) -> Course {
+  Course { bank_count, prices: usual_prices, span: 6 * hour }
+}
 
 data Race { collars: Collars, jumps: Size }
 
@@ -40,14 +40,10 @@ fn alone(course: Course, start: Checkpoint, battery: Battery) -> Collars {
   collars
 }
 
-fn first_checkpoint(animal: Animal, seed: Int) -> Checkpoint {
-  Checkpoint { history: History.new(animal, seed), predictor: Predictor.new() }
-}
-
 test "four cores that take turns share the work, and get one's answer" {
   set_time_limit(120s)
   course = short_course(16)
-  (start, battery) = (first_checkpoint(each(Animal.all), 1), Battery.new(120, prices))
+  (start, battery) = (first_checkpoint(each(Animal.all), 1), Battery.new(120, usual_prices))
   shared = race(course, start, battery, 4, _ => 0)
   expect shared.jumps >= 3 and shared.collars == alone(course, start, battery)
 }
@@ -55,7 +51,7 @@ test "four cores that take turns share the work, and get one's answer" {
 test "cores that share the work count a record outside its part just once" {
   set_time_limit(120s)
   course = Course { ..short_course(16), summary_banks: each(1, 15) }
-  (start, battery) = (first_checkpoint(:wolf, 1), Battery.new(120, prices))
+  (start, battery) = (first_checkpoint(:wolf, 1), Battery.new(120, usual_prices))
   shared = race(course, start, battery, 4, _ => 0)
   expect shared.jumps >= 3 and shared.collars.planned.stored_outside > 0
   expect shared.collars == alone(course, start, battery)
@@ -65,7 +61,7 @@ test "the answer is the same in whatever order jobs finish" (animal: Animal, see
   set_time_limit(120s)
   bank_count = sim.one_of([2, 16, 64])
   course = Course { ..short_course(bank_count), summary_banks: sim.one_of([0, 1, bank_count - 1]) }
-  (start, battery) = (first_checkpoint(animal, seed), Battery.new(60, prices))
+  (start, battery) = (first_checkpoint(animal, seed), Battery.new(60, usual_prices))
 
   // Always finishing the newest job leaves the leader far behind.
   is_unfair = Sim.below(3) == 0

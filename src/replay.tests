@@ -1,20 +1,12 @@
 import sim
+import /test/plain_answers { differences, replay_plainly }
 import ./battery { Prices }
-import ./field_log { Parser }
+import ./helpers { exported, parse, usual_prices }
 import ./history { Animal }
-import ./plain/battery as plain_battery
-import ./plain/collar as plain_collar
 import ./plain/history as plain_history
 import ./plain/record as plain_record
-import ./plain/simulation as plain
 import ./report
 import ./simulation { Setup }
-
-fn parse(text: Str) -> FieldLog {
-  var parser = Parser.new()
-  for line in text.lines() { parser.add(line) }
-  parser.finish()
-}
 
 fn any_hardware(battery_size: Int) -> Hardware {
   bank_count = sim.one_of([1, 2, 3, 9, 17, 64])
@@ -31,9 +23,8 @@ fn any_hardware(battery_size: Int) -> Hardware {
 
 test "an export that outlasts the batteries has its animal's outcome" (animal: Animal, seed: Int) {
   hardware = any_hardware(1 + Sim.below(2))  // 2 mAh lasts under a day.
-  var text = ""
-  field_log.export(animal, seed, 1, piece => text.add(piece))
-  expect run(parse(text), hardware) == simulation.run(Setup { animal, seed, hardware })
+  log = parse(exported(animal, seed, 1))
+  expect run(log, hardware) == simulation.run(Setup { animal, seed, hardware })
 }
 
 // Times are on or beside a grid, so that many tie. Lifetimes may be far longer than the log.
@@ -65,23 +56,9 @@ fn text_of(entries: [plain_history.Entry]) -> Text {
   text
 }
 
-fn expect_same_collar(fast: Collar, slow: plain_collar.Collar) {
-  expect "{fast.battery.usage}" == "{slow.battery.usage}" and fast.battery.left == slow.battery.left
-  expect fast.stored == slow.stored and fast.dropped == slow.dropped
-  expect fast.stored_outside == slow.stored_outside and fast.most_banks_on == slow.most_banks_on
-}
-
-fn replay_plainly(entries: [plain_history.Entry], hardware: Hardware) -> plain.Outcome {
-  Prices { bank_microwatts, wake_microjoules } = hardware.prices
-  prices = plain_battery.Prices { bank_microwatts, wake_microjoules }
-  battery = plain_battery.Battery.new(hardware.battery_size, prices)
-  plain.replay(entries, hardware.bank_count, hardware.summary_banks, battery)
-}
-
 fn expect_plain_answers(entries: [plain_history.Entry], hardware: Hardware) {
   (fast, slow) = (run(parse(text_of(entries)), hardware), replay_plainly(entries, hardware))
-  expect_same_collar(fast.first_fit, slow.first_fit)
-  expect_same_collar(fast.planned, slow.planned)
+  expect differences(fast, slow) == []
 }
 
 test "a log of hours, months or years gets the plain simulator's answers" (_: u8) {
@@ -114,8 +91,6 @@ test "first fit's outcome is the same however many banks are set aside" (_: u8) 
   other = Hardware { ..hardware, summary_banks: Sim.below(hardware.bank_count) }
   expect run(log, hardware).first_fit == run(log, other).first_fit
 }
-
-const usual_prices = Prices { bank_microwatts: 25, wake_microjoules: 500 }
 
 test "a log in which thousands wait for one upload gets the plain simulator's answers" {
   entries = List.filled_by(3000, at => {

@@ -1,15 +1,9 @@
 import sim
-import ./collar { Collar }
-import ./plain/battery as plain_battery
-import ./plain/collar as plain_collar
+import /test/plain_answers { differences, run_plainly }
+import ./helpers { usual_prices }
 import ./plain/history as plain_history
-import ./plain/simulation as plain
 
-const small = Hardware {
-  bank_count: 64,
-  battery_size: 10,
-  prices: Prices { bank_microwatts: 25, wake_microjoules: 500 },
-}
+const small = Hardware { bank_count: 64, battery_size: 10, prices: usual_prices }
 
 const wolf = Setup { animal: :wolf, seed: 1, hardware: small }
 
@@ -46,28 +40,10 @@ test "each collar is offered the history's records, up to the second that it sto
   }
 }
 
-fn run_plainly(setup: Setup) -> plain.Outcome {
-  Prices { bank_microwatts, wake_microjoules } = setup.hardware.prices
-  plain.run(plain.Setup {
-    animal: plain_history.Animal.all[Int(setup.animal)],
-    seed: setup.seed,
-    bank_count: setup.hardware.bank_count,
-    summary_banks: setup.hardware.summary_banks,
-    battery_size: setup.hardware.battery_size,
-    prices: plain_battery.Prices { bank_microwatts, wake_microjoules },
-  })
-}
+fn expect_plain_answers(setup: Setup) { expect differences(run(setup), run_plainly(setup)) == [] }
 
-fn expect_same_collar(fast: Collar, slow: plain_collar.Collar) {
-  expect "{fast.battery.usage}" == "{slow.battery.usage}" and fast.battery.left == slow.battery.left
-  expect fast.stored == slow.stored and fast.dropped == slow.dropped
-  expect fast.stored_outside == slow.stored_outside and fast.most_banks_on == slow.most_banks_on
-}
-
-fn expect_plain_answers(setup: Setup) {
-  (fast, slow) = (run(setup), run_plainly(setup))
-  expect_same_collar(fast.first_fit, slow.first_fit)
-  expect_same_collar(fast.planned, slow.planned)
+test "the comparison with the plain simulator tells two different lives apart" {
+  expect differences(run(wolf), run_plainly(Setup { ..wolf, seed: 2 })) != []
 }
 
 test "each animal gets the plain simulator's answers, with memory to spare or without" {
