@@ -1,10 +1,10 @@
 // What becomes of each collar: its battery, and how many records it stores before that's empty.
 import ./battery { Battery, Write }
+import ./hardware { Hardware }
 import ./history { Entry }
-import ./logbook { Offer, is_tally_of }
+import ./logbook { Allocator, Offer, is_tally_of }
 import ./meter { Tally }
 import ./pair { Pair }
-import ./planner { Layout, undivided }
 import ./record { Seconds, Time }
 
 pub type Collar {
@@ -23,33 +23,26 @@ pub spec fn Collar.has_paid_for(
   self,
   before: Collar,
   offers: [Offer],
-  layout: Layout,
-  predicts: Bool,
+  allocator: Allocator,
 ) -> Bool {
   (used, was) = (@battery.usage, before.battery.usage)
   used.bank_seconds == was.bank_seconds + logbook.bank_seconds(offers, used.seconds)
     and used.wakes == was.wakes + logbook.wakes(offers)
     and used.blocks_written == was.blocks_written + logbook.blocks_written(offers)
-    and used.predictions == was.predictions + (if predicts { logbook.stored(offers) } else { 0 })
+    and used.predictions == was.predictions + logbook.predictions(offers, allocator)
     and @stored == before.stored + logbook.stored(offers)
-    and @stored_outside == before.stored_outside + logbook.stored_outside(offers, layout)
+    and @stored_outside == before.stored_outside + logbook.stored_outside(offers, allocator)
     and @dropped == before.dropped + offers.size - logbook.stored(offers)
 }
 
 // Whether a collar has since paid for all of these records, or for those before it stopped.
-pub spec fn Collar.is_paid_up(
-  self,
-  before: Collar,
-  offers: [Offer],
-  layout: Layout,
-  predicts: Bool,
-) -> Bool {
+pub spec fn Collar.is_paid_up(self, before: Collar, offers: [Offer], allocator: Allocator) -> Bool {
   if not before.is_running { return self == before }
 
   seen = (@stored + @dropped) - (before.stored + before.dropped)
   0 <= seen <= offers.size
     and (seen == offers.size or not @is_running)
-    and @has_paid_for(before, offers[..seen], layout, predicts)
+    and @has_paid_for(before, offers[..seen], allocator)
 }
 
 // Whether a collar has stopped, or has paid for every second before this one and no others.
@@ -107,14 +100,13 @@ proof fn stays_paid_up(
   collar: Collar,
   earlier: [Offer],
   offers: [Offer],
-  layout: Layout,
-  predicts: Bool,
+  allocator: Allocator,
 ) {
   require offers.size == earlier.size + 1, offers[..earlier.size] == earlier
   require if collar.is_running {
     was.is_running and every before: Collar {
-      if was.has_paid_for(before, earlier, layout, predicts) {
-        collar.has_paid_for(before, offers, layout, predicts)
+      if was.has_paid_for(before, earlier, allocator) {
+        collar.has_paid_for(before, offers, allocator)
       }
     }
   } else {
@@ -124,9 +116,7 @@ proof fn stays_paid_up(
   }
 
   claim every before: Collar {
-    if was.is_paid_up(before, earlier, layout, predicts) {
-      collar.is_paid_up(before, offers, layout, predicts)
-    }
+    if was.is_paid_up(before, earlier, allocator) { collar.is_paid_up(before, offers, allocator) }
   }
 }
 
@@ -142,16 +132,16 @@ pub fn Collars.new(battery: Battery) -> Collars {
 
 pub fn Collars.is_running(self) -> Bool { @first_fit.is_running or @planned.is_running }
 
-// Whether both collars are paid up for their own offers. Only the planner's pays for predictions.
+// Whether both collars are paid up for their own offers.
 pub spec fn Collars.are_paid_up(
   self,
   before: Collars,
   first_fit: [Offer],
   planned: [Offer],
-  layout: Layout,
+  hardware: Hardware,
 ) -> Bool {
-  @first_fit.is_paid_up(before.first_fit, first_fit, undivided(), predicts: false)
-    and @planned.is_paid_up(before.planned, planned, layout, predicts: true)
+  @first_fit.is_paid_up(before.first_fit, first_fit, :first_fit)
+    and @planned.is_paid_up(before.planned, planned, :planner(hardware))
 }
 
 pub spec fn Collars.have_reached(self, time: Int) -> Bool {
@@ -160,7 +150,7 @@ pub spec fn Collars.have_reached(self, time: Int) -> Bool {
 
 // Whether both collars are paid up for all that a pair has been offered, and for its expiries.
 pub spec fn Collars.keep_up_with(self, pair: Pair, before: Collars) -> Bool {
-  @are_paid_up(before, pair.first_fit_book.offers, pair.planned_book.offers, pair.layout())
+  @are_paid_up(before, pair.first_fit_book.offers, pair.planned_book.offers, pair.hardware())
     and (not @first_fit.is_running or @first_fit.battery.usage.seconds >= pair.now)
     and (not @planned.is_running or @planned.battery.usage.seconds >= pair.now)
 }
@@ -172,11 +162,11 @@ pub fn Collars.pay_for_leg(edit self, end: Seconds, first_fit: Tally, planned: T
   claim if result { @have_reached(end) }
   claim every first_fit_offers: List<Offer> {
     every planned_offers: List<Offer> {
-      every layout: Layout {
+      every hardware: Hardware {
         if result
-            and is_tally_of(first_fit, first_fit_offers, undivided(), end)
-            and is_tally_of(planned, planned_offers, layout, end) {
-          @are_paid_up(old self, first_fit_offers, planned_offers, layout)
+            and is_tally_of(first_fit, first_fit_offers, :first_fit, end)
+            and is_tally_of(planned, planned_offers, :planner(hardware), end) {
+          @are_paid_up(old self, first_fit_offers, planned_offers, hardware)
         }
       }
     }
@@ -196,7 +186,7 @@ pub simd fn Collars.log(edit self, edit pair: Pair, entry: Entry) {
   proved require pair.now <= entry.record.written_at
   claim pair.now == entry.record.written_at
   claim pair.outlasts(pair.now) and pair.first_predictor == old pair.first_predictor
-  claim pair.layout() == (old pair).layout()
+  claim pair.hardware() == (old pair).hardware()
   claim @first_fit.is_after_offer(old @first_fit, pair.now)
   claim @planned.is_after_offer(old @planned, pair.now)
   claim pair.planned_book.entries() == (old pair).planned_book.entries() + [entry]
@@ -219,10 +209,11 @@ pub simd fn Collars.log(edit self, edit pair: Pair, entry: Entry) {
   is_outside = pair.planner.stored_outside > were_outside
 
   // The planner's count has gone up just if this record was stored outside its part.
-  prove logbook.stored_outside(pair.planned_book.offers, pair.layout())
-    == logbook.stored_outside(earlier.planned_book.offers, earlier.layout()) + Int(is_outside)
+  prove logbook.stored_outside(pair.planned_book.offers, :planner(pair.hardware()))
+    == logbook.stored_outside(earlier.planned_book.offers, :planner(earlier.hardware()))
+      + Int(is_outside)
   prove stored.planned or not is_outside
-  prove pair.layout() == earlier.layout()
+  prove pair.hardware() == earlier.hardware()
 
   spec unpaid = self
   @first_fit.pay_for(if stored.first_fit { first_fit } else { none }, first_fit_on)
@@ -232,20 +223,15 @@ pub simd fn Collars.log(edit self, edit pair: Pair, entry: Entry) {
   prove @first_fit.is_after_offer(unpaid.first_fit, pair.now)
   prove @planned.is_after_offer(unpaid.planned, pair.now)
   proof stays_paid_up(
-    unpaid.first_fit,
-    @first_fit,
-    earlier.first_fit_book.offers,
-    pair.first_fit_book.offers,
-    undivided(),
-    predicts: false,
+    unpaid.first_fit, @first_fit, earlier.first_fit_book.offers, pair.first_fit_book.offers,
+    :first_fit,
   )
   proof stays_paid_up(
     unpaid.planned,
     @planned,
     earlier.planned_book.offers,
     pair.planned_book.offers,
-    pair.layout(),
-    predicts: true,
+    :planner(pair.hardware()),
   )
 }
 

@@ -9,8 +9,8 @@ const prices = Prices { bank_microwatts: 25, wake_microjoules: 1000 }
 type Bench { collars: Collars, pair: Pair }
 
 fn Bench.new(bank_count: BankCount) -> Bench {
-  pair = Pair.new(bank_count, 0, prices, Predictor.new())
-  Bench { collars: Collars.new(Battery.new(1, prices)), pair }
+  hardware = Hardware { bank_count, battery_size: 1, prices }
+  Bench { collars: Collars.new(hardware.full_battery()), pair: Pair.new(hardware, Predictor.new()) }
 }
 
 fn Bench.log(edit self, entry: Entry) { @collars.log(edit @pair, entry) }

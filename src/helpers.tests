@@ -1,11 +1,13 @@
 // What several modules' tests share. Their comparison with src/plain is test/plain_answers.stet.
 import ./battery { Prices }
 import ./field_log { ExportDays, FieldLog, Parser }
+import ./hardware { Hardware }
 import ./history { Animal, History }
 import ./leg { Checkpoint }
 import ./predictor { Predictor }
 
 pub const usual_prices = Prices { bank_microwatts: 25, wake_microjoules: 500 }
+pub const usual_hardware = Hardware { bank_count: 64, battery_size: 2600, prices: usual_prices }
 
 pub fn first_checkpoint(animal: Animal, seed: Int) -> Checkpoint {
   Checkpoint { history: History.new(animal, seed), predictor: Predictor.new() }

@@ -3,30 +3,23 @@
 // another.
 part proofs/leg_guesses
 
-import ./battery { Prices }
 import ./collar { Collars }
+import ./hardware { Hardware }
 import ./history { Entry, History }
 import ./lessons
 import ./logbook { Offer, is_tally_of }
-import ./memory { BankCount }
 import ./meter { Offered, Tally }
 import ./pair {
   Guesses, Pair, after_advance, after_log_all, are_twins, has_learned_by, twins_advance,
   twins_log_all,
 }
-import ./planner { Layout, SummaryBanks, undivided }
 import ./predictor { Predictor }
 import ./record { Classes, Seconds, minute }
 
 pub data Checkpoint { history: History, predictor: Predictor }
 
 // Time is divided into spans, and a leg ends at the first quiet moment past the one it starts in.
-pub data Course {
-  bank_count: BankCount,
-  summary_banks: SummaryBanks = 0,
-  prices: Prices,
-  span: Seconds,
-} where summary_banks < bank_count and span > 0
+pub data Course { hardware: Hardware, span: Seconds } where span > 0
 
 pub fn Course.span_of(self, checkpoint: Checkpoint) -> Size { checkpoint.history.time() / @span }
 
@@ -39,11 +32,11 @@ pub type Leg {
   pub readonly planned: Tally,
   pub readonly first_fit_offers: ProofOnly<List<Offer>>,
   pub readonly planned_offers: ProofOnly<List<Offer>>,
-  pub readonly layout: ProofOnly<Layout>,
+  pub readonly hardware: ProofOnly<Hardware>,
 }
   // One rule gives both tallies, from the same records and the places that each collar found them.
-  claim is_tally_of(@first_fit, @first_fit_offers, undivided(), @end.history.time())
-  claim is_tally_of(@planned, @planned_offers, @layout, @end.history.time())
+  claim is_tally_of(@first_fit, @first_fit_offers, :first_fit, @end.history.time())
+  claim is_tally_of(@planned, @planned_offers, :planner(@hardware), @end.history.time())
   claim @first_fit_offers.map(offer => offer.entry) == @planned_offers.map(offer => offer.entry)
 
   // The predictor has learned from the records that the planner stored, oldest first where they
@@ -84,7 +77,7 @@ pub proof fn guess_makes_no_difference(course: Course, guess: Checkpoint, truth:
 // Has both collars pay for the whole leg. Returns false, and charges neither, if one can't.
 pub fn Leg.charge(self, edit collars: Collars) -> Bool {
   claim if result {
-    collars.are_paid_up(old collars, @first_fit_offers, @planned_offers, @layout)
+    collars.are_paid_up(old collars, @first_fit_offers, @planned_offers, @hardware)
       and collars.have_reached(@end.history.time())
   } else {
     collars == old collars
@@ -101,9 +94,9 @@ inline fn Course.is_over(self, start: Checkpoint, history: History, half_hour: [
 // Runs a leg as though the batteries couldn't run out.
 pub fn Course.run(self, start: Checkpoint) -> Leg {
   claim identical(result.start, start)
-  claim result.layout == Layout { bank_count: @bank_count, summary_banks: @summary_banks }
+  claim result.hardware == @hardware
 
-  var pair = Pair.new(@bank_count, @summary_banks, @prices, start.predictor)
+  var pair = Pair.new(@hardware, start.predictor)
   var offered = Offered {}
   var history = start.history, entries = List<Entry>(), classes: Classes = 0, is_over = false
   while not is_over {
@@ -132,14 +125,14 @@ pub fn Course.run(self, start: Checkpoint) -> Leg {
     planned: pair.planned.meter.tally(offered, pair.planner.stored_outside),
     first_fit_offers: proof_only(pair.first_fit_book.offers),
     planned_offers: proof_only(pair.planned_book.offers),
-    layout: proof_only(pair.layout()),
+    hardware: proof_only(pair.hardware()),
   }
 }
 
 // Runs a leg in which a battery may run out, paying for each second and each write as it comes.
 // Returns where it ends, which means nothing if both collars have stopped.
 pub fn Course.run_paying(self, start: Checkpoint, edit collars: Collars) -> Checkpoint {
-  var pair = Pair.new(@bank_count, @summary_banks, @prices, start.predictor)
+  var pair = Pair.new(@hardware, start.predictor)
   history = @pay_by_steps(start, edit pair, edit collars)
   Checkpoint { history, predictor: pair.predictor }
 }
@@ -150,7 +143,7 @@ fn Course.pay_by_steps(self, start: Checkpoint, edit pair: Pair, edit collars: C
     old collars,
     pair.first_fit_book.offers,
     pair.planned_book.offers,
-    (old pair).layout(),
+    (old pair).hardware(),
   )
   claim collars.have_reached(result.time())
   claim if collars.is_running() { are_over_by(pair.planned_book.entries(), result.time()) }

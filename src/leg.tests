@@ -1,15 +1,16 @@
 import sim
 import ./battery { Battery }
-import ./helpers { first_checkpoint, usual_prices }
+import ./helpers { first_checkpoint, usual_hardware, usual_prices }
 import ./history { Animal }
 import ./record { class_count, class_of, has_class, hour }
 
 test "a leg's tally is what paying by steps comes to" (animal: Animal, seed: Int) {
   bank_count = sim.one_of([1, 4, 16, 64])
   summary_banks = sim.one_of([0, Sim.below(bank_count)])
-  course = Course { bank_count, summary_banks, prices: usual_prices, span: 12 * hour }
+  hardware = Hardware { ..usual_hardware, bank_count, summary_banks, battery_size: 100_000 }
+  course = Course { hardware, span: 12 * hour }
   var at = first_checkpoint(animal, seed)
-  var by_steps = Collars.new(Battery.new(100_000, usual_prices)), at_once = copy by_steps
+  var by_steps = Collars.new(hardware.full_battery()), at_once = copy by_steps
   for _ in 0..2 {
     leg = course.run(at)
     end = course.run_paying(at, edit by_steps)
@@ -21,7 +22,7 @@ test "a leg's tally is what paying by steps comes to" (animal: Animal, seed: Int
 }
 
 test "neither collar pays for a leg that just one can afford" {
-  course = Course { bank_count: 64, prices: usual_prices, span: 72 * hour }
+  course = Course { hardware: usual_hardware, span: 72 * hour }
   leg = course.run(first_checkpoint(:wolf, 1))
   end = leg.end.history.time()
   size = Int(usual_prices.of(leg.planned.usage(end, true))).ceil_div(12_960_000)
@@ -33,7 +34,7 @@ test "neither collar pays for a leg that just one can afford" {
 }
 
 test "a jump lands where running would" (animal: Animal, seed: Int) {
-  course = Course { bank_count: 16, prices: usual_prices, span: 6 * hour }
+  course = Course { hardware: Hardware { ..usual_hardware, bank_count: 16 }, span: 6 * hour }
   start = first_checkpoint(animal, seed)
   span = 1 + Sim.below(8)
   var at = start
@@ -45,7 +46,7 @@ test "a jump lands where running would" (animal: Animal, seed: Int) {
 }
 
 test "a leg stands for another just if their predictors agree on the classes that it met" {
-  course = Course { bank_count: 64, prices: usual_prices, span: 6 * hour }
+  course = Course { hardware: usual_hardware, span: 6 * hour }
   start = first_checkpoint(:caribou, 1)
   leg = course.run(start)
   class = u8(each(0..class_count))
@@ -62,7 +63,7 @@ test "a leg stands for another just if their predictors agree on the classes tha
 }
 
 test "a leg never stands for another point in the history, or another history" {
-  course = Course { bank_count: 64, prices: usual_prices, span: 6 * hour }
+  course = Course { hardware: usual_hardware, span: 6 * hour }
   start = first_checkpoint(:caribou, 1)
   leg = course.run(start)
   expect leg.end_from(start) is some(end) and end.history.is_same(leg.end.history)

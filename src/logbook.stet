@@ -1,13 +1,23 @@
 // What a collar has been offered, and where it put each record. Only proofs use this. It knows
-// nothing of allocators, and both collars are proved to follow it.
+// nothing of how a bank is chosen, and both collars are proved to follow it.
+import ./hardware { Hardware }
 import ./history { Entry }
 import ./memory { Address, Memory, bank_of, max_banks }
 import ./meter { Tally }
-import ./planner { Layout }
 import ./record { Time }
 
 // A record that was dropped has no address.
 pub data Offer { entry: Entry, address: Address? }
+
+// Whose offers they are. Only the planner keeps to parts of memory, or pays for predictions.
+pub spec type Allocator = first_fit | planner(Hardware)
+
+// Whether a record was stored outside its own part.
+pub spec fn Offer.is_outside(self, allocator: Allocator) -> Bool {
+  allocator is :planner(hardware)
+    and @address is some(address)
+    and not hardware.is_meant_for(@entry.record, bank_of(address))
+}
 
 // Whether a bank has to be on during this second.
 spec fn is_needed(offers: [Offer], bank: Int, second: Int) -> Bool {
@@ -48,8 +58,12 @@ pub spec fn wakes(offers: [Offer]) -> Int {
 
 pub spec fn stored(offers: [Offer]) -> Int { offers.count(offer => offer.address is not none) }
 
-pub spec fn stored_outside(offers: [Offer], layout: Layout) -> Int {
-  offers.count(offer => layout.is_outside(offer.entry.record, offer.address))
+pub spec fn stored_outside(offers: [Offer], allocator: Allocator) -> Int {
+  offers.count(offer => offer.is_outside(allocator))
+}
+
+pub spec fn predictions(offers: [Offer], allocator: Allocator) -> Int {
+  if allocator is :planner(_) { stored(offers) } else { 0 }
 }
 
 pub spec fn blocks_written(offers: [Offer]) -> Int {
@@ -61,12 +75,12 @@ pub spec fn blocks_asked(entries: [Entry]) -> Int {
 }
 
 // Whether a tally has just what these records needed before this time.
-pub spec fn is_tally_of(tally: Tally, offers: [Offer], layout: Layout, until: Int) -> Bool {
+pub spec fn is_tally_of(tally: Tally, offers: [Offer], allocator: Allocator, until: Int) -> Bool {
   tally.bank_seconds == bank_seconds(offers, until)
     and tally.wakes == wakes(offers)
     and tally.blocks_written == blocks_written(offers)
     and tally.stored == stored(offers)
-    and tally.stored_outside == stored_outside(offers, layout)
+    and tally.stored_outside == stored_outside(offers, allocator)
     and tally.dropped == offers.size - stored(offers)
 }
 
@@ -207,9 +221,9 @@ pub proof fn counts_offer(before: Logbook, after: Logbook, entry: Entry, is_stor
   claim bank_seconds(after.offers, after.now) == bank_seconds(before.offers, after.now)
   claim 0 <= wakes(after.offers) - wakes(before.offers) <= Int(is_stored)
   claim stored(after.offers) == stored(before.offers) + Int(is_stored)
-  claim every layout: Layout {
+  claim every allocator: Allocator {
     0
-      <= stored_outside(after.offers, layout) - stored_outside(before.offers, layout)
+      <= stored_outside(after.offers, allocator) - stored_outside(before.offers, allocator)
       <= Int(is_stored)
   }
 

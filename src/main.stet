@@ -3,11 +3,12 @@ import cores
 import io
 import ./battery { MilliampHours, Price, Prices }
 import ./field_log { ExportDays, FieldLog, Parser, Refusal }
+import ./hardware { Hardware }
 import ./history { Animal }
 import ./memory { BankCount }
 import ./replay
 import ./report
-import ./simulation { Hardware, Setup }
+import ./simulation { Setup }
 
 // Simulates a tracking collar until its battery is empty, once with first-fit placement and once
 // with records grouped by their predicted lifetimes, and reports the days gained or lost.

@@ -5,14 +5,14 @@
 // A record expires at the same time in both, so one queue serves the two of them.
 part proofs/pair_guesses, proofs/pair_lessons
 
-import ./battery { Prices }
 import ./blocks { per_bank }
 import ./expiries { Expiries, Item }
+import ./hardware { Hardware }
 import ./history { Entry }
 import ./lessons
 import ./logbook { Logbook }
-import ./memory { Address, BankCount, Memory, bank_of }
-import ./planner { Layout, Planner, SummaryBanks }
+import ./memory { Address, Memory, bank_of }
+import ./planner { Planner }
 import ./predictor { Predictor }
 import ./record { Class, Classes, Time, has_class }
 
@@ -56,7 +56,7 @@ pub type Pair {
 
   // The planner has counted each record that it stored outside its own part, and no other.
   claim @planner.stored_outside
-    == logbook.stored_outside(@planned_book.offers, @planner.layout(@planned))
+    == logbook.stored_outside(@planned_book.offers, :planner(@planner.hardware))
 
   // The predictor has learned from each stored record that has left the queue, in the right order.
   claim lessons.has_learned(@predictor, @first_predictor, @planned_book.offers, @waiting, @now)
@@ -130,22 +130,17 @@ inline fn tag_of(first_fit: Int, planned: Address) -> u32 {
 fn first_fit_address(tag: u32) -> Address? { Address.of(tag >> 16) }
 fn planned_address(tag: u32) -> Address { tag & 0x3fff }
 
-pub fn Pair.new(
-  bank_count: BankCount,
-  summary_banks: SummaryBanks,
-  prices: Prices,
-  predictor: Predictor,
-) -> Pair {
+pub fn Pair.new(hardware: Hardware, predictor: Predictor) -> Pair {
   claim result.now == 0 and result.first_fit_book.offers == [] and result.planned_book.offers == []
-  claim result.planned.bank_count == bank_count and result.first_predictor == predictor
-  claim result.planner.summary_banks == summary_banks
+  claim result.planned.bank_count == hardware.bank_count and result.first_predictor == predictor
+  claim result.hardware() == hardware
 
   var written = List<Entry>()
-  written.reserve(memory.usual_addresses(bank_count))
+  written.reserve(memory.usual_addresses(hardware.bank_count))
   Pair {
-    first_fit: Memory.new(bank_count),
-    planned: Memory.new(bank_count),
-    planner: Planner.new(bank_count, summary_banks, prices),
+    first_fit: Memory.new(hardware.bank_count),
+    planned: Memory.new(hardware.bank_count),
+    planner: Planner.new(hardware),
     predictor,
     expiries: Expiries.new(),
     written,
@@ -158,13 +153,13 @@ pub spec fn Pair.outlasts(self, second: Int) -> Bool {
   @first_fit_book.outlasts(second) and @planned_book.outlasts(second)
 }
 
-pub spec fn Pair.layout(self) -> Layout { @planner.layout(@planned) }
+pub spec fn Pair.hardware(self) -> Hardware { @planner.hardware }
 
 pub spec fn Pair.has_offers_of(self, other: Pair) -> Bool {
   @first_fit_book.offers == other.first_fit_book.offers
     and @planned_book.offers == other.planned_book.offers
     and @first_predictor == other.first_predictor
-    and @layout() == other.layout()
+    and @hardware() == other.hardware()
 }
 
 // Returns when the next record expires, or the last time that there can be if none is live.
@@ -275,7 +270,7 @@ pub inline fn Pair.write(edit self, entry: Entry) -> Stored {
     (old @planner).allows(old @planned, entry.record, bank_of(address))
   }
 
-  claim @layout() == (old self).layout()
+  claim @hardware() == (old self).hardware()
 
   // A write turns on one more bank for each wake.
   claim @first_fit.banks_on - @first_fit.meter.wakes
@@ -382,7 +377,8 @@ inline fn offer_planned(
   }
 
   claim planner.stored_outside
-    == old planner.stored_outside + Int(planner.layout(memory).is_outside(entry.record, result))
+    == old planner.stored_outside
+      + Int(logbook.Offer { entry, address: result }.is_outside(:planner(planner.hardware)))
 
   address = planner.store(edit memory, entry.record, lifetime)
   if address is none { memory.drop(entry.record.payload) }
@@ -434,7 +430,7 @@ fn Pair.advance_with_strays(edit self, time: Time) {
 
 inline fn Pair.log(edit self, entry: Entry) {
   require @now <= entry.record.written_at
-  claim @now == entry.record.written_at and @layout() == (old self).layout()
+  claim @now == entry.record.written_at and @hardware() == (old self).hardware()
   claim @planned_book.entries() == (old @planned_book).entries() + [entry]
 
   @advance_to(entry.record.written_at)
@@ -446,7 +442,7 @@ inline fn Pair.log(edit self, entry: Entry) {
 pub simd fn Pair.log_all(edit self, entries: [Entry]) -> Int {
   claim @planned_book.entries() == (old @planned_book).entries() + entries
   claim @now == (entries.last()?.record.written_at else (old self).now)
-  claim result == logbook.blocks_asked(entries) and @layout() == (old self).layout()
+  claim result == logbook.blocks_asked(entries) and @hardware() == (old self).hardware()
 
   var blocks = 0
   for entry in entries {

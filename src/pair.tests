@@ -1,11 +1,13 @@
 import sim
 import ./blocks { RecordSize, bank_bytes, block_bytes }
-import ./helpers { usual_prices }
+import ./hardware { SummaryBanks }
+import ./helpers { usual_hardware }
 import ./history { Animal, History }
+import ./memory { BankCount }
 import ./record { Kind, Payload, Record, class_of }
 
 fn new_pair(bank_count: BankCount, summary_banks: SummaryBanks = 0) -> Pair {
-  Pair.new(bank_count, summary_banks, usual_prices, Predictor.new())
+  Pair.new(Hardware { ..usual_hardware, bank_count, summary_banks }, Predictor.new())
 }
 
 fn entry(kind: Kind, size: RecordSize, expires_at: Time) -> Entry {

@@ -1,7 +1,8 @@
 // The allocator that fills banks with records that are likely to expire together.
 import ./battery { Price, Prices }
 import ./blocks { Count, per_bank }
-import ./memory { Address, BankCount, BankId, Memory, bank_of, max_banks }
+import ./hardware { Hardware }
+import ./memory { Address, BankId, Memory, bank_of, max_banks }
 import ./record { Payload, Record, Time }
 
 // A record in a bank that outlasts it costs no power, but takes room that a longer-lived one may
@@ -23,63 +24,37 @@ type RankedLifetime = u32 where it < (1 << 23) / slack_discount
 type Rate = Int where 0 <= it <= slack_discount
 type Boundary = Int where 0 <= it <= max_banks
 
-// How many of the highest banks are set aside for summaries. With 0, memory is undivided.
-pub type SummaryBanks = Int where 0 <= it < max_banks
-
 pub type Planner {
-  pub readonly summary_banks: SummaryBanks,
+  pub readonly hardware: Hardware,
   // How many records it has stored outside their own part.
   pub readonly stored_outside: Size = 0,
   rest: Part,
   aside: Part,
 }
 
-pub fn Planner.new(bank_count: BankCount, summary_banks: SummaryBanks, prices: Prices) -> Planner {
-  require summary_banks < bank_count
-
-  boundary = bank_count - summary_banks
+pub fn Planner.new(hardware: Hardware) -> Planner {
+  boundary = hardware.bank_count - hardware.summary_banks
   Planner {
-    summary_banks,
-    rest: Part.new(0, boundary, prices),
-    aside: Part.new(boundary, bank_count, prices),
+    hardware,
+    rest: Part.new(0, boundary, hardware.prices),
+    aside: Part.new(boundary, hardware.bank_count, hardware.prices),
   }
 }
 
 // Whether all that the planner remembers about the banks is true of this memory.
 pub fn Planner.is_current(self, memory: Memory) -> Bool {
-  boundary = memory.bank_count - @summary_banks
-  (@rest.start, @rest.first_row, @rest.end) == (0, 0, boundary)
+  boundary = memory.bank_count - @hardware.summary_banks
+  memory.bank_count == @hardware.bank_count
+    and (@rest.start, @rest.first_row, @rest.end) == (0, 0, boundary)
     and (@aside.start, @aside.end) == (boundary, memory.bank_count)
     and @rest.is_current(memory)
     and @aside.is_current(memory)
 }
 
-// How a memory is divided.
-pub spec data Layout { bank_count: Int, summary_banks: Int }
-
-// First fit's layout, in which any bank is meant for any record.
-pub spec fn undivided() -> Layout { Layout { bank_count: max_banks, summary_banks: 0 } }
-
-pub spec fn Planner.layout(self, memory: Memory) -> Layout {
-  Layout { bank_count: memory.bank_count, summary_banks: @summary_banks }
-}
-
-// Whether a bank is in the part of memory that's meant for a record's kind.
-spec fn Layout.is_meant_for(self, record: Record, bank: BankId) -> Bool {
-  is_set_aside = bank >= @bank_count - @summary_banks
-  @summary_banks == 0 or is_set_aside == (record.kind() == :summary)
-}
-
-// Whether a record was stored outside its own part. One that was dropped has no address.
-pub spec fn Layout.is_outside(self, record: Record, address: Address?) -> Bool {
-  address is some(at) and not @is_meant_for(record, bank_of(at))
-}
-
 // Whether a bank is meant for a record, or else none that is has room for it.
 pub spec fn Planner.allows(self, memory: Memory, record: Record, bank: BankId) -> Bool {
-  layout = @layout(memory)
-  layout.is_meant_for(record, bank) or every own in 0..memory.bank_count {
-    if layout.is_meant_for(record, own) { not memory.has_room(own, record.payload.blocks()) }
+  @hardware.is_meant_for(record, bank) or every own in 0..memory.bank_count {
+    if @hardware.is_meant_for(record, own) { not memory.has_room(own, record.payload.blocks()) }
   }
 }
 
@@ -102,18 +77,24 @@ pub inline fn Planner.store(
   claim if result is some(address) { (old self).allows(old memory, record, bank_of(address)) }
 
   // It counts each record that does, and no other.
-  claim @stored_outside == old @stored_outside + Int(@layout(memory).is_outside(record, result))
+  claim @stored_outside
+    == old @stored_outside
+      + Int(result is some(address) and not @hardware.is_meant_for(record, bank_of(address)))
 
   // A search may visit all of a part's banks, so there are no more searches than parts.
-  claim Part.store.calls.size <= 1 + Int(old @summary_banks > 0)
+  claim Part.store.calls.size <= 1 + Int(old @hardware.summary_banks > 0)
 
-  if @summary_banks > 0 and record.kind() == :summary {
+  if @hardware.summary_banks > 0 and record.kind() == :summary {
     return @store_summary(edit memory, record, lifetime)
   }
 
   if @rest.store(edit memory, 0, record, lifetime) is some(at) { return at }
 
-  if @summary_banks > 0 { @store_among_summaries(edit memory, record, lifetime) } else { none }
+  if @hardware.summary_banks > 0 {
+    @store_among_summaries(edit memory, record, lifetime)
+  } else {
+    none
+  }
 }
 
 fn Planner.store_summary(

@@ -1,6 +1,9 @@
 import sim
 import ./blocks { RecordSize }
 import ./battery { Price }
+import ./hardware { SummaryBanks }
+import ./helpers { usual_hardware }
+import ./memory { BankCount }
 import ./predictor { Predictor }
 import ./record { Kind, Payload, class_of, hour }
 
@@ -13,7 +16,8 @@ fn Bench.new(
   wake_microjoules: Price,
   summary_banks: SummaryBanks = 0,
 ) -> Bench {
-  planner = Planner.new(bank_count, summary_banks, Prices { bank_microwatts: 25, wake_microjoules })
+  prices = Prices { bank_microwatts: 25, wake_microjoules }
+  planner = Planner.new(Hardware { ..usual_hardware, bank_count, summary_banks, prices })
   Bench { planner, memory: Memory.new(bank_count) }
 }
 

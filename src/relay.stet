@@ -108,8 +108,8 @@ fn Relay.keep(edit self, start: Checkpoint, leg: Leg) {
     seconds = leg.end.history.time() - start.history.time()
     @sample.legs += 1
     @sample.seconds += F64(seconds)
-    @sample.first_fit += F64(@course.prices.of(leg.first_fit.usage(seconds, false)))
-    @sample.planned += F64(@course.prices.of(leg.planned.usage(seconds, true)))
+    @sample.first_fit += F64(@course.hardware.prices.of(leg.first_fit.usage(seconds, false)))
+    @sample.planned += F64(@course.hardware.prices.of(leg.planned.usage(seconds, true)))
   }
 
   @legs[span] = Box.of(leg)

@@ -5,20 +5,20 @@
 import ./battery { Battery }
 import ./collar { Collar, Collars }
 import ./field_log { FieldLog }
+import ./hardware { Hardware }
 import ./history { Entry }
 import ./lessons
 import ./pair { Pair, has_learned_by }
 import ./predictor { Predictor }
 import ./record { Record, Time, day }
-import ./simulation { Hardware }
 
 pub fn run(log: FieldLog, hardware: Hardware) -> Collars {
   claim result.first_fit.battery.is_like(Battery.new(hardware.battery_size, hardware.prices))
   claim not result.is_running()
   claim has_missed_none(result.first_fit, log) and has_missed_none(result.planned, log)
 
-  var pair = Pair.new(hardware.bank_count, hardware.summary_banks, hardware.prices, Predictor.new())
-  var collars = Collars.new(Battery.new(hardware.battery_size, hardware.prices))
+  var pair = Pair.new(hardware, Predictor.new())
+  var collars = Collars.new(hardware.full_battery())
   repeat(log, edit pair, edit collars)
   collars
 }
@@ -35,7 +35,7 @@ fn repeat(log: FieldLog, edit pair: Pair, edit collars: Collars) {
     old collars,
     pair.first_fit_book.offers,
     pair.planned_book.offers,
-    (old pair).layout(),
+    (old pair).hardware(),
   )
   claim has_missed_none(collars.first_fit, log) and has_missed_none(collars.planned, log)
   claim not collars.is_running()

@@ -1,7 +1,7 @@
 import sim
 import /test/plain_answers { differences, replay_plainly }
 import ./battery { Prices }
-import ./helpers { exported, parse, usual_prices }
+import ./helpers { exported, parse, usual_hardware }
 import ./history { Animal }
 import ./plain/history as plain_history
 import ./plain/record as plain_record
@@ -100,13 +100,13 @@ test "a log in which thousands wait for one upload gets the plain simulator's an
     plain_history.Entry { record, expires_at: if kind == :burst { at * 26 + 1 } else { 100_000 } }
   })
 
-  hardware = Hardware { bank_count: each(20, 64), battery_size: 20, prices: usual_prices }
+  hardware = Hardware { ..usual_hardware, bank_count: each(20, 64), battery_size: 20 }
   expect_plain_answers(entries, hardware)
 }
 
 test "a record that outlasts its repeat stays beside its later copies" {
   log = parse("written,kind,activity,bytes,expires\n0,summary,resting,2048,216000")
-  hardware = Hardware { bank_count: 64, battery_size: 100, prices: usual_prices }
+  hardware = Hardware { ..usual_hardware, battery_size: 100 }
   Collars { first_fit, planned } = run(log, hardware)
   expect first_fit.stored == 37 and first_fit.most_banks_on == 3
   expect planned.stored == 37 and planned.most_banks_on == 3

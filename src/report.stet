@@ -3,8 +3,9 @@ import unicode
 import ./blocks { bank_bytes }
 import ./collar { Collar, Collars }
 import ./field_log { FieldLog }
+import ./hardware { Hardware }
 import ./record { Seconds, day }
-import ./simulation { Hardware, Setup }
+import ./simulation { Setup }
 
 // What a report says of where its records came from. The subject begins the first line, and any
 // warning follows the verdict.

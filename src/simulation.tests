@@ -1,9 +1,11 @@
 import sim
 import /test/plain_answers { differences, run_plainly }
-import ./helpers { usual_prices }
+import ./battery { Prices }
+import ./helpers { usual_hardware }
+import ./memory { BankCount }
 import ./plain/history as plain_history
 
-const small = Hardware { bank_count: 64, battery_size: 10, prices: usual_prices }
+const small = Hardware { ..usual_hardware, battery_size: 10 }
 
 const wolf = Setup { animal: :wolf, seed: 1, hardware: small }
 

@@ -1,8 +1,9 @@
 // Runs whole battery lives on both simulators, and holds the fast one to the plain one's answers,
 // to the microjoule. Unlike a test, a script has real threads, so the cores also race each other.
 import /src/battery { Prices }
+import /src/hardware { Hardware }
 import /src/history { Animal }
-import /src/simulation { Hardware, Setup }
+import /src/simulation { Setup }
 import ./plain_answers { differences, run_plainly }
 
 // The animal, the seed, the banks, those set aside, the battery, a bank's power and a wake's cost.

@@ -2,11 +2,12 @@
 // and test/beside-plain.stet use this, and a script can't import a .tests file.
 import /src/battery { Prices }
 import /src/collar { Collar, Collars }
+import /src/hardware { Hardware }
 import /src/plain/battery as plain_battery
 import /src/plain/collar as plain_collar
 import /src/plain/history as plain_history
 import /src/plain/simulation as plain
-import /src/simulation { Hardware, Setup }
+import /src/simulation { Setup }
 
 pub fn run_plainly(setup: Setup) -> plain.Outcome {
   plain.run(plain.Setup {
