@@ -2,7 +2,7 @@
 import ./battery { Battery, Write }
 import ./hardware { Hardware }
 import ./history { Entry }
-import ./logbook { Allocator, Offer, is_tally_of }
+import ./ledger { Allocator, Offer, is_tally_of }
 import ./meter { Tally }
 import ./pair { Pair }
 import ./record { Seconds, Time }
@@ -26,13 +26,13 @@ pub spec fn Collar.has_paid_for(
   allocator: Allocator,
 ) -> Bool {
   (used, was) = (@battery.usage, before.battery.usage)
-  used.bank_seconds == was.bank_seconds + logbook.bank_seconds(offers, used.seconds)
-    and used.wakes == was.wakes + logbook.wakes(offers)
-    and used.blocks_written == was.blocks_written + logbook.blocks_written(offers)
-    and used.predictions == was.predictions + logbook.predictions(offers, allocator)
-    and @stored == before.stored + logbook.stored(offers)
-    and @stored_outside == before.stored_outside + logbook.stored_outside(offers, allocator)
-    and @dropped == before.dropped + offers.size - logbook.stored(offers)
+  used.bank_seconds == was.bank_seconds + ledger.bank_seconds(offers, used.seconds)
+    and used.wakes == was.wakes + ledger.wakes(offers)
+    and used.blocks_written == was.blocks_written + ledger.blocks_written(offers)
+    and used.predictions == was.predictions + ledger.predictions(offers, allocator)
+    and @stored == before.stored + ledger.stored(offers)
+    and @stored_outside == before.stored_outside + ledger.stored_outside(offers, allocator)
+    and @dropped == before.dropped + offers.size - ledger.stored(offers)
 }
 
 // Whether a collar has since paid for all of these records, or for those before it stopped.
@@ -150,7 +150,7 @@ pub spec fn Collars.have_reached(self, time: Int) -> Bool {
 
 // Whether both collars are paid up for all that a pair has been offered, and for its expiries.
 pub spec fn Collars.keep_up_with(self, pair: Pair, before: Collars) -> Bool {
-  @are_paid_up(before, pair.first_fit_book.offers, pair.planned_book.offers, pair.hardware())
+  @are_paid_up(before, pair.first_fit_ledger.offers, pair.planned_ledger.offers, pair.hardware())
     and (not @first_fit.is_running or @first_fit.battery.usage.seconds >= pair.now)
     and (not @planned.is_running or @planned.battery.usage.seconds >= pair.now)
 }
@@ -182,14 +182,14 @@ pub fn Collars.pay_for_leg(edit self, end: Seconds, first_fit: Tally, planned: T
 
 // Moves on to the entry's time and writes its record. A collar pays for each second and each write
 // as it comes, and stops at the first that it can't.
-pub simd fn Collars.log(edit self, edit pair: Pair, entry: Entry) {
+pub simd fn Collars.advance_and_write(edit self, edit pair: Pair, entry: Entry) {
   proved require pair.now <= entry.record.written_at
   claim pair.now == entry.record.written_at
   claim pair.outlasts(pair.now) and pair.first_predictor == old pair.first_predictor
   claim pair.hardware() == (old pair).hardware()
   claim @first_fit.is_after_offer(old @first_fit, pair.now)
   claim @planned.is_after_offer(old @planned, pair.now)
-  claim pair.planned_book.entries() == (old pair).planned_book.entries() + [entry]
+  claim pair.planned_ledger.entries() == (old pair).planned_ledger.entries() + [entry]
   claim every before: Collars {
     if (old self).keep_up_with(old pair, before) { @keep_up_with(pair, before) }
   }
@@ -199,8 +199,10 @@ pub simd fn Collars.log(edit self, edit pair: Pair, entry: Entry) {
   were_outside = pair.planner.stored_outside
   spec earlier = pair
   stored = pair.write(entry)
-  proof logbook.counts_offer(earlier.first_fit_book, pair.first_fit_book, entry, stored.first_fit)
-  proof logbook.counts_offer(earlier.planned_book, pair.planned_book, entry, stored.planned)
+  proof ledger.counts_offer(
+    earlier.first_fit_ledger, pair.first_fit_ledger, entry, stored.first_fit,
+  )
+  proof ledger.counts_offer(earlier.planned_ledger, pair.planned_ledger, entry, stored.planned)
   (first_fit_on, planned_on) = (pair.first_fit.banks_on, pair.planned.banks_on)
 
   blocks = entry.record.payload.blocks()
@@ -209,8 +211,8 @@ pub simd fn Collars.log(edit self, edit pair: Pair, entry: Entry) {
   is_outside = pair.planner.stored_outside > were_outside
 
   // The planner's count has gone up just if this record was stored outside its part.
-  prove logbook.stored_outside(pair.planned_book.offers, :planner(pair.hardware()))
-    == logbook.stored_outside(earlier.planned_book.offers, :planner(earlier.hardware()))
+  prove ledger.stored_outside(pair.planned_ledger.offers, :planner(pair.hardware()))
+    == ledger.stored_outside(earlier.planned_ledger.offers, :planner(earlier.hardware()))
       + Int(is_outside)
   prove stored.planned or not is_outside
   prove pair.hardware() == earlier.hardware()
@@ -223,14 +225,14 @@ pub simd fn Collars.log(edit self, edit pair: Pair, entry: Entry) {
   prove @first_fit.is_after_offer(unpaid.first_fit, pair.now)
   prove @planned.is_after_offer(unpaid.planned, pair.now)
   proof stays_paid_up(
-    unpaid.first_fit, @first_fit, earlier.first_fit_book.offers, pair.first_fit_book.offers,
+    unpaid.first_fit, @first_fit, earlier.first_fit_ledger.offers, pair.first_fit_ledger.offers,
     :first_fit,
   )
   proof stays_paid_up(
     unpaid.planned,
     @planned,
-    earlier.planned_book.offers,
-    pair.planned_book.offers,
+    earlier.planned_ledger.offers,
+    pair.planned_ledger.offers,
     :planner(pair.hardware()),
   )
 }
@@ -253,8 +255,8 @@ pub inline fn Collars.advance_to(edit self, edit pair: Pair, time: Time) {
     }
 
     expiry = pair.next_expiry()
-    proof logbook.meters_until(pair.first_fit_book, pair.first_fit, expiry)
-    proof logbook.meters_until(pair.planned_book, pair.planned, expiry)
+    proof ledger.meters_until(pair.first_fit_ledger, pair.first_fit, expiry)
+    proof ledger.meters_until(pair.planned_ledger, pair.planned, expiry)
     @first_fit.run_until(min(expiry, time), pair.first_fit.banks_on)
     @planned.run_until(min(expiry, time), pair.planned.banks_on)
     if expiry > time { return }

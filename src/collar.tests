@@ -13,7 +13,7 @@ fn Bench.new(bank_count: BankCount) -> Bench {
   Bench { collars: Collars.new(hardware.full_battery()), pair: Pair.new(hardware, Predictor.new()) }
 }
 
-fn Bench.log(edit self, entry: Entry) { @collars.log(edit @pair, entry) }
+fn Bench.write(edit self, entry: Entry) { @collars.advance_and_write(edit @pair, entry) }
 
 fn burst(written_at: Time, expires_at: Time, size: RecordSize) -> Entry {
   payload = Payload(u16.wrap(written_at + size), size)
@@ -22,9 +22,9 @@ fn burst(written_at: Time, expires_at: Time, size: RecordSize) -> Entry {
 
 test "one lingering record keeps a whole bank powered" {
   var bench = Bench(4)
-  bench.log(burst(0, 10, 2048))  // This fills bank 0 for 10 seconds.
-  bench.log(burst(5, 1005, 1))   // This keeps bank 1 on for 1,000.
-  bench.log(burst(2000, 2001, 33))
+  bench.write(burst(0, 10, 2048))  // This fills bank 0 for 10 seconds.
+  bench.write(burst(5, 1005, 1))   // This keeps bank 1 on for 1,000.
+  bench.write(burst(2000, 2001, 33))
   collar = bench.collars.first_fit
   expect collar.battery.usage
     == Usage { seconds: 2000, bank_seconds: 1010, wakes: 3, blocks_written: 67 }
@@ -33,18 +33,18 @@ test "one lingering record keeps a whole bank powered" {
 
 test "a full memory drops the new record, and has room again the second that one expires" {
   var bench = Bench(1)
-  bench.log(burst(0, 10, 2048))
-  bench.log(burst(9, 20, 1))
+  bench.write(burst(0, 10, 2048))
+  bench.write(burst(9, 20, 1))
   expect bench.collars.first_fit.stored == 1 and bench.collars.first_fit.dropped == 1
-  bench.log(burst(10, 20, 1))
+  bench.write(burst(10, 20, 1))
   expect bench.collars.first_fit.stored == 2 and bench.collars.first_fit.dropped == 1
 }
 
 test "a collar stops when its battery is empty" {
   var bench = Bench(1)
-  bench.log(burst(0, 100_000, 32))
-  bench.log(burst(200_000, 200_001, 32))
-  bench.log(burst(300_000, 300_001, 32))
+  bench.write(burst(0, 100_000, 32))
+  bench.write(burst(200_000, 200_001, 32))
+  bench.write(burst(300_000, 300_001, 32))
   collar = bench.collars.first_fit
   expect not collar.is_running and collar.stored == 1
   expect collar.battery.usage.seconds == (12_960_000 - 1001) / 375
@@ -52,8 +52,8 @@ test "a collar stops when its battery is empty" {
 
 test "the planner learns a lifetime only once the record has expired" {
   var brief = Bench(4), lingering = Bench(4)
-  brief.log(burst(0, 5, 32))
-  lingering.log(burst(0, 5000, 32))
+  brief.write(burst(0, 5, 32))
+  lingering.write(burst(0, 5000, 32))
   expect brief.pair.planner == lingering.pair.planner
   expect brief.pair.predictor == lingering.pair.predictor
 
@@ -85,7 +85,7 @@ test "either allocator keeps every live record, and pays what a plain count says
     payload = Payload(u16(serial), step.size)
     record = Record { written_at: u32(now), payload, class: class_of(step.kind, :roaming) }
     entry = Entry { record, expires_at: u32(now + step.lifetime) }
-    bench.log(entry)
+    bench.write(entry)
 
     memory = if is_planned { bench.pair.planned } else { bench.pair.first_fit }
     addresses = bench.pair.live_records().filter(live => live.entry == entry).filter_map(live => {

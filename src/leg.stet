@@ -7,11 +7,11 @@ import ./collar { Collars }
 import ./hardware { Hardware }
 import ./history { Entry, History }
 import ./lessons
-import ./logbook { Offer, is_tally_of }
+import ./ledger { Offer, is_tally_of }
 import ./meter { Offered, Tally }
 import ./pair {
-  Guesses, Pair, after_advance, after_log_all, are_twins, has_learned_by, twins_advance,
-  twins_log_all,
+  Guesses, Pair, after_advance, after_write_all, are_twins, has_learned_by, twins_advance,
+  twins_write_all,
 }
 import ./predictor { Predictor }
 import ./record { Classes, Seconds, minute }
@@ -100,13 +100,13 @@ pub fn Course.run(self, start: Checkpoint) -> Leg {
   var offered = Offered {}
   var history = start.history, entries = List<Entry>(), classes: Classes = 0, is_over = false
   while not is_over {
-    invariant offered.records == pair.planned_book.offers.size
-    invariant offered.blocks == logbook.blocks_asked(pair.planned_book.entries())
-    invariant are_over_by(pair.planned_book.entries(), history.last_expiry())
-    invariant if is_over { are_over_by(pair.planned_book.entries(), history.time()) }
+    invariant offered.records == pair.planned_ledger.offers.size
+    invariant offered.blocks == ledger.blocks_asked(pair.planned_ledger.entries())
+    invariant are_over_by(pair.planned_ledger.entries(), history.last_expiry())
+    invariant if is_over { are_over_by(pair.planned_ledger.entries(), history.time()) }
 
     classes |= history.write_half_hour(edit entries)
-    offered.blocks += pair.log_all(entries)
+    offered.blocks += pair.write_all(entries)
     offered.records += entries.size
     is_over = @is_over(start, history, entries)
   }
@@ -115,16 +115,16 @@ pub fn Course.run(self, start: Checkpoint) -> Leg {
   if pair.first_fit.banks_on + pair.planned.banks_on > 0 { panic("a record outlived its leg") }
 
   proof has_learned_by(pair, u32(history.time()))
-  proof logbook.meters_wait(pair.first_fit_book, pair.first_fit, history.time())
-  proof logbook.meters_wait(pair.planned_book, pair.planned, history.time())
+  proof ledger.meters_wait(pair.first_fit_ledger, pair.first_fit, history.time())
+  proof ledger.meters_wait(pair.planned_ledger, pair.planned, history.time())
   Leg {
     start,
     classes,
     end: Checkpoint { history, predictor: pair.predictor },
     first_fit: pair.first_fit.meter.tally(offered),
     planned: pair.planned.meter.tally(offered, pair.planner.stored_outside),
-    first_fit_offers: proof_only(pair.first_fit_book.offers),
-    planned_offers: proof_only(pair.planned_book.offers),
+    first_fit_offers: proof_only(pair.first_fit_ledger.offers),
+    planned_offers: proof_only(pair.planned_ledger.offers),
     hardware: proof_only(pair.hardware()),
   }
 }
@@ -138,29 +138,29 @@ pub fn Course.run_paying(self, start: Checkpoint, edit collars: Collars) -> Chec
 }
 
 fn Course.pay_by_steps(self, start: Checkpoint, edit pair: Pair, edit collars: Collars) -> History {
-  proved require pair.now == 0 and pair.planned_book.offers.is_empty()
+  proved require pair.now == 0 and pair.planned_ledger.offers.is_empty()
   claim collars.are_paid_up(
     old collars,
-    pair.first_fit_book.offers,
-    pair.planned_book.offers,
+    pair.first_fit_ledger.offers,
+    pair.planned_ledger.offers,
     (old pair).hardware(),
   )
   claim collars.have_reached(result.time())
-  claim if collars.is_running() { are_over_by(pair.planned_book.entries(), result.time()) }
+  claim if collars.is_running() { are_over_by(pair.planned_ledger.entries(), result.time()) }
 
   var history = start.history, entries = List<Entry>()
   loop {
     invariant pair.now <= history.time() and collars.keep_up_with(pair, old collars)
-    invariant are_over_by(pair.planned_book.entries(), history.last_expiry())
+    invariant are_over_by(pair.planned_ledger.entries(), history.last_expiry())
 
-    spec earlier = pair.planned_book.entries()
+    spec earlier = pair.planned_ledger.entries()
     _ = history.write_half_hour(edit entries)
     for at, entry in entries {
       invariant pair.now <= (entries.get(at)?.record.written_at else history.time())
       invariant collars.keep_up_with(pair, old collars)
-      invariant pair.planned_book.entries() == earlier + entries[..at]
+      invariant pair.planned_ledger.entries() == earlier + entries[..at]
 
-      collars.log(edit pair, entry)
+      collars.advance_and_write(edit pair, entry)
     }
 
     if not collars.is_running() or @is_over(start, history, entries) { break }

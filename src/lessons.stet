@@ -1,7 +1,7 @@
 // What the predictor should learn from the planner's records, and in what order. Only proofs use
 // this. It knows nothing of where a record lay, or of how the live ones are kept track of.
 import ./history { Entry }
-import ./logbook { Offer }
+import ./ledger { Offer }
 import ./predictor { Predictor }
 
 // The stored records in the order that they teach: by expiry, and then as they were written.

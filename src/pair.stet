@@ -10,7 +10,7 @@ import ./expiries { Expiries, Item }
 import ./hardware { Hardware }
 import ./history { Entry }
 import ./lessons
-import ./logbook { Logbook }
+import ./ledger { Ledger, Offer, follows_offer }
 import ./memory { Address, Memory, bank_of }
 import ./planner { Planner }
 import ./predictor { Predictor }
@@ -30,24 +30,24 @@ pub type Pair {
   strays: Heap<Stray> = Heap(),
   // The time of the latest write or expiry.
   pub readonly now: Time = 0,
-  pub readonly first_fit_book: ProofOnly<Logbook> = proof_only(logbook.empty()),
-  pub readonly planned_book: ProofOnly<Logbook> = proof_only(logbook.empty()),
+  pub readonly first_fit_ledger: ProofOnly<Ledger> = proof_only(ledger.empty()),
+  pub readonly planned_ledger: ProofOnly<Ledger> = proof_only(ledger.empty()),
   pub readonly first_predictor: ProofOnly<Predictor>,
   // The record that each item in the queue stands for.
   waiting: ProofOnly<List<Entry>> = proof_only([]),
 }
   // Every record that's been stored and hasn't expired reads back, from a bank that's on.
-  claim @first_fit_book.is_safe_in(@first_fit) and @planned_book.is_safe_in(@planned)
+  claim @first_fit_ledger.is_safe_in(@first_fit) and @planned_ledger.is_safe_in(@planned)
 
   // Each memory holds just its live records.
-  claim @first_fit_book.describes(@first_fit) and @planned_book.describes(@planned)
+  claim @first_fit_ledger.describes(@first_fit) and @planned_ledger.describes(@planned)
 
   // Each meter shows just the wakes, drops and seconds of power that its records have needed.
-  claim @first_fit_book.is_metered_by(@first_fit) and @planned_book.is_metered_by(@planned)
+  claim @first_fit_ledger.is_metered_by(@first_fit) and @planned_ledger.is_metered_by(@planned)
 
   // Both collars have been offered the same records.
-  claim @first_fit_book.now == @now and @planned_book.now == @now
-  claim @first_fit_book.entries() == @planned_book.entries()
+  claim @first_fit_ledger.now == @now and @planned_ledger.now == @now
+  claim @first_fit_ledger.entries() == @planned_ledger.entries()
 
   // Neither collar has more memory than the other.
   claim @first_fit.bank_count == @planned.bank_count
@@ -56,10 +56,10 @@ pub type Pair {
 
   // The planner has counted each record that it stored outside its own part, and no other.
   claim @planner.stored_outside
-    == logbook.stored_outside(@planned_book.offers, :planner(@planner.hardware))
+    == ledger.stored_outside(@planned_ledger.offers, :planner(@planner.hardware))
 
   // The predictor has learned from each stored record that has left the queue, in the right order.
-  claim lessons.has_learned(@predictor, @first_predictor, @planned_book.offers, @waiting, @now)
+  claim lessons.has_learned(@predictor, @first_predictor, @planned_ledger.offers, @waiting, @now)
   claim stand_for(@expiries.items(), @waiting, @written)
 
   // Each item in the queue or the heap stands for live records, and has their expiry.
@@ -69,9 +69,9 @@ pub type Pair {
         @expiries.count(time, tag) == 1
           and @written.get(planned_address(tag)) is some(entry)
           and entry.expires_at == time
-          and @planned_book.live.get(planned_address(tag)) == entry
+          and @planned_ledger.live.get(planned_address(tag)) == entry
           and if first_fit_address(tag) is some(address) {
-            @first_fit_book.live.get(address) == entry
+            @first_fit_ledger.live.get(address) == entry
               and every stray in @strays.items() { stray.address != address }
           }
       }
@@ -80,7 +80,8 @@ pub type Pair {
 
   claim is_heap(@strays.items(), expires_first)
   claim every stray in @strays.items() {
-    @first_fit_book.live.get(stray.address) == stray.entry and @strays.items().count_of(stray) == 1
+    @first_fit_ledger.live.get(stray.address) == stray.entry
+      and @strays.items().count_of(stray) == 1
   }
 
   // No two stand for the same record.
@@ -98,7 +99,7 @@ pub type Pair {
 
   // Each live record has one.
   claim every address: Address {
-    if @planned_book.live.get(address) is some(entry) {
+    if @planned_ledger.live.get(address) is some(entry) {
       any tag: u32 {
         @expiries.count(entry.expires_at, tag) > 0 and planned_address(tag) == address
       }
@@ -106,7 +107,7 @@ pub type Pair {
   }
 
   claim every address: Address {
-    if @first_fit_book.live.get(address) is some(entry) {
+    if @first_fit_ledger.live.get(address) is some(entry) {
       @strays.items().has(Stray { entry, address }) or any tag: u32 {
         @expiries.count(entry.expires_at, tag) > 0 and first_fit_address(tag) == address
       }
@@ -131,7 +132,9 @@ fn first_fit_address(tag: u32) -> Address? { Address.of(tag >> 16) }
 fn planned_address(tag: u32) -> Address { tag & 0x3fff }
 
 pub fn Pair.new(hardware: Hardware, predictor: Predictor) -> Pair {
-  claim result.now == 0 and result.first_fit_book.offers == [] and result.planned_book.offers == []
+  claim result.now == 0
+    and result.first_fit_ledger.offers == []
+    and result.planned_ledger.offers == []
   claim result.planned.bank_count == hardware.bank_count and result.first_predictor == predictor
   claim result.hardware() == hardware
 
@@ -150,14 +153,14 @@ pub fn Pair.new(hardware: Hardware, predictor: Predictor) -> Pair {
 
 // Whether every live record is still needed in this second.
 pub spec fn Pair.outlasts(self, second: Int) -> Bool {
-  @first_fit_book.outlasts(second) and @planned_book.outlasts(second)
+  @first_fit_ledger.outlasts(second) and @planned_ledger.outlasts(second)
 }
 
 pub spec fn Pair.hardware(self) -> Hardware { @planner.hardware }
 
 pub spec fn Pair.has_offers_of(self, other: Pair) -> Bool {
-  @first_fit_book.offers == other.first_fit_book.offers
-    and @planned_book.offers == other.planned_book.offers
+  @first_fit_ledger.offers == other.first_fit_ledger.offers
+    and @planned_ledger.offers == other.planned_ledger.offers
     and @first_predictor == other.first_predictor
     and @hardware() == other.hardware()
 }
@@ -166,8 +169,8 @@ pub spec fn Pair.has_offers_of(self, other: Pair) -> Bool {
 pub inline fn Pair.next_expiry(self) -> Time {
   claim result >= @now and @outlasts(result - 1)
 
-  proof logbook.is_safe(@first_fit_book, @first_fit)
-  proof logbook.is_safe(@planned_book, @planned)
+  proof ledger.is_safe(@first_fit_ledger, @first_fit)
+  proof ledger.is_safe(@planned_ledger, @planned)
   min(@expiries.first_time(), @strays.peek()?.entry.expires_at else u32.max_value())
 }
 
@@ -196,17 +199,17 @@ fn Pair.expire_stray(edit self) {
   @now = entry.expires_at
   _ = @first_fit.release(address, entry.record.payload, entry.expires_at)
 
-  proof logbook.follows_wait(@planned_book, @planned, entry.expires_at)
-  proof logbook.follows_wait(@first_fit_book, before.first_fit, entry.expires_at)
-  proof logbook.follows_release(
-    @first_fit_book.at(entry.expires_at),
+  proof ledger.follows_wait(@planned_ledger, @planned, entry.expires_at)
+  proof ledger.follows_wait(@first_fit_ledger, before.first_fit, entry.expires_at)
+  proof ledger.follows_release(
+    @first_fit_ledger.at(entry.expires_at),
     before.first_fit,
     @first_fit,
     address,
   )
-  @planned_book = proof_only(@planned_book.at(entry.expires_at))
-  @first_fit_book = proof_only(@first_fit_book.at(entry.expires_at).after_release(address))
-  proof logbook.is_safe(@first_fit_book, @first_fit)
+  @planned_ledger = proof_only(@planned_ledger.at(entry.expires_at))
+  @first_fit_ledger = proof_only(@first_fit_ledger.at(entry.expires_at).after_release(address))
+  proof ledger.is_safe(@first_fit_ledger, @first_fit)
 }
 
 inline fn Pair.expire_planned(edit self) {
@@ -217,19 +220,19 @@ inline fn Pair.expire_planned(edit self) {
   tag = @expiries.first_tag()
   address = planned_address(tag)
   Entry { record, expires_at } = @written[address]
-  proof logbook.follows_wait(@first_fit_book, @first_fit, expires_at)
-  @planned_book = proof_only(@planned_book.at(expires_at))
-  @first_fit_book = proof_only(@first_fit_book.at(expires_at))
+  proof ledger.follows_wait(@first_fit_ledger, @first_fit, expires_at)
+  @planned_ledger = proof_only(@planned_ledger.at(expires_at))
+  @first_fit_ledger = proof_only(@first_fit_ledger.at(expires_at))
 
   @now = expires_at
   @predictor.learn(record.class, expires_at - record.written_at)
   @planner.release(edit @planned, address, record.payload, expires_at)
-  proof logbook.follows_release(@planned_book, before.planned, @planned, address)
-  @planned_book = proof_only(@planned_book.after_release(address))
+  proof ledger.follows_release(@planned_ledger, before.planned, @planned, address)
+  @planned_ledger = proof_only(@planned_ledger.after_release(address))
   if first_fit_address(tag) is some(other) {
     _ = @first_fit.release(other, record.payload, expires_at)
-    proof logbook.follows_release(@first_fit_book, before.first_fit, @first_fit, other)
-    @first_fit_book = proof_only(@first_fit_book.after_release(other))
+    proof ledger.follows_release(@first_fit_ledger, before.first_fit, @first_fit, other)
+    @first_fit_ledger = proof_only(@first_fit_ledger.after_release(other))
   }
 
   @expiries.pop()
@@ -237,14 +240,14 @@ inline fn Pair.expire_planned(edit self) {
   proof lessons.follows_expiry(
     before.predictor,
     @first_predictor,
-    @planned_book.offers,
+    @planned_ledger.offers,
     @waiting,
     before.now,
     @written[address],
   )
   @waiting = proof_only(@waiting[..@waiting.size - 1])
-  proof logbook.is_safe(@first_fit_book, @first_fit)
-  proof logbook.is_safe(@planned_book, @planned)
+  proof ledger.is_safe(@first_fit_ledger, @first_fit)
+  proof ledger.is_safe(@planned_ledger, @planned)
 }
 
 // Whether each collar had room for a record.
@@ -257,16 +260,16 @@ pub inline fn Pair.write(edit self, entry: Entry) -> Stored {
   // A record is dropped only when no bank has room for it.
   claim result.first_fit != (old @first_fit).is_full(entry.record.payload.blocks())
   claim result.planned != (old @planned).is_full(entry.record.payload.blocks())
-  claim @first_fit_book.is_after_offer(old @first_fit_book, entry, result.first_fit)
-  claim @planned_book.is_after_offer(old @planned_book, entry, result.planned)
+  claim @first_fit_ledger.is_after_offer(old @first_fit_ledger, entry, result.first_fit)
+  claim @planned_ledger.is_after_offer(old @planned_ledger, entry, result.planned)
 
   // First fit takes the lowest bank that has room.
-  claim if @first_fit_book.offers.last()?.address is some(address) {
+  claim if @first_fit_ledger.offers.last()?.address is some(address) {
     (old @first_fit).is_full_below(bank_of(address), entry.record.payload.blocks())
   }
 
   // The planner keeps a record to its own part of memory, if that has room.
-  claim if @planned_book.offers.last()?.address is some(address) {
+  claim if @planned_ledger.offers.last()?.address is some(address) {
     (old @planner).allows(old @planned, entry.record, bank_of(address))
   }
 
@@ -279,9 +282,15 @@ pub inline fn Pair.write(edit self, entry: Entry) -> Stored {
 
   spec before = self
   @now = entry.record.written_at
-  lowest = offer_first_fit(edit @first_fit, edit @first_fit_book, entry)
+  lowest = offer_first_fit(edit @first_fit, edit @first_fit_ledger, entry)
   lifetime = @predictor.lifetime(entry.record.class)
-  address = offer_planned(edit @planner, edit @planned, edit @planned_book, entry, lifetime) else {
+  address = offer_planned(
+    edit @planner,
+    edit @planned,
+    edit @planned_ledger,
+    entry,
+    lifetime,
+  ) else {
     if lowest != nowhere {
       @strays.push(Stray { entry, address: lowest }, expires_first)
     }
@@ -307,10 +316,10 @@ pub inline fn Pair.write(edit self, entry: Entry) -> Stored {
   proof lessons.follows_offer(
     @predictor,
     @first_predictor,
-    before.planned_book.offers,
+    before.planned_ledger.offers,
     @waiting,
     before.now,
-    logbook.Offer { entry, address },
+    Offer { entry, address },
     place,
   )
   @waiting = proof_only(@waiting[..place] + [entry] + @waiting[place..])
@@ -344,10 +353,14 @@ pub proof fn first_fit_ignores_planner(a: Pair, b: Pair, entry: Entry) {
 }
 
 // Returns where first fit put a record, or `nowhere`.
-inline fn offer_first_fit(edit memory: Memory, edit book: ProofOnly<Logbook>, entry: Entry) -> Int {
-  proved require book.is_ready_for(entry, memory)
+inline fn offer_first_fit(
+  edit memory: Memory,
+  edit ledger: ProofOnly<Ledger>,
+  entry: Entry,
+) -> Int {
+  proved require ledger.is_ready_for(entry, memory)
   claim 0 <= result <= nowhere and (result == nowhere) == (Address.of(result) is none)
-  claim is_after_offer(memory, book, old memory, old book, entry, Address.of(result))
+  claim is_after_offer(memory, ledger, old memory, old ledger, entry, Address.of(result))
   claim if Address.of(result) is some(address) {
     (old memory).is_full_below(bank_of(address), entry.record.payload.blocks())
   }
@@ -357,20 +370,20 @@ inline fn offer_first_fit(edit memory: Memory, edit book: ProofOnly<Logbook>, en
     nowhere
   }
 
-  proof logbook.follows_offer(book, old memory, memory, entry, Address.of(lowest))
-  book = proof_only(book.after_offer(entry, Address.of(lowest)))
+  proof follows_offer(ledger, old memory, memory, entry, Address.of(lowest))
+  ledger = proof_only(ledger.after_offer(entry, Address.of(lowest)))
   lowest
 }
 
 inline fn offer_planned(
   edit planner: Planner,
   edit memory: Memory,
-  edit book: ProofOnly<Logbook>,
+  edit ledger: ProofOnly<Ledger>,
   entry: Entry,
   lifetime: Time,
 ) -> Address? {
-  proved require book.is_ready_for(entry, memory) and planner.is_current(memory)
-  claim is_after_offer(memory, book, old memory, old book, entry, result)
+  proved require ledger.is_ready_for(entry, memory) and planner.is_current(memory)
+  claim is_after_offer(memory, ledger, old memory, old ledger, entry, result)
     and planner.is_current(memory)
   claim if result is some(address) {
     (old planner).allows(old memory, entry.record, bank_of(address))
@@ -378,32 +391,32 @@ inline fn offer_planned(
 
   claim planner.stored_outside
     == old planner.stored_outside
-      + Int(logbook.Offer { entry, address: result }.is_outside(:planner(planner.hardware)))
+      + Int(Offer { entry, address: result }.is_outside(:planner(planner.hardware)))
 
   address = planner.store(edit memory, entry.record, lifetime)
   if address is none { memory.drop(entry.record.payload) }
 
-  proof logbook.follows_offer(book, old memory, memory, entry, address)
-  book = proof_only(book.after_offer(entry, address))
+  proof follows_offer(ledger, old memory, memory, entry, address)
+  ledger = proof_only(ledger.after_offer(entry, address))
   address
 }
 
-// What an offer does to either collar's memory and logbook.
+// What an offer does to either collar's memory and ledger.
 spec fn is_after_offer(
   memory: Memory,
-  book: Logbook,
+  ledger: Ledger,
   old_memory: Memory,
-  old_book: Logbook,
+  old_ledger: Ledger,
   entry: Entry,
   address: Address?,
 ) -> Bool {
-  identical(book, old_book.after_offer(entry, address))
+  identical(ledger, old_ledger.after_offer(entry, address))
     and memory.bank_count == old_memory.bank_count
-    and book.describes(memory)
-    and book.is_safe_in(memory)
-    and book.is_metered_by(memory)
+    and ledger.describes(memory)
+    and ledger.is_safe_in(memory)
+    and ledger.is_metered_by(memory)
     and (address is none) == old_memory.is_full(entry.record.payload.blocks())
-    and (if address is some(at) { old_book.live.get(at) is none })
+    and (if address is some(at) { old_ledger.live.get(at) is none })
     and memory.banks_on - memory.meter.wakes == old_memory.banks_on - old_memory.meter.wakes
 }
 
@@ -428,10 +441,10 @@ fn Pair.advance_with_strays(edit self, time: Time) {
   while @next_expiry() <= time { @expire() }
 }
 
-inline fn Pair.log(edit self, entry: Entry) {
+inline fn Pair.advance_and_write(edit self, entry: Entry) {
   require @now <= entry.record.written_at
   claim @now == entry.record.written_at and @hardware() == (old self).hardware()
-  claim @planned_book.entries() == (old @planned_book).entries() + [entry]
+  claim @planned_ledger.entries() == (old @planned_ledger).entries() + [entry]
 
   @advance_to(entry.record.written_at)
   _ = @write(entry)
@@ -439,14 +452,14 @@ inline fn Pair.log(edit self, entry: Entry) {
 
 // Writes each record at its time, and returns how many blocks they asked for. Nearly all of a
 // simulation is spent here.
-pub simd fn Pair.log_all(edit self, entries: [Entry]) -> Int {
-  claim @planned_book.entries() == (old @planned_book).entries() + entries
+pub simd fn Pair.write_all(edit self, entries: [Entry]) -> Int {
+  claim @planned_ledger.entries() == (old @planned_ledger).entries() + entries
   claim @now == (entries.last()?.record.written_at else (old self).now)
-  claim result == logbook.blocks_asked(entries) and @hardware() == (old self).hardware()
+  claim result == ledger.blocks_asked(entries) and @hardware() == (old self).hardware()
 
   var blocks = 0
   for entry in entries {
-    @log(entry)
+    @advance_and_write(entry)
     blocks += entry.record.payload.blocks()
   }
 

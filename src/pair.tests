@@ -136,8 +136,8 @@ test "nothing so far depends on when the live records will expire" (steps: Steps
     record = Record { written_at: u32(now), payload, class: class_of(step.kind, :resting) }
     expiry = (now / 10 + step.tens) * 10
     other_expiry = if expiry > end { end + step.other_tens * 10 } else { expiry }
-    _ = ours.log_all([Entry { record, expires_at: u32(expiry) }])
-    _ = theirs.log_all([Entry { record, expires_at: u32(other_expiry) }])
+    _ = ours.write_all([Entry { record, expires_at: u32(expiry) }])
+    _ = theirs.write_all([Entry { record, expires_at: u32(other_expiry) }])
 
     expect ours.predictor == theirs.predictor and ours.planner == theirs.planner
     expect ours.first_fit == theirs.first_fit and ours.planned == theirs.planned
@@ -152,14 +152,14 @@ fn fix_at(written_at: Time, expires_at: Time, size: RecordSize = 24) -> Entry {
 test "records that expire together teach oldest first, and before a write of that second" {
   // The estimate follows them from 1,800 to 1,850, and then to 1,750. Newest first ends at 1,850.
   var pair = new_pair(4)
-  _ = pair.log_all([fix_at(0, 1850), fix_at(100, 1850), fix_at(1850, 6000)])
+  _ = pair.write_all([fix_at(0, 1850), fix_at(100, 1850), fix_at(1850, 6000)])
   expect pair.predictor.lifetime(class_of(:fix, :resting)) == 1750
 }
 
 test "fixes that wait half a day on average for one upload are predicted to last half an hour" {
   var pair = new_pair(64)
   for midnight in 86_400..=30 * 86_400 by 86_400 {
-    _ = pair.log_all(
+    _ = pair.write_all(
       List.filled_by(288, at => fix_at(u32(midnight - 86_400 + at * 300), u32(midnight)))
     )
     pair.advance_to(u32(midnight))
@@ -169,7 +169,7 @@ test "fixes that wait half a day on average for one upload are predicted to last
 
 test "a record that the planner dropped teaches it nothing" {
   var pair = new_pair(1)
-  _ = pair.log_all([fix_at(0, 1800, 2048), fix_at(1, 2)])
+  _ = pair.write_all([fix_at(0, 1800, 2048), fix_at(1, 2)])
   pair.advance_to(1800)
   expect pair.planned.meter.dropped == 1 and pair.predictor == Predictor.new()
 }

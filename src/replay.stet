@@ -24,17 +24,17 @@ pub fn run(log: FieldLog, hardware: Hardware) -> Collars {
 }
 
 fn repeat(log: FieldLog, edit pair: Pair, edit collars: Collars) {
-  proved require pair.now == 0 and pair.planned_book.offers.is_empty()
+  proved require pair.now == 0 and pair.planned_ledger.offers.is_empty()
   proved require is_unused(collars.first_fit) and is_unused(collars.planned)
 
   // The records on offer are the log's, once each in each repeat and at their times.
-  claim every turn, entry in pair.planned_book.entries() { has_turn(entry, log, turn) }
+  claim every turn, entry in pair.planned_ledger.entries() { has_turn(entry, log, turn) }
 
   // Each collar took them in order until it stopped, and paid for them by the one rule.
   claim collars.are_paid_up(
     old collars,
-    pair.first_fit_book.offers,
-    pair.planned_book.offers,
+    pair.first_fit_ledger.offers,
+    pair.planned_ledger.offers,
     (old pair).hardware(),
   )
   claim has_missed_none(collars.first_fit, log) and has_missed_none(collars.planned, log)
@@ -42,23 +42,25 @@ fn repeat(log: FieldLog, edit pair: Pair, edit collars: Collars) {
     and collars.first_fit.battery.is_like(old collars.first_fit.battery)
 
   // The predictor has kept the lessons of every repeat.
-  claim pair.predictor
-    == lessons.taught(old pair.first_predictor, lessons.due_by(pair.planned_book.offers, pair.now))
+  claim pair.predictor == lessons.taught(
+    old pair.first_predictor,
+    lessons.due_by(pair.planned_ledger.offers, pair.now),
+  )
 
   var next = 0, delay: Time = 0
   spec var repeats = 0
   while collars.is_running() {
     invariant 0 <= next < log.entries.size and repeats >= 0 and delay == repeats * length_of(log)
-    invariant pair.planned_book.offers.size == repeats * log.entries.size + next
+    invariant pair.planned_ledger.offers.size == repeats * log.entries.size + next
     invariant pair.now <= log.entries[next].record.written_at + delay
     invariant collars.keep_up_with(pair, old collars)
     invariant keeps_pace(collars.first_fit, pair, log) and keeps_pace(collars.planned, pair, log)
 
     // Every record so far has come in its turn.
-    invariant every turn, entry in pair.planned_book.entries() { has_turn(entry, log, turn) }
+    invariant every turn, entry in pair.planned_ledger.entries() { has_turn(entry, log, turn) }
 
     proof finds_turn(log.entries.size, repeats, next)
-    collars.log(edit pair, delayed(log.entries[next], delay))
+    collars.advance_and_write(edit pair, delayed(log.entries[next], delay))
     next += 1
     if next == log.entries.size {
       next = 0
@@ -124,7 +126,7 @@ spec fn keeps_pace(collar: Collar, pair: Pair, log: FieldLog) -> Bool {
   seen = collar.stored + collar.dropped
   if not collar.is_running { return has_missed_none(collar, log) }
 
-  seen == pair.planned_book.offers.size
+  seen == pair.planned_ledger.offers.size
     and (seen == 0 or time_of(log, seen - 1) <= collar.battery.usage.seconds)
 }
 

@@ -7,14 +7,14 @@ import ./hardware { Hardware }
 import ./record { Seconds, day }
 import ./simulation { Setup }
 
-// What a report says of where its records came from. The subject begins the first line, and any
-// warning follows the verdict.
-pub data Source { subject: Text, warning: Text = "" }
+// What a report says of where its records came from. The subject begins the first line, and a log's
+// warning of its pause follows the verdict.
+pub data Source { subject: Text, pause_warning: Text = "" }
 
 pub fn text(source: Source, hardware: Hardware, outcome: Collars) -> Text {
   claim result.ends_with(
     verdict(outcome.first_fit.battery.usage.seconds, outcome.planned.battery.usage.seconds)
-      + source.warning
+      + source.pause_warning
       + outside_warning(outcome.planned.stored_outside)
       + drop_warning(outcome.first_fit.dropped, outcome.planned.dropped)
       + drop_shares(outcome.first_fit, outcome.planned)
@@ -27,7 +27,7 @@ pub fn text(source: Source, hardware: Hardware, outcome: Collars) -> Text {
     + comparison(outcome)
     + "\n"
     + verdict(first_fit.battery.usage.seconds, planned.battery.usage.seconds)
-    + source.warning
+    + source.pause_warning
     + outside_warning(planned.stored_outside)
     + drop_warning(first_fit.dropped, planned.dropped)
     + drop_shares(first_fit, planned)
@@ -39,15 +39,15 @@ pub fn animal_source(setup: Setup) -> Source {
 
 pub fn log_source(log: FieldLog) -> Source {
   claim if log.pause() > log.days() * 8640 {
-    result.warning.starts_with("Warning: nothing is written for ")
+    result.pause_warning.starts_with("Warning: nothing is written for ")
   } else {
-    result.warning == ""
+    result.pause_warning == ""
   }
 
   records = counted(log.entries.size, "record")
   Source {
     subject: "A collar replaying {records} from {counted(log.days(), "day")}",
-    warning: pause_warning(log.pause(), log.days() * day),
+    pause_warning: pause_warning(log.pause(), log.days() * day),
   }
 }
 

@@ -2,7 +2,7 @@
 import ./bank { blocks_for }
 import ./battery { Battery, Write }
 import ./history { Entry }
-import ./logbook { Logbook }
+import ./live_records { LiveRecords }
 import ./memory { BankCount, BankId, Memory }
 import ./planner { Planner }
 import ./record { Record, Seconds }
@@ -26,7 +26,7 @@ fn Allocator.is_in_other_part(self, memory: Memory, record: Record, id: BankId) 
 
 pub type Collar {
   allocator: Allocator,
-  logbook: Logbook,
+  records: LiveRecords,
   pub readonly battery: Battery,
   pub readonly is_running: Bool = true,
   pub readonly stored: Size = 0,
@@ -36,11 +36,11 @@ pub type Collar {
 }
 
 pub fn Collar.new(take allocator: Allocator, bank_count: BankCount, battery: Battery) -> Collar {
-  Collar { allocator, logbook: Logbook.new(bank_count), battery }
+  Collar { allocator, records: LiveRecords.new(bank_count), battery }
 }
 
 // Moves on to the entry's time and writes its record, unless the battery runs out first.
-pub fn Collar.log(edit self, entry: Entry) {
+pub fn Collar.advance_and_write(edit self, entry: Entry) {
   if @is_running {
     @is_running = @advance_to(entry.record.written_at) and @write(entry)
   }
@@ -49,41 +49,41 @@ pub fn Collar.log(edit self, entry: Entry) {
 // Releases each record that expires by this time. Returns false if the battery runs out.
 fn Collar.advance_to(edit self, time: Seconds) -> Bool {
   // No record is released before its time.
-  claim every live in (old @logbook).live.items() {
-    live.expires_at <= time or @logbook.live.items().has(live)
+  claim every live in (old @records).live.items() {
+    live.expires_at <= time or @records.live.items().has(live)
   }
 
-  while @logbook.next_expiry() is some(now) and now <= time {
-    if not @battery.run_until(now, @logbook.memory.banks_on) { return false }
+  while @records.next_expiry() is some(now) and now <= time {
+    if not @battery.run_until(now, @records.memory.banks_on) { return false }
 
-    expired = @logbook.expire(now)
+    expired = @records.expire(now)
     if edit @allocator is :planned(planner) { planner.learn(expired, now - expired.written_at) }
   }
 
-  @battery.run_until(time, @logbook.memory.banks_on)
+  @battery.run_until(time, @records.memory.banks_on)
 }
 
 // Returns false if the battery can't pay for the write.
 fn Collar.write(edit self, entry: Entry) -> Bool {
   // A record is dropped only when no bank has room for it.
   claim (@dropped != old @dropped)
-    == every bank in (old @logbook).memory.banks { not bank.has_room(entry.record.payload.size) }
+    == every bank in (old @records).memory.banks { not bank.has_room(entry.record.payload.size) }
 
-  id = @allocator.place(@logbook.memory, entry.record) else {
+  id = @allocator.place(@records.memory, entry.record) else {
     @dropped += 1
     return true
   }
 
   write = Write {
     blocks: blocks_for(entry.record.payload.size),
-    woke_bank: @logbook.add(entry, id),
+    woke_bank: @records.add(entry, id),
     was_predicted: @allocator is :planned(_),
   }
 
   if not @battery.pay_for(write) { return false }
 
   @stored += 1
-  if @allocator.is_in_other_part(@logbook.memory, entry.record, id) { @stored_outside += 1 }
-  @most_banks_on = max(@most_banks_on, @logbook.memory.banks_on)
+  if @allocator.is_in_other_part(@records.memory, entry.record, id) { @stored_outside += 1 }
+  @most_banks_on = max(@most_banks_on, @records.memory.banks_on)
   true
 }

@@ -33,8 +33,8 @@ pub fn run(setup: Setup) -> Outcome {
   var history = History.new(setup.animal, setup.seed)
   while first_fit.is_running or planned.is_running {
     entry = history.next()
-    first_fit.log(entry)
-    planned.log(entry)
+    first_fit.advance_and_write(entry)
+    planned.advance_and_write(entry)
   }
 
   Outcome { first_fit, planned }
@@ -60,8 +60,8 @@ pub fn replay(
       expires_at: expires_at + later,
     }
 
-    first_fit.log(entry)
-    planned.log(entry)
+    first_fit.advance_and_write(entry)
+    planned.advance_and_write(entry)
     count += 1
   }
 

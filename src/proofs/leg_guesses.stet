@@ -28,7 +28,7 @@ proof fn twins_pass(course: Course, a: Checkpoint, b: Checkpoint, guesses: Guess
   if n > 0 {
     twins_pass(course, a, b, guesses, n - 1)
     if (Course.run.given(course, a).after(n).classes & ~guesses.classes) == 0 {
-      twins_log_all(
+      twins_write_all(
         Course.run.given(course, a).after(n - 1).pair,
         Course.run.given(course, b).after(n - 1).pair,
         guesses,

@@ -24,8 +24,8 @@ pub spec fn are_twins(a: Pair, b: Pair, guesses: Guesses) -> Bool {
     and identical(a.expiries, b.expiries)
     and identical(a.written, b.written)
     and identical(a.strays, b.strays)
-    and identical(a.first_fit_book, b.first_fit_book)
-    and identical(a.planned_book, b.planned_book)
+    and identical(a.first_fit_ledger, b.first_fit_ledger)
+    and identical(a.planned_ledger, b.planned_ledger)
 }
 
 fn after_write(pair: Pair, entry: Entry) -> Pair {
@@ -155,15 +155,16 @@ pub proof fn twins_advance(a: Pair, b: Pair, guesses: Guesses, time: Time) {
   }
 }
 
-fn after_log(pair: Pair, entry: Entry) -> Pair {
+fn after_advance_and_write(pair: Pair, entry: Entry) -> Pair {
   var after = pair
-  after.log(entry)
+  after.advance_and_write(entry)
   after
 }
 
-proof fn twins_log(a: Pair, b: Pair, guesses: Guesses, entry: Entry) {
+proof fn twins_advance_and_write(a: Pair, b: Pair, guesses: Guesses, entry: Entry) {
   require are_twins(a, b, guesses), has_class(guesses.classes, entry.record.class)
-  claim if after_log(a, entry) returns x and after_log(b, entry) returns y {
+  claim if after_advance_and_write(a, entry) returns x
+      and after_advance_and_write(b, entry) returns y {
     are_twins(x, y, guesses)
   }
 
@@ -174,9 +175,9 @@ proof fn twins_log(a: Pair, b: Pair, guesses: Guesses, entry: Entry) {
   }
 }
 
-pub fn after_log_all(pair: Pair, entries: [Entry]) -> Pair {
+pub fn after_write_all(pair: Pair, entries: [Entry]) -> Pair {
   var after = pair
-  _ = after.log_all(entries)
+  _ = after.write_all(entries)
   after
 }
 
@@ -184,33 +185,33 @@ proof fn twins_pass_entries(a: Pair, b: Pair, guesses: Guesses, entries: [Entry]
   require are_twins(a, b, guesses)
   require every entry in entries { has_class(guesses.classes, entry.record.class) }
   require 0 <= n <= entries.size
-  require Pair.log_all.given(a, entries).reaches(n), Pair.log_all.given(b, entries).reaches(n)
+  require Pair.write_all.given(a, entries).reaches(n), Pair.write_all.given(b, entries).reaches(n)
   claim are_twins(
-    Pair.log_all.given(a, entries).after(n).self,
-    Pair.log_all.given(b, entries).after(n).self,
+    Pair.write_all.given(a, entries).after(n).self,
+    Pair.write_all.given(b, entries).after(n).self,
     guesses,
   )
   decreases n
 
   if n > 0 {
     twins_pass_entries(a, b, guesses, entries, n - 1)
-    twins_log(
-      Pair.log_all.given(a, entries).after(n - 1).self,
-      Pair.log_all.given(b, entries).after(n - 1).self,
+    twins_advance_and_write(
+      Pair.write_all.given(a, entries).after(n - 1).self,
+      Pair.write_all.given(b, entries).after(n - 1).self,
       guesses,
       entries[n - 1],
     )
   }
 }
 
-pub proof fn twins_log_all(a: Pair, b: Pair, guesses: Guesses, entries: [Entry]) {
+pub proof fn twins_write_all(a: Pair, b: Pair, guesses: Guesses, entries: [Entry]) {
   require are_twins(a, b, guesses)
   require every entry in entries { has_class(guesses.classes, entry.record.class) }
-  claim if after_log_all(a, entries) returns x and after_log_all(b, entries) returns y {
+  claim if after_write_all(a, entries) returns x and after_write_all(b, entries) returns y {
     are_twins(x, y, guesses)
   }
 
-  if after_log_all(a, entries) returns _ and after_log_all(b, entries) returns _ {
+  if after_write_all(a, entries) returns _ and after_write_all(b, entries) returns _ {
     twins_pass_entries(a, b, guesses, entries, entries.size)
   }
 }

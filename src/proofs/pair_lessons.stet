@@ -63,11 +63,11 @@ proof fn stand_after_push(
 pub proof fn has_learned_by(pair: Pair, time: Time) {
   require pair.now <= time, pair.outlasts(time)
   claim pair.predictor
-    == lessons.taught(pair.first_predictor, lessons.due_by(pair.planned_book.offers, time))
+    == lessons.taught(pair.first_predictor, lessons.due_by(pair.planned_ledger.offers, time))
 
   items = pair.expiries.items()
   prove every at in 0..items.size { pair.expiries.count(items[at].time, items[at].tag) > 0 }
   lessons.is_up_to_date(
-    pair.predictor, pair.first_predictor, pair.planned_book.offers, pair.waiting, pair.now, time,
+    pair.predictor, pair.first_predictor, pair.planned_ledger.offers, pair.waiting, pair.now, time,
   )
 }

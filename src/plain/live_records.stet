@@ -10,7 +10,11 @@ pub data Live { record: Record, expires_at: Seconds, address: Address, serial: S
 // Records that expire in the same second go in the order that they were written, oldest first.
 fn expires_first(a: Live, b: Live) -> Bool { (a.expires_at, a.serial) < (b.expires_at, b.serial) }
 
-pub type Logbook { pub readonly memory: Memory, pub readonly live: Heap<Live>, stored: Size = 0 }
+pub type LiveRecords {
+  pub readonly memory: Memory,
+  pub readonly live: Heap<Live>,
+  stored: Size = 0,
+}
   // Every live record reads back as it was written, from a bank that's on.
   claim every live in @live.items() { @memory.get(live.address) == live.record.payload.bytes() }
 
@@ -22,12 +26,12 @@ pub type Logbook { pub readonly memory: Memory, pub readonly live: Heap<Live>, s
   // No two share an address, so releasing one can't release another.
   claim every address: Address { @live.items().count(live => live.address == address) <= 1 }
 
-pub fn Logbook.new(bank_count: BankCount) -> Logbook {
-  Logbook { memory: Memory.new(bank_count), live: Heap() }
+pub fn LiveRecords.new(bank_count: BankCount) -> LiveRecords {
+  LiveRecords { memory: Memory.new(bank_count), live: Heap() }
 }
 
 // Stores a record in a bank that has room for it, and returns whether that woke the bank.
-pub fn Logbook.add(edit self, entry: Entry, id: BankId) -> Bool {
+pub fn LiveRecords.add(edit self, entry: Entry, id: BankId) -> Bool {
   claim result == not (old @memory).banks[id].is_on
   claim any live in @live.items() {
     live.record == entry.record and live.expires_at == entry.expires_at
@@ -42,10 +46,10 @@ pub fn Logbook.add(edit self, entry: Entry, id: BankId) -> Bool {
   stored.woke_bank
 }
 
-pub fn Logbook.next_expiry(self) -> Seconds? { @live.peek()?.expires_at }
+pub fn LiveRecords.next_expiry(self) -> Seconds? { @live.peek()?.expires_at }
 
 // Releases the record that expires first, which has to be due, and returns it.
-pub fn Logbook.expire(edit self, now: Seconds) -> Record {
+pub fn LiveRecords.expire(edit self, now: Seconds) -> Record {
   require @next_expiry() == now
   claim every live in (old @live).items() { live.expires_at == now or @live.items().has(live) }
 

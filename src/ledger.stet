@@ -84,7 +84,7 @@ pub spec fn is_tally_of(tally: Tally, offers: [Offer], allocator: Allocator, unt
     and tally.dropped == offers.size - stored(offers)
 }
 
-pub spec data Logbook {
+pub spec data Ledger {
   // Every record so far, in order.
   offers: List<Offer>,
   // The time of the latest offer or expiry.
@@ -93,20 +93,20 @@ pub spec data Logbook {
   live: SpecMap<Address, Entry>,
 }
 
-pub spec fn empty() -> Logbook {
-  Logbook { offers: [], now: 0, live: SpecMap<Address, Entry>() }
+pub spec fn empty() -> Ledger {
+  Ledger { offers: [], now: 0, live: SpecMap<Address, Entry>() }
 }
 
-pub spec fn Logbook.after_offer(self, entry: Entry, address: Address?) -> Logbook {
-  Logbook {
+pub spec fn Ledger.after_offer(self, entry: Entry, address: Address?) -> Ledger {
+  Ledger {
     offers: @offers + [Offer { entry, address }],
     now: entry.record.written_at,
     live: if address is some(at) { @live.with_entry(at, entry) } else { @live },
   }
 }
 
-// Whether this is another logbook with one more offer, of a record that was stored or wasn't.
-pub spec fn Logbook.is_after_offer(self, before: Logbook, entry: Entry, is_stored: Bool) -> Bool {
+// Whether this is another ledger with one more offer, of a record that was stored or wasn't.
+pub spec fn Ledger.is_after_offer(self, before: Ledger, entry: Entry, is_stored: Bool) -> Bool {
   @offers.last() is some(offer)
     and offer.entry == entry
     and (offer.address is not none) == is_stored
@@ -114,16 +114,16 @@ pub spec fn Logbook.is_after_offer(self, before: Logbook, entry: Entry, is_store
     and @now == entry.record.written_at
 }
 
-pub spec fn Logbook.entries(self) -> [Entry] { @offers.map(offer => offer.entry) }
+pub spec fn Ledger.entries(self) -> [Entry] { @offers.map(offer => offer.entry) }
 
-pub spec fn Logbook.after_release(self, address: Address) -> Logbook {
-  Logbook { ..self, live: @live.without(address) }
+pub spec fn Ledger.after_release(self, address: Address) -> Ledger {
+  Ledger { ..self, live: @live.without(address) }
 }
 
-pub spec fn Logbook.at(self, time: Time) -> Logbook { Logbook { ..self, now: time } }
+pub spec fn Ledger.at(self, time: Time) -> Ledger { Ledger { ..self, now: time } }
 
 // Whether each record that's been stored and hasn't expired reads back, from a bank that's on.
-pub spec fn Logbook.is_safe_in(self, memory: Memory) -> Bool {
+pub spec fn Ledger.is_safe_in(self, memory: Memory) -> Bool {
   every offer in @offers {
     if offer.address is some(address) and offer.entry.expires_at > @now {
       memory.get(address) == offer.entry.record.payload and memory.is_on(bank_of(address))
@@ -132,7 +132,7 @@ pub spec fn Logbook.is_safe_in(self, memory: Memory) -> Bool {
 }
 
 // Whether a memory's meter shows just what these records have needed so far.
-pub spec fn Logbook.is_metered_by(self, memory: Memory) -> Bool {
+pub spec fn Ledger.is_metered_by(self, memory: Memory) -> Bool {
   memory.bank_seconds_by(@now) == bank_seconds(@offers, @now)
     and memory.meter.wakes == wakes(@offers)
     and memory.meter.dropped == @offers.size - stored(@offers)
@@ -141,7 +141,7 @@ pub spec fn Logbook.is_metered_by(self, memory: Memory) -> Bool {
 
 // Whether a memory holds just the live records. Those are the ones that were stored and haven't
 // expired, and perhaps some that expire this very second.
-pub spec fn Logbook.describes(self, memory: Memory) -> Bool {
+pub spec fn Ledger.describes(self, memory: Memory) -> Bool {
   opaque
 
   (every address: Address { memory.get(address) == @live.get(address)?.record.payload })
@@ -159,64 +159,64 @@ pub spec fn Logbook.describes(self, memory: Memory) -> Bool {
 }
 
 // Whether every live record is still needed in this second.
-pub spec fn Logbook.outlasts(self, second: Int) -> Bool {
+pub spec fn Ledger.outlasts(self, second: Int) -> Bool {
   every address: Address {
     if @live.get(address) is some(entry) { entry.expires_at > second }
   }
 }
 
 // Whether all that expires by this record's time has been released, and nothing later.
-pub spec fn Logbook.is_ready_for(self, entry: Entry, memory: Memory) -> Bool {
+pub spec fn Ledger.is_ready_for(self, entry: Entry, memory: Memory) -> Bool {
   @describes(memory)
     and @is_metered_by(memory)
     and @now <= entry.record.written_at
     and @outlasts(entry.record.written_at)
 }
 
-pub proof fn is_safe(book: Logbook, memory: Memory) {
-  require book.describes(memory)
-  claim book.is_safe_in(memory) and book.outlasts(book.now - 1)
+pub proof fn is_safe(ledger: Ledger, memory: Memory) {
+  require ledger.describes(memory)
+  claim ledger.is_safe_in(memory) and ledger.outlasts(ledger.now - 1)
   claim every address: Address {
-    memory.get(address) == book.live.get(address)?.record.payload
+    memory.get(address) == ledger.live.get(address)?.record.payload
   }
 }
 
 // Until the next expiry, the banks that are on are just those that are needed.
-proof fn needs_what_is_on(book: Logbook, held: Memory, second: Int) {
-  require book.describes(held), book.now <= second, book.outlasts(second)
-  claim every bank in 0..max_banks { is_needed(book.offers, bank, second) == held.is_on(bank) }
-  claim banks_needed(book.offers, second) == held.banks_on
+proof fn needs_what_is_on(ledger: Ledger, held: Memory, second: Int) {
+  require ledger.describes(held), ledger.now <= second, ledger.outlasts(second)
+  claim every bank in 0..max_banks { is_needed(ledger.offers, bank, second) == held.is_on(bank) }
+  claim banks_needed(ledger.offers, second) == held.banks_on
 
   memory.counts_banks(held)
-  prove every bank in 0..max_banks { is_needed(book.offers, bank, second) == held.is_on(bank) }
+  prove every bank in 0..max_banks { is_needed(ledger.offers, bank, second) == held.is_on(bank) }
 }
 
-pub proof fn meters_wait(book: Logbook, memory: Memory, time: Int) {
-  require book.describes(memory), book.is_metered_by(memory)
-  require book.now <= time, book.outlasts(time - 1)
-  claim bank_seconds(book.offers, time) == memory.bank_seconds_by(time)
+pub proof fn meters_wait(ledger: Ledger, memory: Memory, time: Int) {
+  require ledger.describes(memory), ledger.is_metered_by(memory)
+  require ledger.now <= time, ledger.outlasts(time - 1)
+  claim bank_seconds(ledger.offers, time) == memory.bank_seconds_by(time)
   decreases time
 
-  if time > book.now {
-    meters_wait(book, memory, time - 1)
-    needs_what_is_on(book, memory, time - 1)
+  if time > ledger.now {
+    meters_wait(ledger, memory, time - 1)
+    needs_what_is_on(ledger, memory, time - 1)
   }
 }
 
-pub proof fn meters_until(book: Logbook, memory: Memory, expiry: Int) {
-  require book.describes(memory), book.is_metered_by(memory), book.outlasts(expiry - 1)
-  claim every time in book.now..expiry + 1 {
-    bank_seconds(book.offers, time) == memory.bank_seconds_by(time)
+pub proof fn meters_until(ledger: Ledger, memory: Memory, expiry: Int) {
+  require ledger.describes(memory), ledger.is_metered_by(memory), ledger.outlasts(expiry - 1)
+  claim every time in ledger.now..expiry + 1 {
+    bank_seconds(ledger.offers, time) == memory.bank_seconds_by(time)
   }
 
-  prove every time in book.now..expiry + 1 {
-    bank_seconds(book.offers, time) == memory.bank_seconds_by(time)
+  prove every time in ledger.now..expiry + 1 {
+    bank_seconds(ledger.offers, time) == memory.bank_seconds_by(time)
   } by {
-    meters_wait(book, memory, time)
+    meters_wait(ledger, memory, time)
   }
 }
 
-pub proof fn counts_offer(before: Logbook, after: Logbook, entry: Entry, is_stored: Bool) {
+pub proof fn counts_offer(before: Ledger, after: Ledger, entry: Entry, is_stored: Bool) {
   require after.is_after_offer(before, entry, is_stored)
   claim bank_seconds(after.offers, after.now) == bank_seconds(before.offers, after.now)
   claim 0 <= wakes(after.offers) - wakes(before.offers) <= Int(is_stored)
@@ -242,42 +242,42 @@ proof fn needs_nothing_earlier(offers: [Offer], offer: Offer, until: Int) {
   if until > 0 { needs_nothing_earlier(offers, offer, until - 1) }
 }
 
-pub proof fn follows_wait(book: Logbook, memory: Memory, time: Time) {
-  require book.describes(memory), book.is_metered_by(memory)
-  require book.now <= time, book.outlasts(time - 1)
-  claim book.at(time).describes(memory) and book.at(time).is_metered_by(memory)
+pub proof fn follows_wait(ledger: Ledger, memory: Memory, time: Time) {
+  require ledger.describes(memory), ledger.is_metered_by(memory)
+  require ledger.now <= time, ledger.outlasts(time - 1)
+  claim ledger.at(time).describes(memory) and ledger.at(time).is_metered_by(memory)
 
-  meters_wait(book, memory, time)
+  meters_wait(ledger, memory, time)
 }
 
 pub proof fn follows_offer(
-  book: Logbook,
+  ledger: Ledger,
   before: Memory,
   after: Memory,
   entry: Entry,
   address: Address?,
 ) {
-  require book.is_ready_for(entry, before)
+  require ledger.is_ready_for(entry, before)
   require if address is some(at) {
     after.is_after_store(before, at, entry.record.payload, entry.record.written_at)
   } else {
     after.is_after_drop(before, entry.record.payload)
   }
 
-  claim book.after_offer(entry, address).describes(after)
-  claim book.after_offer(entry, address).is_metered_by(after)
-  claim book.after_offer(entry, address).is_safe_in(after)
-  claim if address is some(at) { book.live.get(at) is none }
+  claim ledger.after_offer(entry, address).describes(after)
+  claim ledger.after_offer(entry, address).is_metered_by(after)
+  claim ledger.after_offer(entry, address).is_safe_in(after)
+  claim if address is some(at) { ledger.live.get(at) is none }
 
-  follows_wait(book, before, entry.record.written_at)
-  needs_what_is_on(book, before, entry.record.written_at)
-  needs_nothing_earlier(book.offers, Offer { entry, address }, entry.record.written_at)
+  follows_wait(ledger, before, entry.record.written_at)
+  needs_what_is_on(ledger, before, entry.record.written_at)
+  needs_nothing_earlier(ledger.offers, Offer { entry, address }, entry.record.written_at)
 }
 
-pub proof fn follows_release(book: Logbook, before: Memory, after: Memory, address: Address) {
-  require book.describes(before), book.is_metered_by(before)
-  require book.live.get(address)?.expires_at == book.now
-  require after.is_after_release(before, address, book.now)
-  claim book.after_release(address).describes(after)
-  claim book.after_release(address).is_metered_by(after)
+pub proof fn follows_release(ledger: Ledger, before: Memory, after: Memory, address: Address) {
+  require ledger.describes(before), ledger.is_metered_by(before)
+  require ledger.live.get(address)?.expires_at == ledger.now
+  require after.is_after_release(before, address, ledger.now)
+  claim ledger.after_release(address).describes(after)
+  claim ledger.after_release(address).is_metered_by(after)
 }
