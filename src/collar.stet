@@ -1,10 +1,12 @@
 // What becomes of each collar: its battery, and how many records it stores before that's empty.
-import ./battery { Battery, Write }
+part proofs/collar_payments
+
+import ./battery { Battery }
 import ./hardware { Hardware }
 import ./history { Entry }
-import ./ledger { Allocator, Offer, is_tally_of }
-import ./meter { Tally }
-import ./pair { Pair }
+import ./ledger { Allocator, Ledger, Offer, is_receipt_of, is_tally_of }
+import ./meter { Receipt, Tally }
+import ./pair { Pair, Stored }
 import ./record { Seconds, Time }
 
 pub type Collar {
@@ -63,11 +65,13 @@ inline fn Collar.run_until(edit self, time: Time, banks_on: Size) {
   if @is_running { @is_running = @battery.run_until(time, banks_on) }
 }
 
-// Pays for a write, or counts a record as dropped if there was none.
-inline fn Collar.pay_for(edit self, attempt: Write?, banks_on: Size, is_outside: Bool = false) {
+// Pays for a record's write, or counts it as dropped if it has no receipt.
+inline fn Collar.pay_for(edit self, receipt: Receipt?, banks_on: Size) {
+  claim @has_settled(old self, receipt)
+
   if not @is_running { return }
 
-  write = attempt else {
+  Receipt { write, is_outside, .. } = receipt else {
     @dropped += 1
     return
   }
@@ -92,32 +96,6 @@ fn Collar.pay_for_leg(edit self, end: Seconds, tally: Tally, was_predicted: Bool
   @dropped += tally.dropped
   @most_banks_on = max(@most_banks_on, tally.most_banks_on)
   true
-}
-
-// A collar stays paid up if it pays for just what one more record adds, or has stopped without it.
-proof fn stays_paid_up(
-  was: Collar,
-  collar: Collar,
-  earlier: [Offer],
-  offers: [Offer],
-  allocator: Allocator,
-) {
-  require offers.size == earlier.size + 1, offers[..earlier.size] == earlier
-  require if collar.is_running {
-    was.is_running and every before: Collar {
-      if was.has_paid_for(before, earlier, allocator) {
-        collar.has_paid_for(before, offers, allocator)
-      }
-    }
-  } else {
-    (collar.battery, collar.most_banks_on) == (was.battery, was.most_banks_on)
-      and (collar.stored, collar.stored_outside, collar.dropped)
-        == (was.stored, was.stored_outside, was.dropped)
-  }
-
-  claim every before: Collar {
-    if was.is_paid_up(before, earlier, allocator) { collar.is_paid_up(before, offers, allocator) }
-  }
 }
 
 pub type Collars { pub readonly first_fit: Collar, pub readonly planned: Collar }
@@ -195,46 +173,12 @@ pub simd fn Collars.advance_and_write(edit self, edit pair: Pair, entry: Entry) 
   }
 
   @advance_to(edit pair, entry.record.written_at)
-  (first_fit_was_on, planned_was_on) = (pair.first_fit.banks_on, pair.planned.banks_on)
-  were_outside = pair.planner.stored_outside
-  spec earlier = pair
+
+  spec (unpaid, earlier) = (self, pair)
   stored = pair.write(entry)
-  proof ledger.counts_offer(
-    earlier.first_fit_ledger, pair.first_fit_ledger, entry, stored.first_fit,
-  )
-  proof ledger.counts_offer(earlier.planned_ledger, pair.planned_ledger, entry, stored.planned)
-  (first_fit_on, planned_on) = (pair.first_fit.banks_on, pair.planned.banks_on)
-
-  blocks = entry.record.payload.blocks()
-  first_fit = Write { blocks, woke_bank: first_fit_on > first_fit_was_on, was_predicted: false }
-  planned = Write { blocks, woke_bank: planned_on > planned_was_on, was_predicted: true }
-  is_outside = pair.planner.stored_outside > were_outside
-
-  // The planner's count has gone up just if this record was stored outside its part.
-  prove ledger.stored_outside(pair.planned_ledger.offers, :planner(pair.hardware()))
-    == ledger.stored_outside(earlier.planned_ledger.offers, :planner(earlier.hardware()))
-      + Int(is_outside)
-  prove stored.planned or not is_outside
-  prove pair.hardware() == earlier.hardware()
-
-  spec unpaid = self
-  @first_fit.pay_for(if stored.first_fit { first_fit } else { none }, first_fit_on)
-  @planned.pay_for(if stored.planned { planned } else { none }, planned_on, is_outside)
-
-  // Each collar has paid for just this record, or has stopped without it.
-  prove @first_fit.is_after_offer(unpaid.first_fit, pair.now)
-  prove @planned.is_after_offer(unpaid.planned, pair.now)
-  proof stays_paid_up(
-    unpaid.first_fit, @first_fit, earlier.first_fit_ledger.offers, pair.first_fit_ledger.offers,
-    :first_fit,
-  )
-  proof stays_paid_up(
-    unpaid.planned,
-    @planned,
-    earlier.planned_ledger.offers,
-    pair.planned_ledger.offers,
-    :planner(pair.hardware()),
-  )
+  @first_fit.pay_for(stored.first_fit, pair.first_fit.banks_on)
+  @planned.pay_for(stored.planned, pair.planned.banks_on)
+  proof keep_up_with_write(unpaid, self, earlier, pair, entry, stored)
 }
 
 // Releases each record that expires by this time.

@@ -3,7 +3,7 @@
 import ./hardware { Hardware }
 import ./history { Entry }
 import ./memory { Address, Memory, bank_of, max_banks }
-import ./meter { Tally }
+import ./meter { Receipt, Tally }
 import ./record { Time }
 
 // A record that was dropped has no address.
@@ -82,6 +82,17 @@ pub spec fn is_tally_of(tally: Tally, offers: [Offer], allocator: Allocator, unt
     and tally.stored == stored(offers)
     and tally.stored_outside == stored_outside(offers, allocator)
     and tally.dropped == offers.size - stored(offers)
+}
+
+// Whether a receipt has just what the last of these records needed. A dropped record has none.
+pub spec fn is_receipt_of(receipt: Receipt?, offers: [Offer], allocator: Allocator) -> Bool {
+  last = offers.last() else return false
+  Receipt { address, write, is_outside } = receipt else return last.address is none
+  last.address == address
+    and write.blocks == last.entry.record.payload.blocks()
+    and Int(write.woke_bank) == wakes(offers) - wakes(offers[..offers.size - 1])
+    and write.was_predicted == (allocator is :planner(_))
+    and is_outside == last.is_outside(allocator)
 }
 
 pub spec data Ledger {

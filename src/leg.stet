@@ -121,7 +121,7 @@ pub fn Course.run(self, start: Checkpoint) -> Leg {
     start,
     classes,
     end: Checkpoint { history, predictor: pair.predictor },
-    first_fit: pair.first_fit.meter.tally(offered),
+    first_fit: pair.first_fit.meter.tally(offered, stored_outside: 0),
     planned: pair.planned.meter.tally(offered, pair.planner.stored_outside),
     first_fit_offers: proof_only(pair.first_fit_ledger.offers),
     planned_offers: proof_only(pair.planned_ledger.offers),

@@ -120,6 +120,12 @@ pub inline fn Memory.holds(self, address: Address, payload: Payload) -> Bool {
     and blocks.is_run_used(@used[bank_of(address)], block_of(address), payload.blocks())
 }
 
+// Whether the record at this address is the only one in its bank. One that has just been stored is
+// alone just if it woke the bank.
+pub inline fn Memory.holds_only(self, address: Address, payload: Payload) -> Bool {
+  blocks.without_run(@used[bank_of(address)], block_of(address), payload.blocks()) == 0
+}
+
 pub fn Memory.record_count(self) -> Size { @cells.count(cell => cell != forgotten) }
 
 // No other record has a byte among those that this one was written to.
@@ -173,6 +179,7 @@ pub spec fn Memory.is_after_store(
   before.get(address) is none
     and @get(address) == payload
     and @differs_only_at(before, address, now)
+    and @holds_only(address, payload) == (wakes == 1)
     and @banks_on == before.banks_on + wakes
     and @meter.wakes == before.meter.wakes + wakes
 }

@@ -47,11 +47,11 @@ test "first fit uses every bank, and no more" {
 test "only the first record in a bank wakes it" {
   var memory = Memory.new(2)
   expect memory.store(1, fix, 0) == 64 and memory.store(1, summary, 0) == 65
-  expect memory.banks_on == 1 and memory.meter.tally(Offered {}).wakes == 1
+  expect memory.banks_on == 1 and memory.meter.tally(Offered {}, 0).wakes == 1
 
   expect not memory.release(64, fix, 0) and memory.release(65, summary, 0)
   expect memory.banks_on == 0
-  expect memory.store(1, fix, 0) == 64 and memory.meter.tally(Offered {}).wakes == 2
+  expect memory.store(1, fix, 0) == 64 and memory.meter.tally(Offered {}, 0).wakes == 2
 }
 
 test "a record doesn't read back if another has been on one of its later blocks" {

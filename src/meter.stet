@@ -1,6 +1,7 @@
 // Adds up what one collar uses, so that its battery can pay for days of records at once.
-import ./battery { Usage }
+import ./battery { Usage, Write }
 import ./blocks { Count }
+import ./memory { Address }
 import ./record { Seconds, Time }
 
 pub type Meter {
@@ -27,6 +28,10 @@ pub inline fn Meter.note_wake(edit self, now: Time, banks_on: Size) {
 
 pub inline fn Meter.note_power_down(edit self, now: Time) { @bank_seconds += now }
 
+// What a collar did with one record that it had room for. Only the planner has parts of memory, so
+// only its records can be outside their own.
+pub data Receipt { address: Address, write: Write, is_outside: Bool }
+
 // What a collar did with a stretch of the history.
 pub data Tally {
   bank_seconds: Size,
@@ -42,7 +47,7 @@ pub data Offered { records: Size = 0, blocks: Size = 0 }
 
 // Reads the meter, once these records have been offered and every bank is off again. Only the
 // allocator knows how many it stored outside their own part of memory.
-pub fn Meter.tally(self, offered: Offered, stored_outside: Size = 0) -> Tally {
+pub fn Meter.tally(self, offered: Offered, stored_outside: Size) -> Tally {
   claim result.bank_seconds == @bank_seconds and result.wakes == @wakes
   claim result.blocks_written == offered.blocks - @blocks_dropped
   claim result.stored == offered.records - @dropped and result.dropped == @dropped

@@ -5,14 +5,16 @@
 // A record expires at the same time in both, so one queue serves the two of them.
 part proofs/pair_guesses, proofs/pair_lessons
 
+import ./battery { Write }
 import ./blocks { per_bank }
 import ./expiries { Expiries, Item }
 import ./hardware { Hardware }
 import ./history { Entry }
 import ./lessons
-import ./ledger { Ledger, Offer, follows_offer }
+import ./ledger { Ledger, Offer, follows_offer, is_receipt_of }
 import ./memory { Address, Memory, bank_of }
-import ./planner { Planner }
+import ./meter { Receipt }
+import ./planner { Placement, Planner }
 import ./predictor { Predictor }
 import ./record { Class, Classes, Time, has_class }
 
@@ -250,18 +252,22 @@ inline fn Pair.expire_planned(edit self) {
   proof ledger.is_safe(@planned_ledger, @planned)
 }
 
-// Whether each collar had room for a record.
-pub data Stored { first_fit: Bool, planned: Bool }
+// What each collar did with a record. One that had no room for it has no receipt.
+pub data Stored { first_fit: Receipt?, planned: Receipt? }
 
 // Offers a record to both allocators, and tells neither when it will expire.
 pub inline fn Pair.write(edit self, entry: Entry) -> Stored {
   proved require @now <= entry.record.written_at and @outlasts(entry.record.written_at)
 
   // A record is dropped only when no bank has room for it.
-  claim result.first_fit != (old @first_fit).is_full(entry.record.payload.blocks())
-  claim result.planned != (old @planned).is_full(entry.record.payload.blocks())
-  claim @first_fit_ledger.is_after_offer(old @first_fit_ledger, entry, result.first_fit)
-  claim @planned_ledger.is_after_offer(old @planned_ledger, entry, result.planned)
+  claim (result.first_fit is none) == (old @first_fit).is_full(entry.record.payload.blocks())
+  claim (result.planned is none) == (old @planned).is_full(entry.record.payload.blocks())
+  claim @first_fit_ledger.is_after_offer(old @first_fit_ledger, entry, result.first_fit is not none)
+  claim @planned_ledger.is_after_offer(old @planned_ledger, entry, result.planned is not none)
+
+  // Each receipt says what became of the record.
+  claim is_receipt_of(result.first_fit, @first_fit_ledger.offers, :first_fit)
+  claim is_receipt_of(result.planned, @planned_ledger.offers, :planner(@hardware()))
 
   // First fit takes the lowest bank that has room.
   claim if @first_fit_ledger.offers.last()?.address is some(address) {
@@ -284,18 +290,13 @@ pub inline fn Pair.write(edit self, entry: Entry) -> Stored {
   @now = entry.record.written_at
   lowest = offer_first_fit(edit @first_fit, edit @first_fit_ledger, entry)
   lifetime = @predictor.lifetime(entry.record.class)
-  address = offer_planned(
-    edit @planner,
-    edit @planned,
-    edit @planned_ledger,
-    entry,
-    lifetime,
-  ) else {
+  placed = offer_planned(edit @planner, edit @planned, edit @planned_ledger, entry, lifetime)
+  address = placed?.address else {
     if lowest != nowhere {
       @strays.push(Stray { entry, address: lowest }, expires_first)
     }
 
-    return Stored { first_fit: lowest != nowhere, planned: false }
+    return Stored { first_fit: first_fit_receipt(@first_fit, entry, lowest), planned: none }
   }
 
   if address >= @written.size { @written.grow_to((bank_of(address) + 1) * per_bank, entry) }
@@ -323,7 +324,11 @@ pub inline fn Pair.write(edit self, entry: Entry) -> Stored {
     place,
   )
   @waiting = proof_only(@waiting[..place] + [entry] + @waiting[place..])
-  Stored { first_fit: lowest != nowhere, planned: true }
+
+  Stored {
+    first_fit: first_fit_receipt(@first_fit, entry, lowest),
+    planned: planned_receipt(@planned, entry, placed),
+  }
 }
 
 // Where a record goes depends on no expiry, whether its own or a live record's.
@@ -381,24 +386,41 @@ inline fn offer_planned(
   edit ledger: ProofOnly<Ledger>,
   entry: Entry,
   lifetime: Time,
-) -> Address? {
+) -> Placement? {
   proved require ledger.is_ready_for(entry, memory) and planner.is_current(memory)
-  claim is_after_offer(memory, ledger, old memory, old ledger, entry, result)
+  claim is_after_offer(memory, ledger, old memory, old ledger, entry, result?.address)
     and planner.is_current(memory)
-  claim if result is some(address) {
-    (old planner).allows(old memory, entry.record, bank_of(address))
+  claim if result is some(placed) {
+    (old planner).allows(old memory, entry.record, bank_of(placed.address))
+      and placed.is_outside != planner.hardware.is_meant_for(entry.record, bank_of(placed.address))
   }
 
-  claim planner.stored_outside
-    == old planner.stored_outside
-      + Int(Offer { entry, address: result }.is_outside(:planner(planner.hardware)))
+  claim planner.stored_outside == old planner.stored_outside + Int(result?.is_outside else false)
 
-  address = planner.store(edit memory, entry.record, lifetime)
-  if address is none { memory.drop(entry.record.payload) }
+  placed = planner.store(edit memory, entry.record, lifetime)
+  if placed is none { memory.drop(entry.record.payload) }
 
-  proof follows_offer(ledger, old memory, memory, entry, address)
-  ledger = proof_only(ledger.after_offer(entry, address))
-  address
+  proof follows_offer(ledger, old memory, memory, entry, placed?.address)
+  ledger = proof_only(ledger.after_offer(entry, placed?.address))
+  placed
+}
+
+// Returns the receipt for a record that first fit has just been offered.
+inline fn first_fit_receipt(memory: Memory, entry: Entry, lowest: Int) -> Receipt? {
+  address = try Address.of(lowest)
+  write = write_at(memory, address, entry, was_predicted: false)
+  Receipt { address, write, is_outside: false }
+}
+
+// Returns the receipt for a record that the planner has just been offered.
+inline fn planned_receipt(memory: Memory, entry: Entry, placed: Placement?) -> Receipt? {
+  Placement { address, is_outside } = try placed
+  Receipt { address, write: write_at(memory, address, entry, was_predicted: true), is_outside }
+}
+
+inline fn write_at(memory: Memory, address: Address, entry: Entry, was_predicted: Bool) -> Write {
+  payload = entry.record.payload
+  Write { blocks: payload.blocks(), woke_bank: memory.holds_only(address, payload), was_predicted }
 }
 
 // What an offer does to either collar's memory and ledger.
@@ -417,6 +439,10 @@ spec fn is_after_offer(
     and ledger.is_metered_by(memory)
     and (address is none) == old_memory.is_full(entry.record.payload.blocks())
     and (if address is some(at) { old_ledger.live.get(at) is none })
+    and (if address is some(at) {
+      Int(memory.holds_only(at, entry.record.payload))
+        == memory.meter.wakes - old_memory.meter.wakes
+    })
     and memory.banks_on - memory.meter.wakes == old_memory.banks_on - old_memory.meter.wakes
 }
 

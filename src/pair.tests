@@ -18,8 +18,8 @@ fn entry(kind: Kind, size: RecordSize, expires_at: Time) -> Entry {
 test "records expire in order of time, and the last one powers the bank down" {
   var pair = new_pair(1)
   (later, sooner) = (entry(:fix, 24, 30), entry(:fix, 24, 10))
-  expect pair.write(later).planned and pair.planned.banks_on == 1
-  expect pair.write(sooner).planned and pair.planned.banks_on == 1
+  expect pair.write(later).planned is not none and pair.planned.banks_on == 1
+  expect pair.write(sooner).planned is not none and pair.planned.banks_on == 1
 
   expect pair.next_expiry() == 10
   pair.expire()
@@ -38,9 +38,9 @@ test "a record that just one collar had room for still expires on time" {
   _ = pair.write(entry(:summary, 1024, 50))
   _ = pair.write(entry(:burst, 1024, 40))
   whole = pair.write(entry(:burst, 2048, 30))
-  expect whole.first_fit and not whole.planned
+  expect whole.first_fit is not none and whole.planned is none
   half = pair.write(entry(:burst, 1024, 20))
-  expect not half.first_fit and half.planned
+  expect half.first_fit is none and half.planned is not none
 
   for (time, first_fit_records, planned_records) in [
     (20, 3, 2),
@@ -53,6 +53,20 @@ test "a record that just one collar had room for still expires on time" {
     expect pair.first_fit.record_count() == first_fit_records
     expect pair.planned.record_count() == planned_records
   }
+}
+
+test "a receipt says where a record went, what that took and whether it left its part" {
+  var pair = new_pair(2, summary_banks: 1)
+  _ = pair.write(entry(:summary, 2016, 50))
+  Stored { first_fit, planned } = pair.write(entry(:summary, 64, 50))
+  write = Write { blocks: 2, woke_bank: true, was_predicted: true }
+  expect planned == Receipt { address: 0, write, is_outside: true }
+  expect first_fit
+    == Receipt { address: 64, write: Write { ..write, was_predicted: false }, is_outside: false }
+
+  shared = Write { blocks: 1, woke_bank: false, was_predicted: true }
+  expect pair.write(entry(:summary, 32, 50)).planned
+    == Receipt { address: 127, write: shared, is_outside: false }
 }
 
 // The bytes that a memory's words stand for. Each record's are filled with its serial number.
@@ -193,6 +207,6 @@ test "the predictor has learned from just the stored records, wherever they lay"
     payload = Payload(0, step.size)
     record = Record { written_at: u32(now), payload, class: class_of(step.kind, :resting) }
     entry = Entry { record, expires_at: u32((now / 10 + step.tens) * 10) }
-    if pair.write(entry).planned { stored.push(entry) }
+    if pair.write(entry).planned is not none { stored.push(entry) }
   }
 }

@@ -58,6 +58,9 @@ pub spec fn Planner.allows(self, memory: Memory, record: Record, bank: BankId) -
   }
 }
 
+// Where the planner stored a record, and whether that's outside the record's own part.
+pub data Placement { address: Address, is_outside: Bool }
+
 // Stores a record in its own part, or if that has no room, in the other rather than dropping it.
 // The lifetime is a prediction, and may be wrong by any amount.
 pub inline fn Planner.store(
@@ -65,39 +68,48 @@ pub inline fn Planner.store(
   edit memory: Memory,
   record: Record,
   lifetime: Time,
-) -> Address? {
+) -> Placement? {
   proved require @is_current(memory)
   claim @is_current(memory)
 
   // It drops a record only when no bank has room, and does nothing else to memory but store it.
   claim (result is none) == (old memory).is_full(record.payload.blocks())
-  claim memory.is_after_offer(old memory, result, record.payload, record.written_at)
+  claim memory.is_after_offer(old memory, result?.address, record.payload, record.written_at)
 
-  // A record leaves its own part only when that has no room for it.
-  claim if result is some(address) { (old self).allows(old memory, record, bank_of(address)) }
+  // A record leaves its own part only when that has no room for it, and the result says so.
+  claim if result is some(placed) {
+    (old self).allows(old memory, record, bank_of(placed.address))
+      and placed.is_outside != @hardware.is_meant_for(record, bank_of(placed.address))
+  }
 
   // It counts each record that does, and no other.
-  claim @stored_outside
-    == old @stored_outside
-      + Int(result is some(address) and not @hardware.is_meant_for(record, bank_of(address)))
+  claim @stored_outside == old @stored_outside + Int(result?.is_outside else false)
 
   // A search may visit all of a part's banks, so there are no more searches than parts.
   claim Part.store.calls.size <= 1 + Int(old @hardware.summary_banks > 0)
 
-  if @hardware.summary_banks > 0 and record.kind() == :summary {
-    return @store_summary(edit memory, record, lifetime)
-  }
-
-  if @rest.store(edit memory, 0, record, lifetime) is some(at) { return at }
-
-  if @hardware.summary_banks > 0 {
-    @store_among_summaries(edit memory, record, lifetime)
+  in_own_part = if @belongs_aside(record) {
+    @aside.store_out_of_line(edit memory, record, lifetime)
   } else {
-    none
+    @rest.store(edit memory, 0, record, lifetime)
   }
+
+  if in_own_part is some(address) { return Placement { address, is_outside: false } }
+  if @hardware.summary_banks == 0 { return none }
+
+  address = try @store_in_other_part(edit memory, record, lifetime)
+  @stored_outside += 1
+  Placement { address, is_outside: true }
 }
 
-fn Planner.store_summary(
+// Whether a record's own part is the one that's set aside.
+inline fn Planner.belongs_aside(self, record: Record) -> Bool {
+  @hardware.summary_banks > 0 and record.kind() == :summary
+}
+
+// Stores a record that its own part has no room for. It isn't inlined, since choosing a part in the
+// hot loop slows every record.
+fn Planner.store_in_other_part(
   edit self,
   edit memory: Memory,
   record: Record,
@@ -105,25 +117,8 @@ fn Planner.store_summary(
 ) -> Address? {
   proved require @is_current(memory)
 
-  if @aside.store_out_of_line(edit memory, record, lifetime) is some(at) { return at }
-
-  at = try @rest.store_out_of_line(edit memory, record, lifetime)
-  @stored_outside += 1
-  at
-}
-
-// Stores a fix or a burst that its own part has no room for.
-fn Planner.store_among_summaries(
-  edit self,
-  edit memory: Memory,
-  record: Record,
-  lifetime: Time,
-) -> Address? {
-  proved require @is_current(memory)
-
-  at = try @aside.store_out_of_line(edit memory, record, lifetime)
-  @stored_outside += 1
-  at
+  edit other = if @belongs_aside(record) { @rest } else { @aside }
+  other.store_out_of_line(edit memory, record, lifetime)
 }
 
 // Releases a record that has just expired.

@@ -24,7 +24,8 @@ fn Bench.new(
 fn Bench.put(edit self, written_at: record.Time, kind: Kind, size: RecordSize = 32) -> BankId? {
   payload = Payload(0, size)
   record = Record { written_at, payload, class: class_of(kind, :roaming) }
-  bank_of(try @planner.store(edit @memory, record, Predictor.new().lifetime(record.class)))
+  placed = try @planner.store(edit @memory, record, Predictor.new().lifetime(record.class))
+  bank_of(placed.address)
 }
 
 test "records that should expire together share a bank" {

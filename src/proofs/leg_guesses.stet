@@ -40,7 +40,7 @@ proof fn twins_pass(course: Course, a: Checkpoint, b: Checkpoint, guesses: Guess
 
 // Whether a leg was read from this pair, once that had been moved on to the leg's end.
 spec fn is_read_from(leg: Leg, pair: Pair, offered: Offered) -> Bool {
-  leg.first_fit == pair.first_fit.meter.tally(offered)
+  leg.first_fit == pair.first_fit.meter.tally(offered, stored_outside: 0)
     and leg.planned == pair.planned.meter.tally(offered, pair.planner.stored_outside)
     and leg.end.predictor == pair.predictor
 }
