@@ -65,5 +65,3 @@ pub fn Backlog.pop(edit self) -> Item? {
   @sorted = proof_only(@sorted[..@sorted.size - 1])
   first.item
 }
-
-pub fn Backlog.unordered(self) -> List<Item> { @heap.unordered().map(ranked => ranked.item) }

@@ -1,6 +1,7 @@
 import ./battery { Prices, Usage }
 import ./blocks { RecordSize }
 import ./memory { Address, BankCount, bank_of }
+import ./pair { live_records }
 import ./predictor { Predictor }
 import ./record { Kind, Payload, Record, class_of }
 
@@ -88,7 +89,7 @@ test "either allocator keeps every live record, and pays what a plain count says
     bench.write(entry)
 
     memory = if is_planned { bench.pair.planned } else { bench.pair.first_fit }
-    addresses = bench.pair.live_records().filter(live => live.entry == entry).filter_map(live => {
+    addresses = live_records(bench.pair).filter(live => live.entry == entry).filter_map(live => {
       if is_planned { live.planned } else { live.first_fit }
     })
 

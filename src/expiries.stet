@@ -128,6 +128,3 @@ pub inline fn Expiries.pop(edit self) {
   @soonest.truncate(@soonest.size - 1)
   if @soonest.is_empty() and @backlog.pop() is some(item) { @soonest.push(item) }
 }
-
-// Only tests need this.
-pub fn Expiries.unordered(self) -> List<Item> { @backlog.unordered() + @soonest }

@@ -1,5 +1,7 @@
 import random
 
+pub fn unordered(queue: Expiries) -> List<Item> { backlog.unordered(queue.backlog) + queue.soonest }
+
 test "items come out earliest first, and in order of arrival if they tie" (seed: Int, spread: u8) {
   var rng = random.new(seed), queue = Expiries.new(), arrivals = List<Item>()
 
@@ -16,7 +18,7 @@ test "items come out earliest first, and in order of arrival if they tie" (seed:
         queue.pop()
       }
 
-      expect queue.unordered().size == arrivals.size
+      expect unordered(queue).size == arrivals.size
     }
   }
 }

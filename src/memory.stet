@@ -126,8 +126,6 @@ pub inline fn Memory.holds_only(self, address: Address, payload: Payload) -> Boo
   blocks.without_run(@used[bank_of(address)], block_of(address), payload.blocks()) == 0
 }
 
-pub fn Memory.record_count(self) -> Size { @cells.count(cell => cell != forgotten) }
-
 // No other record has a byte among those that this one was written to.
 pub proof fn has_its_bytes_alone(memory: Memory, address: Address, other: Address) {
   claim if memory.get(address) is some(payload) {

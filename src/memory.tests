@@ -1,6 +1,8 @@
 import ./blocks { RecordSize }
 import ./meter { Offered }
 
+pub fn record_count(memory: Memory) -> Size { memory.cells.count(cell => cell != forgotten) }
+
 // Stores a record by first fit.
 fn Memory.put(edit self, payload: Payload) -> Address? { @store_first_fit(payload, 0) }
 

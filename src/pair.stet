@@ -2,21 +2,23 @@
 // when memory is released, and it goes by a record's true expiry, never by a prediction. The
 // planner is lent one memory to edit, but the claims below hold whatever it does.
 //
-// A record expires at the same time in both, so one queue serves the two of them.
-part proofs/pair_guesses, proofs/pair_lessons
+// A record expires at the same time in both, so one queue serves the two of them. src/offers.stet
+// places a record in each memory, and src/tags.stet packs the two addresses for that queue.
+part proofs/pair_steps, proofs/pair_fairness, proofs/pair_guesses, proofs/pair_lessons
 
-import ./battery { Write }
 import ./blocks { per_bank }
 import ./expiries { Expiries, Item }
 import ./hardware { Hardware }
 import ./history { Entry }
 import ./lessons
-import ./ledger { Ledger, Offer, follows_offer, is_receipt_of }
+import ./ledger { Ledger, Offer, is_receipt_of }
 import ./memory { Address, Memory, bank_of }
 import ./meter { Receipt }
-import ./planner { Placement, Planner }
+import ./offers { first_fit_receipt, offer_first_fit, offer_planned, planned_receipt }
+import ./planner { Planner }
 import ./predictor { Predictor }
 import ./record { Class, Classes, Time, has_class }
+import ./tags { first_fit_address, nowhere, planned_address, tag_of }
 
 pub type Pair {
   pub readonly first_fit: Memory,
@@ -119,19 +121,6 @@ pub type Pair {
 data Stray { entry: Entry, address: Address }
 
 fn expires_first(a: Stray, b: Stray) -> Bool { a.entry.expires_at < b.entry.expires_at }
-
-// In a tag, this stands for the address of a record that first fit dropped.
-const nowhere = 0xffff
-
-inline fn tag_of(first_fit: Int, planned: Address) -> u32 {
-  proved require 0 <= first_fit <= nowhere
-  claim first_fit_address(result) == Address.of(first_fit) and planned_address(result) == planned
-
-  u32((first_fit << 16) | planned)
-}
-
-fn first_fit_address(tag: u32) -> Address? { Address.of(tag >> 16) }
-fn planned_address(tag: u32) -> Address { tag & 0x3fff }
 
 pub fn Pair.new(hardware: Hardware, predictor: Predictor) -> Pair {
   claim result.now == 0
@@ -331,121 +320,6 @@ pub inline fn Pair.write(edit self, entry: Entry) -> Stored {
   }
 }
 
-// Where a record goes depends on no expiry, whether its own or a live record's.
-pub proof fn expiries_are_hidden(a: Pair, b: Pair, ours: Entry, theirs: Entry) {
-  require places_like(a, b), ours.record == theirs.record
-  require a.now <= ours.record.written_at, a.outlasts(ours.record.written_at)
-  require b.now <= ours.record.written_at, b.outlasts(ours.record.written_at)
-  claim if after_write(a, ours) returns x and after_write(b, theirs) returns y { places_like(x, y) }
-}
-
-spec fn places_like(a: Pair, b: Pair) -> Bool {
-  identical(a.first_fit, b.first_fit)
-    and identical(a.planned, b.planned)
-    and identical(a.planner, b.planner)
-    and identical(a.predictor, b.predictor)
-}
-
-// What a write does to first fit's memory depends on nothing of the planner's, such as the banks
-// that it sets aside.
-pub proof fn first_fit_ignores_planner(a: Pair, b: Pair, entry: Entry) {
-  require identical(a.first_fit, b.first_fit)
-  require a.now <= entry.record.written_at, a.outlasts(entry.record.written_at)
-  require b.now <= entry.record.written_at, b.outlasts(entry.record.written_at)
-  claim if after_write(a, entry) returns x and after_write(b, entry) returns y {
-    identical(x.first_fit, y.first_fit)
-  }
-}
-
-// Returns where first fit put a record, or `nowhere`.
-inline fn offer_first_fit(
-  edit memory: Memory,
-  edit ledger: ProofOnly<Ledger>,
-  entry: Entry,
-) -> Int {
-  proved require ledger.is_ready_for(entry, memory)
-  claim 0 <= result <= nowhere and (result == nowhere) == (Address.of(result) is none)
-  claim is_after_offer(memory, ledger, old memory, old ledger, entry, Address.of(result))
-  claim if Address.of(result) is some(address) {
-    (old memory).is_full_below(bank_of(address), entry.record.payload.blocks())
-  }
-
-  lowest = memory.store_first_fit(entry.record.payload, entry.record.written_at) else {
-    memory.drop(entry.record.payload)
-    nowhere
-  }
-
-  proof follows_offer(ledger, old memory, memory, entry, Address.of(lowest))
-  ledger = proof_only(ledger.after_offer(entry, Address.of(lowest)))
-  lowest
-}
-
-inline fn offer_planned(
-  edit planner: Planner,
-  edit memory: Memory,
-  edit ledger: ProofOnly<Ledger>,
-  entry: Entry,
-  lifetime: Time,
-) -> Placement? {
-  proved require ledger.is_ready_for(entry, memory) and planner.is_current(memory)
-  claim is_after_offer(memory, ledger, old memory, old ledger, entry, result?.address)
-    and planner.is_current(memory)
-  claim if result is some(placed) {
-    (old planner).allows(old memory, entry.record, bank_of(placed.address))
-      and placed.is_outside != planner.hardware.is_meant_for(entry.record, bank_of(placed.address))
-  }
-
-  claim planner.stored_outside == old planner.stored_outside + Int(result?.is_outside else false)
-
-  placed = planner.store(edit memory, entry.record, lifetime)
-  if placed is none { memory.drop(entry.record.payload) }
-
-  proof follows_offer(ledger, old memory, memory, entry, placed?.address)
-  ledger = proof_only(ledger.after_offer(entry, placed?.address))
-  placed
-}
-
-// Returns the receipt for a record that first fit has just been offered.
-inline fn first_fit_receipt(memory: Memory, entry: Entry, lowest: Int) -> Receipt? {
-  address = try Address.of(lowest)
-  write = write_at(memory, address, entry, was_predicted: false)
-  Receipt { address, write, is_outside: false }
-}
-
-// Returns the receipt for a record that the planner has just been offered.
-inline fn planned_receipt(memory: Memory, entry: Entry, placed: Placement?) -> Receipt? {
-  Placement { address, is_outside } = try placed
-  Receipt { address, write: write_at(memory, address, entry, was_predicted: true), is_outside }
-}
-
-inline fn write_at(memory: Memory, address: Address, entry: Entry, was_predicted: Bool) -> Write {
-  payload = entry.record.payload
-  Write { blocks: payload.blocks(), woke_bank: memory.holds_only(address, payload), was_predicted }
-}
-
-// What an offer does to either collar's memory and ledger.
-spec fn is_after_offer(
-  memory: Memory,
-  ledger: Ledger,
-  old_memory: Memory,
-  old_ledger: Ledger,
-  entry: Entry,
-  address: Address?,
-) -> Bool {
-  identical(ledger, old_ledger.after_offer(entry, address))
-    and memory.bank_count == old_memory.bank_count
-    and ledger.describes(memory)
-    and ledger.is_safe_in(memory)
-    and ledger.is_metered_by(memory)
-    and (address is none) == old_memory.is_full(entry.record.payload.blocks())
-    and (if address is some(at) { old_ledger.live.get(at) is none })
-    and (if address is some(at) {
-      Int(memory.holds_only(at, entry.record.payload))
-        == memory.meter.wakes - old_memory.meter.wakes
-    })
-    and memory.banks_on - memory.meter.wakes == old_memory.banks_on - old_memory.meter.wakes
-}
-
 // Releases each record that expires by this time.
 pub inline fn Pair.advance_to(edit self, time: Time) {
   proved require @now <= time
@@ -490,18 +364,4 @@ pub simd fn Pair.write_all(edit self, entries: [Entry]) -> Int {
   }
 
   blocks
-}
-
-// A live record, and where each collar has it. Only tests need these.
-pub data Live { entry: Entry, first_fit: Address?, planned: Address? }
-
-pub fn Pair.live_records(self) -> List<Live> {
-  shared = @expiries.unordered().map(item => {
-    planned = planned_address(item.tag)
-    Live { entry: @written[planned], first_fit: first_fit_address(item.tag), planned }
-  })
-
-  shared + @strays.unordered().map(stray => {
-    Live { entry: stray.entry, first_fit: stray.address, planned: none }
-  })
 }

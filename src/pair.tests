@@ -1,10 +1,25 @@
 import sim
+import ./battery { Write }
 import ./blocks { RecordSize, bank_bytes, block_bytes }
 import ./hardware { SummaryBanks }
 import ./helpers { usual_hardware }
 import ./history { Animal, History }
-import ./memory { BankCount }
+import ./memory { BankCount, record_count }
 import ./record { Kind, Payload, Record, class_of }
+
+// A live record, and where each collar has it.
+pub data Live { entry: Entry, first_fit: Address?, planned: Address? }
+
+pub fn live_records(pair: Pair) -> List<Live> {
+  shared = expiries.unordered(pair.expiries).map(item => {
+    planned = planned_address(item.tag)
+    Live { entry: pair.written[planned], first_fit: first_fit_address(item.tag), planned }
+  })
+
+  shared + pair.strays.unordered().map(stray => {
+    Live { entry: stray.entry, first_fit: stray.address, planned: none }
+  })
+}
 
 fn new_pair(bank_count: BankCount, summary_banks: SummaryBanks = 0) -> Pair {
   Pair.new(Hardware { ..usual_hardware, bank_count, summary_banks }, Predictor.new())
@@ -23,13 +38,13 @@ test "records expire in order of time, and the last one powers the bank down" {
 
   expect pair.next_expiry() == 10
   pair.expire()
-  expect pair.live_records() == [Live { entry: later, first_fit: 0, planned: 0 }]
+  expect live_records(pair) == [Live { entry: later, first_fit: 0, planned: 0 }]
   expect pair.first_fit.banks_on == 1 and pair.planned.banks_on == 1
 
   expect pair.next_expiry() == 30
   pair.expire()
   expect pair.first_fit.banks_on == 0 and pair.planned.banks_on == 0
-  expect pair.live_records().is_empty()
+  expect live_records(pair).is_empty()
 }
 
 test "a record that just one collar had room for still expires on time" {
@@ -50,8 +65,8 @@ test "a record that just one collar had room for still expires on time" {
   ] {
     expect pair.next_expiry() == time
     pair.expire()
-    expect pair.first_fit.record_count() == first_fit_records
-    expect pair.planned.record_count() == planned_records
+    expect record_count(pair.first_fit) == first_fit_records
+    expect record_count(pair.planned) == planned_records
   }
 }
 
@@ -120,13 +135,13 @@ test "every byte of a record lasts until it expires, in both collars" (animal: A
 
       _ = pair.write(entry)
       serial += 1
-      if pair.live_records().first_where(live => live.entry == entry) is some(live) {
+      if live_records(pair).first_where(live => live.entry == entry) is some(live) {
         if live.first_fit is some(address) { first_fit.write(serial, entry, address) }
         if live.planned is some(address) { planned.write(serial, entry, address) }
       }
 
-      expect pair.first_fit.record_count() == first_fit.live.size
-      expect pair.planned.record_count() == planned.live.size
+      expect record_count(pair.first_fit) == first_fit.live.size
+      expect record_count(pair.planned) == planned.live.size
     }
   }
 

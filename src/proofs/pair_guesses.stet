@@ -1,5 +1,4 @@
-// Proves that the estimates for classes that a pair never meets make no difference to it. A claim
-// can't call a method that edits, so each `after_` function calls one on a copy.
+// Proves that the estimates for classes that a pair never meets make no difference to it.
 part of pair
 
 // The predictors that two pairs began with, and a set that has the class of every record so far.
@@ -28,26 +27,12 @@ pub spec fn are_twins(a: Pair, b: Pair, guesses: Guesses) -> Bool {
     and identical(a.planned_ledger, b.planned_ledger)
 }
 
-fn after_write(pair: Pair, entry: Entry) -> Pair {
-  proved require pair.now <= entry.record.written_at and pair.outlasts(entry.record.written_at)
-
-  var after = pair
-  _ = after.write(entry)
-  after
-}
-
 proof fn twins_write(a: Pair, b: Pair, guesses: Guesses, entry: Entry) {
   require are_twins(a, b, guesses), has_class(guesses.classes, entry.record.class)
   require a.now <= entry.record.written_at, a.outlasts(entry.record.written_at)
   claim if after_write(a, entry) returns x and after_write(b, entry) returns y {
     are_twins(x, y, guesses)
   }
-}
-
-fn after_expire_planned(pair: Pair) -> Pair {
-  var after = pair
-  after.expire_planned()
-  after
 }
 
 proof fn twins_expire_planned(a: Pair, b: Pair, guesses: Guesses) {
@@ -57,25 +42,11 @@ proof fn twins_expire_planned(a: Pair, b: Pair, guesses: Guesses) {
   }
 }
 
-fn after_expire(pair: Pair) -> Pair {
-  var after = pair
-  after.expire()
-  after
-}
-
 proof fn twins_expire(a: Pair, b: Pair, guesses: Guesses) {
   require are_twins(a, b, guesses)
   claim if after_expire(a) returns x and after_expire(b) returns y { are_twins(x, y, guesses) }
 
   twins_expire_planned(a, b, guesses)
-}
-
-fn after_strays(pair: Pair, time: Time) -> Pair {
-  proved require pair.now <= time
-
-  var after = pair
-  after.advance_with_strays(time)
-  after
 }
 
 proof fn twins_pass_strays(a: Pair, b: Pair, guesses: Guesses, time: Time, n: Int) {
@@ -110,14 +81,6 @@ proof fn twins_advance_with_strays(a: Pair, b: Pair, guesses: Guesses, time: Tim
     theirs = Pair.advance_with_strays.given(b, time).passes()
     twins_pass_strays(a, b, guesses, time, min(ours, theirs))
   }
-}
-
-pub fn after_advance(pair: Pair, time: Time) -> Pair {
-  proved require pair.now <= time
-
-  var after = pair
-  after.advance_to(time)
-  after
 }
 
 proof fn twins_pass_planned(a: Pair, b: Pair, guesses: Guesses, time: Time, n: Int) {
@@ -155,12 +118,6 @@ pub proof fn twins_advance(a: Pair, b: Pair, guesses: Guesses, time: Time) {
   }
 }
 
-fn after_advance_and_write(pair: Pair, entry: Entry) -> Pair {
-  var after = pair
-  after.advance_and_write(entry)
-  after
-}
-
 proof fn twins_advance_and_write(a: Pair, b: Pair, guesses: Guesses, entry: Entry) {
   require are_twins(a, b, guesses), has_class(guesses.classes, entry.record.class)
   claim if after_advance_and_write(a, entry) returns x
@@ -173,12 +130,6 @@ proof fn twins_advance_and_write(a: Pair, b: Pair, guesses: Guesses, entry: Entr
     twins_advance(a, b, guesses, time)
     twins_write(x, y, guesses, entry)
   }
-}
-
-pub fn after_write_all(pair: Pair, entries: [Entry]) -> Pair {
-  var after = pair
-  _ = after.write_all(entries)
-  after
 }
 
 proof fn twins_pass_entries(a: Pair, b: Pair, guesses: Guesses, entries: [Entry], n: Int) {
