@@ -59,11 +59,11 @@ const longest_short_run = 1 << short_passes
 // The steps for each count and pass, repeated for each of four banks that are searched at once.
 type Pass = Int where 0 <= it < all_passes
 type Step = u64 where it < per_bank
-type Steps = [[[Step; 4]; 8]; per_bank + 1]
+type Steps = [[[Step; 4]; all_passes]; per_bank + 1]
 const steps: Steps = make_steps()
 
 fn make_steps() -> Steps {
-  var found: Steps = [[[0; 4]; 8]; per_bank + 1]
+  var found: Steps = [[[0; 4]; all_passes]; per_bank + 1]
   for count in 1..=per_bank {
     var length = 1
     for pass in 0..all_passes {

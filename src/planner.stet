@@ -16,10 +16,16 @@ type Row = Int where 0 <= it < max_banks / row_size
 
 // A bank's bid has its rank above its id, so the least bid is the cheapest bank's, or the lowest's
 // of several. A rank of `unranked` is too large to fit, and says only that the bank is a poor
-// match.
-const unranked: u32 = (1 << 23) - 1
+// match. One bit is left spare, so that no bank's bid can be taken for `no_bid`.
+const id_bits = 8
+const rank_bits = 23
+const unranked: u32 = (1 << rank_bits) - 1
 const no_bid: u32 = u32.max_value()
-type RankedLifetime = u32 where it < (1 << 23) / slack_discount
+type RankedLifetime = u32 where it < (1 << rank_bits) / slack_discount
+
+inline fn bid_of(rank: u32, bank: BankId) -> u32 { (min(rank, unranked) << id_bits) | u32(bank) }
+inline fn rank_of(bid: u32) -> u32 { bid >> id_bits }
+inline fn bidder_of(bid: u32) -> BankId { bid & ((1 << id_bits) - 1) }
 
 type Rate = Int where 0 <= it <= slack_discount
 type Boundary = Int where 0 <= it <= max_banks
@@ -232,11 +238,11 @@ inline fn Part.store(
     bid = if RankedLifetime.of(lifetime) is some(ranked) {
       @least_bid(first_row, record.written_at, ranked, count)
     } else {
-      unranked << 8
+      bid_of(unranked, 0)
     }
 
-    var bank: BankId = bid & 0xff
-    if (bid >> 8) >= min(Int(lifetime) * @rank_per_second + @wake_rank, unranked) {
+    var bank = bidder_of(bid)
+    if rank_of(bid) >= min(Int(lifetime) * @rank_per_second + @wake_rank, unranked) {
       bank = try @weigh_waking(memory, record, lifetime, bid)
       if bank == @first_off { @wake(memory) }
     }
@@ -279,10 +285,10 @@ inline fn Part.weigh_waking(
 
   off = if @first_off < @end { @first_off } else { none }
   if bid == no_bid { return off }
-  if (bid >> 8) == unranked { return @cheapest(memory, record, lifetime) }
+  if rank_of(bid) == unranked { return @cheapest(memory, record, lifetime) }
 
-  bidder: BankId = bid & 0xff
-  cost = Int(bid >> 8) * max(@prices.bank_microwatts, slack_discount) / slack_discount
+  bidder = bidder_of(bid)
+  cost = Int(rank_of(bid)) * max(@prices.bank_microwatts, slack_discount) / slack_discount
   wake_cost = @wake_cost(lifetime)
   if off is some(bank) and (wake_cost < cost or (wake_cost == cost and bank < bidder)) {
     bank
@@ -330,7 +336,7 @@ spec fn Part.is_bid(self, bid: u32, count: Count) -> Bool {
   if bid == no_bid {
     every bank in @first_row * row_size..(@last_row + 1) * row_size { @room[bank] < count }
   } else {
-    (bid >> 8) == unranked or @room[bid & 0xff] >= count
+    rank_of(bid) == unranked or @room[bidder_of(bid)] >= count
   }
 }
 
@@ -352,7 +358,7 @@ inline fn Part.least_bid(
         @room[@first_row * row_size + lane] < count
           and every done in row + 1..@last_row + 1 { @room[done * row_size + lane] < count }
       } else {
-        @room[least[lane] & 0xff] >= count
+        @room[bidder_of(least[lane])] >= count
       }
     }
 
@@ -379,7 +385,7 @@ inline fn Part.bids(
     if result[lane] == no_bid {
       @room[row * row_size + lane] < count
     } else {
-      @room[result[lane] & 0xff] >= count
+      @room[bidder_of(result[lane])] >= count
     }
   }
 
@@ -399,7 +405,7 @@ inline fn Part.bids(
 
   for lane in 0..row_size {
     bank = row * row_size + lane
-    bid = (min(ranks[lane], unranked) << 8) | u32(bank)
+    bid = bid_of(ranks[lane], bank)
     bids[lane] = if @room[bank] < i32(count) { no_bid } else { bid }
   }
 

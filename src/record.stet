@@ -34,24 +34,29 @@ pub fn Record.activity(self) -> Activity { Activity.all[@class % 3] }
 // A record's contents are `size` bytes of a fixed noise, from `start` on. Those two numbers stand
 // for the bytes exactly, so they're what a bank holds, and the noise itself is never needed.
 //
-// The top bits have the bytes that the record leaves spare in a bank, so that one shift finds its
-// blocks. A marker bit tells any payload from an empty cell.
+// The low half has the start, and a marker bit above that tells any payload from an empty cell. The
+// top bits have the bytes that the record leaves spare in a bank, so one shift finds its blocks.
 pub type Payload { pub readonly bits: u32 } where bits != 0
 
 const marker: u32 = 1 << 16
 
+// The spare bytes are fewer than a bank's 2,048, so they take 11 bits. A block has 32 bytes, so
+// leaving out the lowest 5 of those bits gives the spare blocks.
+const spare_bytes_shift = 32 - 11
+const spare_blocks_shift = spare_bytes_shift + 5
+
 pub fn Payload.new(start: u16, size: RecordSize) -> Payload {
   claim result.size() == size
 
-  Payload { bits: (u32(blocks.bank_bytes - size) << 21) | marker | start }
+  Payload { bits: (u32(blocks.bank_bytes - size) << spare_bytes_shift) | marker | start }
 }
 
-pub fn Payload.size(self) -> RecordSize { blocks.bank_bytes - Int(@bits >> 21) }
+pub fn Payload.size(self) -> RecordSize { blocks.bank_bytes - Int(@bits >> spare_bytes_shift) }
 
 pub fn Payload.blocks(self) -> blocks.Count {
   claim (result - 1) * blocks.block_bytes < @size() <= result * blocks.block_bytes
 
-  blocks.per_bank - Int(@bits >> 26)
+  blocks.per_bank - Int(@bits >> spare_blocks_shift)
 }
 
 // Returns what a cell holds, if anything.

@@ -38,7 +38,8 @@ pub fn animal_source(setup: Setup) -> Source {
 }
 
 pub fn log_source(log: FieldLog) -> Source {
-  claim if log.pause() > log.days() * 8640 {
+  // It warns just when the pause is over a tenth of the log's length.
+  claim if log.pause() > log.days() * 86_400 / 10 {
     result.pause_warning.starts_with("Warning: nothing is written for ")
   } else {
     result.pause_warning == ""
