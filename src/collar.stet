@@ -61,6 +61,14 @@ pub spec fn Collar.is_after_offer(self, before: Collar, time: Int) -> Bool {
     and @stored + @dropped == before.stored + before.dropped + Int(@is_running)
 }
 
+// Whether a collar that was running has gone no further than this time, and counted no record.
+pub spec fn Collar.is_after_wait(self, before: Collar, time: Int) -> Bool {
+  if not before.is_running { return self == before }
+
+  before.battery.usage.seconds <= @battery.usage.seconds <= time
+    and (@stored, @dropped) == (before.stored, before.dropped)
+}
+
 inline fn Collar.run_until(edit self, time: Time, banks_on: Size) {
   if @is_running { @is_running = @battery.run_until(time, banks_on) }
 }
@@ -188,12 +196,16 @@ pub inline fn Collars.advance_to(edit self, edit pair: Pair, time: Time) {
   // No record is released before its time, or kept after it.
   claim pair.now <= time and pair.outlasts(time) and pair.has_offers_of(old pair)
   claim @have_reached(time) and (not @is_running() or (old self).is_running())
+  claim @first_fit.is_after_wait(old @first_fit, time)
+    and @planned.is_after_wait(old @planned, time)
   claim every before: Collars {
     if (old self).keep_up_with(old pair, before) { @keep_up_with(pair, before) }
   }
 
   loop {
     invariant pair.now <= time and pair.has_offers_of(old pair)
+    invariant @first_fit == old @first_fit or @first_fit.is_after_wait(old @first_fit, time)
+    invariant @planned == old @planned or @planned.is_after_wait(old @planned, time)
     invariant every before: Collars {
       if (old self).keep_up_with(old pair, before) { @keep_up_with(pair, before) }
     }

@@ -46,6 +46,8 @@ proof fn keep_up_with_write(
   require is_receipt_of(stored.planned, pair.planned_ledger.offers, :planner(pair.hardware()))
   require collars.first_fit.has_settled(unpaid.first_fit, stored.first_fit)
   require collars.planned.has_settled(unpaid.planned, stored.planned)
+  claim collars.first_fit.is_after_offer(unpaid.first_fit, pair.now)
+  claim collars.planned.is_after_offer(unpaid.planned, pair.now)
   claim every before: Collars {
     if unpaid.keep_up_with(earlier, before) { collars.keep_up_with(pair, before) }
   }
