@@ -204,6 +204,8 @@ fn Pair.expire_stray(edit self) {
 }
 
 inline fn Pair.expire_planned(edit self) {
+  // This is checked as it runs, since `expire` doesn't ask its callers to prove that a record is
+  // live. Nor can proofs/pair_guesses follow a loop through a call that has a `proved require`.
   require not @expiries.is_empty(), @expiries.first_time() == @next_expiry()
   claim @now == (old self).next_expiry() and @has_offers_of(old self)
 
@@ -327,6 +329,8 @@ pub inline fn Pair.advance_to(edit self, time: Time) {
   // No record is released before its time, or kept after it.
   claim @now <= time and @outlasts(time) and @has_offers_of(old self)
 
+  // The second way would do for both. But there are seldom any strays, and not looking for one at
+  // each expiry saves about 3% of a life's instructions.
   if @strays.is_empty() {
     while @expiries.first_time() <= time { @expire_planned() }
   } else {
@@ -342,6 +346,8 @@ fn Pair.advance_with_strays(edit self, time: Time) {
 }
 
 inline fn Pair.advance_and_write(edit self, entry: Entry) {
+  // This is checked as it runs, since `write_all` takes any list of entries. As in
+  // `expire_planned`, a `proved require` would also stop proofs/pair_guesses.
   require @now <= entry.record.written_at
   claim @now == entry.record.written_at and @hardware() == (old self).hardware()
   claim @planned_ledger.entries() == (old @planned_ledger).entries() + [entry]
