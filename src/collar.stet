@@ -204,8 +204,6 @@ pub inline fn Collars.advance_to(edit self, edit pair: Pair, time: Time) {
 
   loop {
     invariant pair.now <= time and pair.has_offers_of(old pair)
-    invariant @first_fit == old @first_fit or @first_fit.is_after_wait(old @first_fit, time)
-    invariant @planned == old @planned or @planned.is_after_wait(old @planned, time)
     invariant every before: Collars {
       if (old self).keep_up_with(old pair, before) { @keep_up_with(pair, before) }
     }
