@@ -79,7 +79,7 @@ inline fn Collar.pay_for(edit self, receipt: Receipt?, banks_on: Size) {
 
   if not @is_running { return }
 
-  Receipt { write, is_outside, .. } = receipt else {
+  Receipt { write, is_outside } = receipt else {
     @dropped += 1
     return
   }

@@ -87,8 +87,8 @@ pub spec fn is_tally_of(tally: Tally, offers: [Offer], allocator: Allocator, unt
 // Whether a receipt has just what the last of these records needed. A dropped record has none.
 pub spec fn is_receipt_of(receipt: Receipt?, offers: [Offer], allocator: Allocator) -> Bool {
   last = offers.last() else return false
-  Receipt { address, write, is_outside } = receipt else return last.address is none
-  last.address == address
+  Receipt { write, is_outside } = receipt else return last.address is none
+  last.address is not none
     and write.blocks == last.entry.record.payload.blocks()
     and Int(write.woke_bank) == wakes(offers) - wakes(offers[..offers.size - 1])
     and write.was_predicted == (allocator is :planner(_))

@@ -6,8 +6,8 @@ part proofs/leg_guesses
 import ./collar { Collars }
 import ./hardware { Hardware }
 import ./history { Entry, History }
-import ./lessons
 import ./ledger { Offer, is_tally_of }
+import ./lessons
 import ./meter { Offered, Tally }
 import ./pair {
   Guesses, Pair, after_advance, after_write_all, are_twins, has_learned_by, twins_advance,

@@ -1,7 +1,6 @@
 // Adds up what one collar uses, so that its battery can pay for days of records at once.
 import ./battery { Usage, Write }
 import ./blocks { Count }
-import ./memory { Address }
 import ./record { Seconds, Time }
 
 pub type Meter {
@@ -30,7 +29,7 @@ pub inline fn Meter.note_power_down(edit self, now: Time) { @bank_seconds += now
 
 // What a collar did with one record that it had room for. Only the planner has parts of memory, so
 // only its records can be outside their own.
-pub data Receipt { address: Address, write: Write, is_outside: Bool }
+pub data Receipt { write: Write, is_outside: Bool }
 
 // What a collar did with a stretch of the history.
 pub data Tally {

@@ -62,14 +62,13 @@ pub inline fn offer_planned(
 // Returns the receipt for a record that first fit has just been offered.
 pub inline fn first_fit_receipt(memory: Memory, entry: Entry, lowest: Int) -> Receipt? {
   address = try Address.of(lowest)
-  write = write_at(memory, address, entry, was_predicted: false)
-  Receipt { address, write, is_outside: false }
+  Receipt { write: write_at(memory, address, entry, was_predicted: false), is_outside: false }
 }
 
 // Returns the receipt for a record that the planner has just been offered.
 pub inline fn planned_receipt(memory: Memory, entry: Entry, placed: Placement?) -> Receipt? {
   Placement { address, is_outside } = try placed
-  Receipt { address, write: write_at(memory, address, entry, was_predicted: true), is_outside }
+  Receipt { write: write_at(memory, address, entry, was_predicted: true), is_outside }
 }
 
 inline fn write_at(memory: Memory, address: Address, entry: Entry, was_predicted: Bool) -> Write {

@@ -10,8 +10,8 @@ import ./blocks { per_bank }
 import ./expiries { Expiries, Item }
 import ./hardware { Hardware }
 import ./history { Entry }
-import ./lessons
 import ./ledger { Ledger, Offer, is_receipt_of }
+import ./lessons
 import ./memory { Address, Memory, bank_of }
 import ./meter { Receipt }
 import ./offers { first_fit_receipt, offer_first_fit, offer_planned, planned_receipt }

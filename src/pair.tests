@@ -70,18 +70,16 @@ test "a record that just one collar had room for still expires on time" {
   }
 }
 
-test "a receipt says where a record went, what that took and whether it left its part" {
+test "a receipt says what a write took, and whether its record left its part" {
   var pair = new_pair(2, summary_banks: 1)
   _ = pair.write(entry(:summary, 2016, 50))
   Stored { first_fit, planned } = pair.write(entry(:summary, 64, 50))
   write = Write { blocks: 2, woke_bank: true, was_predicted: true }
-  expect planned == Receipt { address: 0, write, is_outside: true }
-  expect first_fit
-    == Receipt { address: 64, write: Write { ..write, was_predicted: false }, is_outside: false }
+  expect planned == Receipt { write, is_outside: true }
+  expect first_fit == Receipt { write: Write { ..write, was_predicted: false }, is_outside: false }
 
   shared = Write { blocks: 1, woke_bank: false, was_predicted: true }
-  expect pair.write(entry(:summary, 32, 50)).planned
-    == Receipt { address: 127, write: shared, is_outside: false }
+  expect pair.write(entry(:summary, 32, 50)).planned == Receipt { write: shared, is_outside: false }
 }
 
 // The bytes that a memory's words stand for. Each record's are filled with its serial number.

@@ -5,7 +5,7 @@ part of collar
 spec fn Collar.has_settled(self, was: Collar, receipt: Receipt?) -> Bool {
   if not @is_running { return self == Collar { ..was, is_running: false } }
 
-  Receipt { write, is_outside, .. } = receipt
+  Receipt { write, is_outside } = receipt
     else return was.is_running
       and @battery == was.battery
       and (@stored, @stored_outside) == (was.stored, was.stored_outside)
