@@ -14,3 +14,10 @@ tail -n 1 report | grep -q '^Gain: .* 123.93 days more'
 awk -F, 'NR == 1 || $1 >= 300 * 86400' wolf.csv | run --log -
 grep -q '^Gain: .* 20.12 days more' report
 tail -n 1 report | grep -q '^Warning: nothing is written for 300.00 days '
+
+# Fixes that wait for midnight mislead the predictor.
+awk 'BEGIN { print "written,kind,activity,bytes,expires"
+  for (t = 0; t < 86400; t += 20) {
+    if (t % 300 == 0) print t ",fix,roaming,24,86400"
+    print t ",burst,roaming,200," t + 1800 } }' | run --log -
+tail -n 1 report | grep -q '^Loss: .* 47.16 days less'
